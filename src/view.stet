@@ -1,0 +1,9 @@
+// What the screen shows, and what each key does.
+import extra/term_ui as ui
+
+pub fn show() {
+  ui.label("Why that wrong answer")
+  ui.spacer()
+  if ui.is_pressed(:char('q'), help: "quit") { ui.quit() }
+  ui.key_help()
+}
