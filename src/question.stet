@@ -1,0 +1,193 @@
+// A question from the bank: two numbers and a sign, such as 47 + 38, 1/2 + 1/3 or 0.3 × 0.2.
+import unicode
+import ./answer { Positive, Value }
+
+// Some slips double the length of a number, and twice nine digits is the most that an Int holds.
+const largest = 999_999_999
+
+pub type Digits = Int where 0 <= it <= largest
+pub type Bottom = Int where 1 <= it <= largest
+pub type Places = Int where 0 <= it <= 8
+
+pub table Operation | sign: Str {
+  add               | "+"
+  subtract          | "−"
+  multiply          | "×"
+  divide            | "÷"
+}
+
+// A whole number or a decimal. 2.50 is 250 with 2 places.
+pub data Numeral { digits: Digits, places: Places }
+
+// A whole number beside a fraction has a bottom of 1.
+pub data Fraction { top: Digits, bottom: Bottom }
+
+pub type Operands = numerals(Numeral, Numeral) | fractions(Fraction, Fraction)
+
+pub type Question {
+  pub readonly operation: Operation,
+  pub readonly operands: Operands,
+  pub readonly right_value: Value,
+}
+  claim is_result(@right_value, @operation, @operands)
+
+// Why a question can't be worked.
+pub table Unworkable   | reason: Str {
+  not_a_sum            | "it isn't two whole numbers, decimals or fractions with a sign between them"
+  decimal_and_fraction | "it has both a decimal and a fraction"
+  too_long             | "it needs more than nine columns"
+  divides_by_zero      | "it divides by zero"
+  below_zero           | "its answer is below zero"
+}
+
+spec fn is_result(result_value: Value, operation: Operation, operands: Operands) -> Bool {
+  (left, right) = operands.values()
+  (a, b, c, d) = (left.top, left.bottom, right.top, right.bottom)
+  match operation {
+    :add => result_value.top * (b * d) == (a * d + c * b) * result_value.bottom
+    :subtract => result_value.top * (b * d) == (a * d - c * b) * result_value.bottom
+    :multiply => result_value.top * (b * d) == (a * c) * result_value.bottom
+    :divide => c != 0 and result_value.top * (b * c) == (a * d) * result_value.bottom
+  }
+}
+
+table scale(places: Places) -> Bottom {
+  0 => 1
+  1 => 10
+  2 => 100
+  3 => 1_000
+  4 => 10_000
+  5 => 100_000
+  6 => 1_000_000
+  7 => 10_000_000
+  8 => 100_000_000
+}
+
+fn Operands.values(self) -> (Fraction, Fraction) {
+  match self {
+    :numerals(left, right) => (left.as_fraction(), right.as_fraction())
+    :fractions(left, right) => (left, right)
+  }
+}
+
+fn Numeral.as_fraction(self) -> Fraction { Fraction { top: @digits, bottom: scale(@places) } }
+
+// The digits before the point, and those after it.
+pub fn Numeral.sides(self) -> (Digits, Digits) {
+  (@digits / scale(@places), @digits % scale(@places))
+}
+
+// Writes both numbers to the same number of places, and returns their digits and that number.
+pub fn line_up(left: Numeral, right: Numeral) -> (Int, Int, Places) {
+  places = max(left.places, right.places)
+  (left.digits * scale(places - left.places), right.digits * scale(places - right.places), places)
+}
+
+pub fn Question.new(operation: Operation, operands: Operands) -> Question {
+  claim if succeeds {
+    result.operation == operation and result.operands == operands
+  }
+
+  if operands is :numerals(left, right) {
+    (upper, lower, _) = line_up(left, right)
+    if max(upper, lower) > largest { fail Unworkable.too_long }
+  }
+
+  (Fraction { top: a, bottom: b }, Fraction { top: c, bottom: d }) = operands.values()
+  if operation is :divide and c == 0 { fail Unworkable.divides_by_zero }
+
+  right_value = match operation {
+    :add => Value { top: a * d + c * b, bottom: b * d }
+    :subtract => Value { top: a * d - c * b, bottom: b * d }
+    :multiply => Value { top: a * c, bottom: b * d }
+    :divide => Value { top: a * d, bottom: b * c }
+  }
+
+  if right_value.top < 0 { fail Unworkable.below_zero }
+  Question { operation, operands, right_value }
+}
+
+// The number that a remainder is counted against, if this is a division of whole numbers.
+pub fn Question.divisor(self) -> Positive? {
+  :numerals(left, right) = @operands else return none
+  if @operation is :divide and left.places == 0 and right.places == 0 {
+    return Positive.of(right.digits)
+  }
+
+  none
+}
+
+// A slash divides only between spaces, since otherwise it's part of a fraction.
+const signs: List<(Text, Operation)> = [
+  ("+", :add),
+  ("-", :subtract),
+  ("−", :subtract),
+  ("–", :subtract),
+  ("×", :multiply),
+  ("x", :multiply),
+  ("*", :multiply),
+  ("÷", :divide),
+  (" / ", :divide),
+]
+
+// Reads a question, which may end in "=" or "= ?".
+pub fn Question.read(text: Str) -> Question {
+  sum = unicode.trim(unicode.trim(text).trim_suffix("?")).trim_suffix("=").lower_ascii()
+  for (sign, operation) in signs {
+    if sum.cut_text(sign) is (left, some(right)) {
+      return Question(operation, read_operands(unicode.trim(left), unicode.trim(right)))
+    }
+  }
+
+  fail Unworkable.not_a_sum
+}
+
+fn read_operands(left: Str, right: Str) -> Operands {
+  if left.has('/') or right.has('/') {
+    return :fractions(read_fraction(left), read_fraction(right))
+  }
+
+  :numerals(read_numeral(left), read_numeral(right))
+}
+
+fn read_fraction(text: Str) -> Fraction {
+  if text.has('.') { fail Unworkable.decimal_and_fraction }
+  (top, bottom) = text.cut('/')
+  Fraction {
+    top: read_digits(top, ""),
+    bottom: Bottom.of(read_digits(bottom else "1", "")) else fail Unworkable.divides_by_zero,
+  }
+}
+
+fn read_numeral(text: Str) -> Numeral {
+  (before, after) = text.cut('.')
+  if after == "" { fail Unworkable.not_a_sum }
+  decimals = after else ""
+  Numeral {
+    digits: read_digits(before, decimals),
+    places: Places.of(decimals.size) else fail Unworkable.too_long,
+  }
+}
+
+fn read_digits(whole: Str, decimals: Str) -> Digits {
+  digits = (without_commas(whole) else fail Unworkable.not_a_sum) + decimals
+  if not is_digits(digits) { fail Unworkable.not_a_sum }
+  Digits.of(digits.parse_digits(10) else fail Unworkable.too_long) else fail Unworkable.too_long
+}
+
+// Returns the digits of a whole number such as 1250 or 1,250. A comma anywhere else, as in 1,5,
+// could mean several things, so that isn't a number.
+pub fn without_commas(text: Str) -> Text? {
+  groups = text.split(',').list()
+  if not groups.all(group => is_digits(group)) { return none }
+  if groups.size > 1 {
+    if groups[0].size > 3 or groups[0].starts_with("0") { return none }
+    if groups[1..].any(group => group.size != 3) { return none }
+  }
+
+  groups.join("")
+}
+
+fn is_digits(text: Str) -> Bool {
+  not text.is_empty() and text.bytes.all(byte => byte.is_digit())
+}
