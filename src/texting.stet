@@ -1,0 +1,75 @@
+// Finds the answer in a text message. A guess could pin a slip on a pupil who never made it, so a
+// message that could mean two things isn't read at all.
+import unicode
+import ./answer { Answer, Natural, Positive }
+import ./question { Question, without_commas }
+
+// What may come before the number, in English or Swahili. Each is dropped in this order.
+const lead_ins: List<Text> = ["the", "my", "answer", "ans", "jibu", "is", "ni", ":", "="]
+
+// A word comes before any that it begins with, or "rem" would be cut at its r.
+const remainder_words: List<Text> = ["remainder", "rem.", "rem", "r", "baki"]
+
+pub fn read_answer(message: Str, question: Question) -> Answer? {
+  lower = message.lower_ascii()
+  var text = unicode.trim(without_repeated_question(lower, question))
+  for word in lead_ins { text = unicode.trim(text.trim_prefix(word)) }
+  while text.ends_with(".") or text.ends_with("!") { text = unicode.trim(text[..text.size - 1]) }
+
+  if (text.strip_prefix("-") else text.strip_prefix("−")) is some(size) {
+    return negated(try read_number(unicode.trim(size)))
+  }
+
+  for word in remainder_words {
+    if text.cut_text(word) is (quotient, some(remainder)) {
+      return Answer.with_remainder(
+        try read_whole(quotient),
+        try read_whole(remainder),
+        question.divisor(),
+      )
+    }
+  }
+
+  read_number(text)
+}
+
+// "47+38=85" answers 47 + 38, but "47+30=77" answers something else.
+fn without_repeated_question(message: Str, question: Question) -> Str {
+  (before, some(after)) = message.cut('=') else return message
+  repeated = Question.read(before) catch _ { return message }
+  if repeated == question { after } else { message }
+}
+
+fn negated(number: Answer) -> Answer? {
+  value = try number.value
+  Answer { text: "-{number.text}", value: answer.Value { ..value, top: -value.top } }
+}
+
+fn read_number(text: Str) -> Answer? {
+  if text.cut('/') is (before, some(bottom)) {
+    return read_fraction(before, try read_whole(bottom))
+  }
+
+  if text.cut('.') is (before, some(after)) { return read_decimal(before, after) }
+  Answer.whole(try read_whole(text))
+}
+
+fn read_fraction(before_slash: Str, bottom: Natural) -> Answer? {
+  match before_slash.words().list() {
+    [top] => Answer.fraction(try read_whole(top), bottom)
+    [whole, top] =>
+      Answer.mixed(try read_whole(whole), try read_whole(top), try Positive.of(bottom))
+    else => none
+  }
+}
+
+// The most places whose power of ten fits in an Int.
+const max_places = 18
+
+fn read_decimal(before: Str, after: Str) -> Answer? {
+  if after.is_empty() or after.size > max_places { return none }
+  whole = if before.is_empty() { "" } else { try without_commas(before) }
+  Answer.decimal(try (whole + after).parse_digits(10), after.size)
+}
+
+fn read_whole(text: Str) -> Natural? { (try without_commas(unicode.trim(text))).parse_digits(10) }
