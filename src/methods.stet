@@ -1,0 +1,14 @@
+// Works a question with a slip, by the written method for its kind of numbers.
+import ./methods/addition
+import ./question { Question }
+import ./slip { Slip }
+import ./working { Working }
+
+// Returns none if the slip can't be made on this kind of question. If it can, but these numbers
+// give it no chance, as when there's nothing to carry, the working is a correct one.
+pub fn carry_out(slip: Slip, question: Question) -> Working? {
+  match (question.operands, question.operation) {
+    (:numerals(left, right), :add) => addition.mistaken(slip, left, right)
+    else => none
+  }
+}

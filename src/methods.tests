@@ -1,0 +1,34 @@
+// The expected answers were worked by hand.
+
+fn answer_under(slip: Slip, asked: Str) -> Text? {
+  carry_out(slip, Question.read(asked))?.answer.text
+}
+
+// The steps, with a ! before each mistake.
+fn lines(working: Working) -> List<Text> {
+  working.steps.map(step => if step.is_mistake { "! {step.text}" } else { step.text })
+}
+
+fn steps_under(slip: Slip, asked: Str) -> List<Text> {
+  lines(carry_out(slip, Question.read(asked)) else panic("the slip doesn't apply"))
+}
+
+test "slips in addition" {
+  expect answer_under(:forgets_carry, "47 + 38") == "75"
+  expect answer_under(:forgets_carry, "75 + 48") == "113"
+  expect answer_under(:forgets_carry, "0.7 + 0.5") == "0.2"
+  expect answer_under(:writes_whole_total, "47 + 38") == "715"
+  expect answer_under(:writes_whole_total, "999999999 + 999999999") == "18".repeat(9)
+  expect answer_under(:carries_wrong_digit, "47 + 38") == "121"
+  expect answer_under(:lines_up_on_left, "345 + 27") == "615"
+  expect answer_under(each(:lines_up_on_left, :writes_whole_total), "3.5 + 2.75") is none
+}
+
+test "a slip that gets no chance changes nothing" {
+  expect answer_under(each(:forgets_carry, :lines_up_on_left), "41 + 38") == "79"
+}
+
+test "a forgotten carry is marked where it happens" {
+  expect steps_under(:forgets_carry, "47 + 38")
+    == ["Line up the ones: 47 + 38", "! Ones: 7 + 8 = 15, write 5, no carry", "Tens: 4 + 3 = 7"]
+}

@@ -1,0 +1,54 @@
+// Adding in columns, from the right.
+import /src/answer { Answer, Natural }
+import /src/question { Numeral }
+import /src/slip { Slip }
+import /src/working { Step, Working, mistake, step }
+import ./columns { Layout, digit }
+
+pub fn correct(left: Numeral, right: Numeral) -> Working {
+  add_columns(columns.set_out(left, :add, right), none)
+}
+
+pub fn mistaken(slip: Slip, left: Numeral, right: Numeral) -> Working? {
+  layout = try columns.set_out_with(slip, left, :add, right)
+  match slip {
+    :forgets_carry | :carries_wrong_digit | :lines_up_on_left => add_columns(layout, slip)
+    :writes_whole_total if layout.places == 0 => add_columns(layout, slip)
+    else => none
+  }
+}
+
+fn add_columns(layout: Layout, slip: Slip?) -> Working {
+  var steps: List<Step> = [layout.step], written = List<Natural>(), carry = 0
+  for column in 0..layout.width() {
+    (upper, lower) = (digit(layout.upper, column), digit(layout.lower, column))
+    total = upper + lower + carry
+    carried = if carry > 0 { " + {carry}" } else { "" }
+    sum = "{layout.name(column)}: {upper} + {lower}{carried} = {total}"
+
+    // The last column has nowhere to carry to, so its total is written in full.
+    (writes, carries, said) = if total < 10 or column == layout.width() - 1 {
+      (total, 0, step(sum))
+    } else {
+      split_total(total, sum, slip)
+    }
+
+    written.push(writes)
+    carry = carries
+    steps.push(said)
+  }
+
+  Working { steps, answer: Answer.decimal(columns.written_leftward(written), layout.places) }
+}
+
+// Returns what's written and what's carried for a total of two digits, and the step that says so.
+fn split_total(total: Natural, sum: Str, slip: Slip?) -> (Natural, Natural, Step) {
+  (tens, ones) = (total / 10, total % 10)
+  match slip {
+    some(:forgets_carry) => (ones, 0, mistake("{sum}, write {ones}, no carry"))
+    some(:writes_whole_total) => (total, 0, mistake("{sum}, write all of it"))
+    some(:carries_wrong_digit) if tens != ones =>
+      (tens, ones, mistake("{sum}, write {tens}, carry {ones}"))
+    else => (ones, tens, step("{sum}, write {ones}, carry {tens}"))
+  }
+}

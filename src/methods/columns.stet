@@ -1,0 +1,71 @@
+// Setting numbers out in columns, for the written methods.
+import /src/answer { Answer, Natural }
+import /src/question { Numeral, Operation, Places, line_up }
+import /src/slip { Slip }
+import /src/working { Step, mistake, step }
+
+// Two numbers, one above the other, without their points. `step` says how they were lined up.
+pub data Layout { upper: Natural, lower: Natural, places: Places, step: Step }
+
+pub fn set_out(left: Numeral, operation: Operation, right: Numeral) -> Layout {
+  (upper, lower, places) = line_up(left, right)
+  sum = sum_text(upper, operation, lower, places)
+  Layout {
+    upper,
+    lower,
+    places,
+    step: step("Line up the {if places > 0 { "points" } else { "ones" }}: {sum}"),
+  }
+}
+
+// Returns the layout under this slip, which is the usual one unless the slip is about lining up.
+// Returns none if the slip can't be made with these numbers.
+pub fn set_out_with(slip: Slip, left: Numeral, operation: Operation, right: Numeral) -> Layout? {
+  usual = set_out(left, operation, right)
+  if slip is not :lines_up_on_left { return usual }
+  if usual.places > 0 { return none }
+
+  width = max(length(left.digits), length(right.digits))
+  upper = left.digits * 10.pow(width - length(left.digits))
+  lower = right.digits * 10.pow(width - length(right.digits))
+  if (upper, lower) == (usual.upper, usual.lower) { return usual }
+  Layout {
+    upper,
+    lower,
+    places: 0,
+    step: mistake("Line up on the left: {sum_text(upper, operation, lower, 0)}"),
+  }
+}
+
+fn sum_text(upper: Natural, operation: Operation, lower: Natural, places: Places) -> Text {
+  "{Answer.decimal(upper, places).text} {operation.sign} {Answer.decimal(lower, places).text}"
+}
+
+// The number of columns. There's always one for the ones, even in 0.7 + 0.5.
+pub fn Layout.width(self) -> Size { max(length(max(@upper, @lower)), @places + 1) }
+
+// Columns are counted from the right.
+pub fn Layout.name(self, column: Size) -> Str {
+  if column < @places { decimal_names[@places - column - 1] } else { whole_names[column - @places] }
+}
+
+pub fn digit(number: Natural, column: Size) -> Natural { number / 10.pow(column) % 10 }
+
+pub fn length(number: Natural) -> Size { "{number}".size }
+
+// The number that's made by writing these one after another, from right to left.
+pub fn written_leftward(parts: [Natural]) -> Natural {
+  var number = 0
+  for part in reverse parts { number = number * 10.pow(length(part)) + part }
+  number
+}
+
+const whole_names: List<Text> = [
+  "Ones", "Tens", "Hundreds", "Thousands", "Ten thousands", "Hundred thousands", "Millions",
+  "Ten millions", "Hundred millions",
+]
+
+const decimal_names: List<Text> = [
+  "Tenths", "Hundredths", "Thousandths", "4th place", "5th place", "6th place", "7th place",
+  "8th place",
+]
