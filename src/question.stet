@@ -1,6 +1,6 @@
 // A question from the bank: two numbers and a sign, such as 47 + 38, 1/2 + 1/3 or 0.3 × 0.2.
 import unicode
-import ./answer { Positive, Value }
+import ./answer { Answer, Positive, Value }
 
 // Some slips double the length of a number, and twice nine digits is the most that an Int holds.
 const largest = 999_999_999
@@ -105,6 +105,10 @@ pub fn Question.new(operation: Operation, operands: Operands) -> Question {
 
   if right_value.top < 0 { fail Unworkable.below_zero }
   Question { operation, operands, right_value }
+}
+
+pub fn Question.is_answered_by(self, answer: Answer) -> Bool {
+  answer.value is some(value) and value.equals(@right_value)
 }
 
 // The number that a remainder is counted against, if this is a division of whole numbers.

@@ -1,0 +1,42 @@
+// Which slips explain an answer.
+import ./answer { Answer, is_same, is_same_value }
+import ./methods { carry_out }
+import ./question { Question }
+import ./slip { Slip }
+
+pub type Diagnosis {
+  pub readonly question: Question,
+  pub readonly answer: Answer,
+  pub readonly is_right: Bool,
+  pub readonly slips: List<Slip>,
+}
+  claim @is_right == (@answer.value is some(value) and is_same_value(value, @question.right_value))
+
+  // A slip is offered only if carrying it out gives exactly the pupil's answer.
+  claim every slip in @slips {
+    carry_out(slip, @question) is some(working) and is_same(working.answer, @answer)
+  }
+
+  // Every slip that fits a wrong answer is offered.
+  claim every slip: Slip {
+    if not @is_right
+        and carry_out(slip, @question) is some(working)
+        and is_same(working.answer, @answer) {
+      @slips.has(slip)
+    }
+  }
+
+  // A right answer is never blamed on a slip, even one that happens to give it.
+  claim if @is_right { @slips.is_empty() }
+
+pub fn diagnose(question: Question, answer: Answer) -> Diagnosis {
+  claim result.question == question and result.answer == answer
+
+  is_right = question.is_answered_by(answer)
+  slips = Slip.all.filter(slip => not is_right and fits(slip, question, answer))
+  Diagnosis { question, answer, is_right, slips }
+}
+
+fn fits(slip: Slip, question: Question, answer: Answer) -> Bool {
+  carry_out(slip, question) is some(working) and working.answer.equals(answer)
+}

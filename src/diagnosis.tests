@@ -1,0 +1,21 @@
+import ./texting { read_answer }
+
+fn diagnosed(asked: Str, message: Str) -> Diagnosis {
+  question = Question.read(asked)
+  diagnose(question, read_answer(message, question) else panic("it's not an answer"))
+}
+
+test "a wrong answer gets the slip that gives it" {
+  expect diagnosed("47 + 38", "75").slips == [:forgets_carry]
+}
+
+test "an answer that's only near a slip's stays unexplained" {
+  diagnosis =
+    diagnosed("47 + 38", each("74", "76", "750", "7.5", "-75", "75.001", "75 r 1", "75/0"))
+  expect diagnosis.slips.is_empty() and not diagnosis.is_right
+}
+
+test "a right answer gets no slip, though forgetting the carry would give it too" {
+  diagnosis = diagnosed("41 + 38", each("79", "79.0", "158/2"))
+  expect diagnosis.is_right and diagnosis.slips.is_empty()
+}
