@@ -19,3 +19,9 @@ test "a right answer gets no slip, though forgetting the carry would give it too
   diagnosis = diagnosed("41 + 38", each("79", "79.0", "158/2"))
   expect diagnosis.is_right and diagnosis.slips.is_empty()
 }
+
+test "when several slips fit, all are offered" {
+  expect diagnosed("50 - 38", "28").slips == [:smaller_from_larger, :zero_minus_digit]
+  expect diagnosed("50 - 35", "25").slips
+    == [:smaller_from_larger, :zero_minus_digit, :borrows_for_free]
+}

@@ -1,5 +1,6 @@
 // Works a question with a slip, by the written method for its kind of numbers.
 import ./methods/addition
+import ./methods/subtraction
 import ./question { Question }
 import ./slip { Slip }
 import ./working { Working }
@@ -9,6 +10,7 @@ import ./working { Working }
 pub fn carry_out(slip: Slip, question: Question) -> Working? {
   match (question.operands, question.operation) {
     (:numerals(left, right), :add) => addition.mistaken(slip, left, right)
+    (:numerals(left, right), :subtract) => subtraction.mistaken(slip, left, right)
     else => none
   }
 }

@@ -32,3 +32,28 @@ test "a forgotten carry is marked where it happens" {
   expect steps_under(:forgets_carry, "47 + 38")
     == ["Line up the ones: 47 + 38", "! Ones: 7 + 8 = 15, write 5, no carry", "Tens: 4 + 3 = 7"]
 }
+
+test "slips in subtraction" {
+  expect answer_under(:smaller_from_larger, "52 - 38") == "26"
+  expect answer_under(:smaller_from_larger, "5 - 1.25") == "4.25"
+  expect answer_under(:zero_if_too_small, "52 - 38") == "20"
+  expect answer_under(:zero_minus_digit, "620 - 158") == "478"
+  expect answer_under(:zero_minus_digit, "52 - 38") == "14"
+  expect answer_under(:borrows_for_free, "503 - 127") == "486"
+  expect answer_under(:borrows_past_zero, "503 - 127") == "286"
+  expect answer_under(:borrows_from_zero, "503 - 127") == "476"
+  expect answer_under(:lines_up_on_left, "345 - 27") == "75"
+}
+
+test "a slip that leaves the pupil stuck gives no answer" {
+  expect answer_under(:borrows_past_zero, "100 - 11") is none
+  expect answer_under(:lines_up_on_left, "345 - 87") is none
+}
+
+test "a borrow says which digits change" {
+  expect steps_under(:borrows_past_zero, "503 - 127")[1..] == [
+    "! Ones: 13 − 7 = 6, the 50 becomes 40",
+    "Tens: 10 − 2 = 8, the 4 becomes 3",
+    "Hundreds: 3 − 1 = 2",
+  ]
+}
