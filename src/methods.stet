@@ -1,5 +1,6 @@
 // Works a question with a slip, by the written method for its kind of numbers.
 import ./methods/addition
+import ./methods/multiplication
 import ./methods/subtraction
 import ./question { Question }
 import ./slip { Slip }
@@ -11,6 +12,7 @@ pub fn carry_out(slip: Slip, question: Question) -> Working? {
   match (question.operands, question.operation) {
     (:numerals(left, right), :add) => addition.mistaken(slip, left, right)
     (:numerals(left, right), :subtract) => subtraction.mistaken(slip, left, right)
+    (:numerals(left, right), :multiply) => multiplication.mistaken(slip, left, right)
     else => none
   }
 }

@@ -57,3 +57,27 @@ test "a borrow says which digits change" {
     "Hundreds: 3 − 1 = 2",
   ]
 }
+
+test "slips in multiplication" {
+  expect answer_under(:product_forgets_carry, each("47 × 6", "6 × 47")) == "242"
+  expect answer_under(:adds_carry_first, "47 × 6") == "482"
+  expect answer_under(:writes_whole_products, "47 × 6") == "2442"
+  expect answer_under(:leaves_out_row_zeros, "23 × 14") == "115"
+  expect answer_under(:leaves_out_row_zeros, "47 × 20") == "94"
+  expect answer_under(:multiplies_by_columns, "23 × 14") == "32"
+  expect answer_under(:multiplies_by_columns, "123 × 14") is none
+  expect answer_under(:keeps_decimal_places, "0.3 × 0.2") == "0.6"
+  expect answer_under(:keeps_decimal_places, "0.3 × 2") is none
+}
+
+test "long multiplication shows each row" {
+  expect steps_under(:leaves_out_row_zeros, "23 × 14") == [
+    "3 × 4 = 12, write 2, carry 1",
+    "2 × 4 + 1 = 9",
+    "The row for 4 is 92",
+    "3 × 1 = 3",
+    "2 × 1 = 2",
+    "! The row for 10 is 23, with no 0 put on",
+    "Add the rows: 92 + 23 = 115",
+  ]
+}
