@@ -1,5 +1,6 @@
 // Works a question with a slip, by the written method for its kind of numbers.
 import ./methods/addition
+import ./methods/division
 import ./methods/multiplication
 import ./methods/subtraction
 import ./question { Question }
@@ -13,6 +14,7 @@ pub fn carry_out(slip: Slip, question: Question) -> Working? {
     (:numerals(left, right), :add) => addition.mistaken(slip, left, right)
     (:numerals(left, right), :subtract) => subtraction.mistaken(slip, left, right)
     (:numerals(left, right), :multiply) => multiplication.mistaken(slip, left, right)
+    (:numerals(left, _), :divide) => division.mistaken(slip, left.digits, try question.divisor())
     else => none
   }
 }

@@ -81,3 +81,19 @@ test "long multiplication shows each row" {
     "Add the rows: 92 + 23 = 115",
   ]
 }
+
+test "slips in division" {
+  expect answer_under(:skips_quotient_zero, "612 ÷ 3") == "24"
+  expect answer_under(:skips_quotient_zero, "841 ÷ 4") == "21 r 1"
+  expect answer_under(:skips_quotient_zero, "3 ÷ 4") == "0 r 3"
+  expect answer_under(:never_carries_remainder, "72 ÷ 3") == "20"
+  expect answer_under(:never_carries_remainder, "138 ÷ 4") == "32"
+  expect answer_under(:drops_remainder, "138 ÷ 4") == "34"
+  expect answer_under(:remainder_as_decimal, "17 ÷ 5") == "3.2"
+  expect answer_under(:remainder_as_decimal, "87 ÷ 25") == "3.12"
+}
+
+test "a missed zero still passes its remainder on" {
+  expect steps_under(:skips_quotient_zero, "612 ÷ 3")
+    == ["6 ÷ 3 = 2, write 2", "! 1 ÷ 3 = 0 r 1, write nothing", "12 ÷ 3 = 4, write 4"]
+}
