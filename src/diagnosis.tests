@@ -25,3 +25,12 @@ test "when several slips fit, all are offered" {
   expect diagnosed("50 - 35", "25").slips
     == [:smaller_from_larger, :zero_minus_digit, :borrows_for_free]
 }
+
+test "a slip still fits when the pupil has simplified its answer" {
+  expect diagnosed("1/4 + 1/4", each("2/8", "1/4", "0.25")).slips == [:adds_bottoms]
+}
+
+test "a fraction over zero is explained only as it was written" {
+  expect diagnosed("3/5 - 1/5", "2/0").slips == [:subtracts_bottoms]
+  expect diagnosed("3/5 - 1/5", "4/0").slips.is_empty()
+}

@@ -1,6 +1,7 @@
 // Works a question with a slip, by the written method for its kind of numbers.
 import ./methods/addition
 import ./methods/division
+import ./methods/fractions
 import ./methods/multiplication
 import ./methods/subtraction
 import ./question { Question }
@@ -15,6 +16,6 @@ pub fn carry_out(slip: Slip, question: Question) -> Working? {
     (:numerals(left, right), :subtract) => subtraction.mistaken(slip, left, right)
     (:numerals(left, right), :multiply) => multiplication.mistaken(slip, left, right)
     (:numerals(left, _), :divide) => division.mistaken(slip, left.digits, try question.divisor())
-    else => none
+    (:fractions(left, right), operation) => fractions.mistaken(slip, left, operation, right)
   }
 }

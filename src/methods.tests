@@ -97,3 +97,26 @@ test "a missed zero still passes its remainder on" {
   expect steps_under(:skips_quotient_zero, "612 ÷ 3")
     == ["6 ÷ 3 = 2, write 2", "! 1 ÷ 3 = 0 r 1, write nothing", "12 ÷ 3 = 4, write 4"]
 }
+
+test "slips in adding and subtracting fractions" {
+  expect answer_under(:adds_bottoms, "1/2 + 1/3") == "2/5"
+  expect answer_under(:adds_bottoms, "1/2 - 1/3") is none
+  expect answer_under(:subtracts_bottoms, "5/6 - 1/4") == "4/2"
+  expect answer_under(:subtracts_bottoms, "1/2 - 2/5") == "1/3"
+  expect answer_under(:subtracts_bottoms, "3/5 - 1/5") == "2/0"
+  expect answer_under(:keeps_old_tops, "1/4 + 1/6") == "2/12"
+  expect answer_under(:keeps_larger_bottom, "1/4 + 1/6") == "2/6"
+  expect answer_under(:multiplies_bottoms_only, "1/4 + 1/6") == "2/24"
+  expect steps_under(:adds_bottoms, "1/2 + 1/3") == ["! Bottoms: 2 + 3 = 5", "Tops: 1 + 1 = 2"]
+}
+
+test "slips in multiplying and dividing fractions" {
+  expect answer_under(:keeps_shared_bottom, "2/5 × 3/5") == "6/5"
+  expect answer_under(:keeps_shared_bottom, "2/5 × 3/7") is none
+  expect answer_under(:cross_multiplies, "2/5 × 3/7") == "14/15"
+  expect answer_under(:scales_top_and_bottom, each("3 × 2/5", "2/5 × 3")) == "6/15"
+  expect answer_under(:forgets_to_flip, "2/5 ÷ 3/7") == "6/35"
+  expect answer_under(:flips_first, "2/5 ÷ 3/7") == "15/14"
+  expect answer_under(:flips_both, "2/5 ÷ 3/7") == "35/6"
+  expect answer_under(each(:flips_first, :flips_both), "0/5 ÷ 3/7") is none
+}

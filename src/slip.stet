@@ -21,6 +21,17 @@ pub table Slip            | title: Str {
   never_carries_remainder | "Divides each digit by itself"
   drops_remainder         | "Leaves out the remainder"
   remainder_as_decimal    | "Writes the remainder as a decimal"
+  adds_bottoms            | "Adds the bottoms of fractions"
+  subtracts_bottoms       | "Subtracts the bottoms of fractions"
+  keeps_old_tops          | "Changes the bottoms but not the tops"
+  keeps_larger_bottom     | "Keeps the larger bottom"
+  multiplies_bottoms_only | "Multiplies the bottoms only"
+  keeps_shared_bottom     | "Keeps the bottom when multiplying"
+  cross_multiplies        | "Multiplies fractions crosswise"
+  scales_top_and_bottom   | "Multiplies top and bottom by the whole"
+  forgets_to_flip         | "Forgets to flip when dividing"
+  flips_first             | "Flips the first fraction"
+  flips_both              | "Flips both fractions"
 }
 
 pub table description(slip: Slip) -> Str {
@@ -44,4 +55,15 @@ pub table description(slip: Slip) -> Str {
   :never_carries_remainder => "Throws away what's left over from each digit, and doesn't carry it."
   :drops_remainder         => "Divides properly, but gives only the whole part."
   :remainder_as_decimal    => "Puts the remainder straight after a point, so that 3 r 2 becomes 3.2."
+  :adds_bottoms            => "Adds the tops, and adds the bottoms too."
+  :subtracts_bottoms       => "Takes the smaller top from the larger, and does the same with the bottoms."
+  :keeps_old_tops          => "Finds the lowest common bottom, but doesn't scale the tops to match."
+  :keeps_larger_bottom     => "Uses the tops as they stand, over the larger of the two bottoms."
+  :multiplies_bottoms_only => "Uses the tops as they stand, over the product of the bottoms."
+  :keeps_shared_bottom     => "Multiplies the tops, but keeps a shared bottom, as if adding."
+  :cross_multiplies        => "Multiplies each top by the other fraction's bottom."
+  :scales_top_and_bottom   => "Multiplies both parts of a fraction by a whole number."
+  :forgets_to_flip         => "Turns ÷ into ×, but leaves the second fraction as it was."
+  :flips_first             => "Turns the wrong fraction upside down, and multiplies."
+  :flips_both              => "Turns both fractions upside down, and multiplies."
 }

@@ -1,0 +1,157 @@
+// The four operations on fractions. Only the correct working goes on to simplify its answer.
+import /src/answer { Answer, Natural, Positive }
+import /src/question { Bottom, Fraction, Operation }
+import /src/slip { Slip }
+import /src/working { Step, Working, mistake, step }
+
+pub fn correct(left: Fraction, operation: Operation, right: Fraction) -> Working {
+  simplified(match operation {
+    :add | :subtract => over_common_bottom(left, operation, right)
+    :multiply => multiply_across(left, right)
+    :divide => {
+      turned = flipped(right) else panic("a question never divides by zero")
+      multiply_across(left, turned).after(step("Flip the second: {product_text(left, turned)}"))
+    }
+  })
+}
+
+pub fn mistaken(slip: Slip, left: Fraction, operation: Operation, right: Fraction) -> Working? {
+  match operation {
+    :add | :subtract => mistaken_sum(slip, left, operation, right)
+    :multiply => mistaken_product(slip, left, right)
+    :divide => mistaken_quotient(slip, left, right)
+  }
+}
+
+fn over_common_bottom(left: Fraction, operation: Operation, right: Fraction) -> Working {
+  bottom = common_bottom(left, right)
+  (first, second) = (left.top * (bottom / left.bottom), right.top * (bottom / right.bottom))
+  var steps: List<Step> = [step("The common bottom is {bottom}")]
+  if left.bottom != right.bottom {
+    steps.push(step("{text(left)} = {first}/{bottom} and {text(right)} = {second}/{bottom}"))
+  }
+
+  (top, sum) = combine(first, operation, second)
+  steps.push(step("Tops: {sum}"))
+  Working { steps, answer: Answer.fraction(top, bottom) }
+}
+
+// Each of these slips finds a bottom in its own way, and then uses the tops as they stand.
+fn mistaken_sum(slip: Slip, left: Fraction, operation: Operation, right: Fraction) -> Working? {
+  (first, second) = (left.bottom, right.bottom)
+  (bottom, lead_up): (Natural, List<Step>) = match (slip, operation) {
+    (:adds_bottoms, :add) | (:subtracts_bottoms, :subtract) => {
+      (combined, sum) = combine(first, operation, second)
+      (combined, [mistake("Bottoms: {sum}")])
+    }
+    (:multiplies_bottoms_only, _) =>
+      (first * second, [mistake("Bottoms: {first} × {second} = {first * second}")])
+    (:keeps_larger_bottom, _) if first != second =>
+      (max(first, second), [mistake("Keep the larger bottom, {max(first, second)}")])
+    (:keeps_old_tops, _) if first != second => {
+      common = common_bottom(left, right)
+      (
+        common,
+        [
+          step("The common bottom is {common}"),
+          mistake("Leave the tops as {left.top} and {right.top}"),
+        ],
+      )
+    }
+    else => return none
+  }
+
+  (top, tops) = combine(left.top, operation, right.top)
+  Working { steps: lead_up + [step("Tops: {tops}")], answer: Answer.fraction(top, bottom) }
+}
+
+// Pupils at this stage know no negative numbers, so they take the smaller from the larger.
+fn combine(first: Natural, operation: Operation, second: Natural) -> (Natural, Text) {
+  if operation is :add {
+    return (first + second, "{first} + {second} = {first + second}")
+  }
+
+  (larger, smaller) = (max(first, second), min(first, second))
+  (larger - smaller, "{larger} − {smaller} = {larger - smaller}")
+}
+
+fn common_bottom(left: Fraction, right: Fraction) -> Positive {
+  left.bottom / left.bottom.gcd(right.bottom) * right.bottom
+}
+
+fn multiply_across(left: Fraction, right: Fraction) -> Working {
+  (top, bottom) = (left.top * right.top, left.bottom * right.bottom)
+  Working {
+    steps: [
+      step("Tops: {left.top} × {right.top} = {top}"),
+      step("Bottoms: {left.bottom} × {right.bottom} = {bottom}"),
+    ],
+    answer: Answer.fraction(top, bottom),
+  }
+}
+
+fn mistaken_product(slip: Slip, left: Fraction, right: Fraction) -> Working? {
+  match slip {
+    :keeps_shared_bottom if left.bottom == right.bottom => {
+      top = left.top * right.top
+      Working {
+        steps: [
+          step("Tops: {left.top} × {right.top} = {top}"),
+          mistake("Keep the bottom, {left.bottom}"),
+        ],
+        answer: Answer.fraction(top, left.bottom),
+      }
+    }
+    :cross_multiplies => multiply_as("Multiply crosswise", left, try flipped(right))
+    :scales_top_and_bottom if left.bottom == 1 =>
+      multiply_as("Use it above and below", try over_itself(left), right)
+    :scales_top_and_bottom if right.bottom == 1 =>
+      multiply_as("Use it above and below", left, try over_itself(right))
+    else => none
+  }
+}
+
+fn mistaken_quotient(slip: Slip, left: Fraction, right: Fraction) -> Working? {
+  match slip {
+    :forgets_to_flip => multiply_as("Flip nothing", left, right)
+    :flips_first => multiply_as("Flip the first", try flipped(left), right)
+    :flips_both => multiply_as("Flip both", try flipped(left), try flipped(right))
+    else => none
+  }
+}
+
+// The working of a slip that comes down to multiplying the wrong two fractions.
+fn multiply_as(wrong_move: Str, left: Fraction, right: Fraction) -> Working {
+  multiply_across(left, right).after(mistake("{wrong_move}: {product_text(left, right)}"))
+}
+
+fn flipped(fraction: Fraction) -> Fraction? {
+  Fraction { top: fraction.bottom, bottom: try Bottom.of(fraction.top) }
+}
+
+fn over_itself(whole: Fraction) -> Fraction? {
+  Fraction { ..whole, bottom: try Bottom.of(whole.top) }
+}
+
+fn simplified(take working: Working) -> Working {
+  value = working.answer.value else panic("the correct method never gives a bottom of 0")
+  simplest = lowest_terms(value.top, value.bottom)
+  if simplest != working.answer {
+    working.steps.push(step("Simplify: {working.answer.text} = {simplest.text}"))
+    working.answer = simplest
+  }
+
+  working
+}
+
+pub fn lowest_terms(top: Natural, bottom: Positive) -> Answer {
+  if top % bottom == 0 { return Answer.whole(top / bottom) }
+  factor = top.gcd(bottom)
+  if top < bottom { return Answer.fraction(top / factor, bottom / factor) }
+  Answer.mixed(top / bottom, top % bottom / factor, bottom / factor)
+    else panic("it's at most the top")
+}
+
+fn text(fraction: Fraction) -> Text { "{fraction.top}/{fraction.bottom}" }
+
+fn product_text(left: Fraction, right: Fraction) -> Text { "{text(left)} × {text(right)}" }
