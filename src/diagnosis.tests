@@ -34,3 +34,5 @@ test "a fraction over zero is explained only as it was written" {
   expect diagnosed("3/5 - 1/5", "2/0").slips == [:subtracts_bottoms]
   expect diagnosed("3/5 - 1/5", "4/0").slips.is_empty()
 }
+
+expect diagnosed("0.3 × 0.2", "0.6").slips == [:keeps_decimal_places, :splits_at_point]

@@ -120,3 +120,16 @@ test "slips in multiplying and dividing fractions" {
   expect answer_under(:flips_both, "2/5 ÷ 3/7") == "35/6"
   expect answer_under(each(:flips_first, :flips_both), "0/5 ÷ 3/7") is none
 }
+
+test "slips with a decimal point" {
+  expect answer_under(:ignores_point, "2.5 + 1.25") == "1.50"
+  expect answer_under(:ignores_point, "4.75 - 2") == "4.73"
+  expect answer_under(:ignores_point, "4.5 ÷ 2") == "22.5"
+  expect answer_under(:ignores_point, each("25 + 125", "5 - 1.25")) is none
+  expect answer_under(:splits_at_point, "2.7 + 1.5") == "3.12"
+  expect answer_under(:splits_at_point, "2.5 + 1.25") == "3.30"
+  expect answer_under(:splits_at_point, "2.05 + 1.03") == "3.08"
+  expect answer_under(:splits_at_point, "4.75 - 1.5") == "3.70"
+  expect answer_under(:splits_at_point, "2.3 × 1.2") == "2.6"
+  expect answer_under(:splits_at_point, "4.2 - 1.5") is none
+}

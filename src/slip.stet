@@ -32,6 +32,8 @@ pub table Slip            | title: Str {
   forgets_to_flip         | "Forgets to flip when dividing"
   flips_first             | "Flips the first fraction"
   flips_both              | "Flips both fractions"
+  ignores_point           | "Ignores the decimal point"
+  splits_at_point         | "Works each side of the point apart"
 }
 
 pub table description(slip: Slip) -> Str {
@@ -66,4 +68,6 @@ pub table description(slip: Slip) -> Str {
   :forgets_to_flip         => "Turns ÷ into ×, but leaves the second fraction as it was."
   :flips_first             => "Turns the wrong fraction upside down, and multiplies."
   :flips_both              => "Turns both fractions upside down, and multiplies."
+  :ignores_point           => "Works with the digits as whole numbers, whatever places they have."
+  :splits_at_point         => "Treats a decimal as two whole numbers, so that 2.7 + 1.5 is 3.12."
 }

@@ -12,7 +12,8 @@ pub fn correct(left: Numeral, right: Numeral) -> Working {
 pub fn mistaken(slip: Slip, left: Numeral, right: Numeral) -> Working? {
   layout = try columns.set_out_with(slip, left, :add, right)
   match slip {
-    :forgets_carry | :carries_wrong_digit | :lines_up_on_left => add_columns(layout, slip)
+    :forgets_carry | :carries_wrong_digit | :lines_up_on_left | :ignores_point =>
+      add_columns(layout, slip)
     :writes_whole_total if layout.places == 0 => add_columns(layout, slip)
     else => none
   }

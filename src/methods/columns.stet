@@ -22,20 +22,22 @@ pub fn set_out(left: Numeral, operation: Operation, right: Numeral) -> Layout {
 // Returns none if the slip can't be made with these numbers.
 pub fn set_out_with(slip: Slip, left: Numeral, operation: Operation, right: Numeral) -> Layout? {
   usual = set_out(left, operation, right)
-  if slip is not :lines_up_on_left { return usual }
-  if usual.places > 0 { return none }
-
-  width = max(length(left.digits), length(right.digits))
-  upper = left.digits * 10.pow(width - length(left.digits))
-  lower = right.digits * 10.pow(width - length(right.digits))
-  if (upper, lower) == (usual.upper, usual.lower) { return usual }
-  Layout {
-    upper,
-    lower,
-    places: 0,
-    step: mistake("Line up on the left: {sum_text(upper, operation, lower, 0)}"),
+  (upper, lower, edge) = match slip {
+    :lines_up_on_left if usual.places == 0 => {
+      width = max(length(left.digits), length(right.digits))
+      (padded(left.digits, width), padded(right.digits, width), "left")
+    }
+    :ignores_point if usual.places > 0 => (left.digits, right.digits, "right")
+    :lines_up_on_left | :ignores_point => return none
+    else => return usual
   }
+
+  if (upper, lower) == (usual.upper, usual.lower) { return usual }
+  sum = sum_text(upper, operation, lower, usual.places)
+  Layout { upper, lower, places: usual.places, step: mistake("Line up on the {edge}: {sum}") }
 }
+
+fn padded(number: Natural, width: Size) -> Natural { number * 10.pow(width - length(number)) }
 
 fn sum_text(upper: Natural, operation: Operation, lower: Natural, places: Places) -> Text {
   "{Answer.decimal(upper, places).text} {operation.sign} {Answer.decimal(lower, places).text}"

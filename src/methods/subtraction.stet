@@ -13,7 +13,7 @@ pub fn correct(left: Numeral, right: Numeral) -> Working {
 pub fn mistaken(slip: Slip, left: Numeral, right: Numeral) -> Working? {
   match slip {
     :smaller_from_larger | :zero_if_too_small | :zero_minus_digit | :borrows_for_free
-        | :borrows_past_zero | :borrows_from_zero | :lines_up_on_left => {
+        | :borrows_past_zero | :borrows_from_zero | :lines_up_on_left | :ignores_point => {
       subtract_columns(try columns.set_out_with(slip, left, :subtract, right), slip)
     }
     else => none

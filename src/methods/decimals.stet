@@ -1,0 +1,60 @@
+// What's particular to decimals: dividing them, and treating the two sides of a point as two sums.
+import /src/answer { Answer, Natural, Positive }
+import /src/question { Numeral, Operation, line_up }
+import /src/slip { Slip }
+import /src/working { Working, mistake, step }
+import ./columns { length }
+import ./fractions
+
+pub fn correct_quotient(left: Numeral, right: Numeral) -> Working {
+  (dividend, divisor, places) = line_up(left, right)
+  move = "Move both points {places.with_noun("place", "places")}: {dividend} ÷ {divisor}"
+  divide_exactly(dividend, divisor).after(step(move))
+}
+
+pub fn mistaken_quotient(slip: Slip, left: Numeral, right: Numeral) -> Working? {
+  if slip is not :ignores_point or left.places == right.places { return none }
+  divide_exactly(left.digits, right.digits)
+    .after(mistake("Drop the points: {left.digits} ÷ {right.digits}"))
+}
+
+// The answer is a decimal if nine places hold it exactly, and otherwise a fraction.
+fn divide_exactly(dividend: Natural, divisor: Positive) -> Working {
+  var answer = fractions.lowest_terms(dividend, divisor)
+  for places in 0..=9 {
+    scaled = dividend * 10.pow(places)
+    if scaled % divisor == 0 {
+      answer = Answer.decimal(scaled / divisor, places)
+      break
+    }
+  }
+
+  Working { steps: [step("{dividend} ÷ {divisor} = {answer.text}")], answer }
+}
+
+pub fn each_side_apart(left: Numeral, operation: Operation, right: Numeral) -> Working? {
+  if left.places == 0 or right.places == 0 { return none }
+  ((left_whole, left_part), (right_whole, right_part)) = (left.sides(), right.sides())
+  whole = try apply(left_whole, operation, right_whole)
+  part = try apply(left_part, operation, right_part)
+
+  // Zeros straight after the point are kept, so 2.05 + 1.03 comes out right.
+  places = max(length(part), min(left.places, right.places))
+  Working {
+    steps: [
+      mistake("Treat each side of the point as its own sum"),
+      step("After the point: {left_part} {operation.sign} {right_part} = {part}"),
+      step("Before the point: {left_whole} {operation.sign} {right_whole} = {whole}"),
+    ],
+    answer: Answer.decimal(whole * 10.pow(places) + part, places),
+  }
+}
+
+fn apply(first: Natural, operation: Operation, second: Natural) -> Natural? {
+  match operation {
+    :add => first + second
+    :subtract => Natural.of(first - second)
+    :multiply => first * second
+    :divide => none
+  }
+}
