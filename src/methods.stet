@@ -1,17 +1,37 @@
-// Works a question with a slip, by the written method for its kind of numbers.
+// Works a question, correctly or with a slip, by the written method for its kind of numbers.
 import ./methods/addition
 import ./methods/decimals
 import ./methods/division
 import ./methods/fractions
 import ./methods/multiplication
 import ./methods/subtraction
-import ./question { Question }
+import ./question { Operation, Question }
 import ./slip { Slip }
-import ./working { Working }
+import ./working { Working, mistake }
+
+pub fn correct_working(question: Question) -> Working {
+  match question.operands {
+    :fractions(left, right) => fractions.correct(left, question.operation, right)
+    :numerals(left, right) => match (question.operation, question.divisor()) {
+      (:add, _) => addition.correct(left, right)
+      (:subtract, _) => subtraction.correct(left, right)
+      (:multiply, _) => multiplication.correct(left, right)
+      (:divide, some(divisor)) => division.correct(left.digits, divisor)
+      (:divide, none) => decimals.correct_quotient(left, right)
+    }
+  }
+}
 
 // Returns none if the slip can't be made on this kind of question. If it can, but these numbers
 // give it no chance, as when there's nothing to carry, the working is a correct one.
 pub fn carry_out(slip: Slip, question: Question) -> Working? {
+  if misread_sign(slip, question.operation) is some(operation) {
+    // Misreading 2 + 5 as 2 − 5 leaves a question that the pupil can't work.
+    misread = Question(operation, question.operands) catch _ { return none }
+    return correct_working(misread)
+      .after(mistake("Read {question.operation.sign} as {operation.sign}"))
+  }
+
   match question.operands {
     :fractions(left, right) => fractions.mistaken(slip, left, question.operation, right)
     :numerals(left, right) if slip is :splits_at_point =>
@@ -24,4 +44,11 @@ pub fn carry_out(slip: Slip, question: Question) -> Working? {
       (:divide, none) => decimals.mistaken_quotient(slip, left, right)
     }
   }
+}
+
+table misread_sign(slip: Slip, asked: Operation) -> Operation? {
+  :adds_instead       | :subtract or :multiply => :add
+  :subtracts_instead  | :add or :divide        => :subtract
+  :multiplies_instead | :add                   => :multiply
+  _                   | _                      => none
 }

@@ -1,4 +1,6 @@
 // The expected answers were worked by hand.
+import ./question { Bottom, Digits, Fraction, Numeral, Operands }
+import ./texting
 
 fn answer_under(slip: Slip, asked: Str) -> Text? {
   carry_out(slip, Question.read(asked))?.answer.text
@@ -132,4 +134,113 @@ test "slips with a decimal point" {
   expect answer_under(:splits_at_point, "4.75 - 1.5") == "3.70"
   expect answer_under(:splits_at_point, "2.3 × 1.2") == "2.6"
   expect answer_under(:splits_at_point, "4.2 - 1.5") is none
+}
+
+test "slips with the sign" {
+  expect answer_under(:adds_instead, each("52 - 38", "52 × 38")) == "90"
+  expect answer_under(:subtracts_instead, each("12 + 4", "12 ÷ 4")) == "8"
+  expect answer_under(:subtracts_instead, "4 + 12") is none
+  expect answer_under(:multiplies_instead, "1/2 + 1/3") == "1/6"
+}
+
+fn correct_steps(asked: Str) -> List<Text> { lines(correct_working(Question.read(asked))) }
+
+test "the correct working reads as it's taught" {
+  expect correct_steps("2.5 + 1.75") == [
+    "Line up the points: 2.50 + 1.75",
+    "Hundredths: 0 + 5 = 5",
+    "Tenths: 5 + 7 = 12, write 2, carry 1",
+    "Ones: 2 + 1 + 1 = 4",
+  ]
+  expect correct_steps("503 - 127")[1] == "Ones: 13 − 7 = 6, the 50 becomes 49"
+  expect correct_steps("3/4 + 5/6") == [
+    "The common bottom is 12",
+    "3/4 = 9/12 and 5/6 = 10/12",
+    "Tops: 9 + 10 = 19",
+    "Simplify: 19/12 = 1 7/12",
+  ]
+  expect correct_steps("4.5 ÷ 2") == ["Move both points 1 place: 45 ÷ 20", "45 ÷ 20 = 2.25"]
+}
+
+// Checks each "a + b = c" and the like in a step, by reading it back as a question and an answer.
+fn has_true_sums(line: Str) -> Bool {
+  for clause in (line.cut_text(": ").1 else line).split_text(", ") {
+    (asked, some(said)) = clause.cut_text(" = ") else continue
+    question = Question.read(asked) catch _ { continue }  // It has three numbers, or long ones.
+    if not (texting.read_answer(said, question) is some(answer)
+        and question.is_answered_by(answer)) {
+      return false
+    }
+  }
+
+  true
+}
+
+expect has_true_sums("Ones: 7 + 8 = 15, write 5") and not has_true_sums("Ones: 7 + 8 = 16, write 6")
+
+// What has to hold of every question's working, whether it's correct or has a slip.
+fn check_workings(operands: Operands) {
+  for operation in Operation.all {
+    question = Question(operation, operands) catch _ { continue }
+    correct = correct_working(question)
+    expect question.is_answered_by(correct.answer)
+    expect correct.steps.all(step => not step.is_mistake and has_true_sums(step.text))
+
+    for slip in Slip.all {
+      working = carry_out(slip, question) else continue
+      expect working.steps.all(step => has_true_sums(step.text))
+
+      // A wrong answer has a step to blame, and is recognized when a pupil texts it.
+      expect question.is_answered_by(working.answer) or working.steps.any(step => step.is_mistake)
+      expect texting.read_answer(working.answer.text, question) is some(texted)
+        and texted.equals(working.answer)
+    }
+  }
+}
+
+fn whole(digits: Digits) -> Numeral { Numeral { digits, places: 0 } }
+
+test "the working holds for any question" (operands: Operands) { check_workings(operands) }
+
+test "the working holds for any whole numbers" (left: Digits, right: Digits) {
+  check_workings(:numerals(whole(left), whole(right)))
+}
+
+type FewPlaces = Int where 0 <= it <= 3
+
+test "the working holds for everyday decimals" (left: (u16, FewPlaces), right: (u16, FewPlaces)) {
+  check_workings(
+    :numerals(
+      Numeral { digits: left.0, places: left.1 },
+      Numeral { digits: right.0, places: right.1 },
+    )
+  )
+}
+
+test "the working holds for every two small whole numbers" {
+  for left in 0..=120 {
+    for right in 0..=25 { check_workings(:numerals(whole(left), whole(right))) }
+  }
+}
+
+test "the working holds for the longest numbers" {
+  edges: List<Bottom> = [1, 9, 100_000_000, 536_870_912, 999_999_998, 999_999_999]
+  for left in edges {
+    for right in edges {
+      check_workings(
+        :fractions(
+          Fraction { top: left, bottom: right },
+          Fraction { top: 999_999_999, bottom: left },
+        )
+      )
+      for (upper, lower) in [(0, 0), (1, 1), (8, 8), (0, 8), (8, 0)] {
+        check_workings(
+          :numerals(
+            Numeral { digits: left, places: upper },
+            Numeral { digits: right, places: lower },
+          )
+        )
+      }
+    }
+  }
 }

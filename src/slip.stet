@@ -34,6 +34,9 @@ pub table Slip            | title: Str {
   flips_both              | "Flips both fractions"
   ignores_point           | "Ignores the decimal point"
   splits_at_point         | "Works each side of the point apart"
+  adds_instead            | "Adds instead"
+  subtracts_instead       | "Subtracts instead"
+  multiplies_instead      | "Multiplies instead"
 }
 
 pub table description(slip: Slip) -> Str {
@@ -70,4 +73,7 @@ pub table description(slip: Slip) -> Str {
   :flips_both              => "Turns both fractions upside down, and multiplies."
   :ignores_point           => "Works with the digits as whole numbers, whatever places they have."
   :splits_at_point         => "Treats a decimal as two whole numbers, so that 2.7 + 1.5 is 3.12."
+  :adds_instead            => "Reads − or × as +, and then adds correctly."
+  :subtracts_instead       => "Reads + or ÷ as −, and then subtracts correctly."
+  :multiplies_instead      => "Reads + as ×, and then multiplies correctly."
 }
