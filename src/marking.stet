@@ -1,0 +1,49 @@
+// The pupils' replies, each marked against its question.
+import csv
+import ./bank { Bank, Entry }
+import ./diagnosis { Diagnosis, diagnose }
+import ./question { Unworkable }
+import ./sheet { BadSheet }
+import ./texting { read_answer }
+
+// `question` is an id in the bank, and `answer` is the text message.
+pub data Reply { pupil: Text, class: Text, question: Text, answer: Text }
+Reply is csv.Csv
+
+pub type Outcome = diagnosed(Diagnosis) | unreadable | unworkable(Unworkable) | not_in_bank
+
+// `topic` is empty if the question has none, or isn't in the bank.
+pub data Marked { reply: Reply, topic: Text, outcome: Outcome }
+
+pub fn read_replies(text: Str) -> List<Reply> fails BadSheet { sheet.read_rows<Reply>(text) }
+
+pub fn mark_all(replies: [Reply], bank: Bank) -> List<Marked> {
+  // No reply is lost, added or changed.
+  claim result.size == replies.size
+  claim every at, marked in result { marked.reply == replies[at] }
+
+  replies.map(reply => mark(reply, bank))
+}
+
+fn mark(reply: Reply, bank: Bank) -> Marked {
+  claim result.reply == reply
+
+  // A diagnosis is of this pupil's own message, and of the question that it answers.
+  claim if result.outcome is :diagnosed(diagnosis) {
+    bank.entries.get(reply.question) is some(asked)
+      and asked.content == :workable(diagnosis.question)
+      and read_answer(reply.answer, diagnosis.question) == diagnosis.answer
+  }
+
+  entry = bank.entries.get(reply.question)
+    else return Marked { reply, topic: "", outcome: :not_in_bank }
+  Marked { reply, topic: entry.topic, outcome: outcome_of(reply.answer, entry) }
+}
+
+fn outcome_of(message: Str, entry: Entry) -> Outcome {
+  match entry.content {
+    :workable(question) =>
+      :diagnosed(diagnose(question, read_answer(message, question) else return :unreadable))
+    :unworkable(why) => :unworkable(why)
+  }
+}
