@@ -47,3 +47,8 @@ fn outcome_of(message: Str, entry: Entry) -> Outcome {
     :unworkable(why) => :unworkable(why)
   }
 }
+
+// The answer as it was understood, or else the whole message.
+pub fn Marked.answer_text(self) -> Str {
+  if @outcome is :diagnosed(diagnosis) { diagnosis.answer.text } else { @reply.answer }
+}
