@@ -1,9 +1,18 @@
 // These tests run the real main on a fake terminal. Time is simulated, so waiting takes no time.
 import sockets { FakeSignals }
-import system { FakeEnv, FakeLog, FakeStdin, FakeStdout }
+import system { FakeDisk, FakeEnv, FakeLog, FakeStdin, FakeStdout }
 import unix { FakeTerminal }
+import ./fixtures
 
-with Env = FakeEnv.new(),
+fn disk_with_files() -> FakeDisk {
+  var disk = FakeDisk.new()
+  disk.files["questions.csv"] = copy fixtures.questions.bytes
+  disk.files["replies.csv"] = copy fixtures.replies.bytes
+  disk
+}
+
+with Env = FakeEnv { vars: Map(), arguments: ["questions.csv", "replies.csv"] },
+  Fs, Disk = disk_with_files(),
   Log = FakeLog.new(),
   Signals = FakeSignals.new(),
   Stdin = FakeStdin { input: [], stays_open: true },
@@ -15,7 +24,7 @@ test "q quits, and the terminal is put back" {
   run_as_written()
   Stdin.after(2s, "q")
   expect main() == 0 and Terminal.mode is :normal
-  expect Stdout.out.contains("wrong")
+  expect Stdout.out.contains("Unexplained")
 }
 
 test "Ctrl-C isn't a success" {
@@ -34,4 +43,19 @@ test "the terminal is put back after SIGTERM" {
 test "it says so if there's no terminal" {
   Terminal.attached = false
   expect main() == 1 and Log.lines.any(line => line.contains("can't use the terminal"))
+}
+
+test "a missing file is named" {
+  _ = Fs.files.swap_remove("replies.csv")
+  expect main() == 1 and Log.lines == [`why-wrong: "replies.csv": no such file or folder`]
+}
+
+test "files in the wrong order are refused" {
+  Env.arguments = ["replies.csv", "questions.csv"]
+  expect main() == 1 and Log.lines == [`why-wrong: "replies.csv": it has no column called id`]
+}
+
+test "both files are needed" {
+  Env.arguments = ["questions.csv"]
+  expect main() == 2
 }

@@ -4,6 +4,7 @@ import ./bank { Bank, Entry }
 import ./diagnosis { Diagnosis, diagnose }
 import ./question { Unworkable }
 import ./sheet { BadSheet }
+import ./slip { Slip }
 import ./texting { read_answer }
 
 // `question` is an id in the bank, and `answer` is the text message.
@@ -51,4 +52,8 @@ fn outcome_of(message: Str, entry: Entry) -> Outcome {
 // The answer as it was understood, or else the whole message.
 pub fn Marked.answer_text(self) -> Str {
   if @outcome is :diagnosed(diagnosis) { diagnosis.answer.text } else { @reply.answer }
+}
+
+pub fn Marked.slips(self) -> [Slip] {
+  if @outcome is :diagnosed(diagnosis) { diagnosis.slips } else { [] }
 }

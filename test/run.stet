@@ -2,6 +2,7 @@
 //
 // Keep this to starting, a key or two and quitting. Test whole screens with a ui.Session.
 import exec
+import io
 import net
 import settings
 import tasks
@@ -25,11 +26,13 @@ fn main() {
     input_permit: exec.any_input(),
   }
 
-  // To pass arguments, write "{program} ARG" in place of `program`.
-  :started(child) = exec.start(program, options) else panic("it didn't start")
+  io.save("questions.csv", "id,topic,question\nS1,Subtraction,50 - 38\nS2,Subtraction,52 - 38\n")
+  io.save("replies.csv", "pupil,class,question,answer\nAmina,4 East,S1,28\n")
+  :started(child) =
+    exec.start("{program} questions.csv replies.csv", options) else panic("it didn't start")
   terminal = Exec.stream(child, :input) else panic("it has no terminal")
   var screen = tui.Pane.new(80, 24, 0)
-  wait_for(terminal, edit screen, "Why that wrong answer")
+  wait_for(terminal, edit screen, "1 reply, 1 explained by a slip")
   terminal.add("q".bytes)
 
   // Read to the end, since it can't end while the terminal's buffer is full.

@@ -1,0 +1,30 @@
+// The styles and the words that the screens share.
+import extra/tui { Style }
+import /src/grouping { Heading }
+import /src/slip
+
+pub const heading = Style { bold: true }
+pub const muted = Style { dim: true }
+pub const wrong = Style { color: :red }
+pub const right = Style { color: :green }
+pub const uncertain = Style { color: :yellow }
+
+pub fn title(group: Heading) -> Str {
+  match group {
+    :slip(made) => made.title
+    :unexplained => "Unexplained"
+    :unreadable => "No answer found in the message"
+    :set_aside => "Set aside"
+    :right => "Right answers"
+  }
+}
+
+pub fn description(group: Heading) -> Str {
+  match group {
+    :slip(made) => slip.description(made)
+    :unexplained => "These answers are wrong, and no known slip gives them exactly."
+    :unreadable => "These messages have no number, or could mean more than one."
+    :set_aside => "These reply to a question that can't be worked here, or isn't in the bank."
+    :right => "These have the right value, in any form."
+  }
+}
