@@ -6,18 +6,56 @@ import ./marking { Marked }
 // `shared` counts the replies that another slip fits too.
 pub data Summary { group: Group, pupils: Size, shared: Size }
 
+pub type Facet = topic | class
+
+pub data Picker { facet: Facet, selected: Size }
+
 // The state is copied at each key, so the large parts are frozen.
 pub type App {
   pub readonly bank: Frozen<Bank>,
   pub readonly replies: Frozen<List<Marked>>,
+  topics: Frozen<List<Text>>,
+  classes: Frozen<List<Text>>,
   pub readonly filter: Filter = Filter {},
   pub readonly summaries: Frozen<List<Summary>>,
   pub selected: Size = 0,
+  pub picker: Picker? = none,
 }
 
 pub fn App.new(take bank: Bank, take replies: List<Marked>) -> App {
-  summaries = summarize(replies, Filter {})
-  App { bank: Frozen.of(bank), replies: Frozen.of(replies), summaries: Frozen.of(summaries) }
+  App {
+    topics: Frozen.of(distinct_names(replies.map(marked => marked.topic[..]))),
+    classes: Frozen.of(distinct_names(replies.map(marked => marked.reply.class[..]))),
+    summaries: Frozen.of(summarize(replies, Filter {})),
+    bank: Frozen.of(bank),
+    replies: Frozen.of(replies),
+  }
+}
+
+// The first choice is none, which means all of them.
+pub fn App.choices(self, facet: Facet) -> List<Text?> {
+  var choices: List<Text?> = [none]
+  for name in (if facet is :topic { @topics } else { @classes }).value { choices.push(name) }
+  choices
+}
+
+pub fn App.open_picker(edit self, facet: Facet) {
+  current = if facet is :topic { @filter.topic } else { @filter.class }
+  selected = @choices(facet).find(current) else panic("the filter was one of the choices")
+  @picker = Picker { facet, selected }
+}
+
+// The selection stays on its slip, if that has any replies left.
+pub fn App.narrow(edit self, facet: Facet, choice: Text?) {
+  heading = @summaries.get(@selected)?.group.heading
+  match facet {
+    :topic => @filter.topic = choice
+    :class => @filter.class = choice
+  }
+
+  @summaries = Frozen.of(summarize(@replies.value, @filter))
+  @selected = @summaries.find_where(summary => summary.group.heading == heading) else 0
+  @picker = none
 }
 
 fn summarize(replies: [Marked], filter: Filter) -> List<Summary> {
@@ -27,3 +65,21 @@ fn summarize(replies: [Marked], filter: Filter) -> List<Summary> {
     shared: group.members.count(at => replies[at].slips().size > 1),
   })
 }
+
+fn distinct_names(names: [Str]) -> List<Text> {
+  Set.of(names).keys().map(name => Text(name)).sorted_by(name => natural_key(name))
+}
+
+// Sorts Grade 4 before Grade 10, by putting the length of each number in front of it.
+fn natural_key(name: Str) -> List<Int> {
+  var key = List<Int>()
+  for run in name.bytes.chunks_by(byte => byte.is_digit()) {
+    if run[0].is_digit() { key.extend([0, run.size]) }
+    for byte in run { key.push(byte.lower_ascii()) }
+  }
+
+  key
+}
+
+expect distinct_names(["Grade 10", "grade 4B", "Grade 4A", "Grade 10", ""])
+  == ["", "Grade 4A", "grade 4B", "Grade 10"]

@@ -3,12 +3,25 @@ import extra/term_ui as ui
 import ./app { App }
 import ./view/look
 import ./view/overview
+import ./view/picker
 
 // This runs again after every key, so the state may change only inside a handler.
 pub fn show(edit app: App) {
-  ui.label(" Why that wrong answer", style: look.heading)
+  title_bar(app)
   overview.show(edit app)
 
+  if ui.is_pressed(:char('t'), help: "topic") { app.open_picker(:topic) }
+  if ui.is_pressed(:char('c'), help: "class") { app.open_picker(:class) }
   if ui.is_pressed(:char('q'), help: "quit") { ui.quit() }
   ui.key_help()
+
+  if app.picker is some(open) { picker.show(edit app, open) }
+}
+
+fn title_bar(app: App) {
+  ui.row(gap: 2, padding: (1, 0), () => {
+    ui.label("Why that wrong answer", style: look.heading)
+    (topic, class) = (look.choice(:topic, app.filter.topic), look.choice(:class, app.filter.class))
+    ui.label("{topic} · {class}", style: look.heading, align: :right, width: :fill)
+  })
 }

@@ -1,5 +1,6 @@
 // The styles and the words that the screens share.
 import extra/tui { Style }
+import /src/app { Facet }
 import /src/grouping { Heading }
 import /src/slip
 
@@ -26,5 +27,13 @@ pub fn description(group: Heading) -> Str {
     :unreadable => "These messages have no number, or could mean more than one."
     :set_aside => "These reply to a question that can't be worked here, or isn't in the bank."
     :right => "These have the right value, in any form."
+  }
+}
+
+pub fn choice(facet: Facet, name: Text?) -> Text {
+  match name {
+    none => if facet is :topic { "All topics" } else { "All classes" }
+    some("") => "No {facet.name}"
+    some(given) => given
   }
 }

@@ -24,7 +24,7 @@ pub fn show(edit app: App) {
     })
 
     ui.separator()
-    ui.column(height: :fixed(2), () => explain(summaries[app.selected]))
+    ui.column(height: :fixed(3), () => explain(summaries[app.selected]))
   })
 }
 
