@@ -2,6 +2,7 @@
 import ./bank { Bank }
 import ./grouping { Filter, Group, count_pupils }
 import ./marking { Marked }
+import ./review { Review }
 
 // `shared` counts the replies that another slip fits too.
 pub data Summary { group: Group, pupils: Size, shared: Size }
@@ -19,6 +20,7 @@ pub type App {
   pub readonly filter: Filter = Filter {},
   pub readonly summaries: Frozen<List<Summary>>,
   pub selected: Size = 0,
+  pub review: Review? = none,
   pub picker: Picker? = none,
 }
 
@@ -30,6 +32,10 @@ pub fn App.new(take bank: Bank, take replies: List<Marked>) -> App {
     bank: Frozen.of(bank),
     replies: Frozen.of(replies),
   }
+}
+
+pub fn App.open_selected(edit self) {
+  @review = Review(@summaries[@selected].group, @replies.value)
 }
 
 // The first choice is none, which means all of them.
@@ -45,7 +51,7 @@ pub fn App.open_picker(edit self, facet: Facet) {
   @picker = Picker { facet, selected }
 }
 
-// The selection stays on its slip, if that has any replies left.
+// The tutor's slip stays selected, and stays open, if it has any replies left.
 pub fn App.narrow(edit self, facet: Facet, choice: Text?) {
   heading = @summaries.get(@selected)?.group.heading
   match facet {
@@ -54,7 +60,9 @@ pub fn App.narrow(edit self, facet: Facet, choice: Text?) {
   }
 
   @summaries = Frozen.of(summarize(@replies.value, @filter))
-  @selected = @summaries.find_where(summary => summary.group.heading == heading) else 0
+  kept = @summaries.find_where(summary => summary.group.heading == heading)
+  @selected = kept else 0
+  if @review is not none and kept is not none { @open_selected() } else { @review = none }
   @picker = none
 }
 

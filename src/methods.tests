@@ -32,7 +32,7 @@ test "a slip that gets no chance changes nothing" {
 
 test "a forgotten carry is marked where it happens" {
   expect steps_under(:forgets_carry, "47 + 38")
-    == ["Line up the ones: 47 + 38", "! Ones: 7 + 8 = 15, write 5, no carry", "Tens: 4 + 3 = 7"]
+    == ["Line up the ones: 47 + 38", "! Ones: 7 + 8 = 15, write 5, drop 1", "Tens: 4 + 3 = 7"]
 }
 
 test "slips in subtraction" {

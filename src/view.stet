@@ -2,13 +2,19 @@
 import extra/term_ui as ui
 import ./app { App }
 import ./view/look
+import ./view/opened
 import ./view/overview
 import ./view/picker
 
 // This runs again after every key, so the state may change only inside a handler.
 pub fn show(edit app: App) {
   title_bar(app)
-  overview.show(edit app)
+  if edit app.review is some(review) {
+    ui.with_size((_, rows) => opened.show(edit review, app.bank.value, app.replies.value, rows))
+    if ui.is_pressed(:escape, help: "back") { app.review = none }
+  } else {
+    overview.show(edit app)
+  }
 
   if ui.is_pressed(:char('t'), help: "topic") { app.open_picker(:topic) }
   if ui.is_pressed(:char('c'), help: "class") { app.open_picker(:class) }

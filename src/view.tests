@@ -2,6 +2,7 @@
 import ./fixtures
 
 const down = "\x1b[B"
+const right = "\x1b[C"
 const home = "\x1b[H"
 const escape = "\x1b"
 
@@ -60,4 +61,50 @@ test "narrowing keeps the selection on its slip" {
   expect screen_after(down + down + "t" + down + down + "\r").contains("Writes the ones of")
   expect screen_after(down + down + "t" + down + down + "\rt" + home + "\r")
     .contains("Writes the ones of")
+}
+
+test "an opened slip has its steps beside the correct ones" {
+  screen = screen_after(down + down + "\r")
+  expect screen.contains("Forgets the carry │ Correct working")
+  expect screen.contains("✗ Ones: 7 + 8 = 15, write 5, drop 1 │ Ones: 7 + 8 = 15, write 5, carry 1")
+  expect screen.contains("Tens: 4 + 3 = 7 │ Tens: 4 + 3 + 1 = 8")
+  expect screen.contains("→ 75 │ → 85")
+}
+
+test "every slip that fits is named, and each can be opened" {
+  expect screen_after("\r")
+    .contains("2 slips fit: Takes the smaller digit from the larger · Thinks 0 take")
+  expect screen_after("\r").contains("✗ Ones: turn it round, 8 − 0 = 8")
+  expect screen_after("\r" + right).contains("✗ Ones: 0 take away 8, write 8")
+  expect screen_after("\r" + right + right) == screen_after("\r")
+}
+
+test "the next case goes back to the slip that was opened" {
+  screen = screen_after("\r" + right + down)
+  expect screen.contains("✗ Ones: turn it round, 8 − 2 = 6") and not screen.contains("slips fit")
+}
+
+test "an answer that the pupil simplified is shown both ways" {
+  expect screen_after(down.repeat(3) + "\r").contains("→ 2/8, sent as 1/4")
+}
+
+test "an unexplained answer gets no mistaken steps" {
+  screen = screen_after(down.repeat(4) + "\r")
+  expect screen.contains("No known slip gives this answer") and screen.contains("→ 99 │ → 85")
+  expect not screen.contains("✗")
+}
+
+test "a reply that wasn't marked says why" {
+  expect screen_after(down.repeat(5) + "\r").contains("“sijui”")
+  expect screen_after(down.repeat(6) + "\r").contains("This question can't be worked here")
+  expect screen_after(down.repeat(6) + "\r" + down).contains("no question with the id “Z9”")
+}
+
+test "Esc goes back to where the tutor was" {
+  expect screen_after(down + "\r" + escape) == screen_after(down)
+}
+
+test "narrowing keeps a slip open, unless it has no replies left" {
+  expect screen_after("\rc" + down + "\r").contains("S1 50 - 38 28 1 2")
+  expect screen_after("\rc" + down.repeat(3) + "\r").contains("3 replies, 1 explained")
 }

@@ -46,7 +46,7 @@ fn add_columns(layout: Layout, slip: Slip?) -> Working {
 fn split_total(total: Natural, sum: Str, slip: Slip?) -> (Natural, Natural, Step) {
   (tens, ones) = (total / 10, total % 10)
   match slip {
-    some(:forgets_carry) => (ones, 0, mistake("{sum}, write {ones}, no carry"))
+    some(:forgets_carry) => (ones, 0, mistake("{sum}, write {ones}, drop {tens}"))
     some(:writes_whole_total) => (total, 0, mistake("{sum}, write all of it"))
     some(:carries_wrong_digit) if tens != ones =>
       (tens, ones, mistake("{sum}, write {tens}, carry {ones}"))

@@ -117,7 +117,7 @@ fn multiply_digit(upper: Natural, factor: Natural, carry: Natural, slip: Slip?) 
 fn split_product(total: Natural, sum: Step, slip: Slip?) -> (Natural, Natural, Step) {
   (tens, ones) = (total / 10, total % 10)
   match slip {
-    some(:product_forgets_carry) => (ones, 0, mistake("{sum.text}, write {ones}, no carry"))
+    some(:product_forgets_carry) => (ones, 0, mistake("{sum.text}, write {ones}, drop {tens}"))
     some(:writes_whole_products) => (total, 0, mistake("{sum.text}, write all of it"))
     else => (ones, tens, Step { ..sum, text: "{sum.text}, write {ones}, carry {tens}" })
   }

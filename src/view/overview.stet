@@ -25,6 +25,7 @@ pub fn show(edit app: App) {
 
     ui.separator()
     ui.column(height: :fixed(3), () => explain(summaries[app.selected]))
+    if ui.is_pressed(:enter, help: "open") { app.open_selected() }
   })
 }
 

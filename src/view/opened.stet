@@ -1,0 +1,143 @@
+// An opened group: its cases above, and the selected one's working below.
+import extra/term_ui as ui
+import extra/tui { Run, Style }
+import /src/answer { Answer }
+import /src/bank { Bank }
+import /src/diagnosis { Diagnosis }
+import /src/marking { Marked }
+import /src/methods { carry_out, correct_working }
+import /src/review { Review }
+import /src/slip { Slip }
+import /src/working { Working }
+import ./look
+import ./steps { Side }
+
+const columns = [
+  ui.TableColumn { title: "Id", width: :at_most(10) },
+  ui.TableColumn { title: "Question", width: :fill },
+  ui.TableColumn { title: "Answer", width: :fill },
+  ui.TableColumn { title: "Replies", width: :fixed(7), align: :right },
+  ui.TableColumn { title: "Slips that fit", width: :fixed(14), align: :right },
+]
+
+// `rows` is the height that there is for both parts.
+pub fn show(edit review: Review, bank: Bank, replies: [Marked], rows: Size) {
+  ui.autofocus("cases")
+  case_list(edit review, bank, replies, max(rows / 3 - 3, 1))
+
+  example = review.example(replies)
+  ui.panel(
+    "{question_text(example, bank)}, answered {example.answer_text()}",
+    height: :fill,
+    padding: (1, 0),
+    () => {
+      // Each case starts at the top.
+      ui.component(
+        "{review.selected}",
+        () => ui.scroll("working", () => explain(example, review.shown)),
+      )
+    },
+  )
+
+  if example.slips().size > 1 {
+    if ui.is_pressed(:right, help: "next slip") { review.show_other_slip(replies, 1) }
+    if ui.is_pressed(:left) { review.show_other_slip(replies, -1) }
+  }
+
+  is_on_cases = ui.has_focus("cases")
+  if ui.is_pressed(:tab, help: if is_on_cases { "scroll" } else { "list" }) {
+    ui.focus(if is_on_cases { "working" } else { "cases" })
+  }
+}
+
+fn case_list(edit review: Review, bank: Bank, replies: [Marked], max_rows: Size) {
+  cases = review.cases
+  height: ui.Length = :fixed(min(cases.size, max_rows) + 3)  // with the border and the header
+  ui.panel(look.title(review.heading), height: height, padding: (1, 0), () => {
+    review.select(ui.table_list("cases", columns, cases.size, review.selected, (row, column) => {
+      example = replies[cases[row][0]]
+      fitting = example.slips().size
+      match column {
+        0 => ui.label(example.reply.question)
+        1 => ui.label(question_text(example, bank))
+        2 => ui.label(example.answer_text())
+        3 => ui.label(cases[row].size.with_commas(), align: :right)
+        _ if fitting == 0 => ui.label("")
+        else => ui.label(
+          "{fitting}",
+          style: if fitting > 1 { look.uncertain } else { Style {} },
+          align: :right,
+        )
+      }
+    }))
+  })
+}
+
+fn question_text(marked: Marked, bank: Bank) -> Str {
+  bank.entries.get(marked.reply.question)?.text else "Unknown question"
+}
+
+fn explain(marked: Marked, shown: Slip?) {
+  match marked.outcome {
+    :diagnosed(diagnosis) => if shown is some(slip) {
+      with_slip(diagnosis, slip)
+    } else {
+      without_slip(diagnosis)
+    }
+    :unreadable =>
+      ui.text("No single answer could be found in this message:\n“{marked.reply.answer}”")
+    :unworkable(why) => ui.text("This question can't be worked here, because {why.reason}.")
+    :not_in_bank => ui.text("The bank has no question with the id “{marked.reply.question}”.")
+  }
+}
+
+fn with_slip(diagnosis: Diagnosis, slip: Slip) {
+  if diagnosis.slips.size > 1 { name_slips(diagnosis.slips, slip) }
+
+  working = carry_out(slip, diagnosis.question) else panic("a slip that fits has a working")
+  steps.side_by_side(
+    Side {
+      title: slip.title,
+      ending: as_sent(working.answer, diagnosis.answer),
+      working,
+      style: look.wrong,
+    },
+    correct_side(diagnosis),
+  )
+}
+
+fn name_slips(slips: [Slip], shown: Slip) {
+  var runs: List<Run> = [Run { text: "{slips.size} slips fit: ", style: look.uncertain }]
+  for at, slip in slips {
+    if at > 0 { runs.push(Run { text: " · " }) }
+    runs.push(Run { text: slip.title, style: Style { ..look.uncertain, underline: slip == shown } })
+  }
+
+  ui.styled_text(runs)
+  ui.separator()
+}
+
+// No steps are made up for the pupil, so that side has only the answer.
+fn without_slip(diagnosis: Diagnosis) {
+  pupils = Side {
+    title: if diagnosis.is_right {
+      "The answer is right"
+    } else {
+      "No known slip gives this answer"
+    },
+    working: Working { steps: [], answer: diagnosis.answer },
+    ending: diagnosis.answer.text,
+    style: if diagnosis.is_right { look.right } else { look.uncertain },
+  }
+
+  steps.side_by_side(pupils, correct_side(diagnosis))
+}
+
+fn correct_side(diagnosis: Diagnosis) -> Side {
+  working = correct_working(diagnosis.question)
+  Side { title: "Correct working", ending: working.answer.text, working, style: look.right }
+}
+
+fn as_sent(worked: Answer, sent: Answer) -> Text {
+  if worked.text == sent.text { sent.text } else { "{worked.text}, sent as {sent.text}" }
+}
