@@ -1,0 +1,89 @@
+// Finds a question in the bank that would tell two slips apart.
+import ./answer { Answer, is_same }
+import ./bank { Bank, Entry }
+import ./methods { carry_out }
+import ./question { Question }
+import ./slip { Slip }
+import ./working { Working }
+
+// What one slip would do with the suggested question.
+pub data Prediction { slip: Slip, working: Working }
+
+pub type Suggestion {
+  pub readonly entry: Entry,
+  pub readonly question: Question,
+  pub readonly first: Prediction,
+  pub readonly second: Prediction,
+}
+  claim @entry.content == :workable(@question)
+  claim carry_out(@first.slip, @question) == @first.working
+  claim carry_out(@second.slip, @question) == @second.working
+
+  // The question gives different answers under the two slips.
+  claim not is_same(@first.working.answer, @second.working.answer)
+
+// Whatever the pupil texts back, it can't fit both slips again.
+pub proof fn settles_it(suggestion: Suggestion, reply: Answer) {
+  claim not (is_same(suggestion.first.working.answer, reply)
+    and is_same(suggestion.second.working.answer, reply))
+}
+
+// The pupils that the question is for: their topic, and the ids of what any of them has answered.
+pub data Audience { topic: Text, answered: Set<Text> }
+
+pub fn suggest(bank: Bank, first: Slip, second: Slip, audience: Audience) -> Suggestion? {
+  // A suggestion is from the bank, and is about these two slips.
+  claim if result is some(found) {
+    found.first.slip == first
+      and found.second.slip == second
+      and any _, entry in bank.entries { entry == found.entry }
+  }
+
+  // There's one whenever the bank has a question that would do.
+  claim every _, entry in bank.entries {
+    if entry.content is :workable(question)
+        and carry_out(first, question) is some(one)
+        and carry_out(second, question) is some(other)
+        and not is_same(one.answer, other.answer) {
+      result is not none
+    }
+  }
+
+  candidates = bank.entries.filter_map((_, entry) => separating(entry, first, second))
+  candidates.min_by(candidate => candidate.drawbacks(audience))
+}
+
+fn separating(entry: Entry, first: Slip, second: Slip) -> Suggestion? {
+  claim if result is some(found) {
+    found.entry == entry and found.first.slip == first and found.second.slip == second
+  }
+
+  claim if entry.content is :workable(asked)
+      and carry_out(first, asked) is some(a)
+      and carry_out(second, asked) is some(b)
+      and not is_same(a.answer, b.answer) {
+    result is not none
+  }
+
+  :workable(question) = entry.content else return none
+  (one, other) = (try carry_out(first, question), try carry_out(second, question))
+  if one.answer.equals(other.answer) { return none }
+  Suggestion {
+    entry,
+    question,
+    first: Prediction { slip: first, working: one },
+    second: Prediction { slip: second, working: other },
+  }
+}
+
+// The worst drawback comes first. A right answer is weak evidence for a slip, since a pupil with no
+// slip gives it too.
+fn Suggestion.drawbacks(self, audience: Audience) -> (Bool, Bool, Bool, Size) {
+  (
+    audience.answered.has(@entry.id),
+    @entry.topic != audience.topic,
+    @question.is_answered_by(@first.working.answer)
+      or @question.is_answered_by(@second.working.answer),
+    @entry.text.char_count(),
+  )
+}
