@@ -13,8 +13,8 @@ pub data Picker { facet: Facet, selected: Size }
 
 // The state is copied at each key, so the large parts are frozen.
 pub type App {
-  pub readonly bank: Frozen<Bank>,
-  pub readonly replies: Frozen<List<Marked>>,
+  bank: Frozen<Bank>,
+  replies: Frozen<List<Marked>>,
   topics: Frozen<List<Text>>,
   classes: Frozen<List<Text>>,
   pub readonly filter: Filter = Filter {},
@@ -35,7 +35,7 @@ pub fn App.new(take bank: Bank, take replies: List<Marked>) -> App {
 }
 
 pub fn App.open_selected(edit self) {
-  @review = Review(@summaries[@selected].group, @replies.value)
+  @review = Review(@summaries[@selected].group, @bank, @replies)
 }
 
 // The first choice is none, which means all of them.

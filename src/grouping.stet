@@ -137,7 +137,6 @@ pub fn Group.cases(self, replies: [Marked]) -> List<Case> {
   cases
 }
 
-// Two classes may each have an Amina.
 pub fn count_pupils(replies: [Marked], among: [Size]) -> Size {
-  Set.of(among.map(at => (replies[at].reply.class[..], replies[at].reply.pupil[..]))).size
+  Set.of(among.map(at => replies[at].pupil())).size
 }

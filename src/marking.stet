@@ -57,3 +57,6 @@ pub fn Marked.answer_text(self) -> Str {
 pub fn Marked.slips(self) -> [Slip] {
   if @outcome is :diagnosed(diagnosis) { diagnosis.slips } else { [] }
 }
+
+// Two classes may each have an Amina.
+pub fn Marked.pupil(self) -> (Str, Str) { (@reply.class, @reply.pupil) }

@@ -10,7 +10,7 @@ import ./view/picker
 pub fn show(edit app: App) {
   title_bar(app)
   if edit app.review is some(review) {
-    ui.with_size((_, rows) => opened.show(edit review, app.bank.value, app.replies.value, rows))
+    ui.with_size((_, rows) => opened.show(edit review, rows))
     if ui.is_pressed(:escape, help: "back") { app.review = none }
   } else {
     overview.show(edit app)

@@ -1,5 +1,7 @@
 // A Session runs the view with no terminal.
+import ./bank { Bank }
 import ./fixtures
+import ./marking
 
 const down = "\x1b[B"
 const right = "\x1b[C"
@@ -107,4 +109,35 @@ test "Esc goes back to where the tutor was" {
 test "narrowing keeps a slip open, unless it has no replies left" {
   expect screen_after("\rc" + down + "\r").contains("S1 50 - 38 28 1 2")
   expect screen_after("\rc" + down.repeat(3) + "\r").contains("3 replies, 1 explained")
+}
+
+test "a question is suggested where two slips fit, and only there" {
+  expect screen_after("\r")
+    .contains("Ask S4 (620 - 158). This slip gives 538, but “Thinks 0 take away 7 is 7”")
+  expect screen_after("\r" + right)
+    .contains("Ask S4 (620 - 158). This slip gives 478, but “Takes the")
+  expect not screen_after("\r" + down).contains("Ask")
+}
+
+test "a works the suggested question under both slips" {
+  expect screen_after("\ra").contains("→ 538 │ → 478")
+  expect screen_after("\ra" + escape) == screen_after("\r")
+}
+
+fn app_with(questions: Str, replies: Str) -> App {
+  bank = Bank.read("id,topic,question\n{questions}")
+  App(bank, marking.mark_all(marking.read_replies("pupil,class,question,answer\n{replies}"), bank))
+}
+
+test "it says so if the bank can't tell two slips apart" {
+  app = app_with("S1,,50 - 38", "Amina,4,S1,28")
+  expect screen_after(each("\r", "\ra"), app)
+    .contains("No question in the bank tells this slip from")
+}
+
+test "a question is passed over if these pupils have answered it, but not if others have" {
+  questions = "S1,,50 - 38\nS2,,52 - 38\nS3,,520 - 138"
+  expect screen_after("\r", app_with(questions, "Amina,4,S1,28\nAmina,5,S3,1")).contains("Ask S3")
+  screen = screen_after("\r", app_with(questions, "Amina,4,S1,28\nAmina,4,S3,1"))
+  expect screen.contains("Ask S2") and screen.contains("14 (right)")
 }

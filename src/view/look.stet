@@ -8,6 +8,7 @@ pub const heading = Style { bold: true }
 pub const muted = Style { dim: true }
 pub const wrong = Style { color: :red }
 pub const right = Style { color: :green }
+pub const advice = Style { color: :cyan, bold: true }
 pub const uncertain = Style { color: :yellow }
 
 pub fn title(group: Heading) -> Str {

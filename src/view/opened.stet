@@ -6,10 +6,11 @@ import /src/bank { Bank }
 import /src/diagnosis { Diagnosis }
 import /src/marking { Marked }
 import /src/methods { carry_out, correct_working }
-import /src/review { Review }
+import /src/review { Popup, Review }
 import /src/slip { Slip }
 import /src/working { Working }
 import ./look
+import ./rivals
 import ./steps { Side }
 
 const columns = [
@@ -21,28 +22,27 @@ const columns = [
 ]
 
 // `rows` is the height that there is for both parts.
-pub fn show(edit review: Review, bank: Bank, replies: [Marked], rows: Size) {
+pub fn show(edit review: Review, rows: Size) {
   ui.autofocus("cases")
-  case_list(edit review, bank, replies, max(rows / 3 - 3, 1))
+  case_list(edit review, max(rows / 3 - 3, 1))
 
-  example = review.example(replies)
-  ui.panel(
-    "{question_text(example, bank)}, answered {example.answer_text()}",
-    height: :fill,
-    padding: (1, 0),
-    () => {
-      // Each case starts at the top.
-      ui.component(
-        "{review.selected}",
-        () => ui.scroll("working", () => explain(example, review.shown)),
-      )
-    },
-  )
+  example = review.example(review.selected)
+  title = "{question_text(example, review.bank.value)}, answered {example.answer_text()}"
+  ui.panel(title, height: :fill, padding: (1, 0), () => {
+    // Each case starts at the top.
+    ui.component("{review.selected}", () => ui.scroll("working", () => {
+      explain(example, review.shown)
+      rivals.summarize(review.rivals)
+    }))
+  })
 
-  if example.slips().size > 1 {
-    if ui.is_pressed(:right, help: "next slip") { review.show_other_slip(replies, 1) }
-    if ui.is_pressed(:left) { review.show_other_slip(replies, -1) }
+  if not review.rivals.is_empty() {
+    if ui.is_pressed(:right, help: "next slip") { review.show_other_slip(1) }
+    if ui.is_pressed(:left) { review.show_other_slip(-1) }
+    if ui.is_pressed(:char('a'), help: "ask") { review.popup = :questions }
   }
+
+  if review.popup is some(popup) { show_popup(edit review, popup) }
 
   is_on_cases = ui.has_focus("cases")
   if ui.is_pressed(:tab, help: if is_on_cases { "scroll" } else { "list" }) {
@@ -50,16 +50,28 @@ pub fn show(edit review: Review, bank: Bank, replies: [Marked], rows: Size) {
   }
 }
 
-fn case_list(edit review: Review, bank: Bank, replies: [Marked], max_rows: Size) {
+fn show_popup(edit review: Review, popup: Popup) {
+  title = match popup {
+    :questions => "What to ask next"
+  }
+
+  ui.dialog("popup", title, width: :fill, height: :fill, () => {
+    ui.scroll("popup", () => rivals.work_through(review.rivals))
+    if ui.is_pressed(:escape, help: "close") { review.popup = none }
+    ui.key_help()
+  })
+}
+
+fn case_list(edit review: Review, max_rows: Size) {
   cases = review.cases
   height: ui.Length = :fixed(min(cases.size, max_rows) + 3)  // with the border and the header
   ui.panel(look.title(review.heading), height: height, padding: (1, 0), () => {
-    review.select(ui.table_list("cases", columns, cases.size, review.selected, (row, column) => {
-      example = replies[cases[row][0]]
+    selected = ui.table_list("cases", columns, cases.size, review.selected, (row, column) => {
+      example = review.example(row)
       fitting = example.slips().size
       match column {
         0 => ui.label(example.reply.question)
-        1 => ui.label(question_text(example, bank))
+        1 => ui.label(question_text(example, review.bank.value))
         2 => ui.label(example.answer_text())
         3 => ui.label(cases[row].size.with_commas(), align: :right)
         _ if fitting == 0 => ui.label("")
@@ -69,7 +81,9 @@ fn case_list(edit review: Review, bank: Bank, replies: [Marked], max_rows: Size)
           align: :right,
         )
       }
-    }))
+    })
+
+    if selected != review.selected { review.select(selected) }
   })
 }
 

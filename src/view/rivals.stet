@@ -1,0 +1,67 @@
+// The questions that would tell the slip that's shown from the others that fit.
+import extra/term_ui as ui
+import extra/tui { Run }
+import /src/question { Question }
+import /src/review { Rival }
+import /src/suggestion { Prediction, Suggestion }
+import ./look
+import ./steps { Side }
+
+pub fn summarize(rivals: [Rival]) {
+  if not rivals.is_empty() { ui.separator() }
+  for rival in rivals {
+    suggestion = rival.suggestion else {
+      say_none_separates(rival)
+      continue
+    }
+
+    here = outcome(suggestion.first, suggestion.question)
+    there = outcome(suggestion.second, suggestion.question)
+    ui.styled_text([
+      ask(suggestion),
+      Run { text: " This slip gives {here}, but “{rival.slip.title}” gives {there}." },
+    ])
+  }
+}
+
+// Works each suggested question under both of its slips.
+pub fn work_through(rivals: [Rival]) {
+  for at, rival in rivals {
+    if at > 0 { ui.separator() }
+    suggestion = rival.suggestion else {
+      say_none_separates(rival)
+      continue
+    }
+
+    ui.styled_text([ask(suggestion)])
+    steps.side_by_side(
+      side(suggestion.first, suggestion.question),
+      side(suggestion.second, suggestion.question),
+    )
+  }
+}
+
+fn say_none_separates(rival: Rival) {
+  ui.text(
+    "No question in the bank tells this slip from “{rival.slip.title}”.",
+    style: look.uncertain,
+  )
+}
+
+fn ask(suggestion: Suggestion) -> Run {
+  Run { text: "Ask {suggestion.entry.id} ({suggestion.entry.text}).", style: look.advice }
+}
+
+fn side(prediction: Prediction, question: Question) -> Side {
+  Side {
+    title: prediction.slip.title,
+    working: prediction.working,
+    ending: outcome(prediction, question),
+    style: if question.is_answered_by(prediction.working.answer) { look.right } else { look.wrong },
+  }
+}
+
+fn outcome(prediction: Prediction, question: Question) -> Text {
+  answer = prediction.working.answer
+  if question.is_answered_by(answer) { "{answer.text} (right)" } else { answer.text }
+}
