@@ -8,7 +8,7 @@ import ./suggestion { Audience, Suggestion, suggest }
 // Another slip that fits the case, and a question that would tell it from the one that's shown.
 pub data Rival { slip: Slip, suggestion: Suggestion? }
 
-pub type Popup = | questions
+pub type Popup = questions | pupils
 
 pub type Review {
   pub readonly bank: Frozen<Bank>,

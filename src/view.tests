@@ -141,3 +141,44 @@ test "a question is passed over if these pupils have answered it, but not if oth
   screen = screen_after("\r", app_with(questions, "Amina,4,S1,28\nAmina,4,S3,1"))
   expect screen.contains("Ask S2") and screen.contains("14 (right)")
 }
+
+test "p lists who sent the answer, and what they wrote" {
+  expect screen_after("\rp").contains("Amina 4 East 28")
+    and screen_after("\rp").contains("Baraka 4 West Ans: 28")
+  expect not screen_after("\rc" + down + "\rp").contains("Baraka")
+}
+
+test "a message can't send codes to the terminal" {
+  app = app_with("S1,,50 - 38", "A\x1b[2J,4\x07,S1,\x1b]0;x\x07")
+  screen = screen_after(each("\r", "\rp", "c"), app)
+  expect not screen.contains("\x1b") and not screen.contains("\x07")
+}
+
+test "a long working can be scrolled to its answer" {
+  app = app_with("M1,,9876 × 5432", "Amina,6,M1,138264")
+  expect not screen_after("\r", app).contains("→ 138264")
+  expect screen_after("\r\t" + down.repeat(40), app).contains("→ 138264 │ → 53646432")
+}
+
+type Columns = Int where 1 <= it <= 120
+type Rows = Int where 1 <= it <= 40
+
+test "whatever is pressed, on any screen, what's shown fits the case and the filter" (
+  choices: List<u8>,
+  size: (Columns, Rows),
+) {
+  var app = new_app(), session = ui.Session.new(size)
+  _ = render(edit session, edit app)
+  for choice in choices.first_items(60) {
+    events = session.active_events()
+    session.send_event(events[choice % events.size])
+    _ = render(edit session, edit app)
+
+    review = app.review else continue
+    expect review.cases.all(case => case.all(at => app.filter.allows(review.replies[at])))
+
+    var named = review.rivals.map(rival => rival.slip)
+    if review.shown is some(slip) { named.push(slip) }
+    expect Set.of(named) == Set.of(review.example(review.selected).slips())
+  }
+}

@@ -37,11 +37,12 @@ pub fn show(edit review: Review, rows: Size) {
   })
 
   if not review.rivals.is_empty() {
-    if ui.is_pressed(:right, help: "next slip") { review.show_other_slip(1) }
+    if ui.is_pressed(:right, help: "slip") { review.show_other_slip(1) }
     if ui.is_pressed(:left) { review.show_other_slip(-1) }
     if ui.is_pressed(:char('a'), help: "ask") { review.popup = :questions }
   }
 
+  if ui.is_pressed(:char('p'), help: "pupils") { review.popup = :pupils }
   if review.popup is some(popup) { show_popup(edit review, popup) }
 
   is_on_cases = ui.has_focus("cases")
@@ -53,12 +54,33 @@ pub fn show(edit review: Review, rows: Size) {
 fn show_popup(edit review: Review, popup: Popup) {
   title = match popup {
     :questions => "What to ask next"
+    :pupils => "Who sent this answer"
   }
 
   ui.dialog("popup", title, width: :fill, height: :fill, () => {
-    ui.scroll("popup", () => rivals.work_through(review.rivals))
+    match popup {
+      :questions => ui.scroll("questions", () => rivals.work_through(review.rivals))
+      :pupils => senders(review.cases[review.selected], review.replies.value)
+    }
+
     if ui.is_pressed(:escape, help: "close") { review.popup = none }
     ui.key_help()
+  })
+}
+
+fn senders(case: [Size], replies: [Marked]) {
+  sender_row("Pupil", "Class", "Message", look.heading)
+  ui.scroll_list("senders", case.size, at => {
+    reply = replies[case[at]].reply
+    sender_row(reply.pupil, reply.class, reply.answer, Style {})
+  })
+}
+
+fn sender_row(pupil: Str, class: Str, message: Str, style: Style) {
+  ui.row(gap: 1, style: style, () => {
+    ui.label(pupil, width: :fixed(24))
+    ui.label(class, width: :fixed(18))
+    ui.label(message, width: :fill)
   })
 }
 
