@@ -40,7 +40,7 @@ fn totals(summaries: [Summary]) -> Text {
     }
   }
 
-  "{(explained.size + others).with_noun("reply", "replies")}, {explained.size} explained by a slip"
+  "{(explained.size + others).with_noun("reply", "replies")}, {explained.size.with_commas()} explained by a slip"
 }
 
 fn cell(summary: Summary, column: Size, most_replies: Size) {
