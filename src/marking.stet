@@ -21,7 +21,9 @@ pub fn read_replies(text: Str) -> List<Reply> fails BadSheet { sheet.read_rows<R
 pub fn mark_all(replies: [Reply], bank: Bank) -> List<Marked> {
   // No reply is lost, added or changed.
   claim result.size == replies.size
-  claim every at, marked in result { marked.reply == replies[at] }
+  claim every at, marked in result {
+    marked.reply == replies[at] and marked == mark(replies[at], bank)
+  }
 
   replies.map(reply => mark(reply, bank))
 }
@@ -34,6 +36,14 @@ fn mark(reply: Reply, bank: Bank) -> Marked {
     bank.entries.get(reply.question) is some(asked)
       and asked.content == :workable(diagnosis.question)
       and read_answer(reply.answer, diagnosis.question) == diagnosis.answer
+  }
+
+  // A reply has its question's topic, and is diagnosed whenever it can be.
+  claim if bank.entries.get(reply.question) is some(asked) { result.topic == asked.topic }
+  claim if bank.entries.get(reply.question) is some(asked)
+      and asked.content is :workable(question)
+      and read_answer(reply.answer, question) is not none {
+    result.outcome is :diagnosed(_)
   }
 
   entry = bank.entries.get(reply.question)

@@ -40,7 +40,8 @@ fn totals(summaries: [Summary]) -> Text {
     }
   }
 
-  "{(explained.size + others).with_noun("reply", "replies")}, {explained.size.with_commas()} explained by a slip"
+  replies = (explained.size + others).with_noun("reply", "replies")
+  "{replies}, {explained.size.with_commas()} explained by a slip"
 }
 
 fn cell(summary: Summary, column: Size, most_replies: Size) {
@@ -70,7 +71,7 @@ fn explain(summary: Summary) {
   ui.text(look.description(summary.group.heading))
   if summary.shared > 0 {
     ui.label(
-      "Shared: another slip also fits {summary.shared} of these replies.",
+      "Shared: another slip also fits {summary.shared.with_commas()} of these replies.",
       style: look.uncertain,
     )
   }
