@@ -16,3 +16,20 @@
 5. No reply goes missing, and narrowing shows just the topic and class that I chose.
 6. The working that I'm shown is the working that gave the answer, and the correct working is
    correct.
+
+## Other rules
+- An answer is right if it has the right value, so 2/4 is right for 1/4 + 1/4, simplified or not.
+- A remainder counts only if it's less than the divisor. 2 r 7 is a wrong answer to 17 ÷ 5.
+- An answer with no value, such as 2/0, fits only a slip that gives those very numbers.
+- A message with a number too long for 64 bits is listed as having no answer, and is never cut short.
+- A slip that would leave the pupil stuck, with nothing to borrow or a number below zero, fits
+  nothing. In fractions, though, the smaller top or bottom is taken from the larger.
+- Every row of the replies counts, even a second one from the same pupil. A pupil is a name in a class.
+- Ids, topics, classes and names are compared as they're spelled, apart from spaces around them.
+- Two decimals are set aside if they need more than nine columns once their points are lined up.
+- A reply to a question that isn't in the bank is under "No topic".
+- A suggestion is chosen from the whole bank, whatever the filter. It prefers, in this order, a
+  question that none of the answer's senders has replied to, one on the same topic, one that both
+  slips get wrong, and a shorter one. A tie goes to the earlier one in the bank.
+- The program exits with 0 after q, 1 if it can't use a file or the terminal, 2 for a wrong command
+  line and 130 after Ctrl-C.
