@@ -1,3 +1,5 @@
+import ./grouping { Filter, Heading, group }
+
 fn marked(row: Str) -> Marked {
   bank = Bank.read("id,topic,question\nA1,Addition,47 + 38\nW1,Stories,Two cows\n")
   mark_all(read_replies("pupil,class,question,answer\n{row}\n"), bank)[0]
@@ -22,4 +24,37 @@ test "a message may have commas and line breaks, in quotes" {
 
 test "a message that's split at a comma is refused, and isn't read as its first part" {
   expect marked("Amina,4 East,A1,75,000") fails BadSheet { .. }
+}
+
+// The answer that a message is taken for, and every group that the reply is in.
+fn filed(asked: Str, message: Str) -> (Text, List<Heading>) {
+  bank = Bank.read("id,topic,question\nQ1,,{asked}\n")
+  replies = mark_all([Reply { pupil: "Amina", class: "4", question: "Q1", answer: message }], bank)
+  (replies[0].answer_text(), group(replies, Filter {}).map(found => found.heading))
+}
+
+test "a right answer is right after punctuation, and isn't blamed on a slip" {
+  expect filed("3 ÷ 0.5", "Ans.6") == ("6", [:right])
+  expect filed("17 ÷ 5", "Ans-3 r 2") == ("3 r 2", [:right])
+}
+
+test "a wrong answer is under its slip after punctuation" {
+  expect filed("47 + 38", each("ans.75", "Jibu ni-75", "The answer is - 75."))
+    == ("75", [:slip(:forgets_carry)])
+  expect filed("1/2 + 1/3", "Ans.2/5") == ("2/5", [:slip(:adds_bottoms)])
+}
+
+test "a decimal keeps its point, and its slips" {
+  expect filed("0.3 × 0.2", each(".6", "Ans .6", "Ans:.6", "Ans. .6", "Ans.0.6"))
+    == ("0.6", [:slip(:keeps_decimal_places), :slip(:splits_at_point)])
+}
+
+test "a number below zero keeps its minus" {
+  expect filed("52 - 38", each("-14", "- 14", "Ans -14", "Ans: -14", "Ans=-14", "Ans. -14"))
+    == ("-14", [:unexplained])
+}
+
+test "no answer is found in punctuation alone, or in a choice of two" {
+  message = each("Ans.", "Ans-", "Ans.75 or 85")
+  expect filed("47 + 38", message) == (message, [:unreadable])
 }

@@ -148,6 +148,16 @@ test "p lists who sent the answer, and what they wrote" {
   expect not screen_after("\rc" + down + "\rp").contains("Baraka")
 }
 
+test "one answer is one line however it's punctuated, and each message is shown as it was sent" {
+  messages = ["Ans.85", "Ans. 85", "Ans-85", "Ans - 85", "Ans:- 85", "ANS:-85"]
+  app = app_with("A1,,47 + 38", messages.map(message => "Amina,4,A1,{message}").join("\n"))
+  opened = screen_after("\r", app)
+  expect opened.contains("Right answers") and opened.contains("A1 47 + 38 85 6")
+
+  senders = screen_after("\rp", app)
+  for message in messages { expect senders.contains("Amina 4 {message} ") }
+}
+
 test "a message can't send codes to the terminal" {
   app = app_with("S1,,50 - 38", "A\x1b[2J,4\x07,S1,\x1b]0;x\x07")
   screen = screen_after(each("\r", "\rp", "c"), app)
