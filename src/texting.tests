@@ -60,3 +60,108 @@ test "an answer that was read reads back the same" (pieces: List<Piece>) {
 }
 
 test "any text is read or left alone" (message: Text) { _ = read(message) }
+
+// The tests below build a message around a number, and expect to get that number back.
+
+table Gap    | text: Str {
+  nothing    | ""
+  space      | " "
+  spaces     | "  "
+  no_break   | "\u{a0}"
+  line_break | "\n"
+}
+
+table Mark   | text: Str {
+  stop       | "."
+  dash       | "-"
+  colon_dash | ":-"
+}
+
+// A stop or a dash that has a space before it and none after it would belong to the number.
+data Punctuation { before: Gap, mark: Mark, after: Gap }
+  where before is :nothing or after is not :nothing or mark is :colon_dash
+
+table Opening   | words: Str {
+  ans           | "Ans"
+  answer        | "ANSWER"
+  jibu          | "Jibu"
+  the           | "the"
+  my            | "my"
+  is_alone      | "is"
+  ni            | "ni"
+  jibu_ni       | "Jibu ni"
+  my_ans_is     | "My ans is"
+  the_answer_is | "The answer is"
+  after_the_sum | "100÷9=ans"
+}
+
+// Puts the punctuation after each of the opening's words.
+fn Opening.punctuated(self, by: Punctuation) -> Text {
+  @words.words().map(word => word + by.before.text + by.mark.text + by.after.text).join("")
+}
+
+type Number =
+  | whole(u32)
+  | decimal(u16, u8)
+  | bare_point(u8)
+  | fraction(u16, u16)
+  | mixed(u16, u8)
+  | remainder(u16, u8)
+  | negative(u32)
+  | negative_bare_point(u8)
+
+// How the pupil writes the number, and how it should be shown.
+fn Number.forms(self) -> (Text, Text) {
+  match self {
+    :whole(n) => (Int(n).with_commas(), "{n}")
+    :decimal(whole, places) => ("{whole}.{places}", "{whole}.{places}")
+    :bare_point(places) => (".{places}", "0.{places}")
+    :fraction(top, bottom) => ("{top}/{bottom}", "{top}/{bottom}")
+    :mixed(whole, top) => ("{whole} {top}/7", "{whole} {top}/7")
+    :remainder(whole, left) =>
+      ("{whole}r{left}", if left == 0 { "{whole}" } else { "{whole} r {left}" })
+    :negative(n) => ("-{n}", "-{n}")
+    :negative_bare_point(places) => ("-.{places}", "-0.{places}")
+  }
+}
+
+test "punctuation after an opening word never changes the number" (
+  opening: Opening,
+  punctuation: Punctuation,
+  number: Number,
+) {
+  (written, shown) = number.forms()
+  expect read(opening.punctuated(punctuation) + written, "100 ÷ 9") == shown
+}
+
+test "a point or a minus that belongs to the number is never lost" (
+  opening: Opening,
+  gap: Gap,
+  number: Number,
+) {
+  (written, shown) = number.forms()
+  between = each(" ", "\u{a0}", "\n", ": ", "=")
+  expect read(opening.words + gap.text + between + written, "100 ÷ 9") == shown
+  expect read(each("", ":", "=", "100÷9=") + gap.text + written, "100 ÷ 9") == shown
+}
+
+test "what follows the punctuation is read, or left alone, just as it is by itself" (
+  opening: Opening,
+  punctuation: Punctuation,
+  pieces: List<Piece>,
+) {
+  asked = Question.read("100 ÷ 9")
+  rest = pieces.map(piece => spelling(piece)).join("")
+  expect read_answer(opening.punctuated(punctuation) + rest, asked) == read_answer(rest, asked)
+}
+
+test "two answers aren't guessed at, however they're punctuated" (
+  opening: Opening,
+  punctuation: Punctuation,
+  first: Number,
+  second: Number,
+) {
+  start = opening.punctuated(punctuation)
+  between = each(" or ", " au ", ", ", " - ", " {start}")
+  expect read(start + first.forms().0 + between + second.forms().0, "100 ÷ 9") is none
+}
