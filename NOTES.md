@@ -16,11 +16,19 @@
 5. No reply goes missing, and narrowing shows just the topic and class that I chose.
 6. The working that I'm shown is the working that gave the answer, and the correct working is
    correct.
+7. Punctuation after an opening word never changes the pupil's number, or the groups that the reply
+   is in. README.md says which marks are punctuation.
+8. A point or a minus that belongs to the number is never lost.
+9. A message that offers two answers isn't guessed at.
 
 ## Other rules
 - An answer is right if it has the right value, so 2/4 is right for 1/4 + 1/4, simplified or not.
 - A remainder counts only if it's less than the divisor. 2 r 7 is a wrong answer to 17 ÷ 5.
 - An answer with no value, such as 2/0, fits only a slip that gives those very numbers.
+- Each opening word may have its own mark, so `Ans. is-85` is 85. A second mark after the same word
+  is left for the number, so `Ans.-14` and `Ans.:-14` are -14, and `Ans..6` is 0.6.
+- The minus sign `−` is never punctuation, so `Ans−14` is -14. A line break or a no-break space counts
+  as a space beside a mark.
 - A message with a number too long for 64 bits is listed as having no answer, and is never cut short.
 - A slip that would leave the pupil stuck, with nothing to borrow or a number below zero, fits
   nothing. In fractions, though, the smaller top or bottom is taken from the larger.

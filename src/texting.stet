@@ -4,8 +4,10 @@ import unicode
 import ./answer { Answer, Natural, Positive }
 import ./question { Question, without_commas }
 
-// What may come before the number, in English or Swahili. Each is dropped in this order.
-const lead_ins: List<Text> = ["the", "my", "answer", "ans", "jibu", "is", "ni", ":", "="]
+// What may come before the number: words in English or Swahili, and then signs. Each is dropped in
+// this order.
+const opening_words: List<Text> = ["the", "my", "answer", "ans", "jibu", "is", "ni"]
+const opening_signs: List<Text> = [":", "="]
 
 // A word comes before any that it begins with, or "rem" would be cut at its r.
 const remainder_words: List<Text> = ["remainder", "rem.", "rem", "r", "baki"]
@@ -13,7 +15,11 @@ const remainder_words: List<Text> = ["remainder", "rem.", "rem", "r", "baki"]
 pub fn read_answer(message: Str, question: Question) -> Answer? {
   lower = message.lower_ascii()
   var text = unicode.trim(without_repeated_question(lower, question))
-  for word in lead_ins { text = unicode.trim(text.trim_prefix(word)) }
+  for word in opening_words {
+    if text.strip_prefix(word) is some(rest) { text = unicode.trim(without_punctuation(rest)) }
+  }
+
+  for sign in opening_signs { text = unicode.trim(text.trim_prefix(sign)) }
   while text.ends_with(".") or text.ends_with("!") { text = unicode.trim(text[..text.size - 1]) }
 
   if (text.strip_prefix("-") else text.strip_prefix("−")) is some(size) {
@@ -38,6 +44,22 @@ fn without_repeated_question(message: Str, question: Question) -> Str {
   (before, some(after)) = message.cut('=') else return message
   repeated = Question.read(before) catch _ { return message }
   if repeated == question { after } else { message }
+}
+
+// Drops one ".", "-" or ":-" from the start of what follows an opening word. But a "." or "-" that
+// has a space before it and touches what follows belongs to the number, as in "Ans -14".
+fn without_punctuation(after_word: Str) -> Str {
+  (space_before, text) = split_leading_space(after_word)
+  if text.strip_prefix(":-") is some(rest) { return rest }
+
+  after_mark = (text.strip_prefix(".") else text.strip_prefix("-")) else return text
+  (space_after, _) = split_leading_space(after_mark)
+  belongs_to_number = not space_before.is_empty() and space_after.is_empty()
+  if belongs_to_number { text } else { after_mark }
+}
+
+fn split_leading_space(text: Str) -> (Str, Str) {
+  unicode.split_prefix_where(text, char => char.is_space())
 }
 
 fn negated(number: Answer) -> Answer? {

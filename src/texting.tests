@@ -8,6 +8,20 @@ test "the words around an answer are dropped" {
   expect read(each("Ans: 85", "ans=85", "The answer is 85.", "JIBU NI 85", "47+38=85")) == "85"
 }
 
+test "just one mark after a word is punctuation" {
+  expect read(each("Ans--14", "Ans.-14", "Ans:--14", "Ans. - 14", "Ans.:-14")) == "-14"
+  expect read(each("Ans..6", "Ans-.6", "Ans:-.6")) == "0.6"
+  expect read("Ans...6") is none
+}
+
+test "other signs after a word are left for the number" {
+  expect read(each("Ans−14", "Ans: - 14", "Ans = - 14")) == "-14"
+}
+
+test "a colon or an equals sign may follow the punctuation" {
+  expect read(each("Ans.: 85", "Ans. = 85", "Ans:- =85")) == "85"
+}
+
 test "each kind of number is read" {
   expect read("1,250") == "1250"
   expect read(each("0.50", ".50", "0.50.")) == "0.50"
