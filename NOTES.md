@@ -1,12 +1,7 @@
 # Notes
 
 ## Open questions
-- **Is 1/3 "exactly the pupil's answer" when a slip gives 2/6?** Taken as yes: answers are compared
-  by exact value, since pupils are taught to simplify. Nothing is rounded, so 0.33 isn't 1/3.
-- **May one of two slips give the right answer to a suggested question?** Taken as yes, since the
-  two answers still differ. A question that both get wrong is preferred.
-- **Should two slips be tried together on one answer?** Taken as no. Enough slips in a row could
-  explain nearly anything, so such an answer stays unexplained.
+None.
 
 ## Rules that must always hold
 1. A slip is offered only if carrying it out gives exactly the pupil's answer.
@@ -22,6 +17,9 @@
 9. A message that offers two answers isn't guessed at.
 
 ## Other rules
+- Answers are compared by exact value, so 1/3 fits a slip that gives 2/6. Nothing is rounded, so 0.33
+  isn't 1/3.
+- Two slips are never combined on one answer. An answer that would take two stays unexplained.
 - An answer is right if it has the right value, so 2/4 is right for 1/4 + 1/4, simplified or not.
 - A remainder counts only if it's less than the divisor. 2 r 7 is a wrong answer to 17 ÷ 5.
 - An answer with no value, such as 2/0, fits only a slip that gives those very numbers.
@@ -36,6 +34,7 @@
 - Ids, topics, classes and names are compared as they're spelled, apart from spaces around them.
 - Two decimals are set aside if they need more than nine columns once their points are lined up.
 - A reply to a question that isn't in the bank is under "No topic".
+- One of the two slips may get a suggested question right, since the two answers still differ.
 - A suggestion is chosen from the whole bank, whatever the filter. It prefers, in this order, a
   question that none of the answer's senders has replied to, one on the same topic, one that both
   slips get wrong, and a shorter one. A tie goes to the earlier one in the bank.
