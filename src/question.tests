@@ -39,3 +39,122 @@ test "only a division of whole numbers has a divisor" {
 test "any text is read or refused" (text: Text) {
   _ = Question.read(text) catch _ { return }
 }
+
+// The tests below write a question out a digit at a time, and expect to get its numbers back.
+
+table Sign   | text: Str | operation: Operation {
+  plus       | "+"       | :add
+  hyphen     | "-"       | :subtract
+  minus      | "−"       | :subtract
+  dash       | "–"       | :subtract
+  times      | "×"       | :multiply
+  small_x    | "x"       | :multiply
+  capital_x  | "X"       | :multiply
+  star       | "*"       | :multiply
+  divided_by | "÷"       | :divide
+  slash      | " / "     | :divide
+}
+
+table Ending | text: Str {
+  nothing    | ""
+  equals     | "="
+  asks       | " = ?"
+}
+
+data Style { has_commas: Bool, has_spaces: Bool, ending: Ending }
+
+fn Style.whole(self, number: Int) -> Text {
+  if @has_commas { number.with_commas() } else { "{number}" }
+}
+
+fn Style.question(self, left: Str, sign: Sign, right: Str) -> Text {
+  gap = if @has_spaces { " " } else { "" }
+  gap + left + gap + sign.text + gap + right + @ending.text + gap
+}
+
+// The question is read as just these numbers and this sign, or is refused for just the right
+// reason. `left` and `right` are what the numbers are worth, as a top and a bottom.
+fn check_reading(text: Str, sign: Sign, operands: Operands, left: (Int, Int), right: (Int, Int)) {
+  ((a, b), (c, d)) = (left, right)
+  (top, bottom) = match sign.operation {
+    :add => (a * d + c * b, b * d)
+    :subtract => (a * d - c * b, b * d)
+    :multiply => (a * c, b * d)
+    :divide => (a * d, b * c)
+  }
+
+  if bottom == 0 {
+    expect Question.read(text) fails :divides_by_zero
+  } else if top < 0 {
+    expect Question.read(text) fails :below_zero
+  } else {
+    question = Question.read(text)
+    expect question.operation == sign.operation and question.operands == operands
+    expect i128(question.right_value.top) * bottom == i128(top) * question.right_value.bottom
+  }
+}
+
+type Digit = Int where 0 <= it <= 9
+type Decimals = List<Digit> where it.size <= 8
+
+// A whole number, and the digits after its point if it has one.
+data Written { whole: Digits, decimals: Decimals }
+
+fn Written.text(self, style: Style) -> Text {
+  point = if @decimals.is_empty() { "" } else { "." }
+  style.whole(@whole) + point + @decimals.map(digit => "{digit}").join("")
+}
+
+fn Written.worth(self) -> (Int, Int) {
+  var top: Int = @whole, bottom = 1
+  for digit in @decimals { (top, bottom) = (top * 10 + digit, bottom * 10) }
+  (top, bottom)
+}
+
+fn Written.numeral(self) -> Numeral { Numeral { digits: @worth().0, places: @decimals.size } }
+
+fn check_numerals(left: Written, sign: Sign, right: Written, style: Style) {
+  text = style.question(left.text(style), sign, right.text(style))
+  columns = "{max(left.whole, right.whole)}".size + max(left.decimals.size, right.decimals.size)
+  if columns > 9 {
+    expect Question.read(text) fails :too_long
+    return
+  }
+
+  check_reading(text, sign, :numerals(left.numeral(), right.numeral()), left.worth(), right.worth())
+}
+
+test "two whole numbers are read as they were written" (left: Digits, right: Digits, style: Style) {
+  (first, second) = (Written { whole: left, decimals: [] }, Written { whole: right, decimals: [] })
+  for sign in Sign.all { check_numerals(first, sign, second, style) }
+}
+
+test "two decimals are read as they were written" (left: Written, right: Written, style: Style) {
+  for sign in Sign.all { check_numerals(left, sign, right, style) }
+}
+
+test "a decimal keeps its value at every number of places" {
+  style = Style { has_commas: true, has_spaces: true, ending: :nothing }
+  digits: Decimals = [0, 5, 0, 0, 1, 9, 7, 0]
+  left = Written { whole: each(0, 7, 1_250), decimals: digits[..each(0..=8)] }
+  right = Written { whole: 0, decimals: digits.last_items(each(0..=8)) }
+  for sign in Sign.all { check_numerals(left, sign, right, style) }
+}
+
+test "fractions are read as they were written" (left: Fraction, right: Fraction, style: Style) {
+  (first, second) = (
+    "{style.whole(left.top)}/{style.whole(left.bottom)}",
+    "{style.whole(right.top)}/{style.whole(right.bottom)}",
+  )
+  (left_whole, right_whole) = (Fraction { ..left, bottom: 1 }, Fraction { ..right, bottom: 1 })
+  for sign in Sign.all {
+    check_fractions(style.question(first, sign, second), left, sign, right)
+    check_fractions(style.question(style.whole(left.top), sign, second), left_whole, sign, right)
+    check_fractions(style.question(first, sign, style.whole(right.top)), left, sign, right_whole)
+  }
+}
+
+fn check_fractions(text: Str, left: Fraction, sign: Sign, right: Fraction) {
+  operands: Operands = :fractions(left, right)
+  check_reading(text, sign, operands, (left.top, left.bottom), (right.top, right.bottom))
+}
