@@ -1,3 +1,5 @@
+import ./answer { Value }
+
 // How a message is understood, as the answer to this question.
 fn read(message: Str, asked: Str = "47 + 38") -> Text? {
   read_answer(message, Question.read(asked))?.text
@@ -33,7 +35,7 @@ test "each kind of number is read" {
 test "a remainder is counted against the question's divisor" {
   message = each("3r2", "3 R 2", "3 rem 2", "3 rem. 2", "3 remainder 2", "3 baki 2", "17÷5=3 r 2")
   answer = read_answer(message, Question.read("17 ÷ 5")) else panic("it's an answer")
-  expect answer.text == "3 r 2" and answer.value == answer.Value { top: 17, bottom: 5 }
+  expect answer.text == "3 r 2" and answer.value == Value { top: 17, bottom: 5 }
 }
 
 test "a message that could mean two things isn't read" {
@@ -114,28 +116,97 @@ fn Opening.punctuated(self, by: Punctuation) -> Text {
   @words.words().map(word => word + by.before.text + by.mark.text + by.after.text).join("")
 }
 
-type Number =
-  | whole(u32)
-  | decimal(u16, u8)
-  | bare_point(u8)
-  | fraction(u16, u16)
-  | mixed(u16, u8)
-  | remainder(u16, u8)
-  | negative(u32)
-  | negative_bare_point(u8)
+type Digit = Int where 0 <= it <= 9
+type Decimals = List<Digit> where 1 <= it.size <= 9
+type Bottom = u16 where it >= 1
 
-// How the pupil writes the number, and how it should be shown.
-fn Number.forms(self) -> (Text, Text) {
+type Unsigned =
+  | whole(u32)
+  | plain_whole(u32)
+  | decimal(u16, Decimals)
+  | bare_point(Decimals)
+  | fraction(u16, u16)
+  | mixed(u16, u8, Bottom)
+
+// A remainder is of a division by 9. It can't be negative, and nor can a fraction over zero.
+type Number = unsigned(Unsigned) | negative(Valued) | remainder(u16, u8)
+type Valued = Unsigned where it is not :fraction(_, 0)
+
+// How the pupil writes the number, and the answer that it should be shown as and marked by.
+data Forms { written: Text, answer: Answer }
+
+fn forms(written: Str, shown: Str, top: Int, bottom: Int) -> Forms {
+  value: Value? = if bottom > 0 { Value { top, bottom } } else { none }
+  Forms { written, answer: Answer { text: shown, value } }
+}
+
+fn decimal_forms(before_point: Str, whole: Int, decimals: [Digit]) -> Forms {
+  var top = whole, bottom = 1, after = ""
+  for digit in decimals {
+    (top, bottom) = (top * 10 + digit, bottom * 10)
+    after.add("{digit}")
+  }
+
+  forms("{before_point}.{after}", "{whole}.{after}", top, bottom)
+}
+
+fn Unsigned.forms(self) -> Forms {
   match self {
-    :whole(n) => (Int(n).with_commas(), "{n}")
-    :decimal(whole, places) => ("{whole}.{places}", "{whole}.{places}")
-    :bare_point(places) => (".{places}", "0.{places}")
-    :fraction(top, bottom) => ("{top}/{bottom}", "{top}/{bottom}")
-    :mixed(whole, top) => ("{whole} {top}/7", "{whole} {top}/7")
-    :remainder(whole, left) =>
-      ("{whole}r{left}", if left == 0 { "{whole}" } else { "{whole} r {left}" })
-    :negative(n) => ("-{n}", "-{n}")
-    :negative_bare_point(places) => ("-.{places}", "-0.{places}")
+    :whole(n) => forms(Int(n).with_commas(), "{n}", n, 1)
+    :plain_whole(n) => forms("{n}", "{n}", n, 1)
+    :decimal(whole, decimals) => decimal_forms(Int(whole).with_commas(), whole, decimals)
+    :bare_point(decimals) => decimal_forms("", 0, decimals)
+    :fraction(top, bottom) => forms("{top}/{bottom}", "{top}/{bottom}", top, bottom)
+    :mixed(whole, top, bottom) => {
+      text = "{whole} {top}/{bottom}"
+      forms(text, text, Int(whole) * bottom + top, bottom)
+    }
+  }
+}
+
+fn Number.forms(self) -> Forms {
+  match self {
+    :unsigned(number) => number.forms()
+    :negative(number) => {
+      size = number.forms()
+      value = size.answer.value else panic("its type rules that out")
+      forms("-{size.written}", "-{size.answer.text}", -value.top, value.bottom)
+    }
+    :remainder(whole, 0) => forms("{whole}r0", "{whole}", whole, 1)
+    :remainder(whole, left) => forms(
+      "{whole}r{left}",
+      "{whole} r {left}",
+      Int(whole) * 9 + left,
+      if left < 9 { 9 } else { 0 },
+    )
+  }
+}
+
+fn answer_in(message: Str) -> Answer? { read_answer(message, Question.read("100 ÷ 9")) }
+
+test "a number is marked by the value that it's written with" (number: Number) {
+  Forms { written, answer } = number.forms()
+  expect answer_in(written + each("", ".", "!", " .")) == answer
+}
+
+test "a remainder has a value just when it's less than the divisor of its own question" {
+  word = each("r", "rem", "rem.", "remainder", "baki")
+  for divisor in 1..=12 {
+    for left in 1..=13 {
+      message = "4 {word} {left}"
+      text = "4 r {left}"
+      value: Value? = if left < divisor {
+        Value { top: 4 * divisor + left, bottom: divisor }
+      } else {
+        none
+      }
+
+      expect read_answer(message, Question.read("50 ÷ {divisor}")) == Answer { text, value }
+
+      for other in ["50 × {divisor}", "5.0 ÷ {divisor}", "50 ÷ {divisor}.0", "50 ÷ {divisor}/1"] {
+        expect read_answer(message, Question.read(other)) == Answer { text, value: none }
+      }
+    }
   }
 }
 
@@ -144,8 +215,8 @@ test "punctuation after an opening word never changes the number" (
   punctuation: Punctuation,
   number: Number,
 ) {
-  (written, shown) = number.forms()
-  expect read(opening.punctuated(punctuation) + written, "100 ÷ 9") == shown
+  Forms { written, answer } = number.forms()
+  expect answer_in(opening.punctuated(punctuation) + written) == answer
 }
 
 test "a point or a minus that belongs to the number is never lost" (
@@ -153,10 +224,10 @@ test "a point or a minus that belongs to the number is never lost" (
   gap: Gap,
   number: Number,
 ) {
-  (written, shown) = number.forms()
+  Forms { written, answer } = number.forms()
   between = each(" ", "\u{a0}", "\n", ": ", "=")
-  expect read(opening.words + gap.text + between + written, "100 ÷ 9") == shown
-  expect read(each("", ":", "=", "100÷9=") + gap.text + written, "100 ÷ 9") == shown
+  expect answer_in(opening.words + gap.text + between + written) == answer
+  expect answer_in(each("", ":", "=", "100÷9=") + gap.text + written) == answer
 }
 
 test "what follows the punctuation is read, or left alone, just as it is by itself" (
@@ -177,5 +248,5 @@ test "two answers aren't guessed at, however they're punctuated" (
 ) {
   start = opening.punctuated(punctuation)
   between = each(" or ", " au ", ", ", " - ", " {start}")
-  expect read(start + first.forms().0 + between + second.forms().0, "100 ÷ 9") is none
+  expect answer_in(start + first.forms().written + between + second.forms().written) is none
 }
