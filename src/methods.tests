@@ -1,5 +1,7 @@
-// The expected answers were worked by hand.
+// The examples were worked by hand. Other questions are checked against src/slip_model.tests.
+import ./answer { Answer }
 import ./question { Bottom, Digits, Fraction, Numeral, Operands }
+import ./slip_model { Worth }
 import ./texting
 
 fn answer_under(slip: Slip, asked: Str) -> Text? {
@@ -178,6 +180,12 @@ fn has_true_sums(line: Str) -> Bool {
 
 expect has_true_sums("Ones: 7 + 8 = 15, write 5") and not has_true_sums("Ones: 7 + 8 = 16, write 6")
 
+fn is_worth(answer: Answer, worth: Worth) -> Bool {
+  (top, bottom) = worth
+  value = answer.value else return bottom == 0 and answer.text == "{top}/0"
+  bottom > 0 and i128(value.top) * bottom == i128(top) * value.bottom
+}
+
 // What has to hold of every question's working, whether it's correct or has a slip.
 fn check_workings(operands: Operands) {
   for operation in Operation.all {
@@ -187,7 +195,10 @@ fn check_workings(operands: Operands) {
     expect correct.steps.all(step => not step.is_mistake and has_true_sums(step.text))
 
     for slip in Slip.all {
-      working = carry_out(slip, question) else continue
+      (worked, modeled) = (carry_out(slip, question), slip_model.answer(slip, operation, operands))
+      expect (slip, worked is none) == (slip, modeled is none)
+      (some(working), some(worth)) = (worked, modeled) else continue
+      expect is_worth(working.answer, worth)
       expect working.steps.all(step => has_true_sums(step.text))
 
       // A wrong answer has a step to blame, and is recognized when a pupil texts it.
@@ -220,6 +231,57 @@ test "the working holds for everyday decimals" (left: (u16, FewPlaces), right: (
 test "the working holds for every two small whole numbers" {
   for left in 0..=120 {
     for right in 0..=25 { check_workings(:numerals(whole(left), whole(right))) }
+  }
+}
+
+// Zeros, runs of carries and borrows, and numbers of unequal length are where a slip can go astray.
+fn awkward_numbers(longest: Size) -> List<Digits> {
+  var numbers: List<Digits> = [0]
+  for _ in 0..longest {
+    numbers = numbers.flat_map(front => [0, 1, 9].map(last => Digits(front * 10 + last)))
+  }
+
+  numbers
+}
+
+test "the working holds for every two short numbers of zeros, ones and nines" {
+  for left in awkward_numbers(4) {
+    for right in awkward_numbers(3) { check_workings(:numerals(whole(left), whole(right))) }
+  }
+}
+
+test "the working holds for short decimals of zeros, ones and nines" {
+  (upper, lower) = (each(0..=3), each(1..=2))
+  for first in awkward_numbers(3) {
+    for second in awkward_numbers(2) {
+      (left, right) =
+        (Numeral { digits: first, places: upper }, Numeral { digits: second, places: lower })
+      check_workings(:numerals(left, right))
+      check_workings(:numerals(right, left))
+    }
+  }
+}
+
+type Digit = Int where 0 <= it <= 9
+type Figures = List<Digit> where it.size <= 9
+
+fn spelled(figures: Figures) -> Numeral {
+  var digits = 0
+  for figure in figures { digits = digits * 10 + figure }
+  whole(digits)
+}
+
+test "the working holds for numbers that are drawn a digit at a time" (
+  left: Figures,
+  right: Figures,
+) {
+  check_workings(:numerals(spelled(left), spelled(right)))
+}
+
+test "the working holds for every two small fractions" {
+  fractions = List.filled_by(36, at => Fraction { top: at % 6, bottom: at / 6 + 1 })
+  for left in fractions {
+    for right in fractions { check_workings(:fractions(left, right)) }
   }
 }
 
