@@ -2,6 +2,7 @@
 import ./answer { Answer }
 import ./question { Bottom, Digits, Fraction, Numeral, Operands }
 import ./slip_model { Worth }
+import ./sums
 import ./texting
 
 fn answer_under(slip: Slip, asked: Str) -> Text? {
@@ -164,22 +165,6 @@ test "the correct working reads as it's taught" {
   expect correct_steps("4.5 ÷ 2") == ["Move both points 1 place: 45 ÷ 20", "45 ÷ 20 = 2.25"]
 }
 
-// Checks each "a + b = c" and the like in a step, by reading it back as a question and an answer.
-fn has_true_sums(line: Str) -> Bool {
-  for clause in (line.cut_text(": ").1 else line).split_text(", ") {
-    (asked, some(said)) = clause.cut_text(" = ") else continue
-    question = Question.read(asked) catch _ { continue }  // It has three numbers, or long ones.
-    if not (texting.read_answer(said, question) is some(answer)
-        and question.is_answered_by(answer)) {
-      return false
-    }
-  }
-
-  true
-}
-
-expect has_true_sums("Ones: 7 + 8 = 15, write 5") and not has_true_sums("Ones: 7 + 8 = 16, write 6")
-
 fn is_worth(answer: Answer, worth: Worth) -> Bool {
   (top, bottom) = worth
   value = answer.value else return bottom == 0 and answer.text == "{top}/0"
@@ -192,14 +177,14 @@ fn check_workings(operands: Operands) {
     question = Question(operation, operands) catch _ { continue }
     correct = correct_working(question)
     expect question.is_answered_by(correct.answer)
-    expect correct.steps.all(step => not step.is_mistake and has_true_sums(step.text))
+    expect correct.steps.all(step => not step.is_mistake and sums.are_true(step.text))
 
     for slip in Slip.all {
       (worked, modeled) = (carry_out(slip, question), slip_model.answer(slip, operation, operands))
       expect (slip, worked is none) == (slip, modeled is none)
       (some(working), some(worth)) = (worked, modeled) else continue
       expect is_worth(working.answer, worth)
-      expect working.steps.all(step => has_true_sums(step.text))
+      expect working.steps.all(step => sums.are_true(step.text))
 
       // A wrong answer has a step to blame, and is recognized when a pupil texts it.
       expect question.is_answered_by(working.answer) or working.steps.any(step => step.is_mistake)
