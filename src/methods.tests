@@ -1,6 +1,7 @@
 // The examples were worked by hand. Other questions are checked against src/slip_model.tests.
 import ./answer { Answer }
 import ./question { Bottom, Digits, Fraction, Numeral, Operands }
+import ./replay
 import ./slip_model { Worth }
 import ./sums
 import ./texting
@@ -178,6 +179,7 @@ fn check_workings(operands: Operands) {
     correct = correct_working(question)
     expect question.is_answered_by(correct.answer)
     expect correct.steps.all(step => not step.is_mistake and sums.are_true(step.text))
+    expect replay.answer(operation, operands, correct.steps) == correct.answer.text
 
     for slip in Slip.all {
       (worked, modeled) = (carry_out(slip, question), slip_model.answer(slip, operation, operands))
@@ -185,6 +187,7 @@ fn check_workings(operands: Operands) {
       (some(working), some(worth)) = (worked, modeled) else continue
       expect is_worth(working.answer, worth)
       expect working.steps.all(step => sums.are_true(step.text))
+      expect replay.answer(operation, operands, working.steps) == working.answer.text
 
       // A wrong answer has a step to blame, and is recognized when a pupil texts it.
       expect question.is_answered_by(working.answer) or working.steps.any(step => step.is_mistake)
