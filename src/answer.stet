@@ -20,6 +20,11 @@ pub spec fn is_same(a: Answer, b: Answer) -> Bool {
   }
 }
 
+// The answer has the value top/bottom, in any form.
+pub spec fn is_worth(answer: Answer, top: Int, bottom: Int) -> Bool {
+  bottom > 0 and answer.value is some(value) and value.top * bottom == top * value.bottom
+}
+
 pub fn Value.equals(self, other: Value) -> Bool {
   claim result == is_same_value(self, other)
 

@@ -40,15 +40,23 @@ pub table Unworkable   | reason: Str {
   below_zero           | "its answer is below zero"
 }
 
-spec fn is_result(result_value: Value, operation: Operation, operands: Operands) -> Bool {
-  (left, right) = operands.values()
-  (a, b, c, d) = (left.top, left.bottom, right.top, right.bottom)
+pub spec fn is_result(result_value: Value, operation: Operation, operands: Operands) -> Bool {
+  (a, b, c, d): (Int, Int, Int, Int) = match operands {
+    :numerals(left, right) =>
+      (left.digits, 10.power(left.places), right.digits, 10.power(right.places))
+    :fractions(left, right) => (left.top, left.bottom, right.top, right.bottom)
+  }
+
   match operation {
     :add => result_value.top * (b * d) == (a * d + c * b) * result_value.bottom
     :subtract => result_value.top * (b * d) == (a * d - c * b) * result_value.bottom
     :multiply => result_value.top * (b * d) == (a * c) * result_value.bottom
     :divide => c != 0 and result_value.top * (b * c) == (a * d) * result_value.bottom
   }
+}
+
+pub spec fn is_answer_to(answer: Answer, operation: Operation, operands: Operands) -> Bool {
+  answer.value is some(value) and is_result(value, operation, operands)
 }
 
 table scale(places: Places) -> Bottom {
@@ -62,6 +70,8 @@ table scale(places: Places) -> Bottom {
   7 => 10_000_000
   8 => 100_000_000
 }
+
+claim every places: Places { scale(places) == 10.power(places) }
 
 fn Operands.values(self) -> (Fraction, Fraction) {
   match self {
@@ -79,6 +89,10 @@ pub fn Numeral.sides(self) -> (Digits, Digits) {
 
 // Writes both numbers to the same number of places, and returns their digits and that number.
 pub fn line_up(left: Numeral, right: Numeral) -> (Int, Int, Places) {
+  // Neither number changes its value.
+  claim result.0 * 10.power(left.places) == left.digits * 10.power(result.2)
+  claim result.1 * 10.power(right.places) == right.digits * 10.power(result.2)
+
   places = max(left.places, right.places)
   (left.digits * scale(places - left.places), right.digits * scale(places - right.places), places)
 }

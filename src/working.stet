@@ -6,6 +6,10 @@ pub data Step { text: Text, is_mistake: Bool = false }
 
 pub data Working { steps: List<Step>, answer: Answer }
 
+pub spec fn is_faultless(steps: [Step]) -> Bool {
+  every step in steps { not step.is_mistake }
+}
+
 pub fn step(take text: Text) -> Step { Step { text } }
 
 pub fn mistake(take text: Text) -> Step { Step { text, is_mistake: true } }

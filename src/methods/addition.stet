@@ -1,15 +1,21 @@
 // Adding in columns, from the right.
-import /src/answer { Answer, Natural }
-import /src/question { Numeral }
+import /src/answer { Answer, Natural, is_worth }
+import /src/question { Numeral, is_answer_to }
 import /src/slip { Slip }
-import /src/working { Step, Working, mistake, step }
-import ./columns { Layout, digit }
+import /src/working { Step, Working, is_faultless, mistake, step }
+import ./columns { Layout, digit, from_column, worth }
 
 pub fn correct(left: Numeral, right: Numeral) -> Working {
+  claim is_faultless(result.steps) and is_answer_to(result.answer, :add, :numerals(left, right))
+
   add_columns(columns.set_out(left, :add, right), none)
 }
 
 pub fn mistaken(slip: Slip, left: Numeral, right: Numeral) -> Working? {
+  claim if result is some(working) and is_faultless(working.steps) {
+    is_answer_to(working.answer, :add, :numerals(left, right))
+  }
+
   layout = try columns.set_out_with(slip, left, :add, right)
   match slip {
     :forgets_carry | :carries_wrong_digit | :lines_up_on_left | :ignores_point =>
@@ -20,8 +26,25 @@ pub fn mistaken(slip: Slip, left: Numeral, right: Numeral) -> Working? {
 }
 
 fn add_columns(layout: Layout, slip: Slip?) -> Working {
+  claim if slip is none and not layout.step.is_mistake { is_faultless(result.steps) }
+  claim if is_faultless(result.steps) {
+    not layout.step.is_mistake
+      and is_worth(result.answer, layout.upper + layout.lower, 10.power(layout.places))
+  }
+
   var steps: List<Step> = [layout.step], written = List<Natural>(), carry = 0
   for column in 0..layout.width() {
+    invariant written.size == column and carry >= 0
+    invariant if column == layout.width() { carry == 0 }
+    invariant if slip is none and not layout.step.is_mistake { is_faultless(steps) }
+    invariant if is_faultless(steps) {
+      not layout.step.is_mistake
+        and (every at in 0..min(column, layout.width() - 1) { written[at] <= 9 })
+        and worth(written) + 10.power(column) * (
+          carry + from_column(layout.upper, column) + from_column(layout.lower, column)
+        ) == layout.upper + layout.lower
+    }
+
     (upper, lower) = (digit(layout.upper, column), digit(layout.lower, column))
     total = upper + lower + carry
     carried = if carry > 0 { " + {carry}" } else { "" }
@@ -34,6 +57,7 @@ fn add_columns(layout: Layout, slip: Slip?) -> Working {
       split_total(total, sum, slip)
     }
 
+    proof columns.one_more_column(written, writes)
     written.push(writes)
     carry = carries
     steps.push(said)

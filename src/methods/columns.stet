@@ -44,21 +44,80 @@ fn sum_text(upper: Natural, operation: Operation, lower: Natural, places: Places
 }
 
 // The number of columns. There's always one for the ones, even in 0.7 + 0.5.
-pub fn Layout.width(self) -> Size { max(length(max(@upper, @lower)), @places + 1) }
+pub fn Layout.width(self) -> Size {
+  claim result >= 1 and max(@upper, @lower) < 10.power(result)
+
+  proof power_grows_with_exponent(
+    10,
+    length(max(@upper, @lower)),
+    max(length(max(@upper, @lower)), @places + 1),
+  )
+  max(length(max(@upper, @lower)), @places + 1)
+}
 
 // Columns are counted from the right.
 pub fn Layout.name(self, column: Size) -> Str {
   if column < @places { decimal_names[@places - column - 1] } else { whole_names[column - @places] }
 }
 
-pub fn digit(number: Natural, column: Size) -> Natural { number / 10.pow(column) % 10 }
+// What's left of a number from this column leftward.
+pub spec fn from_column(number: Int, column: Int) -> Int { number / 10.power(column) }
 
-pub fn length(number: Natural) -> Size { "{number}".size }
+// What these add up to, if each is worth ten times the one before it.
+pub spec fn worth(parts: [Int]) -> Int {
+  if parts.size == 0 { 0 } else { parts[0] + 10 * worth(parts[1..]) }
+}
+
+pub proof fn one_more_column(parts: [Int], last: Int) {
+  claim worth(parts + [last]) == worth(parts) + last * 10.power(parts.size)
+}
+
+pub proof fn splits_at_column(number: Int, column: Int) {
+  require number >= 0, column >= 0
+  claim from_column(number, column)
+    == 10 * from_column(number, column + 1) + from_column(number, column) % 10
+}
+
+pub proof fn ends_before(number: Int, column: Int) {
+  require 0 <= number < 10.power(column)
+  claim from_column(number, column) == 0
+}
+
+proof fn fits_its_length(number: Int) {
+  require number >= 0
+  claim number < 10.power(decimal(number).size)
+}
+
+pub fn digit(number: Natural, column: Size) -> Natural {
+  claim result <= 9
+  claim from_column(number, column) == 10 * from_column(number, column + 1) + result
+
+  proof splits_at_column(number, column)
+  number / 10.pow(column) % 10
+}
+
+pub fn length(number: Natural) -> Size {
+  claim result >= 1 and number < 10.power(result)
+  claim if number <= 9 { result == 1 }
+
+  proof fits_its_length(number)
+  "{number}".size
+}
 
 // The number that's made by writing these one after another, from right to left.
 pub fn written_leftward(parts: [Natural]) -> Natural {
+  // Only the leftmost may have several digits, or the others would be pushed out of their columns.
+  claim if every at in 0..parts.size - 1 { parts[at] <= 9 } { result == worth(parts) }
+
   var number = 0
-  for part in reverse parts { number = number * 10.pow(length(part)) + part }
+  for at, part in reverse parts {
+    invariant if every each in 0..parts.size - 1 { parts[each] <= 9 } {
+      number == worth(parts[at..])
+    }
+
+    number = number * 10.pow(length(part)) + part
+  }
+
   number
 }
 
