@@ -1,13 +1,22 @@
 // Long multiplication. Decimals are multiplied as whole numbers, and the point is put in last.
 import /src/answer { Answer, Natural }
-import /src/question { Numeral }
+import /src/question { Numeral, is_answer_to }
 import /src/slip { Slip }
-import /src/working { Step, Working, mistake, step }
-import ./columns { digit, length }
+import /src/working { Step, Working, is_faultless, mistake, step }
+import ./columns { digit, from_column, length }
 
-pub fn correct(left: Numeral, right: Numeral) -> Working { multiply(left, right, none) }
+pub fn correct(left: Numeral, right: Numeral) -> Working {
+  claim is_faultless(result.steps)
+    and is_answer_to(result.answer, :multiply, :numerals(left, right))
+
+  multiply(left, right, none)
+}
 
 pub fn mistaken(slip: Slip, left: Numeral, right: Numeral) -> Working? {
+  claim if result is some(working) and is_faultless(working.steps) {
+    is_answer_to(working.answer, :multiply, :numerals(left, right))
+  }
+
   (upper, lower) = longer_first(left, right)
   applies = match slip {
     :product_forgets_carry | :adds_carry_first => true
@@ -28,6 +37,12 @@ fn longer_first(left: Numeral, right: Numeral) -> (Natural, Natural) {
 }
 
 fn multiply(left: Numeral, right: Numeral, slip: Slip?) -> Working {
+  claim if slip is none { is_faultless(result.steps) }
+  claim if is_faultless(result.steps) {
+    is_answer_to(result.answer, :multiply, :numerals(left, right))
+  }
+
+  proof power_of_sum(10, left.places, right.places)
   (upper, lower) = longer_first(left, right)
   var steps = List<Step>(), places = left.places + right.places
   if places > 0 { steps.push(step("Leave out the points: {upper} × {lower}")) }
@@ -51,12 +66,21 @@ fn multiply(left: Numeral, right: Numeral, slip: Slip?) -> Working {
 
 // There's a row for each digit of the lower number, apart from its zeros.
 fn add_rows(edit steps: List<Step>, upper: Natural, lower: Natural, slip: Slip?) -> Natural {
+  claim if slip is none and is_faultless(old steps) { is_faultless(steps) }
+  claim if is_faultless(steps) { is_faultless(old steps) and result == upper * lower }
+
   if lower < 10 {
     return multiply_row(edit steps, upper, List.filled(length(upper), lower), slip)
   }
 
   var rows = List<Natural>()
   for column in 0..length(lower) {
+    invariant if slip is none and is_faultless(old steps) { is_faultless(steps) }
+    invariant if is_faultless(steps) {
+      is_faultless(old steps)
+        and rows.sum() + upper * 10.power(column) * from_column(lower, column) == upper * lower
+    }
+
     factor = digit(lower, column)
     if factor == 0 { continue }
 
@@ -86,8 +110,26 @@ fn multiply_row(
   factors: [Natural],
   slip: Slip?,
 ) -> Natural {
+  spec has_one_factor = factors.size > 0
+    and upper < 10.power(factors.size)
+    and every each in factors { each == factors[0] }
+  claim if slip is none and is_faultless(old steps) { is_faultless(steps) }
+  claim if is_faultless(steps) { is_faultless(old steps) }
+  claim if is_faultless(steps) and has_one_factor { result == upper * factors[0] }
+
   var written = List<Natural>(), carry = 0
   for column, factor in factors {
+    invariant written.size == column and carry >= 0
+    invariant if column == factors.size { carry == 0 }
+    invariant if slip is none and is_faultless(old steps) { is_faultless(steps) }
+    invariant if is_faultless(steps) { is_faultless(old steps) }
+    invariant if is_faultless(steps) and has_one_factor {
+      (every at in 0..min(column, factors.size - 1) { written[at] <= 9 })
+        and columns.worth(written)
+            + 10.power(column) * (carry + factors[0] * from_column(upper, column))
+          == upper * factors[0]
+    }
+
     (total, sum) = multiply_digit(digit(upper, column), factor, carry, slip)
     (writes, carries, said) = if total < 10 or column == factors.size - 1 {
       (total, 0, sum)
@@ -95,6 +137,7 @@ fn multiply_row(
       split_product(total, sum, slip)
     }
 
+    proof columns.one_more_column(written, writes)
     written.push(writes)
     carry = carries
     steps.push(said)
