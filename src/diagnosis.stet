@@ -1,8 +1,9 @@
 // Which slips explain an answer.
 import ./answer { Answer, is_same, is_same_value }
 import ./methods { carry_out }
-import ./question { Question }
+import ./question { Question, has_one_result }
 import ./slip { Slip }
+import ./working { is_faultless }
 
 pub type Diagnosis {
   pub readonly question: Question,
@@ -28,6 +29,18 @@ pub type Diagnosis {
 
   // A right answer is never blamed on a slip, even one that happens to give it.
   claim if @is_right { @slips.is_empty() }
+
+// A pupil is never blamed for a slip whose working has no mistake to point at.
+pub proof fn has_a_step_to_blame(diagnosis: Diagnosis, slip: Slip) {
+  require diagnosis.slips.has(slip)
+  claim carry_out(slip, diagnosis.question) is some(working) and not is_faultless(working.steps)
+
+  if carry_out(slip, diagnosis.question) is some(working)
+      and is_faultless(working.steps)
+      and working.answer.value is some(value) {
+    has_one_result(diagnosis.question, value)
+  }
+}
 
 pub fn diagnose(question: Question, answer: Answer) -> Diagnosis {
   claim result.question == question and result.answer == answer

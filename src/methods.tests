@@ -166,7 +166,7 @@ test "the correct working reads as it's taught" {
   expect correct_steps("4.5 ÷ 2") == ["Move both points 1 place: 45 ÷ 20", "45 ÷ 20 = 2.25"]
 }
 
-fn is_worth(answer: Answer, worth: Worth) -> Bool {
+fn has_worth(answer: Answer, worth: Worth) -> Bool {
   (top, bottom) = worth
   value = answer.value else return bottom == 0 and answer.text == "{top}/0"
   bottom > 0 and i128(value.top) * bottom == i128(top) * value.bottom
@@ -185,7 +185,7 @@ fn check_workings(operands: Operands) {
       (worked, modeled) = (carry_out(slip, question), slip_model.answer(slip, operation, operands))
       expect (slip, worked is none) == (slip, modeled is none)
       (some(working), some(worth)) = (worked, modeled) else continue
-      expect is_worth(working.answer, worth)
+      expect has_worth(working.answer, worth)
       expect working.steps.all(step => sums.are_true(step.text))
       expect replay.answer(operation, operands, working.steps) == working.answer.text
 

@@ -1,6 +1,6 @@
 // A question from the bank: two numbers and a sign, such as 47 + 38, 1/2 + 1/3 or 0.3 × 0.2.
 import unicode
-import ./answer { Answer, Positive, Value }
+import ./answer { Answer, Positive, Value, is_same_value }
 
 // Some slips double the length of a number, and twice nine digits is the most that an Int holds.
 const largest = 999_999_999
@@ -29,7 +29,7 @@ pub type Question {
   pub readonly operands: Operands,
   pub readonly right_value: Value,
 }
-  claim is_result(@right_value, @operation, @operands)
+  claim is_result(@right_value, @operation, @operands) and @right_value.top >= 0
 
 // Why a question can't be worked.
 pub table Unworkable   | reason: Str {
@@ -40,7 +40,8 @@ pub table Unworkable   | reason: Str {
   below_zero           | "its answer is below zero"
 }
 
-pub spec fn is_result(result_value: Value, operation: Operation, operands: Operands) -> Bool {
+// The top and the bottom of what a sum comes to.
+spec fn exact_result(operation: Operation, operands: Operands) -> (Int, Int) {
   (a, b, c, d): (Int, Int, Int, Int) = match operands {
     :numerals(left, right) =>
       (left.digits, 10.power(left.places), right.digits, 10.power(right.places))
@@ -48,15 +49,29 @@ pub spec fn is_result(result_value: Value, operation: Operation, operands: Opera
   }
 
   match operation {
-    :add => result_value.top * (b * d) == (a * d + c * b) * result_value.bottom
-    :subtract => result_value.top * (b * d) == (a * d - c * b) * result_value.bottom
-    :multiply => result_value.top * (b * d) == (a * c) * result_value.bottom
-    :divide => c != 0 and result_value.top * (b * c) == (a * d) * result_value.bottom
+    :add => (a * d + c * b, b * d)
+    :subtract => (a * d - c * b, b * d)
+    :multiply => (a * c, b * d)
+    :divide => (a * d, b * c)
   }
+}
+
+pub spec fn is_result(value: Value, operation: Operation, operands: Operands) -> Bool {
+  (top, bottom) = exact_result(operation, operands)
+  bottom > 0 and value.top * bottom == top * value.bottom
 }
 
 pub spec fn is_answer_to(answer: Answer, operation: Operation, operands: Operands) -> Bool {
   answer.value is some(value) and is_result(value, operation, operands)
+}
+
+// Whatever answers the sum has the value that replies are marked against.
+pub proof fn has_one_result(question: Question, value: Value) {
+  require is_result(value, question.operation, question.operands)
+  claim is_same_value(value, question.right_value)
+
+  (top, bottom) = exact_result(question.operation, question.operands)
+  answer.both_worth(value, question.right_value, top, bottom)
 }
 
 table scale(places: Places) -> Bottom {

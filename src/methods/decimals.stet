@@ -1,12 +1,14 @@
 // What's particular to decimals: dividing them, and treating the two sides of a point as two sums.
-import /src/answer { Answer, Natural, Positive }
-import /src/question { Numeral, Operation, line_up }
+import /src/answer { Answer, Natural, Positive, is_worth }
+import /src/question { Numeral, Operation, is_answer_to, line_up }
 import /src/slip { Slip }
-import /src/working { Working, mistake, step }
+import /src/working { Working, is_faultless, mistake, step }
 import ./columns { length }
 import ./fractions
 
 pub fn correct_quotient(left: Numeral, right: Numeral) -> Working {
+  claim is_faultless(result.steps) and is_answer_to(result.answer, :divide, :numerals(left, right))
+
   (dividend, divisor, places) = line_up(left, right)
   move = "Move both points {places.with_noun("place", "places")}: {dividend} ÷ {divisor}"
   divide_exactly(dividend, divisor).after(step(move))
@@ -20,6 +22,8 @@ pub fn mistaken_quotient(slip: Slip, left: Numeral, right: Numeral) -> Working? 
 
 // The answer is a decimal if nine places hold it exactly, and otherwise a fraction.
 fn divide_exactly(dividend: Natural, divisor: Positive) -> Working {
+  claim is_faultless(result.steps) and is_worth(result.answer, dividend, divisor)
+
   var answer = fractions.lowest_terms(dividend, divisor)
   for places in 0..=9 {
     scaled = dividend * 10.pow(places)

@@ -1,12 +1,20 @@
 // Short division of whole numbers, from the left.
-import /src/answer { Answer, Natural, Positive }
+import /src/answer { Answer, Natural, Positive, is_worth }
 import /src/slip { Slip }
-import /src/working { Step, Working, mistake, step }
-import ./columns { digit, length }
+import /src/working { Step, Working, is_faultless, mistake, step }
+import ./columns { digit, from_column, length }
 
-pub fn correct(dividend: Natural, divisor: Positive) -> Working { divide(dividend, divisor, none) }
+pub fn correct(dividend: Natural, divisor: Positive) -> Working {
+  claim is_faultless(result.steps) and is_worth(result.answer, dividend, divisor)
+
+  divide(dividend, divisor, none)
+}
 
 pub fn mistaken(slip: Slip, dividend: Natural, divisor: Positive) -> Working? {
+  claim if result is some(working) and is_faultless(working.steps) {
+    is_worth(working.answer, dividend, divisor)
+  }
+
   match slip {
     :skips_quotient_zero | :drops_remainder | :remainder_as_decimal =>
       divide(dividend, divisor, slip)
@@ -16,8 +24,17 @@ pub fn mistaken(slip: Slip, dividend: Natural, divisor: Positive) -> Working? {
 }
 
 fn divide(dividend: Natural, divisor: Positive, slip: Slip?) -> Working {
+  claim if slip is none { is_faultless(result.steps) }
+  claim if is_faultless(result.steps) { is_worth(result.answer, dividend, divisor) }
+
   var steps = List<Step>(), quotient = 0, left_over = 0
   for column in reverse 0..length(dividend) {
+    invariant quotient >= 0 and 0 <= left_over < divisor
+    invariant if slip is none { is_faultless(steps) }
+    invariant if is_faultless(steps) {
+      quotient * divisor + left_over == from_column(dividend, column)
+    }
+
     part = left_over * 10 + digit(dividend, column)
     times = part / divisor
     left_over = part % divisor

@@ -1,10 +1,14 @@
 // The four operations on fractions. Only the correct working goes on to simplify its answer.
-import /src/answer { Answer, Natural, Positive }
-import /src/question { Bottom, Fraction, Operation }
+import /src/answer { Answer, Natural, Positive, Value, is_worth }
+import /src/question { Bottom, Fraction, Operation, is_answer_to, is_result }
 import /src/slip { Slip }
-import /src/working { Step, Working, mistake, step }
+import /src/working { Step, Working, is_faultless, mistake, step }
 
 pub fn correct(left: Fraction, operation: Operation, right: Fraction) -> Working {
+  proved require operation is not :subtract or left.top * right.bottom >= right.top * left.bottom
+  claim is_faultless(result.steps)
+    and is_answer_to(result.answer, operation, :fractions(left, right))
+
   simplified(match operation {
     :add | :subtract => over_common_bottom(left, operation, right)
     :multiply => multiply_across(left, right)
@@ -16,6 +20,9 @@ pub fn correct(left: Fraction, operation: Operation, right: Fraction) -> Working
 }
 
 pub fn mistaken(slip: Slip, left: Fraction, operation: Operation, right: Fraction) -> Working? {
+  // Each of these slips is marked, even where it happens to give the right answer.
+  claim if result is some(working) { not is_faultless(working.steps) }
+
   match operation {
     :add | :subtract => mistaken_sum(slip, left, operation, right)
     :multiply => mistaken_product(slip, left, right)
@@ -24,16 +31,39 @@ pub fn mistaken(slip: Slip, left: Fraction, operation: Operation, right: Fractio
 }
 
 fn over_common_bottom(left: Fraction, operation: Operation, right: Fraction) -> Working {
+  proved require operation is :add
+    or operation is :subtract and left.top * right.bottom >= right.top * left.bottom
+  claim is_faultless(result.steps)
+    and is_answer_to(result.answer, operation, :fractions(left, right))
+
   bottom = common_bottom(left, right)
   (first, second) = (left.top * (bottom / left.bottom), right.top * (bottom / right.bottom))
+  prove first * left.bottom == left.top * bottom and second * right.bottom == right.top * bottom
+  proof rewritten_alike(left, right, first, second, bottom)
+
   var steps: List<Step> = [step("The common bottom is {bottom}")]
   if left.bottom != right.bottom {
     steps.push(step("{text(left)} = {first}/{bottom} and {text(right)} = {second}/{bottom}"))
   }
 
   (top, sum) = combine(first, operation, second)
+  prove top == if operation is :add { first + second } else { first - second }
+  prove is_result(Value { top, bottom }, operation, :fractions(left, right)) by { cases operation }
   steps.push(step("Tops: {sum}"))
   Working { steps, answer: Answer.fraction(top, bottom) }
+}
+
+// Over a common bottom, two fractions keep their sum, their difference and their order.
+proof fn rewritten_alike(left: Fraction, right: Fraction, first: Int, second: Int, bottom: Int) {
+  require bottom > 0,
+    first * left.bottom == left.top * bottom,
+    second * right.bottom == right.top * bottom
+
+  spec (one, other, both) =
+    (left.top * right.bottom, right.top * left.bottom, left.bottom * right.bottom)
+  claim (first + second) * both == (one + other) * bottom
+  claim (first - second) * both == (one - other) * bottom
+  claim if one >= other { first >= second }
 }
 
 // Each of these slips finds a bottom in its own way, and then uses the tops as they stand.
@@ -76,6 +106,8 @@ fn combine(first: Natural, operation: Operation, second: Natural) -> (Natural, T
 }
 
 fn common_bottom(left: Fraction, right: Fraction) -> Positive {
+  claim result % left.bottom == 0 and result % right.bottom == 0
+
   left.bottom / left.bottom.gcd(right.bottom) * right.bottom
 }
 
@@ -134,6 +166,10 @@ fn over_itself(whole: Fraction) -> Fraction? {
 }
 
 fn simplified(take working: Working) -> Working {
+  claim if is_faultless((old working).steps) { is_faultless(result.steps) }
+  claim (old working).answer.value is some(before)
+    and is_worth(result.answer, before.top, before.bottom)
+
   value = working.answer.value else panic("the correct method never gives a bottom of 0")
   simplest = lowest_terms(value.top, value.bottom)
   if simplest != working.answer {
@@ -145,6 +181,8 @@ fn simplified(take working: Working) -> Working {
 }
 
 pub fn lowest_terms(top: Natural, bottom: Positive) -> Answer {
+  claim is_worth(result, top, bottom)
+
   if top % bottom == 0 { return Answer.whole(top / bottom) }
   factor = top.gcd(bottom)
   if top < bottom { return Answer.fraction(top / factor, bottom / factor) }
