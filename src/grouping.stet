@@ -13,12 +13,12 @@ pub data Group { heading: Heading, members: List<Size> }
 // The replies that give the same answer to the same question.
 pub type Case = List<Size> where it.size > 0
 
-spec fn is_wanted(filter: Filter, marked: Marked) -> Bool {
+pub spec fn is_wanted(filter: Filter, marked: Marked) -> Bool {
   (filter.topic is none or filter.topic == marked.topic)
     and (filter.class is none or filter.class == marked.reply.class)
 }
 
-spec fn is_under(heading: Heading, outcome: Outcome) -> Bool {
+pub spec fn is_under(heading: Heading, outcome: Outcome) -> Bool {
   match heading {
     :slip(slip) => outcome is :diagnosed(found) and found.slips.has(slip)
     :unexplained => outcome is :diagnosed(found) and not found.is_right and found.slips.is_empty()
@@ -26,6 +26,32 @@ spec fn is_under(heading: Heading, outcome: Outcome) -> Bool {
     :unreadable => outcome is :unreadable
     :set_aside => outcome is :unworkable(_) | :not_in_bank
   }
+}
+
+pub spec fn is_same_case(one: Marked, other: Marked) -> Bool {
+  one.reply.question == other.reply.question
+    and one.outcome == other.outcome
+    and (one.outcome is :diagnosed(_) or one.reply.answer == other.reply.answer)
+}
+
+pub spec fn is_one_case(case: Case, replies: [Marked]) -> Bool {
+  case[0] < replies.size and every at in case {
+    at < replies.size and is_same_case(replies[at], replies[case[0]])
+  }
+}
+
+// How many pupils sent these replies. Each is counted at their first.
+pub spec fn senders(replies: [Marked], among: [Size]) -> Int {
+  last = among.last() else return 0
+  earlier = among[..among.size - 1]
+  is_known = any at in earlier {
+    replies.get(at) is some(one)
+      and replies.get(last) is some(other)
+      and one.reply.pupil == other.reply.pupil
+      and one.reply.class == other.reply.class
+  }
+
+  senders(replies, earlier) + if is_known { 0 } else { 1 }
 }
 
 // Every outcome has a heading to go under. This names one, for the proof that no reply goes
@@ -94,6 +120,16 @@ pub fn group(replies: [Marked], filter: Filter) -> List<Group> {
     }
   }
 
+  // No reply is counted twice under a heading, and no heading has two groups or an empty one.
+  claim every group in result {
+    group.members.size > 0
+      and group.members.size == replies.count(
+        marked => is_wanted(filter, marked) and is_under(group.heading, marked.outcome)
+      )
+  }
+
+  claim result.all_distinct(group => group.heading)
+
   prove every marked in replies { is_under(a_heading_for(marked.outcome), marked.outcome) }
   var groups =
     all_headings().map(heading => Group { heading, members: members(replies, filter, heading) })
@@ -104,6 +140,7 @@ pub fn group(replies: [Marked], filter: Filter) -> List<Group> {
 
 fn all_headings() -> List<Heading> {
   claim every heading: Heading { result.has(heading) }
+  claim result.all_distinct(heading => heading)
 
   Slip.all.map(slip => Heading.slip(slip)) + [:unexplained, :unreadable, :set_aside, :right]
 }
@@ -117,6 +154,9 @@ fn members(replies: [Marked], filter: Filter, heading: Heading) -> List<Size> {
     if is_wanted(filter, marked) and is_under(heading, marked.outcome) { result.has(at) }
   }
 
+  claim result.size
+    == replies.count(marked => is_wanted(filter, marked) and is_under(heading, marked.outcome))
+
   var found = List<Size>()
   for at, marked in replies {
     if heading.covers(marked.outcome) and filter.allows(marked) { found.push(at) }
@@ -127,16 +167,69 @@ fn members(replies: [Marked], filter: Filter, heading: Heading) -> List<Size> {
 
 // Splits a group into its cases, the commonest first.
 pub fn Group.cases(self, replies: [Marked]) -> List<Case> {
-  var by_answer = Map<(Text, Text), List<Size>>()
-  for at in @members {
-    by_answer.get_or_insert((replies[at].reply.question, replies[at].answer_text()), []).push(at)
+  // Each of the group's replies is in a case, and the cases have no more than those.
+  claim every at in @members {
+    any case in result { case.has(at) }
+  }
+
+  claim every case in result {
+    every at in case { @members.has(at) }
+  }
+
+  claim result.sum(case => case.size) == @members.size
+
+  // Any reply of a case can stand for the rest, and no answer is split between two cases.
+  claim every case in result { is_one_case(case, replies) }
+
+  claim every case in result {
+    every at in @members {
+      if is_same_case(replies[at], replies[case[0]]) { case.has(at) }
+    }
+  }
+
+  var by_answer = Map<(Str, Str, read Outcome), List<Size>>()
+  for done, at in @members {
+    invariant by_answer.values().sum(same => same.size) == done
+    invariant every key, same in by_answer {
+      same.size > 0 and every each in same {
+        @members.has(each) and each < replies.size and case_key(replies[each]) == key
+      }
+    }
+
+    invariant every each in @members[..done] {
+      by_answer.get(case_key(replies[each])) is some(same) and same.has(each)
+    }
+
+    by_answer.get_or_insert(case_key(replies[at]), []).push(at)
   }
 
   var cases: List<Case> = by_answer.values().map(same => Case(same))
+  prove cases.sum(case => case.size) == @members.size
   cases.sort_by(case => -case.size)
   cases
 }
 
+// The outcome follows from the other two. It's here so that a case never depends on that.
+fn case_key(marked: Marked) -> (Str, Str, read Outcome) {
+  (marked.reply.question, marked.answer_text(), marked.outcome)
+}
+
 pub fn count_pupils(replies: [Marked], among: [Size]) -> Size {
-  Set.of(among.map(at => replies[at].pupil())).size
+  claim result == senders(replies, among)
+
+  var pupils = Set<(Str, Str)>()
+  for done, at in among {
+    invariant pupils.size == senders(replies, among[..done])
+    invariant every each in among[..done] {
+      each < replies.size and pupils.has(replies[each].pupil())
+    }
+
+    invariant every pupil in pupils {
+      any each in among[..done] { replies[each].pupil() == pupil }
+    }
+
+    pupils.add(replies[at].pupil())
+  }
+
+  pupils.size
 }
