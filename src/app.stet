@@ -1,8 +1,8 @@
 // What the tutor is looking at. This module knows nothing about the screen.
 import ./bank { Bank }
-import ./grouping { Filter, Group, count_pupils }
+import ./grouping { Filter, Group, Heading, count_pupils, is_under, is_wanted, senders }
 import ./marking { Marked }
-import ./review { Review }
+import ./review { Review, is_review_of }
 
 // `shared` counts the replies that another slip fits too.
 pub data Summary { group: Group, pupils: Size, shared: Size }
@@ -23,8 +23,49 @@ pub type App {
   pub review: Review? = none,
   pub picker: Picker? = none,
 }
+  claim is_overview(@summaries.value, @replies.value, @filter)
+
+// Each heading has one row, with just its replies from the chosen topic and class, counted once.
+spec fn is_overview(rows: [Summary], replies: [Marked], filter: Filter) -> Bool {
+  rows.all_distinct(row => row.group.heading)
+    and (every row in rows { is_row(row, replies, filter) })
+    and every heading: Heading {
+      every at, marked in replies {
+        if is_wanted(filter, marked) and is_under(heading, marked.outcome) {
+          any row in rows { row.group.heading == heading and row.group.members.has(at) }
+        }
+      }
+    }
+}
+
+spec fn is_row(row: Summary, replies: [Marked], filter: Filter) -> Bool {
+  Group { heading, members } = row.group
+  members.size > 0
+    and (every at in members {
+      at < replies.size
+        and is_wanted(filter, replies[at])
+        and is_under(heading, replies[at].outcome)
+    })
+    and members.size
+      == replies.count(marked => is_wanted(filter, marked) and is_under(heading, marked.outcome))
+    and row.pupils == senders(replies, members)
+    and row.shared == members.count(
+      at => at < replies.size and replies[at].outcome is :diagnosed(found) and found.slips.size > 1
+    )
+}
+
+// If a review is open, it's of the selected row, as the filter now has it.
+spec fn reviews_selected_row(app: App) -> Bool {
+  review = app.review else return true
+  app.summaries.get(app.selected) is some(row)
+    and is_review_of(review, row.group)
+    and identical(review.replies, app.replies)
+    and identical(review.bank, app.bank)
+}
 
 pub fn App.new(take bank: Bank, take replies: List<Marked>) -> App {
+  claim result.replies.value == old replies and result.filter == Filter {} and result.review is none
+
   App {
     topics: Frozen.of(distinct_names(replies.map(marked => marked.topic[..]))),
     classes: Frozen.of(distinct_names(replies.map(marked => marked.reply.class[..]))),
@@ -35,6 +76,9 @@ pub fn App.new(take bank: Bank, take replies: List<Marked>) -> App {
 }
 
 pub fn App.open_selected(edit self) {
+  claim @review is not none and reviews_selected_row(self)
+  claim identical(self, App { ..old self, review: @review })
+
   @review = Review(@summaries[@selected].group, @bank, @replies)
 }
 
@@ -53,6 +97,10 @@ pub fn App.open_picker(edit self, facet: Facet) {
 
 // The tutor's slip stays selected, and stays open, if it has any replies left.
 pub fn App.narrow(edit self, facet: Facet, choice: Text?) {
+  claim @filter.topic == if facet is :topic { choice } else { old @filter.topic }
+  claim @filter.class == if facet is :class { choice } else { old @filter.class }
+  claim identical(@replies, old @replies) and reviews_selected_row(self)
+
   heading = @summaries.get(@selected)?.group.heading
   match facet {
     :topic => @filter.topic = choice
@@ -67,6 +115,8 @@ pub fn App.narrow(edit self, facet: Facet, choice: Text?) {
 }
 
 fn summarize(replies: [Marked], filter: Filter) -> List<Summary> {
+  claim is_overview(result, replies, filter)
+
   grouping.group(replies, filter).map(group => Summary {
     group,
     pupils: count_pupils(replies, group.members),

@@ -78,6 +78,10 @@ pub fn Filter.allows(self, marked: Marked) -> Bool {
   true
 }
 
+pub fn Heading.as_slip(self) -> Slip? {
+  if self is :slip(slip) { slip } else { none }
+}
+
 fn Heading.covers(self, outcome: Outcome) -> Bool {
   claim result == is_under(self, outcome)
 

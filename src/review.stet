@@ -1,7 +1,9 @@
 // A group that the tutor has opened: its cases, the one that's selected and the slip that's shown.
+import ./answer { is_same }
 import ./bank { Bank }
-import ./grouping { Case, Group, Heading }
+import ./grouping { Case, Group, Heading, is_one_case, is_under }
 import ./marking { Marked }
+import ./methods { carry_out }
 import ./slip { Slip }
 import ./suggestion { Audience, Suggestion, suggest }
 
@@ -22,51 +24,131 @@ pub type Review {
   pub readonly rivals: List<Rival> = [],
   pub popup: Popup? = none,
 }
-
-pub fn Review.new(group: Group, bank: Frozen<Bank>, replies: Frozen<List<Marked>>) -> Review {
-  var review = Review {
-    bank,
-    replies,
-    heading: group.heading,
-    cases: Frozen.of(group.cases(replies.value)),
+  claim @selected < @cases.size
+  claim every case in @cases.value {
+    is_one_case(case, @replies.value) and is_under(@heading, @replies[case[0]].outcome)
   }
 
-  review.select(0)
-  review
+  // Every slip that fits the case is either shown or a rival, and no other slip is.
+  claim names_just(@replies[@cases[@selected][0]].slips(), @shown, @rivals)
+
+  // A rival's question is from this bank, and tells that rival from the slip that's shown.
+  claim every rival in @rivals { is_advice(rival, @shown, @bank.value) }
+
+  // It has none only if the bank has none.
+  claim every rival in @rivals {
+    every _, entry in @bank.entries {
+      if rival.suggestion is none
+          and @shown is some(slip)
+          and entry.content is :workable(question)
+          and carry_out(slip, question) is some(one)
+          and carry_out(rival.slip, question) is some(other) {
+        is_same(one.answer, other.answer)
+      }
+    }
+  }
+
+  // Moving about in a review never changes which replies it has.
+  claim every method {
+    @heading == old @heading
+      and identical(@cases, old @cases)
+      and identical(@replies, old @replies)
+      and identical(@bank, old @bank)
+  }
+
+spec fn names_just(slips: [Slip], shown: Slip?, rivals: [Rival]) -> Bool {
+  slip = shown else return slips.size == 0 and rivals.size == 0
+  slips.has(slip) and rivals.map(rival => rival.slip) == slips.filter(other => other != slip)
+}
+
+spec fn is_advice(rival: Rival, shown: Slip?, bank: Bank) -> Bool {
+  found = rival.suggestion else return true
+  found.first.slip == shown
+    and found.second.slip == rival.slip
+    and any _, entry in bank.entries { entry == found.entry }
+}
+
+// The slip that's shown gives the answer of every pupil who is listed under it.
+pub proof fn shows_their_working(review: Review, at: Size) {
+  require review.cases[review.selected].has(at)
+  claim if review.shown is some(slip) {
+    review.replies[at].outcome is :diagnosed(diagnosis)
+      and carry_out(slip, diagnosis.question) is some(working)
+      and is_same(working.answer, diagnosis.answer)
+  }
+}
+
+// The review has all of the group's replies, and only those.
+pub spec fn is_review_of(review: Review, group: Group) -> Bool {
+  review.heading == group.heading
+    and review.cases.value.sum(case => case.size) == group.members.size
+    and (every at in group.members {
+      any case in review.cases.value { case.has(at) }
+    })
+    and every case in review.cases.value {
+      every at in case { group.members.has(at) }
+    }
+}
+
+pub fn Review.new(group: Group, bank: Frozen<Bank>, replies: Frozen<List<Marked>>) -> Review {
+  proved require every at in group.members {
+    at < replies.size and is_under(group.heading, replies[at].outcome)
+  }
+
+  claim is_review_of(result, group)
+    and identical(result.replies, replies)
+    and identical(result.bank, bank)
+
+  cases = group.cases(replies.value)
+  shown = group.heading.as_slip()
+  rivals = find_rivals(cases[0], shown, bank.value, replies.value)
+  Review { bank, replies, heading: group.heading, cases: Frozen.of(cases), shown, rivals }
 }
 
 // A reply that stands for a case, since all of its replies have the same diagnosis.
 pub fn Review.example(self, case: Size) -> read Marked { @replies[@cases[case][0]] }
 
 pub fn Review.select(edit self, case: Size) {
-  @selected = case
-  if @heading is :slip(slip) { @show(slip) }
+  claim @selected == case
+
+  @show(case, @heading.as_slip())
 }
 
 // Moves on or back through the slips that fit, and goes round at the ends.
 pub fn Review.show_other_slip(edit self, by: Int) {
   slips = @example(@selected).slips()
   at = slips.find(@shown else return) else panic("the slip that's shown fits the case")
-  @show(slips[(at + by).floor_mod(slips.size)])
+  @show(@selected, slips[(at + by).floor_mod(slips.size)])
 }
 
-fn Review.show(edit self, shown: Slip) {
-  others = @example(@selected).slips().filter(slip => slip != shown)
+fn Review.show(edit self, case: Size, shown: Slip?) {
+  proved require case >= @cases.size
+    or if shown is some(slip) {
+      @replies[@cases[case][0]].slips().has(slip)
+    } else {
+      @replies[@cases[case][0]].slips().is_empty()
+    }
+
+  @rivals = find_rivals(@cases[case], shown, @bank.value, @replies.value)
+  @selected = case
   @shown = shown
-  @rivals = []
-  if others.is_empty() { return }
-
-  audience = @audience()
-  @rivals =
-    others.map(slip => Rival { slip, suggestion: suggest(@bank.value, shown, slip, audience) })
 }
 
-fn Review.audience(self) -> Audience {
-  pupils = Set.of(@cases[@selected].map(at => @replies[at].pupil()))
+fn find_rivals(case: Case, shown: Slip?, bank: Bank, replies: [Marked]) -> List<Rival> {
+  first = shown else return []
+  others = replies[case[0]].slips().filter(slip => slip != first)
+  if others.is_empty() { return [] }
+
+  audience = audience_of(case, replies)
+  others.map(slip => Rival { slip, suggestion: suggest(bank, first, slip, audience) })
+}
+
+fn audience_of(case: Case, replies: [Marked]) -> Audience {
+  pupils = Set.of(case.map(at => replies[at].pupil()))
   var answered = Set<Text>()
-  for marked in @replies.value {
+  for marked in replies {
     if pupils.has(marked.pupil()) { answered.add(marked.reply.question) }
   }
 
-  Audience { topic: @example(@selected).topic, answered }
+  Audience { topic: replies[case[0]].topic, answered }
 }
