@@ -7,6 +7,9 @@ import ./review { Review, is_review_of }
 // `shared` counts the replies that another slip fits too.
 pub data Summary { group: Group, pupils: Size, shared: Size }
 
+// A reply that several slips fit is counted once here, though it's in several rows.
+pub data Totals { replies: Size, explained: Size }
+
 pub type Facet = topic | class
 
 pub data Picker { facet: Facet, selected: Size }
@@ -19,11 +22,23 @@ pub type App {
   classes: Frozen<List<Text>>,
   pub readonly filter: Filter = Filter {},
   pub readonly summaries: Frozen<List<Summary>>,
+  pub readonly totals: Totals,
   pub selected: Size = 0,
   pub review: Review? = none,
   pub picker: Picker? = none,
 }
   claim is_overview(@summaries.value, @replies.value, @filter)
+  claim @totals.replies == @replies.value.count(marked => is_wanted(@filter, marked))
+  claim @totals.explained == @replies.value.count(
+    marked => is_wanted(@filter, marked)
+      and marked.outcome is :diagnosed(found)
+      and found.slips.size > 0
+  )
+
+  // Whatever a reply's topic and class are, the tutor can choose them.
+  claim every marked in @replies.value {
+    @topics.has(marked.topic) and @classes.has(marked.reply.class)
+  }
 
 // Each heading has one row, with just its replies from the chosen topic and class, counted once.
 spec fn is_overview(rows: [Summary], replies: [Marked], filter: Filter) -> Bool {
@@ -70,6 +85,7 @@ pub fn App.new(take bank: Bank, take replies: List<Marked>) -> App {
     topics: Frozen.of(distinct_names(replies.map(marked => marked.topic[..]))),
     classes: Frozen.of(distinct_names(replies.map(marked => marked.reply.class[..]))),
     summaries: Frozen.of(summarize(replies, Filter {})),
+    totals: add_up(replies, Filter {}),
     bank: Frozen.of(bank),
     replies: Frozen.of(replies),
   }
@@ -84,6 +100,11 @@ pub fn App.open_selected(edit self) {
 
 // The first choice is none, which means all of them.
 pub fn App.choices(self, facet: Facet) -> List<Text?> {
+  claim result.has(none)
+  claim every marked in @replies.value {
+    result.has(if facet is :topic { marked.topic } else { marked.reply.class })
+  }
+
   var choices: List<Text?> = [none]
   for name in (if facet is :topic { @topics } else { @classes }).value { choices.push(name) }
   choices
@@ -108,6 +129,7 @@ pub fn App.narrow(edit self, facet: Facet, choice: Text?) {
   }
 
   @summaries = Frozen.of(summarize(@replies.value, @filter))
+  @totals = add_up(@replies.value, @filter)
   kept = @summaries.find_where(summary => summary.group.heading == heading)
   @selected = kept else 0
   if @review is not none and kept is not none { @open_selected() } else { @review = none }
@@ -124,7 +146,16 @@ fn summarize(replies: [Marked], filter: Filter) -> List<Summary> {
   })
 }
 
+fn add_up(replies: [Marked], filter: Filter) -> Totals {
+  Totals {
+    replies: replies.count(marked => filter.allows(marked)),
+    explained: replies.count(marked => not marked.slips().is_empty() and filter.allows(marked)),
+  }
+}
+
 fn distinct_names(names: [Str]) -> List<Text> {
+  claim every name in names { result.has(name) }
+
   Set.of(names).keys().map(name => Text(name)).sorted_by(name => natural_key(name))
 }
 

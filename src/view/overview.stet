@@ -1,7 +1,7 @@
 // The first screen: every slip that was found, and how common it is.
 import extra/term_ui as ui
 import extra/tui { Style }
-import /src/app { App, Summary }
+import /src/app { App, Summary, Totals }
 import /src/grouping { Heading }
 import ./look
 
@@ -17,7 +17,7 @@ const columns = [
 
 pub fn show(edit app: App) {
   summaries = app.summaries
-  ui.panel(totals(summaries.value), height: :fill, padding: (1, 0), () => {
+  ui.panel(title(app.totals), height: :fill, padding: (1, 0), () => {
     commonest = summaries.first() else return ui.text("There are no replies here.")
     app.selected = ui.table_list("slips", columns, summaries.size, app.selected, (row, column) => {
       cell(summaries[row], column, commonest.group.members.size)
@@ -29,19 +29,9 @@ pub fn show(edit app: App) {
   })
 }
 
-// A reply that several slips fit is counted once here, though it's in several rows.
-fn totals(summaries: [Summary]) -> Text {
-  var explained = Set<Size>(), others = 0
-  for summary in summaries {
-    if summary.group.heading is :slip(_) {
-      explained.extend(summary.group.members)
-    } else {
-      others += summary.group.members.size
-    }
-  }
-
-  replies = (explained.size + others).with_noun("reply", "replies")
-  "{replies}, {explained.size.with_commas()} explained by a slip"
+fn title(totals: Totals) -> Text {
+  replies = totals.replies.with_noun("reply", "replies")
+  "{replies}, {totals.explained.with_commas()} explained by a slip"
 }
 
 fn cell(summary: Summary, column: Size, most_replies: Size) {
