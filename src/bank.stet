@@ -15,8 +15,24 @@ data Row { id: Text, topic: Text, question: Text }
 Row is csv.Csv
 
 pub fn Bank.read(text: Str) -> Bank fails BadSheet {
-  var entries = Map<Text, Entry>()
-  for row in sheet.read_rows<Row>(text) {
+  // The id and the text that the tutor is told to ask are those of the question that was worked.
+  claim if succeeds {
+    every id, entry in result.entries {
+      entry.id == id
+        and if entry.content is :workable(question) {
+          Question.read(entry.text) returns worked and worked == question
+        } else {
+          true
+        }
+    }
+  }
+
+  var entries = Map<Text, Entry>(), rows = sheet.read_rows<Row>(text)
+  for edit row in rows {
+    sheet.trim(edit row.id)
+    sheet.trim(edit row.topic)
+    sheet.trim(edit row.question)
+
     if row.id.is_empty() {
       fail BadSheet { message: "the question {row.question} has no id" }
     }

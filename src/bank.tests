@@ -25,3 +25,11 @@ test "a bank that can't be trusted is refused" {
   expect refusal("") == "it has no column called id"
   expect refusal("id,topic,question\nA1,,1+1\nA2,,1,250 + 1\n").contains("line 3")
 }
+
+test "any kind of space around an id or a topic is dropped" {
+  space = each(" ", "\t", "\u{a0}", "\n")
+  row = ["A1", "Addition", "1 + 1"].map(cell => "\"{space}{cell}{space}\"").join(",")
+  entry = Bank.read("id,topic,question\n{row}\n").entries["A1"]
+  expect (entry.id, entry.topic, entry.text) == ("A1", "Addition", "1 + 1")
+  expect refusal("id,topic,question\nA1,,2 + 2\n{row}\n") == "two questions have the id A1"
+}

@@ -16,7 +16,17 @@ pub type Outcome = diagnosed(Diagnosis) | unreadable | unworkable(Unworkable) | 
 // `topic` is empty if the question has none, or isn't in the bank.
 pub data Marked { reply: Reply, topic: Text, outcome: Outcome }
 
-pub fn read_replies(text: Str) -> List<Reply> fails BadSheet { sheet.read_rows<Reply>(text) }
+pub fn read_replies(text: Str) -> List<Reply> fails BadSheet {
+  var replies = sheet.read_rows<Reply>(text)
+  for edit reply in replies {
+    sheet.trim(edit reply.pupil)
+    sheet.trim(edit reply.class)
+    sheet.trim(edit reply.question)
+    sheet.trim(edit reply.answer)
+  }
+
+  replies
+}
 
 pub fn mark_all(replies: [Reply], bank: Bank) -> List<Marked> {
   // No reply is lost, added or changed.

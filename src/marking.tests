@@ -58,3 +58,86 @@ test "no answer is found in punctuation alone, or in a choice of two" {
   message = each("Ans.", "Ans-", "Ans.75 or 85")
   expect filed("47 + 38", message) == (message, [:unreadable])
 }
+
+table Piece  | text: Str {
+  word       | "Ans"
+  number     | "1,250"
+  space      | " "
+  semicolon  | ";"
+  tab        | "\t"
+  bar        | "|"
+  quote      | "\""
+  hash       | "#"
+  line_break | "\n"
+  cr_lf      | "\r\n"
+}
+
+type Cell = List<Piece> where it.size <= 6
+type Rows = List<[Cell; 5]> where it.size <= 12
+
+table Export | separator: Str | line_end: Str | start: Str {
+  gateway    | ","            | "\n"          | ""
+  excel      | ","            | "\r\n"        | "\u{feff}"
+  semicolons | ";"            | "\r\n"        | ""
+  tabs       | "\t"           | "\n"          | ""
+}
+
+// A cell is put in quotes only where it has to be, so the other separators are left bare.
+fn Export.line(self, cells: [Text]) -> Text {
+  cells
+      .map(cell => if [@separator, "\"", "\n"].any(special => cell.contains(special)) {
+        "\"" + cell.replace("\"", "\"\"") + "\""
+      } else {
+        cell
+      })
+      .join(@separator)
+    + @line_end
+}
+
+test "every row is loaded as it was written, apart from one that's been cleared" (
+  rows: Rows,
+  export: Export,
+  ends_with_line_break: Bool,
+) {
+  var text = export.start + export.line(["Answer", "question", "sent", "CLASS", "pupil"])
+  var expected = List<Reply>()
+  for row in rows {
+    cells = row.map(cell => cell.map(piece => piece.text).join(""))
+    text.add(export.line(cells))
+    if cells.all(cell => cell.is_blank()) { continue }
+    expected.push(Reply {
+      pupil: cells[4].trim(),
+      class: cells[3].trim(),
+      question: cells[1].trim(),
+      answer: cells[0].trim(),
+    })
+  }
+
+  expect read_replies(
+    if ends_with_line_break { text[..] } else { text.trim_suffix(export.line_end) }
+  ) == expected
+}
+
+test "a broken row stops the loading, and is never passed over" {
+  broken = each("Amina,4,A1", "Amina,4,A1,75,", "Amina,4,A1,\"75", "Amina,4,A1,7\"5")
+  expect read_replies("pupil,class,question,answer\n{broken}\nBaraka,4,A1,85\n") fails BadSheet {
+    ..,
+  }
+}
+
+test "a header that names a column twice is refused, however it's spelled" {
+  expect read_replies(
+    "pupil,class,question,answer,{each("answer", " Answer")}\nAmina,4,A1,75,85\n"
+  ) fails BadSheet { .. }
+}
+
+test "a row that's sent twice counts twice" {
+  expect read_replies("pupil,class,question,answer\nAmina,4,A1,75\nAmina,4,A1,75\n").size == 2
+}
+
+test "any kind of space around a name is dropped" {
+  space = each(" ", "\t", "\u{a0}", "\n")
+  cells = ["Amina", "4 East", "A1", "75"].map(cell => "\"{space}{cell}{space}\"")
+  expect marked(cells.join(",")).reply
+    == Reply { pupil: "Amina", class: "4 East", question: "A1", answer: "75" }
+}

@@ -4,7 +4,7 @@ import unicode
 
 pub data BadSheet { message: Text }
 
-// Columns are found by name in any case, other columns are ignored, and cells are trimmed.
+// Columns are found by name in any case, and other columns are ignored. Pass each cell to `trim`.
 pub fn read_rows<T: csv.Csv + Owned>(text: Str) -> List<T> fails BadSheet {
   decode_rows<T>(text) catch e {
     fail BadSheet {
@@ -17,6 +17,13 @@ pub fn read_rows<T: csv.Csv + Owned>(text: Str) -> List<T> fails BadSheet {
   }
 }
 
+// csv's own trimming would leave a no-break space or a line break, and so make two classes that
+// look the same.
+pub fn trim(edit cell: Text) {
+  trimmed = unicode.trim(cell)
+  if trimmed.size < cell.size { cell = Text(trimmed) }
+}
+
 fn decode_rows<T: csv.Csv + Owned>(text: Str) -> List<T> {
   var reader = csv.named_reader(text, csv.guess_separator(text)), rows = List<T>()
   reader.rename_columns(name => unicode.trim(name).lower_ascii())
@@ -26,8 +33,8 @@ fn decode_rows<T: csv.Csv + Owned>(text: Str) -> List<T> {
 
   while reader.next() {
     // A spreadsheet writes a row that's been cleared as a line of commas.
-    if reader.row.all(cell => cell.is_blank()) { continue }
-    rows.push(reader.decode<T>(csv.RecordOptions { trim_cells: true }))
+    if reader.row.all(cell => unicode.trim(cell).is_empty()) { continue }
+    rows.push(reader.decode<T>())
   }
 
   rows
