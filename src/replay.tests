@@ -83,6 +83,9 @@ fn in_columns(left: Numeral, operation: Operation, right: Numeral, steps: [Step]
   lined_up = (upper, lower)
     == (left.digits * 10.pow(places - left.places), right.digits * 10.pow(places - right.places))
   expect lined_up != steps[0].is_mistake
+  if lined_up {
+    expect steps[0].text.contains(if places > 0 { "points" } else { "ones" })
+  }
 
   columns = steps[1..]
   var uppers = figures(upper, columns.size), written = "", carry = 0

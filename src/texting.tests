@@ -39,8 +39,9 @@ test "a remainder is counted against the question's divisor" {
 }
 
 test "a message that could mean two things isn't read" {
-  expect read(each("85 or 75", "8 5", "1,5", "0,500", "1.2.3", "1/2/3", "1.5/2", "47+30=77"))
-    is none
+  expect read(
+    each("85 or 75", "8 5", "1,5", "0,500", "1234,567", "1.2.3", "1/2/3", "1.5/2", "47+30=77")
+  ) is none
   expect read(each("not 85", "85?", "Q3 85", "1 1/0", "--5", "3 r", "r 2")) is none
 }
 

@@ -10,6 +10,7 @@ import ./slip_model
 import ./working { Working }
 
 const down = "\x1b[B"
+const up = "\x1b[A"
 const right = "\x1b[C"
 const home = "\x1b[H"
 const escape = "\x1b"
@@ -71,6 +72,10 @@ test "narrowing keeps the selection on its slip" {
     .contains("Writes the ones of")
 }
 
+test "narrowing keeps a slip open that isn't the first" {
+  expect screen_after(down + down + "\rc" + down + "\r").contains("A1 47 + 38 75 1 1")
+}
+
 test "an opened slip has its steps beside the correct ones" {
   screen = screen_after(down + down + "\r")
   expect screen.contains("Forgets the carry │ Correct working")
@@ -90,6 +95,19 @@ test "every slip that fits is named, and each can be opened" {
 test "the next case goes back to the slip that was opened" {
   screen = screen_after("\r" + right + down)
   expect screen.contains("✗ Ones: turn it round, 8 − 2 = 6") and not screen.contains("slips fit")
+}
+
+test "the working and the senders follow the selected case, down and up again" {
+  expect screen_after("\r" + down + "p").contains("Amina 4 West 26")
+  expect not screen_after("\r" + down + "p").contains("Baraka")
+  expect screen_after("\r" + down + up) == screen_after("\r")
+}
+
+test "every step is shown, whichever working is the longer" {
+  shorter = screen_after("\r", app_with("F1,,3/4 + 5/6", "Amina,6,F1,8/10"))
+  expect shorter.contains("│ │ Simplify: 19/12 = 1 7/12 │\n│ → 8/10 │ → 1 7/12 │")
+  longer = screen_after("\r", app_with("S1,,52 - 31", "Amina,6,S1,83"))
+  expect longer.contains("│ Tens: 5 + 3 = 8 │ │\n│ → 83 │ → 21 │")
 }
 
 test "an answer that the pupil simplified is shown both ways" {
