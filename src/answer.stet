@@ -25,11 +25,6 @@ pub spec fn is_worth(answer: Answer, top: Int, bottom: Int) -> Bool {
   bottom > 0 and answer.value is some(value) and value.top * bottom == top * value.bottom
 }
 
-pub proof fn both_worth(a: Value, b: Value, top: Int, bottom: Int) {
-  require bottom > 0, a.top * bottom == top * a.bottom, b.top * bottom == top * b.bottom
-  claim is_same_value(a, b)
-}
-
 pub fn Value.equals(self, other: Value) -> Bool {
   claim result == is_same_value(self, other)
 

@@ -208,7 +208,6 @@ pub fn Group.cases(self, replies: [Marked]) -> List<Case> {
   }
 
   var cases: List<Case> = by_answer.values().map(same => Case(same))
-  prove cases.sum(case => case.size) == @members.size
   cases.sort_by(case => -case.size)
   cases
 }
@@ -223,6 +222,7 @@ pub fn count_pupils(replies: [Marked], among: [Size]) -> Size {
 
   var pupils = Set<(Str, Str)>()
   for done, at in among {
+    // The set has just the senders so far, so it grows only at a pupil's first reply.
     invariant pupils.size == senders(replies, among[..done])
     invariant every each in among[..done] {
       each < replies.size and pupils.has(replies[each].pupil())

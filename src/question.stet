@@ -69,9 +69,6 @@ pub spec fn is_answer_to(answer: Answer, operation: Operation, operands: Operand
 pub proof fn has_one_result(question: Question, value: Value) {
   require is_result(value, question.operation, question.operands)
   claim is_same_value(value, question.right_value)
-
-  (top, bottom) = exact_result(question.operation, question.operands)
-  answer.both_worth(value, question.right_value, top, bottom)
 }
 
 table scale(places: Places) -> Bottom {

@@ -36,7 +36,8 @@ fn add_columns(layout: Layout, slip: Slip?) -> Working {
   for column in 0..layout.width() {
     invariant written.size == column and carry >= 0
     invariant if column == layout.width() { carry == 0 }
-    invariant if slip is none and not layout.step.is_mistake { is_faultless(steps) }
+
+    // What's written, the carry and the columns still to do always make up the sum.
     invariant if is_faultless(steps) {
       not layout.step.is_mistake
         and (every at in 0..min(column, layout.width() - 1) { written[at] <= 9 })

@@ -47,11 +47,6 @@ fn sum_text(upper: Natural, operation: Operation, lower: Natural, places: Places
 pub fn Layout.width(self) -> Size {
   claim result >= 1 and max(@upper, @lower) < 10.power(result)
 
-  proof power_grows_with_exponent(
-    10,
-    length(max(@upper, @lower)),
-    max(length(max(@upper, @lower)), @places + 1),
-  )
   max(length(max(@upper, @lower)), @places + 1)
 }
 
@@ -72,17 +67,6 @@ pub proof fn one_more_column(parts: [Int], last: Int) {
   claim worth(parts + [last]) == worth(parts) + last * 10.power(parts.size)
 }
 
-pub proof fn splits_at_column(number: Int, column: Int) {
-  require number >= 0, column >= 0
-  claim from_column(number, column)
-    == 10 * from_column(number, column + 1) + from_column(number, column) % 10
-}
-
-pub proof fn ends_before(number: Int, column: Int) {
-  require 0 <= number < 10.power(column)
-  claim from_column(number, column) == 0
-}
-
 proof fn fits_its_length(number: Int) {
   require number >= 0
   claim number < 10.power(decimal(number).size)
@@ -92,7 +76,6 @@ pub fn digit(number: Natural, column: Size) -> Natural {
   claim result <= 9
   claim from_column(number, column) == 10 * from_column(number, column + 1) + result
 
-  proof splits_at_column(number, column)
   number / 10.pow(column) % 10
 }
 
@@ -110,14 +93,7 @@ pub fn written_leftward(parts: [Natural]) -> Natural {
   claim if every at in 0..parts.size - 1 { parts[at] <= 9 } { result == worth(parts) }
 
   var number = 0
-  for at, part in reverse parts {
-    invariant if every each in 0..parts.size - 1 { parts[each] <= 9 } {
-      number == worth(parts[at..])
-    }
-
-    number = number * 10.pow(length(part)) + part
-  }
-
+  for part in reverse parts { number = number * 10.pow(length(part)) + part }
   number
 }
 

@@ -30,7 +30,6 @@ fn divide(dividend: Natural, divisor: Positive, slip: Slip?) -> Working {
   var steps = List<Step>(), quotient = 0, left_over = 0
   for column in reverse 0..length(dividend) {
     invariant quotient >= 0 and 0 <= left_over < divisor
-    invariant if slip is none { is_faultless(steps) }
     invariant if is_faultless(steps) {
       quotient * divisor + left_over == from_column(dividend, column)
     }

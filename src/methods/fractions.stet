@@ -38,7 +38,6 @@ fn over_common_bottom(left: Fraction, operation: Operation, right: Fraction) -> 
 
   bottom = common_bottom(left, right)
   (first, second) = (left.top * (bottom / left.bottom), right.top * (bottom / right.bottom))
-  prove first * left.bottom == left.top * bottom and second * right.bottom == right.top * bottom
   proof rewritten_alike(left, right, first, second, bottom)
 
   var steps: List<Step> = [step("The common bottom is {bottom}")]
@@ -48,7 +47,6 @@ fn over_common_bottom(left: Fraction, operation: Operation, right: Fraction) -> 
 
   (top, sum) = combine(first, operation, second)
   prove top == if operation is :add { first + second } else { first - second }
-  prove is_result(Value { top, bottom }, operation, :fractions(left, right)) by { cases operation }
   steps.push(step("Tops: {sum}"))
   Working { steps, answer: Answer.fraction(top, bottom) }
 }

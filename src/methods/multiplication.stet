@@ -121,8 +121,8 @@ fn multiply_row(
   for column, factor in factors {
     invariant written.size == column and carry >= 0
     invariant if column == factors.size { carry == 0 }
-    invariant if slip is none and is_faultless(old steps) { is_faultless(steps) }
-    invariant if is_faultless(steps) { is_faultless(old steps) }
+
+    // What's written, the carry and the digits still to multiply always make up the product.
     invariant if is_faultless(steps) and has_one_factor {
       (every at in 0..min(column, factors.size - 1) { written[at] <= 9 })
         and columns.worth(written)

@@ -45,6 +45,8 @@ fn subtract_columns(layout: Layout, slip: Slip?) -> Working? {
     invariant written.size == column and uppers.size == layout.width()
     invariant are_digits(uppers) and are_digits(written)
     invariant if slip is none and not layout.step.is_mistake { is_faultless(steps) }
+
+    // What's written and the columns still to do, after any loans, always make up the difference.
     invariant if is_faultless(steps) {
       not layout.step.is_mistake
         and worth(written)
