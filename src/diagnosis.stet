@@ -27,6 +27,9 @@ pub type Diagnosis {
     }
   }
 
+  // No slip is offered twice, so the number that fit is true.
+  claim @slips.all_distinct(slip => slip)
+
   // A right answer is never blamed on a slip, even one that happens to give it.
   claim if @is_right { @slips.is_empty() }
 
@@ -47,9 +50,15 @@ pub fn diagnose(question: Question, answer: Answer) -> Diagnosis {
 
   is_right = question.is_answered_by(answer)
   slips = Slip.all.filter(slip => not is_right and fits(slip, question, answer))
+  proof filter_repeats_nothing(Slip.all, slip => not is_right and fits(slip, question, answer))
   Diagnosis { question, answer, is_right, slips }
 }
 
 fn fits(slip: Slip, question: Question, answer: Answer) -> Bool {
   carry_out(slip, question) is some(working) and working.answer.equals(answer)
+}
+
+proof fn filter_repeats_nothing(slips: [Slip], keeps: fn(Slip) -> Bool) {
+  require slips.all_distinct(slip => slip)
+  claim slips.filter(keeps).all_distinct(slip => slip)
 }

@@ -75,6 +75,9 @@ pub fn Marked.answer_text(self) -> Str {
 }
 
 pub fn Marked.slips(self) -> [Slip] {
+  // A review's claims rest on this, so it can't leave a slip out unnoticed.
+  claim if @outcome is :diagnosed(found) { result == found.slips } else { result.is_empty() }
+
   if @outcome is :diagnosed(diagnosis) { diagnosis.slips } else { [] }
 }
 
