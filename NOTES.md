@@ -30,8 +30,15 @@ None.
 - A message with a number too long for 64 bits is listed as having no answer, and is never cut short.
 - A slip that would leave the pupil stuck, with nothing to borrow or a number below zero, fits
   nothing. In fractions, though, the smaller top or bottom is taken from the larger.
+- Under any slip with a carry, the leftmost column's total is written in full, so forgetting the
+  carry in 75 + 48 gives 113.
+- "Thinks 0 take away 7 is 7" also applies to a 0 that was left by lending.
+- In a multiplication the longer number goes on top, or the first if they're as long as each other.
+- "Divides each digit by itself" needs a divisor of one digit. If that doesn't go into the first
+  digit, the first two are taken together, so 138 ÷ 4 gives 32.
 - Every row of the replies counts, even a second one from the same pupil. A pupil is a name in a class.
 - Ids, topics, classes and names are compared as they're spelled, apart from spaces around them.
+  A tab, a line break or a no-break space counts as a space.
 - Two decimals are set aside if they need more than nine columns once their points are lined up.
 - A reply to a question that isn't in the bank is under "No topic".
 - One of the two slips may get a suggested question right, since the two answers still differ.
