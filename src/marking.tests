@@ -80,6 +80,7 @@ table Export | separator: Str | line_end: Str | start: Str {
   excel      | ","            | "\r\n"        | "\u{feff}"
   semicolons | ";"            | "\r\n"        | ""
   tabs       | "\t"           | "\n"          | ""
+  bars       | "|"            | "\n"          | ""
 }
 
 // A cell is put in quotes only where it has to be, so the other separators are left bare.
@@ -116,6 +117,11 @@ test "every row is loaded as it was written, apart from one that's been cleared"
   expect read_replies(
     if ends_with_line_break { text[..] } else { text.trim_suffix(export.line_end) }
   ) == expected
+}
+
+test "the header decides the separator, whatever the messages hold" {
+  text = "Answer;question;sent;CLASS;pupil\r\n;;1,250;\"\r\n1,250\";\"\r\n1,250\""
+  expect read_replies(text) == [Reply { pupil: "1,250", class: "1,250", question: "", answer: "" }]
 }
 
 test "a broken row stops the loading, and is never passed over" {

@@ -24,9 +24,26 @@ pub fn trim(edit cell: Text) {
   if trimmed.size < cell.size { cell = Text(trimmed) }
 }
 
-fn decode_rows<T: csv.Csv + Owned>(text: Str) -> List<T> {
-  var reader = csv.named_reader(text, csv.guess_separator(text)), rows = List<T>()
+fn open(text: Str, separator: csv.Separator) -> csv.Reader {
+  var reader = csv.named_reader(text, separator)
   reader.rename_columns(name => unicode.trim(name).lower_ascii())
+  reader
+}
+
+// The header decides, since a guess from the rows can be misled by what a pupil has texted. If no
+// separator gives all of the columns, the guess serves to say which one is missing.
+fn separator_of<T: csv.Csv>(text: Str) -> csv.Separator {
+  separators: List<csv.Separator> = [',', ';', '\t', '|']
+  for separator in separators {
+    reader = open(text, separator) catch _ { continue }
+    if csv.column_names<T>().all(name => reader.names.has(name)) { return separator }
+  }
+
+  csv.guess_separator(text)
+}
+
+fn decode_rows<T: csv.Csv + Owned>(text: Str) -> List<T> {
+  var reader = open(text, separator_of<T>(text)), rows = List<T>()
   for name in csv.column_names<T>() {
     if not reader.names.has(name) { fail BadSheet { message: "it has no column called {name}" } }
   }
