@@ -36,3 +36,8 @@ test "a fraction over zero is explained only as it was written" {
 }
 
 expect diagnosed("0.3 × 0.2", "0.6").slips == [:keeps_decimal_places, :splits_at_point]
+
+test "a miscounted remainder isn't blamed on a decimal that has the same value" {
+  expect diagnosed("17 ÷ 5", each("3 r 1", "3 1/5")).slips.is_empty()
+  expect diagnosed("17 ÷ 5", each("3.2", "3.20")).slips == [:remainder_as_decimal]
+}
