@@ -41,3 +41,39 @@ test "a miscounted remainder isn't blamed on a decimal that has the same value" 
   expect diagnosed("17 ÷ 5", each("3 r 1", "3 1/5")).slips.is_empty()
   expect diagnosed("17 ÷ 5", each("3.2", "3.20")).slips == [:remainder_as_decimal]
 }
+
+type Dividend = Int where 0 <= it <= 1_200
+type Divisor = Int where 2 <= it <= 100
+
+// A pupil who says what's left over, as a remainder or as a fraction, has shown how their division
+// ended. So they can be blamed for just those slips whose working ends in the same way.
+fn check_remainders(dividend: Dividend, divisor: Divisor) {
+  asked = "{dividend} ÷ {divisor}"
+  question = Question.read(asked)
+  quotient = dividend / divisor
+  for times in Set.of([quotient, quotient / 10, quotient / 100 * 10 + quotient % 10]) {
+    for left in 1..divisor {
+      ending = "{times} r {left}"
+      slips = Slip.all.filter(
+        slip => times * divisor + left != dividend
+          and carry_out(slip, question)?.answer.text == ending
+      )
+      for message in [ending, "{times} {left}/{divisor}", "{times * divisor + left}/{divisor}"] {
+        expect (message, diagnosed(asked, message).slips) == (message, slips)
+      }
+    }
+  }
+}
+
+test "a reply that says what's left over is blamed on just the slips that leave that" (
+  dividend: Dividend,
+  divisor: Divisor,
+) {
+  check_remainders(dividend, divisor)
+}
+
+test "what's left over is blamed rightly for every remainder of a divisor up to 25" {
+  for divisor in 2..=25 {
+    for left in 0..divisor { check_remainders(20 * divisor + left, divisor) }
+  }
+}
