@@ -19,6 +19,8 @@ None.
 ## Other rules
 - Answers are compared by exact value, so 1/3 fits a slip that gives 2/6. Nothing is rounded, so 0.33
   isn't 1/3.
+- "Writes the remainder as a decimal" fits only an answer that's written with a point. For 17 ÷ 5 it
+  fits 3.2, but not 3 r 1 or 3 1/5, which have the same value.
 - Two slips are never combined on one answer. An answer that would take two stays unexplained.
 - An answer is right if it has the right value, so 2/4 is right for 1/4 + 1/4, simplified or not.
 - A remainder counts only if it's less than the divisor. 2 r 7 is a wrong answer to 17 ÷ 5.

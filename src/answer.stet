@@ -38,6 +38,8 @@ pub fn Answer.equals(self, other: Answer) -> Bool {
   @value is none and other.value is none and @text == other.text
 }
 
+pub fn Answer.has_point(self) -> Bool { @text.has('.') }
+
 pub fn Answer.whole(number: Natural) -> Answer { Answer.decimal(number, 0) }
 
 // `digits` is the number without its point, so 2.50 is 250 with 2 places.

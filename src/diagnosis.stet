@@ -18,11 +18,15 @@ pub type Diagnosis {
     carry_out(slip, @question) is some(working) and is_same(working.answer, @answer)
   }
 
+  // A pupil who wrote no decimal is never told that they did.
+  claim if @slips.has(:remainder_as_decimal) { @answer.has_point() }
+
   // Every slip that fits a wrong answer is offered.
   claim every slip: Slip {
     if not @is_right
         and carry_out(slip, @question) is some(working)
-        and is_same(working.answer, @answer) {
+        and is_same(working.answer, @answer)
+        and (slip is not :remainder_as_decimal or @answer.has_point()) {
       @slips.has(slip)
     }
   }
@@ -55,6 +59,9 @@ pub fn diagnose(question: Question, answer: Answer) -> Diagnosis {
 }
 
 fn fits(slip: Slip, question: Question, answer: Answer) -> Bool {
+  // This slip is in how the answer is written. To 17 ÷ 5, 3 r 1 is worth 3.2 only by chance.
+  if slip is :remainder_as_decimal and not answer.has_point() { return false }
+
   carry_out(slip, question) is some(working) and working.answer.equals(answer)
 }
 

@@ -1,5 +1,6 @@
 // The examples were worked by hand. Other questions are checked against src/slip_model.tests.
 import ./answer { Answer }
+import ./diagnosis { diagnose }
 import ./question { Bottom, Digits, Fraction, Numeral, Operands }
 import ./replay
 import ./slip_model { Worth }
@@ -191,8 +192,9 @@ fn check_workings(operands: Operands) {
 
       // A wrong answer has a step to blame, and is recognized when a pupil texts it.
       expect question.is_answered_by(working.answer) or working.steps.any(step => step.is_mistake)
-      expect texting.read_answer(working.answer.text, question) is some(texted)
-        and texted.equals(working.answer)
+      texted = texting.read_answer(working.answer.text, question) else panic("it wasn't read")
+      expect texted.equals(working.answer)
+      expect question.is_answered_by(texted) or diagnose(question, texted).slips.has(slip)
     }
   }
 }
