@@ -41,3 +41,8 @@ test "the best question is new, on the topic, wrong under both slips and short, 
 test "a tie goes to the earlier question" {
   expect for_subtraction(["Z,Ours,52 - 38", "A,Ours,62 - 38"]) == "Z"
 }
+
+test "a question that gives one slip no chance still tells it from another" {
+  // These both give 2/6 for 1/2 + 1/3, but 3/5 and 3/25 here.
+  expect suggested(["Q,Ours,1/5 + 2/5"], :keeps_old_tops, :multiplies_bottoms_only) == "Q"
+}
