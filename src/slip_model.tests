@@ -6,7 +6,8 @@ import ./slip { Slip }
 // A top and a bottom. The bottom may be 0.
 pub type Worth = (Int, Int)
 
-// Returns none if the slip can't be made on this question, or would leave the pupil stuck.
+// Returns none if the slip is for another kind of question, its description doesn't say what to do
+// with these numbers, or it would leave the pupil stuck. Having no chance to go wrong isn't a reason.
 pub fn answer(slip: Slip, operation: Operation, operands: Operands) -> Worth? {
   ((a, b), (c, d)) = match operands {
     :numerals(left, right) =>
@@ -123,10 +124,10 @@ fn product(slip: Slip, left: Numeral, right: Numeral) -> Worth? {
       in_columns_of_ten(lower.map(factor => without_carries(upper.map(digit => digit * factor))))
     :adds_carry_first => in_columns_of_ten(lower.map(factor => carrying_first(upper, factor, 0)))
     :writes_whole_products if lower.size == 1 => side_by_side(upper.map(digit => digit * lower[0]))
-    :leaves_out_row_zeros if lower.size > 1 => side_by_side(upper) * lower.sum()
-    :multiplies_by_columns if lower.size > 1 and lower.size == upper.size =>
+    :leaves_out_row_zeros => side_by_side(upper) * lower.sum()
+    :multiplies_by_columns if lower.size == upper.size =>
       in_columns_of_ten(List.filled_by(upper.size, at => upper[at] * lower[at]))
-    :keeps_decimal_places if min(left.places, right.places) > 0 =>
+    :keeps_decimal_places if max(left.places, right.places) > 0 =>
       return decimal(left.digits * right.digits, max(left.places, right.places))
     else => return none
   }
@@ -154,11 +155,7 @@ fn carrying_first(upper: [Int], factor: Int, carry: Int) -> Int {
 fn quotient(slip: Slip, left: Numeral, right: Numeral) -> Worth? {
   (dividend, divisor) = (left.digits, right.digits)
   if left.places > 0 or right.places > 0 {
-    return if slip is :ignores_point and left.places != right.places {
-      (dividend, divisor)
-    } else {
-      none
-    }
+    return if slip is :ignores_point { (dividend, divisor) } else { none }
   }
 
   (times, remainder) = (dividend / divisor, dividend % divisor)
@@ -202,13 +199,14 @@ fn of_fractions(slip: Slip, left: Fraction, operation: Operation, right: Fractio
   match (slip, operation) {
     (:adds_bottoms, :add) => (tops, b + d)
     (:subtracts_bottoms, :subtract) => (tops, (b - d).abs())
-    (:keeps_old_tops, :add | :subtract) if b != d => (tops, b * d / b.gcd(d))
-    (:keeps_larger_bottom, :add | :subtract) if b != d => (tops, max(b, d))
+    (:keeps_old_tops, :add | :subtract) => (tops, b * d / b.gcd(d))
+    (:keeps_larger_bottom, :add | :subtract) => (tops, max(b, d))
     (:multiplies_bottoms_only, :add | :subtract) => (tops, b * d)
-    (:keeps_shared_bottom, :multiply) if b == d => (a * c, b)
+    (:keeps_shared_bottom, :multiply) => (a * c, if b == d { b } else { b * d })
     (:cross_multiplies, :multiply) if c > 0 => (a * d, b * c)
     (:scales_top_and_bottom, :multiply) if b == 1 => if a > 0 { (a * c, a * d) } else { none }
-    (:scales_top_and_bottom, :multiply) if d == 1 and c > 0 => (a * c, b * c)
+    (:scales_top_and_bottom, :multiply) if d == 1 => if c > 0 { (a * c, b * c) } else { none }
+    (:scales_top_and_bottom, :multiply) => (a * c, b * d)
     (:forgets_to_flip, :divide) => (a * c, b * d)
     (:flips_first, :divide) if a > 0 => (b * c, a * d)
     (:flips_both, :divide) if a > 0 => (b * d, a * c)
