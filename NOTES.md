@@ -43,7 +43,10 @@ None.
   A tab, a line break or a no-break space counts as a space.
 - Two decimals are set aside if they need more than nine columns once their points are lined up.
 - A reply to a question that isn't in the bank is under "No topic".
-- One of the two slips may get a suggested question right, since the two answers still differ.
+- One of the two slips may get a suggested question right, since the two answers still differ. A slip
+  that the numbers give no chance, as equal bottoms give "Keeps the larger bottom", gets it right.
+- A question is suggested only if both slips can be made on it. So it's of an operation and a kind of
+  number that both are about, and leaves neither pupil stuck.
 - A suggestion is chosen from the whole bank, whatever the filter. It prefers, in this order, a
   question that none of the answer's senders has replied to, one on the same topic, one that both
   slips get wrong, and a shorter one. A tie goes to the earlier one in the bank.

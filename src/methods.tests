@@ -33,6 +33,18 @@ test "slips in addition" {
 
 test "a slip that gets no chance changes nothing" {
   expect answer_under(each(:forgets_carry, :lines_up_on_left), "41 + 38") == "79"
+  for (slip, asked) in [
+    (Slip.leaves_out_row_zeros, "47 × 6"),
+    (Slip.multiplies_by_columns, "7 × 6"),
+    (Slip.keeps_decimal_places, "0.3 × 2"),
+    (Slip.ignores_point, "4.5 ÷ 1.5"),
+    (Slip.keeps_old_tops, "1/5 + 2/5"),
+    (Slip.keeps_larger_bottom, "3/4 - 1/4"),
+    (Slip.keeps_shared_bottom, "2/5 × 3/7"),
+    (Slip.scales_top_and_bottom, "2/5 × 3/7"),
+  ] {
+    expect steps_under(slip, asked) == correct_steps(asked)
+  }
 }
 
 test "a forgotten carry is marked where it happens" {
@@ -74,7 +86,8 @@ test "slips in multiplication" {
   expect answer_under(:multiplies_by_columns, "23 × 14") == "32"
   expect answer_under(:multiplies_by_columns, "123 × 14") is none
   expect answer_under(:keeps_decimal_places, "0.3 × 0.2") == "0.6"
-  expect answer_under(:keeps_decimal_places, "0.3 × 2") is none
+  expect answer_under(:keeps_decimal_places, "0.3 × 2") == "0.6"
+  expect answer_under(:keeps_decimal_places, "3 × 2") is none
 }
 
 test "long multiplication shows each row" {
@@ -119,7 +132,7 @@ test "slips in adding and subtracting fractions" {
 
 test "slips in multiplying and dividing fractions" {
   expect answer_under(:keeps_shared_bottom, "2/5 × 3/5") == "6/5"
-  expect answer_under(:keeps_shared_bottom, "2/5 × 3/7") is none
+  expect answer_under(:keeps_shared_bottom, "2/5 × 3/7") == "6/35"
   expect answer_under(:cross_multiplies, "2/5 × 3/7") == "14/15"
   expect answer_under(:scales_top_and_bottom, each("3 × 2/5", "2/5 × 3")) == "6/15"
   expect answer_under(:forgets_to_flip, "2/5 ÷ 3/7") == "6/35"

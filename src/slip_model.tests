@@ -7,7 +7,8 @@ import ./slip { Slip }
 pub type Worth = (Int, Int)
 
 // Returns none if the slip is for another kind of question, its description doesn't say what to do
-// with these numbers, or it would leave the pupil stuck. Having no chance to go wrong isn't a reason.
+// with these numbers, or it would leave the pupil stuck. Having no chance to go wrong isn't a
+// reason.
 pub fn answer(slip: Slip, operation: Operation, operands: Operands) -> Worth? {
   ((a, b), (c, d)) = match operands {
     :numerals(left, right) =>

@@ -15,7 +15,8 @@ pub fn correct_quotient(left: Numeral, right: Numeral) -> Working {
 }
 
 pub fn mistaken_quotient(slip: Slip, left: Numeral, right: Numeral) -> Working? {
-  if slip is not :ignores_point or left.places == right.places { return none }
+  if slip is not :ignores_point { return none }
+  if left.places == right.places { return correct_quotient(left, right) }
   divide_exactly(left.digits, right.digits)
     .after(mistake("Drop the points: {left.digits} ÷ {right.digits}"))
 }

@@ -20,13 +20,26 @@ pub fn correct(left: Fraction, operation: Operation, right: Fraction) -> Working
 }
 
 pub fn mistaken(slip: Slip, left: Fraction, operation: Operation, right: Fraction) -> Working? {
-  // Each of these slips is marked, even where it happens to give the right answer.
-  claim if result is some(working) { not is_faultless(working.steps) }
+  proved require operation is not :subtract or left.top * right.bottom >= right.top * left.bottom
+  claim if result is some(working) and is_faultless(working.steps) {
+    is_answer_to(working.answer, operation, :fractions(left, right))
+  }
 
+  if has_no_chance(slip, left, operation, right) { return correct(left, operation, right) }
   match operation {
     :add | :subtract => mistaken_sum(slip, left, operation, right)
     :multiply => mistaken_product(slip, left, right)
     :divide => mistaken_quotient(slip, left, right)
+  }
+}
+
+// The slip is for this operation, but these numbers don't have what it goes wrong on.
+fn has_no_chance(slip: Slip, left: Fraction, operation: Operation, right: Fraction) -> Bool {
+  match (slip, operation) {
+    (:keeps_larger_bottom | :keeps_old_tops, :add | :subtract) => left.bottom == right.bottom
+    (:keeps_shared_bottom, :multiply) => left.bottom != right.bottom
+    (:scales_top_and_bottom, :multiply) => left.bottom != 1 and right.bottom != 1
+    else => false
   }
 }
 
@@ -74,9 +87,9 @@ fn mistaken_sum(slip: Slip, left: Fraction, operation: Operation, right: Fractio
     }
     (:multiplies_bottoms_only, _) =>
       (first * second, [mistake("Bottoms: {first} × {second} = {first * second}")])
-    (:keeps_larger_bottom, _) if first != second =>
+    (:keeps_larger_bottom, _) =>
       (max(first, second), [mistake("Keep the larger bottom, {max(first, second)}")])
-    (:keeps_old_tops, _) if first != second => {
+    (:keeps_old_tops, _) => {
       common = common_bottom(left, right)
       (
         common,
@@ -122,7 +135,7 @@ fn multiply_across(left: Fraction, right: Fraction) -> Working {
 
 fn mistaken_product(slip: Slip, left: Fraction, right: Fraction) -> Working? {
   match slip {
-    :keeps_shared_bottom if left.bottom == right.bottom => {
+    :keeps_shared_bottom => {
       top = left.top * right.top
       Working {
         steps: [
@@ -135,8 +148,7 @@ fn mistaken_product(slip: Slip, left: Fraction, right: Fraction) -> Working? {
     :cross_multiplies => multiply_as("Multiply crosswise", left, try flipped(right))
     :scales_top_and_bottom if left.bottom == 1 =>
       multiply_as("Use it above and below", try over_itself(left), right)
-    :scales_top_and_bottom if right.bottom == 1 =>
-      multiply_as("Use it above and below", left, try over_itself(right))
+    :scales_top_and_bottom => multiply_as("Use it above and below", left, try over_itself(right))
     else => none
   }
 }

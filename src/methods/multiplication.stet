@@ -19,11 +19,10 @@ pub fn mistaken(slip: Slip, left: Numeral, right: Numeral) -> Working? {
 
   (upper, lower) = longer_first(left, right)
   applies = match slip {
-    :product_forgets_carry | :adds_carry_first => true
+    :product_forgets_carry | :adds_carry_first | :leaves_out_row_zeros => true
     :writes_whole_products => length(lower) == 1
-    :leaves_out_row_zeros => length(lower) > 1
-    :multiplies_by_columns => length(lower) > 1 and length(lower) == length(upper)
-    :keeps_decimal_places => left.places > 0 and right.places > 0
+    :multiplies_by_columns => length(lower) == length(upper)
+    :keeps_decimal_places => left.places > 0 or right.places > 0
     else => false
   }
 
@@ -47,14 +46,14 @@ fn multiply(left: Numeral, right: Numeral, slip: Slip?) -> Working {
   var steps = List<Step>(), places = left.places + right.places
   if places > 0 { steps.push(step("Leave out the points: {upper} × {lower}")) }
 
-  product = if slip == :multiplies_by_columns {
+  product = if slip == :multiplies_by_columns and lower >= 10 {
     steps.push(mistake("Multiply each digit only by the one below it"))
     multiply_row(edit steps, upper, List.filled_by(length(upper), at => digit(lower, at)), slip)
   } else {
     add_rows(edit steps, upper, lower, slip)
   }
 
-  if slip == :keeps_decimal_places {
+  if slip == :keeps_decimal_places and left.places > 0 and right.places > 0 {
     places = max(left.places, right.places)
     steps.push(mistake("Keep {places.with_noun("decimal place", "decimal places")}, as in adding"))
   } else if places > 0 {
