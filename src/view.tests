@@ -182,6 +182,19 @@ test "one answer is one line however it's punctuated, and each message is shown 
   for message in messages { expect senders.contains("Amina 4 {message} ") }
 }
 
+test "p shows the whole of a long name, class or message" {
+  app = app_with(
+    `A6,,"1,486 + 2,739"`,
+    `Mary Wanjiku Njeri Kamau Otieno,Moi Avenue Primary 4 East,A6,"1,486 + 2,739 = The answer is 4,225"`,
+  )
+  expect screen_after("\rp", app).contains(each("Otieno", "East", "4,225"))
+}
+
+test "a line break in a message isn't shown as a question mark" {
+  app = app_with("A1,,47 + 38", "Amina,4,A1,\"75\n85\"")
+  expect not screen_after(each("\r", "\rp"), app).contains("?")
+}
+
 test "a message can't send codes to the terminal" {
   app = app_with("S1,,50 - 38", "A\x1b[2J,4\x07,S1,\x1b]0;x\x07")
   screen = screen_after(each("\r", "\rp", "c"), app)
