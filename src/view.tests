@@ -187,7 +187,7 @@ test "p shows the whole of a long name, class or message" {
     `A6,,"1,486 + 2,739"`,
     `Mary Wanjiku Njeri Kamau Otieno,Moi Avenue Primary 4 East,A6,"1,486 + 2,739 = The answer is 4,225"`,
   )
-  expect screen_after("\rp", app).contains(each("Otieno", "East", "4,225"))
+  expect screen_after("\rp", app, (each(40, 80), 24)).contains(each("Otieno", "East", "4,225"))
 }
 
 test "a line break in a message isn't shown as a question mark" {

@@ -35,6 +35,12 @@ pub fn choice(facet: Facet, name: Text?) -> Text {
   match name {
     none => if facet is :topic { "All topics" } else { "All classes" }
     some("") => "No {facet.name}"
-    some(given) => given
+    some(given) => one_line(given)
   }
 }
+
+// A cell of either file may have line breaks. A label or a title would draw each as a question
+// mark, and a paragraph does that to a CR by itself.
+pub fn paragraph(cell: Str) -> Text { cell.replace("\r\n", "\n").replace("\r", "\n") }
+
+pub fn one_line(cell: Str) -> Text { paragraph(cell).replace("\n", " ") }

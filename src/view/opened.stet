@@ -28,7 +28,7 @@ pub fn show(edit review: Review, rows: Size) {
 
   example = review.example(review.selected)
   title = "{question_text(example, review.bank.value)}, answered {example.answer_text()}"
-  ui.panel(title, height: :fill, padding: (1, 0), () => {
+  ui.panel(look.one_line(title), height: :fill, padding: (1, 0), () => {
     // Each case starts at the top.
     ui.component("{review.selected}", () => ui.scroll("working", () => {
       explain(example, review.shown)
@@ -60,7 +60,9 @@ fn show_popup(edit review: Review, popup: Popup) {
   ui.dialog("popup", title, width: :fill, height: :fill, () => {
     match popup {
       :questions => ui.scroll("questions", () => rivals.work_through(review.rivals))
-      :pupils => senders(review.cases[review.selected], review.replies.value)
+      :pupils => ui.with_size((width, _) => {
+        senders(review.cases[review.selected], review.replies.value, width)
+      })
     }
 
     if ui.is_pressed(:escape, help: "close") { review.popup = none }
@@ -68,19 +70,20 @@ fn show_popup(edit review: Review, popup: Popup) {
   })
 }
 
-fn senders(case: [Size], replies: [Marked]) {
-  sender_row("Pupil", "Class", "Message", look.heading)
+fn senders(case: [Size], replies: [Marked], width: Size) {
+  sender_row("Pupil", "Class", "Message", width, look.heading)
   ui.scroll_list("senders", case.size, at => {
     reply = replies[case[at]].reply
-    sender_row(reply.pupil, reply.class, reply.answer, Style {})
+    sender_row(reply.pupil, reply.class, reply.answer, width, Style {})
   })
 }
 
-fn sender_row(pupil: Str, class: Str, message: Str, style: Style) {
-  ui.row(gap: 1, style: style, () => {
-    ui.label(pupil, width: :fixed(24))
-    ui.label(class, width: :fixed(18))
-    ui.label(message, width: :fill)
+// Each cell wraps, and the message keeps its share of a narrow screen.
+fn sender_row(pupil: Str, class: Str, message: Str, width: Size, style: Style) {
+  ui.row(height: :fit, gap: 1, style: style, () => {
+    ui.text(look.one_line(pupil), width: :fixed(width / 3))
+    ui.text(look.one_line(class), width: :fixed(width / 4))
+    ui.text(look.paragraph(message), width: :fill)
   })
 }
 
@@ -92,9 +95,9 @@ fn case_list(edit review: Review, max_rows: Size) {
       example = review.example(row)
       fitting = example.slips().size
       match column {
-        0 => ui.label(example.reply.question)
-        1 => ui.label(question_text(example, review.bank.value))
-        2 => ui.label(example.answer_text())
+        0 => ui.label(look.one_line(example.reply.question))
+        1 => ui.label(look.one_line(question_text(example, review.bank.value)))
+        2 => ui.label(look.one_line(example.answer_text()))
         3 => ui.label(cases[row].size.with_commas(), align: :right)
         _ if fitting == 0 => ui.label("")
         else => ui.label(
@@ -120,10 +123,13 @@ fn explain(marked: Marked, shown: Slip?) {
     } else {
       without_slip(diagnosis)
     }
-    :unreadable =>
-      ui.text("No single answer could be found in this message:\n“{marked.reply.answer}”")
+    :unreadable => {
+      message = look.paragraph(marked.reply.answer)
+      ui.text("No single answer could be found in this message:\n“{message}”")
+    }
     :unworkable(why) => ui.text("This question can't be worked here, because {why.reason}.")
-    :not_in_bank => ui.text("The bank has no question with the id “{marked.reply.question}”.")
+    :not_in_bank =>
+      ui.text("The bank has no question with the id “{look.one_line(marked.reply.question)}”.")
   }
 }
 

@@ -49,7 +49,8 @@ fn say_none_separates(rival: Rival) {
 }
 
 fn ask(suggestion: Suggestion) -> Run {
-  Run { text: "Ask {suggestion.entry.id} ({suggestion.entry.text}).", style: look.advice }
+  entry = suggestion.entry
+  Run { text: look.one_line("Ask {entry.id} ({entry.text})."), style: look.advice }
 }
 
 fn side(prediction: Prediction, question: Question) -> Side {
