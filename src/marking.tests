@@ -147,3 +147,8 @@ test "any kind of space around a name is dropped" {
   expect marked(cells.join(",")).reply
     == Reply { pupil: "Amina", class: "4 East", question: "A1", answer: "75" }
 }
+
+test "other columns are ignored, even if two have the same name" {
+  text = "pupil,class,question,answer,Time,{each("Time", "time")}\nAmina,4,A1,75,9:00,9:05\n"
+  expect read_replies(text) == [Reply { pupil: "Amina", class: "4", question: "A1", answer: "75" }]
+}
