@@ -152,3 +152,29 @@ test "other columns are ignored, even if two have the same name" {
   text = "pupil,class,question,answer,Time,{each("Time", "time")}\nAmina,4,A1,75,9:00,9:05\n"
   expect read_replies(text) == [Reply { pupil: "Amina", class: "4", question: "A1", answer: "75" }]
 }
+
+table Other | heading: Str {
+  blank     | ""
+  time      | "Time"
+  small     | "time"
+  spaced    | " time "
+  near      | "answers"
+  of_bank   | "topic"
+  listing   | "a,b;c|d"
+}
+
+test "whatever other columns there are, and wherever they are, the same reply is loaded" (
+  others: List<(Other, u8)>,
+  export: Export,
+) {
+  var header: List<Text> = ["pupil", "class", "question", "answer"]
+  var row: List<Text> = ["Amina", "4", "A1", "75"]
+  for (other, place) in others {
+    at = Int(place) % (header.size + 1)
+    header.insert(at, other.heading)
+    row.insert(at, "85")
+  }
+
+  expect read_replies(export.start + export.line(header) + export.line(row))
+    == [Reply { pupil: "Amina", class: "4", question: "A1", answer: "75" }]
+}
