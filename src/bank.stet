@@ -1,5 +1,4 @@
 // The question bank.
-import csv
 import ./question { Question, Unworkable }
 import ./sheet { BadSheet }
 
@@ -10,9 +9,6 @@ pub data Entry { id: Text, topic: Text, text: Text, content: Content }
 
 // The entries are in the file's order, under their ids.
 pub data Bank { entries: Map<Text, Entry> }
-
-data Row { id: Text, topic: Text, question: Text }
-Row is csv.Csv
 
 pub fn Bank.read(text: Str) -> Bank fails BadSheet {
   // The id and the text that the tutor is told to ask are those of the question that was worked.
@@ -27,22 +23,17 @@ pub fn Bank.read(text: Str) -> Bank fails BadSheet {
     }
   }
 
-  var entries = Map<Text, Entry>(), rows = sheet.read_rows<Row>(text)
-  for edit row in rows {
-    sheet.trim(edit row.id)
-    sheet.trim(edit row.topic)
-    sheet.trim(edit row.question)
-
-    if row.id.is_empty() {
-      fail BadSheet { message: "the question {row.question} has no id" }
+  var entries = Map<Text, Entry>()
+  for row in sheet.read_rows(text, ["id", "topic", "question"]) {
+    [id, topic, question] = row
+    if id.is_empty() {
+      fail BadSheet { message: "the question {question} has no id" }
     }
 
-    if entries.has(row.id) {
-      fail BadSheet { message: "two questions have the id {row.id}" }
-    }
+    if entries.has(id) { fail BadSheet { message: "two questions have the id {id}" } }
 
-    content: Content = Content.workable(Question.read(row.question)) catch why { :unworkable(why) }
-    entries[row.id] = Entry { id: row.id, topic: row.topic, text: row.question, content }
+    content: Content = Content.workable(Question.read(question)) catch why { :unworkable(why) }
+    entries[id] = Entry { id, topic, text: question, content }
   }
 
   Bank { entries }

@@ -1,5 +1,4 @@
 // The pupils' replies, each marked against its question.
-import csv
 import ./bank { Bank, Entry }
 import ./diagnosis { Diagnosis, diagnose }
 import ./question { Unworkable }
@@ -9,7 +8,6 @@ import ./texting { read_answer }
 
 // `question` is an id in the bank, and `answer` is the text message.
 pub data Reply { pupil: Text, class: Text, question: Text, answer: Text }
-Reply is csv.Csv
 
 pub type Outcome = diagnosed(Diagnosis) | unreadable | unworkable(Unworkable) | not_in_bank
 
@@ -17,15 +15,8 @@ pub type Outcome = diagnosed(Diagnosis) | unreadable | unworkable(Unworkable) | 
 pub data Marked { reply: Reply, topic: Text, outcome: Outcome }
 
 pub fn read_replies(text: Str) -> List<Reply> fails BadSheet {
-  var replies = sheet.read_rows<Reply>(text)
-  for edit reply in replies {
-    sheet.trim(edit reply.pupil)
-    sheet.trim(edit reply.class)
-    sheet.trim(edit reply.question)
-    sheet.trim(edit reply.answer)
-  }
-
-  replies
+  sheet.read_rows(text, ["pupil", "class", "question", "answer"])
+    .map(([pupil, class, question, answer]) => Reply { pupil, class, question, answer })
 }
 
 pub fn mark_all(replies: [Reply], bank: Bank) -> List<Marked> {

@@ -131,6 +131,10 @@ test "a broken row stops the loading, and is never passed over" {
   }
 }
 
+test "a line of spaces or of a few commas is passed over like a cleared row" {
+  expect read_replies("pupil,class,question,answer\n{each("  ", ",,")}\nBaraka,4,A1,85\n").size == 1
+}
+
 test "a header that names a column twice is refused, however it's spelled" {
   expect read_replies(
     "pupil,class,question,answer,{each("answer", " Answer")}\nAmina,4,A1,75,85\n"
