@@ -158,3 +158,9 @@ fn check_fractions(text: Str, left: Fraction, sign: Sign, right: Fraction) {
   operands: Operands = :fractions(left, right)
   check_reading(text, sign, operands, (left.top, left.bottom), (right.top, right.bottom))
 }
+
+test "a full stop in a word problem isn't taken for a decimal point" {
+  expect Question.read(
+    each("Juma has 12 eggs. He sells 1/3 of the box.", "1/2 + 1/3.")
+  ) fails :not_a_sum
+}
