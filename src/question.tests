@@ -164,3 +164,25 @@ test "a full stop in a word problem isn't taken for a decimal point" {
     each("Juma has 12 eggs. He sells 1/3 of the box.", "1/2 + 1/3.")
   ) fails :not_a_sum
 }
+
+table Word | text: Str {
+  box      | "box"
+  stop     | "eggs."
+  hyphen   | "half-full"
+  rate     | "km/h"
+  whole    | "12"
+  decimal  | "0.5"
+  fraction | "1/3"
+  no_value | "1/0"
+  long     | "1234567890"
+  plus     | "+"
+  slash    | "/"
+}
+
+test "a question with a word in it is refused for not being a sum, whatever else it has" (
+  before: List<Word>,
+  after: List<Word>,
+) {
+  words = before + [each(Word.box, Word.stop, Word.hyphen, Word.rate)] + after
+  expect Question.read(words.map(word => word.text).join(" ")) fails :not_a_sum
+}
