@@ -172,36 +172,42 @@ pub fn Question.read(text: Str) -> Question {
   fail Unworkable.not_a_sum
 }
 
+// Both sides have to be numbers before anything else is said to be wrong with them.
 fn read_operands(left: Str, right: Str) -> Operands {
-  if left.has('/') or right.has('/') {
-    return :fractions(read_fraction(left), read_fraction(right))
+  (some(first), some(second)) = (figures_of(left), figures_of(right)) else fail Unworkable.not_a_sum
+  if first.bottom is none and second.bottom is none {
+    return :numerals(first.numeral(), second.numeral())
   }
 
-  :numerals(read_numeral(left), read_numeral(right))
+  :fractions(first.fraction(), second.fraction())
 }
 
-fn read_fraction(text: Str) -> Fraction {
-  if text.has('.') { fail Unworkable.decimal_and_fraction }
-  (top, bottom) = text.cut('/')
+// A number of any length, without its commas and its point. A fraction's `digits` are its top.
+data Figures { digits: Text, places: Size = 0, bottom: Text? = none }
+
+fn figures_of(text: Str) -> Figures? {
+  if text.cut('/') is (top, some(bottom)) {
+    return Figures { digits: try without_commas(top), bottom: try without_commas(bottom) }
+  }
+
+  (whole, some(decimals)) = text.cut('.') else return Figures { digits: try without_commas(text) }
+  if not is_digits(decimals) { return none }
+  Figures { digits: (try without_commas(whole)) + decimals, places: decimals.size }
+}
+
+fn Figures.numeral(self) -> Numeral {
+  Numeral { digits: read_digits(@digits), places: Places.of(@places) else fail Unworkable.too_long }
+}
+
+fn Figures.fraction(self) -> Fraction {
+  if @places > 0 { fail Unworkable.decimal_and_fraction }
   Fraction {
-    top: read_digits(top, ""),
-    bottom: Bottom.of(read_digits(bottom else "1", "")) else fail Unworkable.divides_by_zero,
+    top: read_digits(@digits),
+    bottom: Bottom.of(read_digits(@bottom else "1")) else fail Unworkable.divides_by_zero,
   }
 }
 
-fn read_numeral(text: Str) -> Numeral {
-  (before, after) = text.cut('.')
-  if after == "" { fail Unworkable.not_a_sum }
-  decimals = after else ""
-  Numeral {
-    digits: read_digits(before, decimals),
-    places: Places.of(decimals.size) else fail Unworkable.too_long,
-  }
-}
-
-fn read_digits(whole: Str, decimals: Str) -> Digits {
-  digits = (without_commas(whole) else fail Unworkable.not_a_sum) + decimals
-  if not is_digits(digits) { fail Unworkable.not_a_sum }
+fn read_digits(digits: Str) -> Digits {
   Digits.of(digits.parse_digits(10) else fail Unworkable.too_long) else fail Unworkable.too_long
 }
 
