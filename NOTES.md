@@ -1,7 +1,26 @@
 # Notes
 
 ## Open questions
-None.
+- **Should a pupil who sends the division back be marked right?** `612/3` is a right answer to
+  612 ÷ 3, since it has the right value. It could be listed as having no answer instead.
+- **Should `Ans.5` be blamed on a slip when 0.5 is right?** The point is punctuation, so for 1.5 ÷ 3
+  it's 5, under "Ignores the decimal point", and `Ans.06` for 0.3 × 0.2 is an unexplained 6. A message
+  that would be right with its point could be listed as meaning two things instead, but that would be
+  an exception to rule 7.
+- **Should these slips be tried on more questions?** Their descriptions don't settle what a pupil
+  would write, so they aren't tried, and a tutor may miss an explanation:
+  - "Writes a column's whole total" and "Lines numbers up on the left", on decimals. So 2.7 + 1.5 =
+    3.12 is only under "Works each side of the point apart".
+  - "Works each side of the point apart", beside a whole number. 2.5 × 3 = 6.15 is unexplained.
+  - "Ignores the decimal point", in a product. 0.3 × 0.2 = 6 is unexplained.
+  - "Writes the products side by side" in a long multiplication, and "Multiplies column by column" on
+    numbers of unequal length.
+- **May a suggested question be of a kind that only one of the two slips is about?** Taken as no. So
+  2.7 + 1.5 isn't offered to tell "Works each side of the point apart" from "Keeps the point where it
+  was", which is about products, and the screen can say that no question tells them apart. The other
+  slip could be taken to get such a question right instead.
+- **Are `75/85`, or `204` with `1/2` on the next line, two answers?** They're taken as a fraction and
+  a mixed number. The second could be listed as having no single answer instead.
 
 ## Rules that must always hold
 1. A slip is offered only if carrying it out gives exactly the pupil's answer.
@@ -23,7 +42,8 @@ None.
   fits 3.2, but not 3 r 1 or 3 1/5, which have the same value.
 - Two slips are never combined on one answer. An answer that would take two stays unexplained.
 - An answer is right if it has the right value, so 2/4 is right for 1/4 + 1/4, simplified or not.
-- A remainder counts only if it's less than the divisor. 2 r 7 is a wrong answer to 17 ÷ 5.
+- A remainder counts only if it's less than the divisor. 2 r 7 is a wrong answer to 17 ÷ 5, and 3 r 0
+  is 3.
 - An answer with no value, such as 2/0, fits only a slip that gives those very numbers.
 - Each opening word may have its own mark, so `Ans. is-85` is 85. A second mark after the same word
   is left for the number, so `Ans.-14` and `Ans.:-14` are -14, and `Ans..6` is 0.6.
@@ -41,6 +61,8 @@ None.
 - Every row of the replies counts, even a second one from the same pupil. A pupil is a name in a class.
 - Ids, topics, classes and names are compared as they're spelled, apart from spaces around them.
   A tab, a line break or a no-break space counts as a space.
+- A question's decimal needs a digit before its point, and a slash divides only between spaces. So
+  `.5 + .25` and `84/4` are set aside.
 - Two decimals are set aside if they need more than nine columns once their points are lined up.
 - A reply to a question that isn't in the bank is under "No topic".
 - One of the two slips may get a suggested question right, since the two answers still differ. A slip
