@@ -25,7 +25,7 @@ pub fn Bank.read(text: Str) -> Bank fails BadSheet {
 
   var entries = Map<Text, Entry>()
   for row in sheet.read_rows(text, ["id", "topic", "question"]) {
-    [id, topic, question] = row
+    [id, topic, question] = row else panic("a row has a cell for each name")
     if id.is_empty() {
       fail BadSheet { message: "the question {question} has no id" }
     }

@@ -15,8 +15,10 @@ pub type Outcome = diagnosed(Diagnosis) | unreadable | unworkable(Unworkable) | 
 pub data Marked { reply: Reply, topic: Text, outcome: Outcome }
 
 pub fn read_replies(text: Str) -> List<Reply> fails BadSheet {
-  sheet.read_rows(text, ["pupil", "class", "question", "answer"])
-    .map(([pupil, class, question, answer]) => Reply { pupil, class, question, answer })
+  sheet.read_rows(text, ["pupil", "class", "question", "answer"]).map(row => {
+    [pupil, class, question, answer] = row else panic("a row has a cell for each name")
+    Reply { pupil, class, question, answer }
+  })
 }
 
 pub fn mark_all(replies: [Reply], bank: Bank) -> List<Marked> {

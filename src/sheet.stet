@@ -1,5 +1,4 @@
 // Reads the rows of a CSV file, as a spreadsheet or an SMS gateway exports it.
-import arrays
 import csv
 import unicode
 
@@ -7,14 +6,14 @@ pub data BadSheet { message: Text }
 
 // Returns each row's cells in the columns with these names, which the header may have in any case.
 // Other columns are ignored, whatever they're called.
-pub fn read_rows<n>(text: Str, names: [Str; n]) -> List<[Text; n]> fails BadSheet {
+pub fn read_rows(text: Str, names: [Str]) -> List<List<Text>> fails BadSheet {
   pick_columns(text, names) catch csv.ParseError(problem) { fail BadSheet { message: "{problem}" } }
 }
 
-fn pick_columns<n>(text: Str, names: [Str; n]) -> List<[Text; n]> {
-  var reader = csv.reader(text, separator_of(text, names)), rows = List<[Text; n]>()
+fn pick_columns(text: Str, names: [Str]) -> List<List<Text>> {
+  var reader = csv.reader(text, separator_of(text, names)), rows = List<List<Text>>()
   header = read_header(edit reader)
-  columns = arrays.map(names, name => column_of(header, name))
+  columns = names.map(name => column_of(header, name))
   while reader.next() {
     // A spreadsheet writes a row that's been cleared as a line of commas.
     if reader.row.all(cell => unicode.trim(cell).is_empty()) { continue }
@@ -23,7 +22,7 @@ fn pick_columns<n>(text: Str, names: [Str; n]) -> List<[Text; n]> {
     }
 
     // Trimming only ASCII would leave a no-break space, and so make two classes that look the same.
-    rows.push(arrays.map(columns, column => Text(unicode.trim(reader.row[column]))))
+    rows.push(columns.map(column => Text(unicode.trim(reader.row[column]))))
   }
 
   rows
