@@ -1,27 +1,5 @@
 # Notes
 
-## Open questions
-- **Should a pupil who sends the division back be marked right?** `612/3` is a right answer to
-  612 ÷ 3, since it has the right value. It could be listed as having no answer instead.
-- **Should `Ans.5` be blamed on a slip when 0.5 is right?** The point is punctuation, so for 1.5 ÷ 3
-  it's 5, under "Ignores the decimal point", and `Ans.06` for 0.3 × 0.2 is an unexplained 6. A message
-  that would be right with its point could be listed as meaning two things instead, but that would be
-  an exception to rule 7.
-- **Should these slips be tried on more questions?** Their descriptions don't settle what a pupil
-  would write, so they aren't tried, and a tutor may miss an explanation:
-  - "Writes a column's whole total" and "Lines numbers up on the left", on decimals. So 2.7 + 1.5 =
-    3.12 is only under "Works each side of the point apart".
-  - "Works each side of the point apart", beside a whole number. 2.5 × 3 = 6.15 is unexplained.
-  - "Ignores the decimal point", in a product. 0.3 × 0.2 = 6 is unexplained.
-  - "Writes the products side by side" in a long multiplication, and "Multiplies column by column" on
-    numbers of unequal length.
-- **May a suggested question be of a kind that only one of the two slips is about?** Taken as no. So
-  2.7 + 1.5 isn't offered to tell "Works each side of the point apart" from "Keeps the point where it
-  was", which is about products, and the screen can say that no question tells them apart. The other
-  slip could be taken to get such a question right instead.
-- **Are `75/85`, or `204` with `1/2` on the next line, two answers?** They're taken as a fraction and
-  a mixed number. The second could be listed as having no single answer instead.
-
 ## Rules that must always hold
 1. A slip is offered only if carrying it out gives exactly the pupil's answer.
 2. When several slips fit an answer, I see them all.
@@ -34,6 +12,10 @@
    is in. README.md says which marks are punctuation.
 8. A point or a minus that belongs to the number is never lost.
 9. A message that offers two answers isn't guessed at.
+10. A pupil who only sends back a division of whole numbers that goes exactly is never counted as
+    right, or blamed for a slip.
+11. A reply that repeats a division of whole numbers or decimals before an `=` is in the same groups,
+    whether it's written with ÷ or a slash.
 
 ## Other rules
 - Answers are compared by exact value, so 1/3 fits a slip that gives 2/6. Nothing is rounded, so 0.33
@@ -42,6 +24,10 @@
   fits 3.2, but not 3 r 1 or 3 1/5, which have the same value.
 - Two slips are never combined on one answer. An answer that would take two stays unexplained.
 - An answer is right if it has the right value, so 2/4 is right for 1/4 + 1/4, simplified or not.
+- If a division of whole numbers goes exactly, a fraction of its own two numbers, in their order, is
+  no answer. So `612/3` is none for 612 ÷ 3, but `408/2` is right, and so is `3/4` for 3 ÷ 4.
+- `75/85` is a fraction, and `204` with `1/2` on the next line is a mixed number. Neither is two
+  answers.
 - A remainder counts only if it's less than the divisor. 2 r 7 is a wrong answer to 17 ÷ 5, and 3 r 0
   is 3.
 - An answer with no value, such as 2/0, fits only a slip that gives those very numbers.
@@ -54,6 +40,16 @@
   nothing. In fractions, though, the smaller top or bottom is taken from the larger.
 - Under any slip with a carry, the leftmost column's total is written in full, so forgetting the
   carry in 75 + 48 gives 113.
+- "Writes a column's whole total" lines up the points of decimals, and puts the point between the
+  total of the ones and the total of the tenths. So 2.7 + 1.5 gives 3.12, and 27.5 + 15.2 gives 312.7.
+- "Works each side of the point apart" applies to a decimal and a whole number too, in either order,
+  and never to a division. In a product the whole number multiplies each side, so 2.5 × 3 gives 6.15.
+  Otherwise it has 0 after its point, so 2.5 + 3 comes out right, and 5 − 2.3 leaves the pupil stuck.
+  The answer has at least as many places as the decimal, so 2.05 × 3 comes out right.
+- "Ignores the decimal point" puts no point back in a product, so 0.3 × 0.2 gives 6. In a sum or a
+  difference it does, so 42 for 2.7 + 1.5 is unexplained.
+- "Lines numbers up on the left" isn't tried on decimals, "Writes the products side by side" on a long
+  multiplication, or "Multiplies column by column" on numbers of unequal length.
 - "Thinks 0 take away 7 is 7" also applies to a 0 that was left by lending.
 - In a multiplication the longer number goes on top, or the first if they're as long as each other.
 - "Divides each digit by itself" needs a divisor of one digit. If that doesn't go into the first
@@ -61,8 +57,9 @@
 - Every row of the replies counts, even a second one from the same pupil. A pupil is a name in a class.
 - Ids, topics, classes and names are compared as they're spelled, apart from spaces around them.
   A tab, a line break or a no-break space counts as a space.
-- A question's decimal needs a digit before its point, and a slash divides only between spaces. So
-  `.5 + .25` and `84/4` are set aside.
+- In the bank, a decimal needs a digit before its point, and a slash divides only between spaces. So
+  `.5 + .25` and `84/4` are set aside. A reply that repeats a division of whole numbers or decimals
+  may space its slash in any way.
 - Two decimals are set aside if they need more than nine columns once their points are lined up.
 - A reply to a question that isn't in the bank is under "No topic".
 - One of the two slips may get a suggested question right, since the two answers still differ. A slip
