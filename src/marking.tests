@@ -59,6 +59,18 @@ test "no answer is found in punctuation alone, or in a choice of two" {
   expect filed("47 + 38", message) == (message, [:unreadable])
 }
 
+test "a division that goes exactly isn't answered by sending it back" {
+  message = each("612/3", "612 / 3", "Ans: 612/3.", "612/3=612/3", "612÷3")
+  expect filed("612 ÷ 3", message) == (message, [:unreadable])
+  expect filed("1,200 ÷ 3", "1200/3") == ("1200/3", [:unreadable])
+}
+
+test "any other fraction with a division's value is right" {
+  expect filed("612 ÷ 3", "408/2") == ("408/2", [:right])
+  expect filed("3 ÷ 4", "3/4") == ("3/4", [:right])
+  expect filed("17 ÷ 5", "17/5") == ("17/5", [:right])
+}
+
 table Piece  | text: Str {
   word       | "Ans"
   number     | "1,250"
