@@ -71,6 +71,74 @@ test "any other fraction with a division's value is right" {
   expect filed("17 ÷ 5", "17/5") == ("17/5", [:right])
 }
 
+table Gap    | text: Str {
+  nothing    | ""
+  space      | " "
+  spaces     | "  "
+  no_break   | "\u{a0}"
+  line_break | "\n"
+}
+
+table Opening | text: Str {
+  nothing     | ""
+  equals      | "="
+  colon       | "Ans: "
+  stop        | "Ans."
+  dash        | "Jibu ni-"
+  sentence    | "The answer is "
+}
+
+// How a pupil types two numbers and a sign.
+data Typing { before: Gap, after: Gap, has_commas: Bool }
+
+fn Typing.number(self, whole: Int) -> Text {
+  if @has_commas { whole.with_commas() } else { "{whole}" }
+}
+
+fn Typing.sum(self, left: Str, sign: Str, right: Str) -> Text {
+  left + @before.text + sign + @after.text + right
+}
+
+// The product of two of these has nine digits at most.
+type Quotient = Int where 0 <= it <= 31_000
+type Divisor = Int where 1 <= it <= 31_000
+
+test "a pupil who only sends back a division that goes exactly is neither right nor blamed" (
+  quotient: Quotient,
+  divisor: Divisor,
+  typing: Typing,
+  opening: Opening,
+) {
+  dividend = quotient * divisor
+  sent = typing.sum(typing.number(dividend), each("/", "÷"), typing.number(divisor))
+  for start in ["", "{dividend}/{divisor}=", "{dividend}÷{divisor}="] {
+    for ending in ["", ".", "!", "=", " = ?"] {
+      message = start + opening.text + sent + ending
+      expect filed("{dividend} ÷ {divisor}", message) == (message, [:unreadable])
+    }
+  }
+}
+
+test "every other fraction is an answer to a division, and is right if it has its value" {
+  for dividend in 0..=8 {
+    for divisor in 1..=4 {
+      for top in 0..=8 {
+        for bottom in 1..=8 {
+          if (top, bottom) == (dividend, divisor) and dividend % divisor == 0 { continue }
+          (answer, headings) = filed("{dividend} ÷ {divisor}", "Ans: {top}/{bottom}")
+          expect answer == "{top}/{bottom}"
+          expect headings.has(:right) == (top * divisor == dividend * bottom)
+        }
+      }
+    }
+  }
+}
+
+test "a fraction of the question's numbers is still an answer to any other kind of question" {
+  expect filed(each("612 × 3", "612 - 3"), "612/3") == ("612/3", [:unexplained])
+  expect filed(each("61.2 ÷ 0.3", "612.0 ÷ 3", "612 × 1/3"), "612/3") == ("612/3", [:right])
+}
+
 table Piece  | text: Str {
   word       | "Ans"
   number     | "1,250"
