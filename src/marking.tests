@@ -28,7 +28,7 @@ test "a message that's split at a comma is refused, and isn't read as its first 
 
 // The answer that a message is taken for, and every group that the reply is in.
 fn filed(asked: Str, message: Str) -> (Text, List<Heading>) {
-  bank = Bank.read("id,topic,question\nQ1,,{asked}\n")
+  bank = Bank.read("id,topic,question\nQ1,,\"{asked}\"\n")
   replies = mark_all([Reply { pupil: "Amina", class: "4", question: "Q1", answer: message }], bank)
   (replies[0].answer_text(), group(replies, Filter {}).map(found => found.heading))
 }

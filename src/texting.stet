@@ -36,7 +36,16 @@ pub fn read_answer(message: Str, question: Question) -> Answer? {
     }
   }
 
-  read_number(text)
+  number = try read_number(text)
+  if is_question_sent_back(number, question) { none } else { number }
+}
+
+// 612/3 is only a copy of 612 ÷ 3. But 3/4 does answer 3 ÷ 4, which leaves a remainder.
+fn is_question_sent_back(number: Answer, question: Question) -> Bool {
+  question.operands is :numerals(dividend, _)
+    and question.divisor() is some(divisor)
+    and dividend.digits % divisor == 0
+    and number == Answer.fraction(dividend.digits, divisor)
 }
 
 // "47+38=85" answers 47 + 38, but "47+30=77" answers something else.

@@ -25,7 +25,7 @@ pub fn description(group: Heading) -> Str {
   match group {
     :slip(made) => slip.description(made)
     :unexplained => "These answers are wrong, and no known slip gives them exactly."
-    :unreadable => "These messages have no number, or could mean more than one."
+    :unreadable => "These messages have no number, or could mean more than one. Some may only repeat the question."
     :set_aside => "These reply to a question that can't be worked here, or isn't in the bank."
     :right => "These have the right value, in any form."
   }
