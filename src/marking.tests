@@ -71,6 +71,23 @@ test "any other fraction with a division's value is right" {
   expect filed("17 ÷ 5", "17/5") == ("17/5", [:right])
 }
 
+test "a slash repeats a division before an equals sign" {
+  expect filed("612 ÷ 3", each("612/3=204", "612/3 = 204", "612 /3=204")) == ("204", [:right])
+  expect filed("612 ÷ 3", "612/3=24") == ("24", [:slip(:skips_quotient_zero)])
+  expect filed("4.5 ÷ 2", "4.5/2=2.25") == ("2.25", [:right])
+  expect filed("17 ÷ 5", "17/5=3 r 2") == ("3 r 2", [:right])
+  expect filed("17 ÷ 5", "17/5=3.2") == ("3.2", [:slip(:remainder_as_decimal)])
+}
+
+test "no answer is found after another division, or in none or two after this one" {
+  message = each("600/3=200", "3/612=204", "612/3=", "612/3=204 or 24")
+  expect filed("612 ÷ 3", message) == (message, [:unreadable])
+}
+
+test "a slash with no spaces is still no division in the bank" {
+  expect filed("84/4", each("21", "84/4=21")).1 == [:set_aside]
+}
+
 table Gap    | text: Str {
   nothing    | ""
   space      | " "

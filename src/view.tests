@@ -182,6 +182,13 @@ test "one answer is one line however it's punctuated, and each message is shown 
   for message in messages { expect senders.contains("Amina 4 {message} ") }
 }
 
+test "an answer is one line whether or not a slash repeats the division before it" {
+  messages = ["204", "612/3=204", "612/3 = 204", "612 /3=204"]
+  app = app_with("D1,,612 ÷ 3", messages.map(message => "Amina,4,D1,{message}").join("\n"))
+  opened = screen_after("\r", app)
+  expect opened.contains("Right answers") and opened.contains("D1 612 ÷ 3 204 4")
+}
+
 test "p shows the whole of a long name, class or message" {
   app = app_with(
     `A6,,"1,486 + 2,739"`,
