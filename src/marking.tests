@@ -1,4 +1,6 @@
 import ./grouping { Filter, Heading, group }
+import ./methods { carry_out, correct_working }
+import ./question { Question }
 
 fn marked(row: Str) -> Marked {
   bank = Bank.read("id,topic,question\nA1,Addition,47 + 38\nW1,Stories,Two cows\n")
@@ -154,6 +156,50 @@ test "every other fraction is an answer to a division, and is right if it has it
 test "a fraction of the question's numbers is still an answer to any other kind of question" {
   expect filed(each("612 × 3", "612 - 3"), "612/3") == ("612/3", [:unexplained])
   expect filed(each("61.2 ÷ 0.3", "612.0 ÷ 3", "612 × 1/3"), "612/3") == ("612/3", [:right])
+}
+
+table Decimals | text: Str {
+  whole        | ""
+  zero         | ".0"
+  tenths       | ".5"
+  hundredths   | ".05"
+}
+
+test "a division that's repeated with a slash is filed just as it is with ÷" (
+  dividend: (u16, Decimals),
+  divisor: (Divisor, Decimals),
+  typing: Typing,
+  gap: Gap,
+  opening: Opening,
+) {
+  left = typing.number(dividend.0) + dividend.1.text
+  right = typing.number(divisor.0) + divisor.1.text
+  asked = "{left} ÷ {right}"
+  question = Question.read(asked)
+  var replies = Slip.all.filter_map(slip => carry_out(slip, question)?.answer.text)
+  replies += [correct_working(question).answer.text, "{left}/{right}", "-1", "1 or 2", ""]
+
+  for reply in replies {
+    rest = gap.text + opening.text + reply
+    for sign in ["÷", "/"] {
+      // The question's own numbers change nothing, and any others leave no answer.
+      repeated = typing.sum(left, sign, right) + gap.text + "=" + rest
+      expect (repeated, filed(asked, repeated).1) == (repeated, filed(asked, rest).1)
+      expect read_answer(repeated, question) == read_answer(rest, question)
+
+      for (first, second) in [(right, left), (left + "1", right), (left, right + "1")] {
+        if (first, second) == (left, right) { continue }
+        expect read_answer(typing.sum(first, sign, second) + "=" + rest, question) is none
+      }
+    }
+  }
+}
+
+test "a slash repeats no other sign, and keeps its meaning in a question with fractions" {
+  expect filed(each("612 + 3", "612 - 3", "612 × 3"), "612/3=204").1 == [:unreadable]
+  expect filed("1/2 + 1/3", "1/2+1/3=5/6") == ("5/6", [:right])
+  expect filed("1/2 ÷ 1/4", each("1/2÷1/4=2", "1/2 / 1/4=2")) == ("2", [:right])
+  expect filed("1/2 ÷ 4", "1/2/4=1/8").1 == [:unreadable]
 }
 
 table Piece  | text: Str {
