@@ -51,7 +51,10 @@ fn is_question_sent_back(number: Answer, question: Question) -> Bool {
 // "47+38=85" answers 47 + 38, but "47+30=77" answers something else.
 fn without_repeated_question(message: Str, question: Question) -> Str {
   (before, some(after)) = message.cut('=') else return message
-  repeated = Question.read(before) catch _ { return message }
+
+  // Many phones have no ÷, and a slash can't be part of a fraction if the question has none.
+  sum = if question.operands is :numerals(_, _) { before.replace("/", "÷") } else { before }
+  repeated = Question.read(sum) catch _ { return message }
   if repeated == question { after } else { message }
 }
 
