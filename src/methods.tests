@@ -28,7 +28,18 @@ test "slips in addition" {
   expect answer_under(:writes_whole_total, "999999999 + 999999999") == "18".repeat(9)
   expect answer_under(:carries_wrong_digit, "47 + 38") == "121"
   expect answer_under(:lines_up_on_left, "345 + 27") == "615"
-  expect answer_under(each(:lines_up_on_left, :writes_whole_total), "3.5 + 2.75") is none
+  expect answer_under(:lines_up_on_left, "3.5 + 2.75") is none
+}
+
+test "whole totals have the point between those of the ones and the tenths" {
+  expect answer_under(:writes_whole_total, "2.7 + 1.5") == "3.12"
+  expect answer_under(:writes_whole_total, "27.5 + 15.2") == "312.7"
+  expect answer_under(:writes_whole_total, "3.5 + 2.75") == "5.125"
+  expect answer_under(:writes_whole_total, "0.05 + 0.07") == "0.012"
+  expect answer_under(:writes_whole_total, "17 + 5.5") == "112.5"
+  expect answer_under(:writes_whole_total, "9.99999999 + 9.99999999") == "18." + "18".repeat(8)
+  expect steps_under(:writes_whole_total, "2.7 + 1.5")
+    == ["Line up the points: 2.7 + 1.5", "! Tenths: 7 + 5 = 12, write all of it", "Ones: 2 + 1 = 3"]
 }
 
 test "a slip that gets no chance changes nothing" {

@@ -88,11 +88,12 @@ fn in_columns(left: Numeral, operation: Operation, right: Numeral, steps: [Step]
   }
 
   columns = steps[1..]
-  var uppers = figures(upper, columns.size), written = "", carry = 0
+  var uppers = figures(upper, columns.size), written = "", carry = 0, after_point = 0
   lowers = figures(lower, columns.size)
   expect uppers.size == columns.size and lowers.size == columns.size
   for at, step in columns {
     expect step.text.starts_with("{column_names[8 - places + at]}: ")
+    if step.text.starts_with("Ones: ") { after_point = written.size }
     if operation is :add {
       expect sum_of(step).0 == "{uppers[at]} + {lowers[at]}{plus(carry)}"
       (writes, carries) = write_and_carry(step, at == columns.size - 1)
@@ -103,7 +104,7 @@ fn in_columns(left: Numeral, operation: Operation, right: Numeral, steps: [Step]
   }
 
   expect carry == 0
-  pointed(number(written), places)
+  pointed(number(written), after_point)
 }
 
 // Returns the digit that's written. `uppers` is from this column leftward.

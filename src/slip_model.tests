@@ -64,7 +64,10 @@ fn in_columns(slip: Slip, left: Numeral, operation: Operation, right: Numeral) -
     }
     (:ignores_point, _) if places > 0 => try plus_or_minus(left.digits, operation, right.digits)
     (:forgets_carry, :add) => without_carries(totals)
-    (:writes_whole_total, :add) if places == 0 => side_by_side(totals)
+    (:writes_whole_total, :add) => {
+      after_point = totals.last_items(places).map(total => "{total}").join("")
+      return decimal(side_by_side(totals), after_point.size)
+    }
     (:carries_wrong_digit, :add) => carrying_ones(totals, 0)
     (:smaller_from_larger, :subtract) => side_by_side(gaps.map(gap => gap.abs()))
     (:zero_if_too_small, :subtract) => side_by_side(gaps.map(gap => max(gap, 0)))

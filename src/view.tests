@@ -166,6 +166,17 @@ test "a question is passed over if these pupils have answered it, but not if oth
   expect screen.contains("Ask S2") and screen.contains("14 (right)")
 }
 
+test "a sum of decimals tells whole totals from working each side of the point apart" {
+  app = app_with("P1,,2.7 + 1.5\nP2,,27.5 + 15.2\nP3,,2.75 + 1.58", "Amina,6,P1,3.12")
+  screen = screen_after("\r", app, (120, 24))
+  expect screen.contains(
+    "2 slips fit: Writes a column's whole total · Works each side of the point apart"
+  )
+  expect screen.contains(
+    "Ask P3 (2.75 + 1.58). This slip gives 3.1213, but “Works each side of the point apart” gives 3.133."
+  )
+}
+
 test "p lists who sent the answer, and what they wrote" {
   expect screen_after("\rp").contains("Amina 4 East 28")
     and screen_after("\rp").contains("Baraka 4 West Ans: 28")

@@ -18,9 +18,8 @@ pub fn mistaken(slip: Slip, left: Numeral, right: Numeral) -> Working? {
 
   layout = try columns.set_out_with(slip, left, :add, right)
   match slip {
-    :forgets_carry | :carries_wrong_digit | :lines_up_on_left | :ignores_point =>
-      add_columns(layout, slip)
-    :writes_whole_total if layout.places == 0 => add_columns(layout, slip)
+    :forgets_carry | :writes_whole_total | :carries_wrong_digit | :lines_up_on_left
+      | :ignores_point => add_columns(layout, slip)
     else => none
   }
 }
@@ -64,7 +63,9 @@ fn add_columns(layout: Layout, slip: Slip?) -> Working {
     steps.push(said)
   }
 
-  Working { steps, answer: Answer.decimal(columns.written_leftward(written), layout.places) }
+  // The point goes after the ones, even if a total to the right of it was written in full.
+  places = layout.places + written[..layout.places].count(each => each > 9)
+  Working { steps, answer: Answer.decimal(columns.written_leftward(written), places) }
 }
 
 // Returns what's written and what's carried for a total of two digits, and the step that says so.
