@@ -51,6 +51,12 @@ test "a decimal keeps its point, and its slips" {
     == ("0.6", [:slip(:keeps_decimal_places), :slip(:splits_at_point)])
 }
 
+test "a product with no point is under the slip that ignores it, but a sum isn't" {
+  (asked, message) = each(("0.3 × 0.2", "6"), ("2.5 × 3", "75"), ("1.3 × 1.2", "156"))
+  expect filed(asked, message) == (message, [:slip(:ignores_point)])
+  expect filed("2.7 + 1.5", "42") == ("42", [:unexplained])
+}
+
 test "a number below zero keeps its minus" {
   expect filed("52 - 38", each("-14", "- 14", "Ans -14", "Ans: -14", "Ans=-14", "Ans. -14"))
     == ("-14", [:unexplained])

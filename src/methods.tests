@@ -165,6 +165,14 @@ test "slips with a decimal point" {
   expect answer_under(:splits_at_point, "4.2 - 1.5") is none
 }
 
+test "an ignored point is never put back in a product" {
+  expect answer_under(:ignores_point, "0.3 × 0.2") == "6"
+  expect answer_under(:ignores_point, each("2.5 × 3", "3 × 2.5")) == "75"
+  expect answer_under(:ignores_point, "25 × 3") is none
+  expect steps_under(:ignores_point, "0.3 × 0.2")
+    == ["Leave out the points: 3 × 2", "3 × 2 = 6", "! Put no point back"]
+}
+
 test "slips with the sign" {
   expect answer_under(:adds_instead, each("52 - 38", "52 × 38")) == "90"
   expect answer_under(:subtracts_instead, each("12 + 4", "12 ÷ 4")) == "8"

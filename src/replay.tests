@@ -169,6 +169,9 @@ fn long_multiplication(left: Numeral, right: Numeral, steps: [Step]) -> Text {
   if rest.next_if("Keep ") is some(step) {
     expect step.is_mistake
     places = number_after("Keep ", step) else panic("it keeps no number of places")
+  } else if rest.next_if("Put no point back") is some(step) {
+    expect step.is_mistake and places > 0
+    places = 0
   } else if places > 0 {
     expect sum_of(rest.next()).0 == "{left.places} + {right.places}"
   }

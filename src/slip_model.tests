@@ -133,6 +133,8 @@ fn product(slip: Slip, left: Numeral, right: Numeral) -> Worth? {
       in_columns_of_ten(List.filled_by(upper.size, at => upper[at] * lower[at]))
     :keeps_decimal_places if max(left.places, right.places) > 0 =>
       return decimal(left.digits * right.digits, max(left.places, right.places))
+    :ignores_point if max(left.places, right.places) > 0 =>
+      return decimal(left.digits * right.digits, 0)
     else => return none
   }
 

@@ -22,7 +22,7 @@ pub fn mistaken(slip: Slip, left: Numeral, right: Numeral) -> Working? {
     :product_forgets_carry | :adds_carry_first | :leaves_out_row_zeros => true
     :writes_whole_products => length(lower) == 1
     :multiplies_by_columns => length(lower) == length(upper)
-    :keeps_decimal_places => left.places > 0 or right.places > 0
+    :keeps_decimal_places | :ignores_point => left.places > 0 or right.places > 0
     else => false
   }
 
@@ -56,6 +56,9 @@ fn multiply(left: Numeral, right: Numeral, slip: Slip?) -> Working {
   if slip == :keeps_decimal_places and left.places > 0 and right.places > 0 {
     places = max(left.places, right.places)
     steps.push(mistake("Keep {places.with_noun("decimal place", "decimal places")}, as in adding"))
+  } else if slip == :ignores_point {
+    places = 0
+    steps.push(mistake("Put no point back"))
   } else if places > 0 {
     steps.push(step("Count the decimal places: {left.places} + {right.places} = {places}"))
   }
