@@ -3,8 +3,8 @@
 pub type Natural = Int where it >= 0
 pub type Positive = Int where it >= 1
 
-// An exact number. It needn't be in its lowest terms.
-pub data Value { top: Int, bottom: Positive }
+// An exact number. It needn't be in its lowest terms, and a slip may make it too long for an Int.
+pub data Value { top: i128, bottom: Positive }
 
 // Pupils also write things such as 2/0, which have no value.
 pub data Answer { text: Text, value: Value? }
@@ -28,7 +28,9 @@ pub spec fn is_worth(answer: Answer, top: Int, bottom: Int) -> Bool {
 pub fn Value.equals(self, other: Value) -> Bool {
   claim result == is_same_value(self, other)
 
-  i128(@top) * other.bottom == i128(other.top) * @bottom
+  // A top times a bottom could overflow, so the whole parts are compared first.
+  @top.floor_div(@bottom) == other.top.floor_div(other.bottom)
+    and @top.floor_mod(@bottom) * other.bottom == other.top.floor_mod(other.bottom) * @bottom
 }
 
 pub fn Answer.equals(self, other: Answer) -> Bool {
@@ -43,12 +45,14 @@ pub fn Answer.has_point(self) -> Bool { @text.has('.') }
 pub fn Answer.whole(number: Natural) -> Answer { Answer.decimal(number, 0) }
 
 // `digits` is the number without its point, so 2.50 is 250 with 2 places.
-pub fn Answer.decimal(digits: Natural, places: Size) -> Answer {
+pub fn Answer.decimal(digits: i128, places: Size) -> Answer {
+  require digits >= 0
+
   scale = 10.pow(places)
   text = if places == 0 {
     "{digits}"
   } else {
-    "{digits / scale}.{(digits % scale).zero_pad(places)}"
+    "{digits / scale}.{Int(digits % scale).zero_pad(places)}"
   }
 
   Answer { text, value: Value { top: digits, bottom: scale } }

@@ -11,6 +11,13 @@ test "nothing is rounded" {
   expect not Answer.fraction(largest, largest - 1).equals(Answer.fraction(largest - 1, largest - 2))
 }
 
+test "an answer may be too long for an Int, and is still compared exactly" {
+  long = Answer.decimal(i128(10.pow(15)) * 10.pow(9) + 100_000_000, 9)
+  expect long.text == "1000000000000000.100000000"
+  expect long.equals(Answer.decimal(10.pow(16) + 1, 1))
+  expect not long.equals(each(Answer.whole(10.pow(15)), Answer.fraction(1, Int.max_value())))
+}
+
 test "a fraction over zero is the same only as itself" {
   expect Answer.fraction(2, 0).equals(Answer.fraction(2, 0))
   expect not Answer.fraction(2, 0).equals(each(Answer.fraction(3, 0), Answer.whole(2)))

@@ -202,7 +202,7 @@ test "the correct working reads as it's taught" {
 fn has_worth(answer: Answer, worth: Worth) -> Bool {
   (top, bottom) = worth
   value = answer.value else return bottom == 0 and answer.text == "{top}/0"
-  bottom > 0 and i128(value.top) * bottom == i128(top) * value.bottom
+  bottom > 0 and value.top * bottom == i128(top) * value.bottom
 }
 
 // What has to hold of every question's working, whether it's correct or has a slip.

@@ -90,7 +90,7 @@ fn check_reading(text: Str, sign: Sign, operands: Operands, left: (Int, Int), ri
   } else {
     question = Question.read(text)
     expect question.operation == sign.operation and question.operands == operands
-    expect i128(question.right_value.top) * bottom == i128(top) * question.right_value.bottom
+    expect question.right_value.top * bottom == i128(top) * question.right_value.bottom
   }
 }
 

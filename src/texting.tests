@@ -136,7 +136,7 @@ type Valued = Unsigned where it is not :fraction(_, 0)
 // How the pupil writes the number, and the answer that it should be shown as and marked by.
 data Forms { written: Text, answer: Answer }
 
-fn forms(written: Str, shown: Str, top: Int, bottom: Int) -> Forms {
+fn forms(written: Str, shown: Str, top: i128, bottom: Int) -> Forms {
   value: Value? = if bottom > 0 { Value { top, bottom } } else { none }
   Forms { written, answer: Answer { text: shown, value } }
 }

@@ -181,7 +181,7 @@ fn simplified(take working: Working) -> Working {
     and is_worth(result.answer, before.top, before.bottom)
 
   value = working.answer.value else panic("the correct method never gives a bottom of 0")
-  simplest = lowest_terms(value.top, value.bottom)
+  simplest = lowest_terms(Natural(value.top), value.bottom)
   if simplest != working.answer {
     working.steps.push(step("Simplify: {working.answer.text} = {simplest.text}"))
     working.answer = simplest
