@@ -36,6 +36,7 @@
 - The minus sign `−` is never punctuation, so `Ans−14` is -14. A line break or a no-break space counts
   as a space beside a mark.
 - A message with a number too long for 64 bits is listed as having no answer, and is never cut short.
+  That holds even if a slip gives it, as working each side apart does for 99999999.9 × 99999999.
 - A slip that would leave the pupil stuck, with nothing to borrow or a number below zero, fits
   nothing. In fractions, though, the smaller top or bottom is taken from the larger.
 - Under any slip with a carry, the leftmost column's total is written in full, so forgetting the

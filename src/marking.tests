@@ -57,6 +57,17 @@ test "a product with no point is under the slip that ignores it, but a sum isn't
   expect filed("2.7 + 1.5", "42") == ("42", [:unexplained])
 }
 
+test "a decimal times a whole number is under the slip that works each side apart" {
+  expect filed(each("2.5 × 3", "3 × 2.5"), "6.15") == ("6.15", [:slip(:splits_at_point)])
+  expect filed("4 × 1.25", each("4.100", "4.1")).1 == [:slip(:splits_at_point)]
+  expect filed("2.05 × 3", "6.15") == ("6.15", [:right])
+}
+
+test "a slip's answer that's too long to be texted still fits a shorter one of its value" {
+  expect filed("50000000.5 × 20000000", "1000000000000000.1").1 == [:slip(:splits_at_point)]
+  expect filed("99999999.9 × 99999999", each("7", "1/9223372036854775807")).1 == [:unexplained]
+}
+
 test "a number below zero keeps its minus" {
   expect filed("52 - 38", each("-14", "- 14", "Ans -14", "Ans: -14", "Ans=-14", "Ans. -14"))
     == ("-14", [:unexplained])

@@ -165,6 +165,23 @@ test "slips with a decimal point" {
   expect answer_under(:splits_at_point, "4.2 - 1.5") is none
 }
 
+test "each side of the point is worked apart beside a whole number" {
+  expect answer_under(:splits_at_point, each("2.5 × 3", "3 × 2.5")) == "6.15"
+  expect answer_under(:splits_at_point, "4 × 1.25") == "4.100"
+  expect answer_under(:splits_at_point, "2.05 × 3") == "6.15"
+  expect answer_under(:splits_at_point, "3 × 2.01") == "6.03"
+  expect answer_under(:splits_at_point, each("2.5 + 3", "3 + 2.5")) == "5.5"
+  expect answer_under(:splits_at_point, "5.03 - 2") == "3.03"
+  expect answer_under(:splits_at_point, "5 - 2.00") == "3.00"
+  expect answer_under(:splits_at_point, each("5 - 2.3", "4.5 ÷ 2", "9 ÷ 1.5", "25 × 3")) is none
+  expect answer_under(:splits_at_point, "99999999.9 × 99999999") == "9999999800000001.899999991"
+  expect steps_under(:splits_at_point, "2.5 × 3") == [
+    "! Treat each side of the point as its own sum",
+    "After the point: 5 × 3 = 15",
+    "Before the point: 2 × 3 = 6",
+  ]
+}
+
 test "an ignored point is never put back in a product" {
   expect answer_under(:ignores_point, "0.3 × 0.2") == "6"
   expect answer_under(:ignores_point, each("2.5 × 3", "3 × 2.5")) == "75"
@@ -202,7 +219,7 @@ test "the correct working reads as it's taught" {
 fn has_worth(answer: Answer, worth: Worth) -> Bool {
   (top, bottom) = worth
   value = answer.value else return bottom == 0 and answer.text == "{top}/0"
-  bottom > 0 and value.top * bottom == i128(top) * value.bottom
+  bottom > 0 and value.top * bottom == top * value.bottom
 }
 
 // What has to hold of every question's working, whether it's correct or has a slip.
@@ -224,7 +241,10 @@ fn check_workings(operands: Operands) {
 
       // A wrong answer has a step to blame, and is recognized when a pupil texts it.
       expect question.is_answered_by(working.answer) or working.steps.any(step => step.is_mistake)
-      texted = texting.read_answer(working.answer.text, question) else panic("it wasn't read")
+      found = texting.read_answer(working.answer.text, question)
+      is_too_long_to_text = slip is :splits_at_point and worth.0 > Int.max_value()
+      expect (found is none) == is_too_long_to_text
+      texted = found else continue
       expect texted.equals(working.answer)
       expect question.is_answered_by(texted) or diagnose(question, texted).slips.has(slip)
     }
@@ -305,6 +325,13 @@ test "the working holds for every two small fractions" {
   for left in fractions {
     for right in fractions { check_workings(:fractions(left, right)) }
   }
+}
+
+test "the working holds for the longest decimal beside the longest whole number" {
+  places = each(1..=8)
+  long = Numeral { digits: 999_999_999, places }
+  check_workings(:numerals(long, whole(10.pow(9 - places) - 1)))
+  check_workings(:numerals(whole(10.pow(9 - places) - 1), long))
 }
 
 test "the working holds for the longest numbers" {

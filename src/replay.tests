@@ -269,9 +269,21 @@ fn each_side(left: Numeral, operation: Operation, right: Numeral, steps: [Step])
   [split, after, before] = steps else panic("it takes three steps")
   (one, other) = (10.pow(left.places), 10.pow(right.places))
   expect split.is_mistake and after.text.starts_with("After") and before.text.starts_with("Before")
-  expect sum_of(after).0 == "{left.digits % one} {operation.sign} {right.digits % other}"
+  parts = [left, right].map(each => if each.places == 0 and operation is :multiply {
+    "{each.digits}"
+  } else {
+    "{each.digits % 10.pow(each.places)}"
+  })
+
+  expect sum_of(after).0 == parts.join(" {operation.sign} ")
   expect sum_of(before).0 == "{left.digits / one} {operation.sign} {right.digits / other}"
-  "{sum_of(before).1}.{sum_of(after).1.pad_start(min(left.places, right.places), '0')}"
+  places = if one > 1 and other > 1 {
+    min(left.places, right.places)
+  } else {
+    left.places + right.places
+  }
+
+  "{sum_of(before).1}.{sum_of(after).1.pad_start(places, '0')}"
 }
 
 fn fraction(text: Str) -> (Int, Int) {

@@ -4,7 +4,7 @@ import ./question { Fraction, Numeral, Operands, Operation }
 import ./slip { Slip }
 
 // A top and a bottom. The bottom may be 0.
-pub type Worth = (Int, Int)
+pub type Worth = (i128, Int)
 
 // Returns none if the slip is for another kind of question, its description doesn't say what to do
 // with these numbers, or it would leave the pupil stuck. Having no chance to go wrong isn't a
@@ -32,7 +32,7 @@ pub fn answer(slip: Slip, operation: Operation, operands: Operands) -> Worth? {
   }
 }
 
-fn decimal(digits: Int, places: Int) -> Worth { (digits, 10.pow(places)) }
+fn decimal(digits: Int, places: Int) -> (Int, Int) { (digits, 10.pow(places)) }
 
 fn number(text: Str) -> Int { text.to_int() else panic("{text} isn't a number") }
 
@@ -181,19 +181,23 @@ fn quotient(slip: Slip, left: Numeral, right: Numeral) -> Worth? {
 }
 
 fn split_at_point(left: Numeral, operation: Operation, right: Numeral) -> Worth? {
-  if min(left.places, right.places) == 0 or operation is :divide { return none }
+  if operation is :divide { return none }
+  fewest_places = try [left.places, right.places].filter(places => places > 0).min()
   ((a, b), (c, d)) = (sides(left), sides(right))
-  (whole, part) = if operation is :multiply {
-    (a * c, b * d)
-  } else {
-    (try plus_or_minus(a, operation, c), try plus_or_minus(b, operation, d))
+  (whole, part) = match operation {
+    :multiply if left.places == 0 => (a * c, a * d)
+    :multiply if right.places == 0 => (a * c, b * c)
+    :multiply => (a * c, b * d)
+    else => (try plus_or_minus(a, operation, c), try plus_or_minus(b, operation, d))
   }
 
-  after_point = part.zero_pad(min(left.places, right.places))
-  decimal(number("{whole}{after_point}"), after_point.size)
+  after_point = part.zero_pad(fewest_places)
+  digits = i128.parse("{whole}{after_point}") catch _ { panic("it's a number") }
+  (digits, 10.pow(after_point.size))
 }
 
 fn sides(numeral: Numeral) -> (Int, Int) {
+  if numeral.places == 0 { return (numeral.digits, 0) }
   digits = digits_of(numeral.digits, numeral.places + 1)
   point = digits.size - numeral.places
   (side_by_side(digits[..point]), side_by_side(digits[point..]))

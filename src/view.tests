@@ -177,6 +177,15 @@ test "a sum of decimals tells whole totals from working each side of the point a
   )
 }
 
+test "a decimal times a whole number tells a kept point from a split one, and a sum doesn't" {
+  (questions, reply) = ("P1,,0.3 × 0.2\nP2,,2.7 + 1.5", "Amina,6,P1,0.6")
+  expect screen_after("\r", app_with(questions + "\nP3,,2.5 × 3", reply), (120, 24)).contains(
+    "Ask P3 (2.5 × 3). This slip gives 7.5 (right), but “Works each side of the point apart” gives 6.15."
+  )
+  expect screen_after("\r", app_with(questions, reply))
+    .contains("No question in the bank tells this slip from")
+}
+
 test "p lists who sent the answer, and what they wrote" {
   expect screen_after("\rp").contains("Amina 4 East 28")
     and screen_after("\rp").contains("Baraka 4 West Ans: 28")

@@ -38,21 +38,29 @@ fn divide_exactly(dividend: Natural, divisor: Positive) -> Working {
 }
 
 pub fn each_side_apart(left: Numeral, operation: Operation, right: Numeral) -> Working? {
-  if left.places == 0 or right.places == 0 { return none }
-  ((left_whole, left_part), (right_whole, right_part)) = (left.sides(), right.sides())
+  if left.places == 0 and right.places == 0 { return none }
+  (left_whole, left_part) = sides_in(left, operation)
+  (right_whole, right_part) = sides_in(right, operation)
   whole = try apply(left_whole, operation, right_whole)
   part = try apply(left_part, operation, right_part)
 
   // Zeros straight after the point are kept, so 2.05 + 1.03 comes out right.
-  places = max(length(part), min(left.places, right.places))
+  fewest = min(left.places, right.places)
+  places = max(length(part), if fewest > 0 { fewest } else { max(left.places, right.places) })
   Working {
     steps: [
       mistake("Treat each side of the point as its own sum"),
       step("After the point: {left_part} {operation.sign} {right_part} = {part}"),
       step("Before the point: {left_whole} {operation.sign} {right_whole} = {whole}"),
     ],
-    answer: Answer.decimal(whole * 10.pow(places) + part, places),
+    answer: Answer.decimal(i128(whole) * 10.pow(places) + part, places),
   }
+}
+
+// A whole number multiplies both sides of the point. Otherwise it has 0 after its own.
+fn sides_in(number: Numeral, operation: Operation) -> (Natural, Natural) {
+  if number.places == 0 and operation is :multiply { return (number.digits, number.digits) }
+  number.sides()
 }
 
 fn apply(first: Natural, operation: Operation, second: Natural) -> Natural? {
