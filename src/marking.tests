@@ -46,6 +46,10 @@ test "a wrong answer is under its slip after punctuation" {
   expect filed("1/2 + 1/3", "Ans.2/5") == ("2/5", [:slip(:adds_bottoms)])
 }
 
+test "a point straight after a word is punctuation, even if that gets the pupil blamed" {
+  expect filed("1.5 ÷ 3", "Ans.5") == ("5", [:slip(:ignores_point)])
+}
+
 test "a decimal keeps its point, and its slips" {
   expect filed("0.3 × 0.2", each(".6", "Ans .6", "Ans:.6", "Ans. .6", "Ans.0.6"))
     == ("0.6", [:slip(:keeps_decimal_places), :slip(:splits_at_point)])

@@ -32,6 +32,10 @@ test "each kind of number is read" {
   expect read(each("-14", "− 14")) == "-14"
 }
 
+test "what could be two answers is one number, if it's written as a fraction or a mixed number" {
+  expect read("75/85") == "75/85" and read("204\n1/2", "612 ÷ 3") == "204 1/2"
+}
+
 test "a remainder is counted against the question's divisor" {
   message = each("3r2", "3 R 2", "3 rem 2", "3 rem. 2", "3 remainder 2", "3 baki 2", "17÷5=3 r 2")
   answer = read_answer(message, Question.read("17 ÷ 5")) else panic("it's an answer")
