@@ -45,17 +45,16 @@ pub fn Answer.has_point(self) -> Bool { @text.has('.') }
 pub fn Answer.whole(number: Natural) -> Answer { Answer.decimal(number, 0) }
 
 // `digits` is the number without its point, so 2.50 is 250 with 2 places.
-pub fn Answer.decimal(digits: i128, places: Size) -> Answer {
-  require digits >= 0
-
+pub fn Answer.decimal(digits: Natural, places: Size) -> Answer {
   scale = 10.pow(places)
-  text = if places == 0 {
-    "{digits}"
-  } else {
-    "{digits / scale}.{Int(digits % scale).zero_pad(places)}"
-  }
+  Answer.of_sides(digits / scale, digits % scale, places)
+}
 
-  Answer { text, value: Value { top: digits, bottom: scale } }
+// The numbers before and after a point, which together may be too long for an Int.
+pub fn Answer.of_sides(whole: Natural, part: Natural, places: Size) -> Answer {
+  scale = 10.pow(places)
+  text = if places == 0 { "{whole}" } else { "{whole}.{part.zero_pad(places)}" }
+  Answer { text, value: Value { top: i128(whole) * scale + part, bottom: scale } }
 }
 
 pub fn Answer.fraction(top: Natural, bottom: Natural) -> Answer {

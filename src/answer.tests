@@ -12,7 +12,7 @@ test "nothing is rounded" {
 }
 
 test "an answer may be too long for an Int, and is still compared exactly" {
-  long = Answer.decimal(i128(10.pow(15)) * 10.pow(9) + 100_000_000, 9)
+  long = Answer.of_sides(10.pow(15), 100_000_000, 9)
   expect long.text == "1000000000000000.100000000"
   expect long.equals(Answer.decimal(10.pow(16) + 1, 1))
   expect not long.equals(each(Answer.whole(10.pow(15)), Answer.fraction(1, Int.max_value())))

@@ -44,7 +44,7 @@ pub fn each_side_apart(left: Numeral, operation: Operation, right: Numeral) -> W
   whole = try apply(left_whole, operation, right_whole)
   part = try apply(left_part, operation, right_part)
 
-  // Zeros straight after the point are kept, so 2.05 + 1.03 comes out right.
+  // Zeros straight after the point are kept, so 2.05 + 1.03 and 3 × 2.01 come out right.
   fewest = min(left.places, right.places)
   places = max(length(part), if fewest > 0 { fewest } else { max(left.places, right.places) })
   Working {
@@ -53,7 +53,7 @@ pub fn each_side_apart(left: Numeral, operation: Operation, right: Numeral) -> W
       step("After the point: {left_part} {operation.sign} {right_part} = {part}"),
       step("Before the point: {left_whole} {operation.sign} {right_whole} = {whole}"),
     ],
-    answer: Answer.decimal(i128(whole) * 10.pow(places) + part, places),
+    answer: Answer.of_sides(whole, part, places),
   }
 }
 
