@@ -1,5 +1,12 @@
 # Notes
 
+## Open questions
+- Should replies with a blank name be in the list of pupils? The ticket doesn't say. So that none goes
+  missing (rule 5), each class's are in one row, "No name", though they may be from several pupils.
+- Will follow-up.csv be opened in a spreadsheet? Its cells are written unaltered, as the ticket asks,
+  and with no byte-order mark. So Excel may run a name that starts with `=` as a formula, or show
+  × and ÷ wrongly, unless the file is imported as text.
+
 ## Rules that must always hold
 1. A slip is offered only if carrying it out gives exactly the pupil's answer.
 2. When several slips fit an answer, I see them all.
@@ -16,6 +23,12 @@
     right, or blamed for a slip.
 11. A reply that repeats a division of whole numbers or decimals before an `=` is in the same groups,
     whether it's written with ÷ or a slash.
+12. Which slip is likeliest depends only on what that pupil sent. Other pupils, the filter, the order
+    of the rows and repeated rows never change it.
+13. The likeliest slip fits, and the others that fit are still shown.
+14. A question to ask is from the bank, is new to that pupil, and gives different answers under two
+    slips in the running.
+15. Saving never overwrites anything, and a save that fails leaves no file.
 
 ## Other rules
 - Answers are compared by exact value, so 1/3 fits a slip that gives 2/6. Nothing is rounded, so 0.33
@@ -70,5 +83,18 @@
 - A suggestion is chosen from the whole bank, whatever the filter. It prefers, in this order, a
   question that none of the answer's senders has replied to, one on the same topic, one that both
   slips get wrong, and a shorter one. A tie goes to the earlier one in the bank.
-- The program exits with 0 after q, 1 if it can't use a file or the terminal, 2 for a wrong command
+- Only an answer that several slips fit can be undecided. An unexplained one isn't.
+- A slip that can't be made on a question gives no answer to it, right or wrong. So a right answer to
+  that question counts neither for that slip nor against it.
+- Every slip that fits can be behind another, in a circle. Then none is in the running, the answer is
+  undecided, and there's no question to ask.
+- An undecided answer starts with the working of the first slip in the running, if there is one.
+- A pupil has replied to a question even if no answer was found in the message, so it isn't asked again.
+- A question to ask is chosen from the whole bank, whatever the filter. One of the slips in the
+  running may have no answer to it, so long as two others differ.
+- A main slip comes from the replies in the chosen topic and class. A question that was answered in
+  two ways can count for two slips.
+- Narrowing keeps a pupil selected, and open, if they have any replies left.
+- The lines of follow-up.csv end in LF. A name that a folder or a link has isn't free.
+- The program exits with 0 after q, 1 if it can't load a file or use the terminal, 2 for a wrong command
   line and 130 after Ctrl-C.
