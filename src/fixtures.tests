@@ -34,3 +34,46 @@ pub fn small_bank() -> Bank {
 pub fn marked_replies() -> List<Marked> {
   marking.mark_all(marking.read_replies(replies) catch e { panic("{e.message}") }, small_bank())
 }
+
+// A bank on which several slips often fit, for following pupils.
+pub const rival_questions = """
+  S1,Subtraction,50 - 38
+  S2,Subtraction,70 - 45
+  S3,Subtraction,52 - 38
+  S4,Subtraction,620 - 158
+  A1,Addition,47 + 38
+  P1,Decimals,2.7 + 1.5
+  P2,Decimals,2.75 + 1.58
+  """
+
+// Three slips fit the first of these replies, and each of them is behind one of the others.
+pub const circle_questions = """
+  P3,,0.5 + 0.5
+  P1,,2.7 + 1.5
+  P2,,2.75 + 1.58
+  A1,,47 + 38
+  A2,,15 + 16
+  A3,,25 + 16
+  A4,,35 + 16
+  """
+
+pub const circle_replies = """
+  Juma,4 East,P3,0.1
+  Juma,4 East,P1,3.12
+  Juma,4 East,A1,715
+  Juma,4 East,A2,31
+  Juma,4 East,A3,41
+  Juma,4 East,A4,51
+  """
+
+// Loads the rows of the two files, which have no headers here.
+pub fn load(question_rows: Str, reply_rows: Str) -> (Bank, List<Marked>) {
+  bank = Bank.read("id,topic,question\n{question_rows}")
+  sent = marking.read_replies("pupil,class,question,answer\n{reply_rows}")
+  (bank, marking.mark_all(sent, bank))
+}
+
+// The rows for a pupil in 4 East, from each question's id and its message, as in "S1,28 S4,538".
+pub fn sent_by(name: Str, answers: Str) -> Text {
+  answers.words().map(answer => "{name},4 East,{answer}\n").join("")
+}
