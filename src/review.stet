@@ -4,13 +4,16 @@ import ./bank { Bank }
 import ./grouping { Case, Group, Heading, is_one_case, is_under }
 import ./marking { Marked }
 import ./methods { carry_out }
+import ./pupil { Pupil, sent_by_pupil }
 import ./slip { Slip }
 import ./suggestion { Audience, Suggestion, suggest }
+import ./weighing { RightAnswers }
 
 // Another slip that fits the case, and a question that would tell it from the one that's shown.
 pub data Rival { slip: Slip, suggestion: Suggestion? }
 
-pub type Popup = questions | pupils
+// If several slips fit the case, `pupils` has the likeliest for each of its replies.
+pub type Popup = questions | pupils(Frozen<List<Slip?>>?)
 
 pub type Review {
   pub readonly bank: Frozen<Bank>,
@@ -119,6 +122,30 @@ pub fn Review.show_other_slip(edit self, by: Int) {
   slips = @example(@selected).slips()
   at = slips.find(@shown else return) else panic("the slip that's shown fits the case")
   @show(@selected, slips[(at + by).floor_mod(slips.size)])
+}
+
+pub fn Review.list_senders(edit self) {
+  @popup = :pupils(
+    if @rivals.is_empty() {
+      none
+    } else {
+      Frozen.of(likeliest_slips(@cases[@selected], @bank.value, @replies.value))
+    }
+  )
+}
+
+fn likeliest_slips(case: Case, bank: Bank, replies: [Marked]) -> List<Slip?> {
+  (sent, right_answers) = (sent_by_pupil(replies), RightAnswers(bank))
+  slips = replies[case[0]].slips()
+  var likeliest = Map<(Str, Str), Slip?>()
+  for at in case {
+    sender = replies[at].pupil()
+    if not likeliest.has(sender) {
+      likeliest[sender] = Pupil(sender, sent[sender], replies, right_answers).likeliest(slips)
+    }
+  }
+
+  case.map(at => likeliest[replies[at].pupil()])
 }
 
 fn Review.show(edit self, case: Size, shown: Slip?) {

@@ -192,6 +192,34 @@ test "p lists who sent the answer, and what they wrote" {
   expect not screen_after("\rc" + down + "\rp").contains("Baraka")
 }
 
+// In the ticket's bank. The answers are written as in "S1,28 S4,538".
+fn amina_sends(answers: Str) -> App {
+  app_with(fixtures.rival_questions, fixtures.sent_by("Amina", answers))
+}
+
+test "p gives the likeliest slip in each group that the answer is in" {
+  app = amina_sends("S1,28 S4,538")
+  expect screen_after("", app).contains("Takes the smaller digit from the larger 2 1 1 ")
+  expect screen_after("", app).contains("Thinks 0 take away 7 is 7 1 1 1 ")
+  expect screen_after(each("", down) + "\rp", app)
+    .contains("Amina 4 East 28 Takes the smaller digit from the larger ")
+}
+
+test "p gives each pupil their own likeliest slip, where several slips fit" {
+  rows = fixtures.sent_by("Amina", "S1,28 S3,14 S1,28") + fixtures.sent_by("", "S1,28 S4,538")
+  app = app_with(fixtures.rival_questions, rows + "Amina,4 West,S1,28")
+  screen = screen_after("\rp", app)
+  expect screen.count("Amina 4 East 28 Thinks 0 take away 7 is 7 ") == 2
+  expect screen.contains("│ 4 East 28 Undecided ") and screen.contains("Amina 4 West 28 Undecided ")
+  expect not screen_after("\r" + down + "p", app).contains("Likeliest")
+}
+
+test "p weighs answers on every topic, whatever the filter" {
+  decimals = "t" + down + down + "\r"
+  expect screen_after(decimals + "\rp", amina_sends("P1,3.12 A1,715"))
+    .contains("Amina 4 East 3.12 Writes a column's whole total ")
+}
+
 test "one answer is one line however it's punctuated, and each message is shown as it was sent" {
   messages = ["Ans.85", "Ans. 85", "Ans-85", "Ans - 85", "Ans:- 85", "ANS:-85"]
   app = app_with("A1,,47 + 38", messages.map(message => "Amina,4,A1,{message}").join("\n"))

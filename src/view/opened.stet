@@ -42,7 +42,7 @@ pub fn show(edit review: Review, rows: Size) {
     if ui.is_pressed(:char('a'), help: "ask") { review.popup = :questions }
   }
 
-  if ui.is_pressed(:char('p'), help: "pupils") { review.popup = :pupils }
+  if ui.is_pressed(:char('p'), help: "pupils") { review.list_senders() }
   if review.popup is some(popup) { show_popup(edit review, popup) }
 
   is_on_cases = ui.has_focus("cases")
@@ -54,14 +54,14 @@ pub fn show(edit review: Review, rows: Size) {
 fn show_popup(edit review: Review, popup: Popup) {
   title = match popup {
     :questions => "What to ask next"
-    :pupils => "Who sent this answer"
+    :pupils(_) => "Who sent this answer"
   }
 
   ui.dialog("popup", title, width: :fill, height: :fill, () => {
     match popup {
       :questions => ui.scroll("questions", () => rivals.work_through(review.rivals))
-      :pupils => ui.with_size((width, _) => {
-        senders(review.cases[review.selected], review.replies.value, width)
+      :pupils(likeliest) => ui.with_size((width, _) => {
+        senders(review.cases[review.selected], review.replies.value, likeliest, width)
       })
     }
 
@@ -70,20 +70,25 @@ fn show_popup(edit review: Review, popup: Popup) {
   })
 }
 
-fn senders(case: [Size], replies: [Marked], width: Size) {
-  sender_row("Pupil", "Class", "Message", width, look.heading)
+fn senders(case: [Size], replies: [Marked], likeliest: Frozen<List<Slip?>>?, width: Size) {
+  verdict_title: Str? = if likeliest is none { none } else { "Likeliest slip" }
+  sender_row("Pupil", "Class", "Message", verdict_title, width, look.heading)
   ui.scroll_list("senders", case.size, at => {
     reply = replies[case[at]].reply
-    sender_row(reply.pupil, reply.class, reply.answer, width, Style {})
+    verdict: Str? = if likeliest is some(slips) { slips[at]?.title else "Undecided" } else { none }
+    sender_row(reply.pupil, reply.class, reply.answer, verdict, width, Style {})
   })
 }
 
-// Each cell wraps, and the message keeps its share of a narrow screen.
-fn sender_row(pupil: Str, class: Str, message: Str, width: Size, style: Style) {
+// Each cell wraps, and the message keeps its share of a narrow screen. A verdict takes half the
+// row.
+fn sender_row(pupil: Str, class: Str, message: Str, verdict: Str?, width: Size, style: Style) {
+  room = if verdict is none { width } else { width / 2 }
   ui.row(height: :fit, gap: 1, style: style, () => {
-    ui.text(look.one_line(pupil), width: :fixed(width / 3))
-    ui.text(look.one_line(class), width: :fixed(width / 4))
-    ui.text(look.paragraph(message), width: :fill)
+    ui.text(look.one_line(pupil), width: :fixed(room / 3))
+    ui.text(look.one_line(class), width: :fixed(room / 4))
+    ui.text(look.paragraph(message), width: if verdict is none { :fill } else { :fixed(room / 3) })
+    if verdict is some(words) { ui.text(words, width: :fill) }
   })
 }
 
