@@ -8,6 +8,8 @@ pub type Pupil {
   pub readonly class: Text,
   // Where their replies are in the list of all of them.
   pub readonly sent: List<Size>,
+  // The ids of the questions that they've replied to, with an answer or not.
+  pub readonly answered: Set<Text>,
   pub readonly clues: List<Clue>,
   // The slips in the running, under each list of several that fits one of their answers.
   weighed: Map<List<Slip>, List<Slip>>,
@@ -36,7 +38,8 @@ pub fn Pupil.new(
     if slips.size > 1 and not weighed.has(slips) { weighed[slips] = behind_none(clues, slips) }
   }
 
-  Pupil { name, class, sent, clues, weighed }
+  answered = Set.of(sent.map(at => Text(replies[at].reply.question)))
+  Pupil { name, class, sent, answered, clues, weighed }
 }
 
 // A repeated answer is one clue.

@@ -104,3 +104,33 @@ pub fn running(all: [Sent], sent: Sent) -> List<Slip> {
     )
   )
 }
+
+fn pairs_told_apart(slips: [Slip], asked: Asked) -> Int {
+  slips.sum(
+    first => slips.count(
+      second => Int(first) < Int(second)
+        and gives(first, asked) is some(one)
+        and gives(second, asked) is some(other)
+        and not is_equal(one, other)
+    )
+  )
+}
+
+pub fn to_ask(all: [Sent], sent: Sent) -> Asked? {
+  if sent.sender is :nameless { return none }
+  slips = running(all, sent)
+  unasked = Asked.all.filter(
+    asked => not all.any(each => each.sender == sent.sender and each.asked == asked)
+  )
+  unasked
+    .filter(asked => pairs_told_apart(slips, asked) > 0)
+    .min_by(
+      asked => (
+        -pairs_told_apart(slips, asked),
+        asked.topic != sent.asked.topic,
+        slips.any(slip => gives_right(slip, asked)),
+        asked.text.size,
+        Int(asked),
+      )
+    )
+}
