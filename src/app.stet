@@ -2,7 +2,9 @@
 import ./bank { Bank }
 import ./grouping { Filter, Group, Heading, count_pupils, is_under, is_wanted, senders }
 import ./marking { Marked }
+import ./names { distinct_names }
 import ./review { Review, is_review_of }
+import ./roster { Roster }
 
 // `shared` counts the replies that another slip fits too.
 pub data Summary { group: Group, pupils: Size, shared: Size }
@@ -25,6 +27,8 @@ pub type App {
   pub readonly totals: Totals,
   pub selected: Size = 0,
   pub review: Review? = none,
+  // The list of pupils, while it's shown in place of the slips.
+  pub roster: Roster? = none,
   pub picker: Picker? = none,
 }
   claim is_overview(@summaries.value, @replies.value, @filter)
@@ -98,6 +102,11 @@ pub fn App.open_selected(edit self) {
   @review = Review(@summaries[@selected].group, @bank, @replies)
 }
 
+// Pupils are weighed here and not as the files load, so that the program starts quickly.
+pub fn App.switch_list(edit self) {
+  @roster = if @roster is none { Roster(@bank, @replies, @filter) } else { none }
+}
+
 // The first choice is none, which means all of them.
 pub fn App.choices(self, facet: Facet) -> List<Text?> {
   claim result.has(none)
@@ -133,6 +142,7 @@ pub fn App.narrow(edit self, facet: Facet, choice: Text?) {
   kept = @summaries.find_where(summary => summary.group.heading == heading)
   @selected = kept else 0
   if @review is not none and kept is not none { @open_selected() } else { @review = none }
+  if edit @roster is some(roster) { roster.narrow(@filter) }
   @picker = none
 }
 
@@ -152,23 +162,3 @@ fn add_up(replies: [Marked], filter: Filter) -> Totals {
     explained: replies.count(marked => not marked.slips().is_empty() and filter.allows(marked)),
   }
 }
-
-fn distinct_names(names: [Str]) -> List<Text> {
-  claim every name in names { result.has(name) }
-
-  Set.of(names).keys().map(name => Text(name)).sorted_by(name => natural_key(name))
-}
-
-// Sorts Grade 4 before Grade 10, by putting the length of each number in front of it.
-fn natural_key(name: Str) -> List<Int> {
-  var key = List<Int>()
-  for run in name.bytes.chunks_by(byte => byte.is_digit()) {
-    if run[0].is_digit() { key.extend([0, run.size]) }
-    for byte in run { key.push(byte.lower_ascii()) }
-  }
-
-  key
-}
-
-expect distinct_names(["Grade 10", "grade 4B", "Grade 4A", "Grade 10", ""])
-  == ["", "Grade 4A", "grade 4B", "Grade 10"]

@@ -46,6 +46,17 @@ pub const rival_questions = """
   P2,Decimals,2.75 + 1.58
   """
 
+pub const two_grades = """
+  Zawadi,Grade 10,S1,28
+  Zawadi,Grade 10,S2,35
+  Otieno,Grade 4,A1,75
+  Otieno,Grade 4,S3,24
+  Otieno,Grade 4,S1,12
+  Baraka,Grade 4,A1,hello
+  "Njeri, M",Grade 4,P1,3.12
+  "Njeri, M",Grade 4,A1,99
+  """
+
 // Three slips fit the first of these replies, and each of them is behind one of the others.
 pub const circle_questions = """
   P3,,0.5 + 0.5

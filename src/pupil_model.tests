@@ -1,5 +1,6 @@
 // Generated replies, and what the rules for following a pupil make of them, in the slowest and
 // plainest way. It's here to check those rules, so it must never share any code with them.
+import ./grouping { Filter }
 import ./question { Question }
 import ./slip { Slip }
 import ./slip_model { Worth }
@@ -133,4 +134,47 @@ pub fn to_ask(all: [Sent], sent: Sent) -> Asked? {
         Int(asked),
       )
     )
+}
+
+// Narrows to the topic or the class of this reply, or to both or neither.
+pub fn filter_for(sent: Sent, by_topic: Bool, by_class: Bool) -> Filter {
+  Filter {
+    topic: if by_topic { sent.asked.topic } else { none },
+    class: if by_class { sent.sender.class } else { none },
+  }
+}
+
+pub fn chosen(all: [Sent], sender: Sender, filter: Filter) -> List<Sent> {
+  all.filter(
+    sent => sent.sender == sender
+      and (filter.topic is none or filter.topic == sent.asked.topic)
+      and (filter.class is none or filter.class == sender.class)
+  )
+}
+
+// A row of the list of pupils. The counts are Right, Wrong and Undecided.
+pub data Line { sender: Sender, counts: (Int, Int, Int), main_slips: List<Slip> }
+
+pub fn lines(all: [Sent], filter: Filter) -> List<Line> {
+  Sender.all
+    .filter_map(sender => line(all, chosen(all, sender, filter)))
+    .sorted_by(each => (-each.counts.1, each.sender.class, each.sender.pupil))
+}
+
+fn line(all: [Sent], theirs: [Sent]) -> Line? {
+  judged = theirs.map(sent => (sent, running(all, sent)))
+  questions = Slip.all.map(
+    slip => Asked.all.count(asked => judged.any(each => each.0.asked == asked and each.1 == [slip]))
+  )
+  Line {
+    sender: (try theirs.first()).sender,
+    counts: (
+      theirs.count(sent => sent.is_right),
+      theirs.count(sent => not sent.is_right and sent.message != "hello"),
+      judged.count(each => each.0.slips.size > 1 and each.1.size != 1),
+    ),
+    main_slips: Slip.all
+      .filter(slip => questions[Int(slip)] > 0 and questions[Int(slip)] == questions.max())
+      .sorted_by(slip => slip.title.lower_ascii()),
+  }
 }

@@ -5,6 +5,7 @@ import ./view/look
 import ./view/opened
 import ./view/overview
 import ./view/picker
+import ./view/pupil_list
 
 // This runs again after every key, so the state may change only inside a handler.
 pub fn show(edit app: App) {
@@ -12,8 +13,12 @@ pub fn show(edit app: App) {
   if edit app.review is some(review) {
     ui.with_size((_, rows) => opened.show(edit review, rows))
     if ui.is_pressed(:escape, help: "back") { app.review = none }
+  } else if edit app.roster is some(roster) {
+    pupil_list.show(edit roster)
+    if ui.is_pressed(:char('v'), help: "slips") { app.switch_list() }
   } else {
     overview.show(edit app)
+    if ui.is_pressed(:char('v'), help: "pupils") { app.switch_list() }
   }
 
   if ui.is_pressed(:char('t'), help: "topic") { app.open_picker(:topic) }

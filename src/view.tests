@@ -308,6 +308,51 @@ test "a long working can be scrolled to its answer" {
   expect screen_after("\r\t" + down.repeat(40), app).contains("→ 138264 │ → 53646432")
 }
 
+// These are the ticket's cases for the list of pupils.
+
+test "v switches between the slips and the pupils, on the first screen only" {
+  expect screen_after("v").contains("Pupil Class Right Wrong Undecided Main slip")
+  expect screen_after(down + "vv") == screen_after(down)
+  expect screen_after("\rv") == screen_after("\r")
+  expect screen_after("v", App(fixtures.small_bank(), [])).contains("There are no replies here.")
+}
+
+test "a pupil's row has their counts and their main slip" {
+  expect screen_after("v", amina_sends("S1,28")).contains("│ Amina 4 East 0 1 1 │")
+  expect screen_after("v", amina_sends("S1,28 S4,538"))
+    .contains("│ Amina 4 East 0 2 0 Takes the smaller digit from the larger │")
+  expect screen_after("v", amina_sends("S1,28 S4,538 S4,538 S3,14"))
+    .contains("│ Amina 4 East 1 3 1 Takes the smaller digit from the larger │")
+}
+
+test "t and c narrow the slips and the pupils alike" {
+  (app, decimals) = (amina_sends("P1,3.12 A1,715"), "t" + down + down + "\r")
+  expect screen_after("v" + decimals, app)
+    .contains("│ Amina 4 East 0 1 0 Writes a column's whole total │")
+  expect screen_after("v" + decimals, app) == screen_after(decimals + "v", app)
+  expect screen_after("v" + decimals + "v", app) == screen_after(decimals, app)
+}
+
+fn two_grades() -> App { app_with(fixtures.rival_questions, fixtures.two_grades) }
+
+test "the most wrong answers come first, and then the class and the name" {
+  expect screen_after("v", two_grades()).contains("""
+    │ Njeri, M Grade 4 0 2 1 │
+    │ Otieno Grade 4 1 2 0 Borrows without taking one off +1 │
+    │ Zawadi Grade 10 0 2 2 │
+    │ Baraka Grade 4 0 0 0 │
+    """)
+}
+
+test "a long name leaves room for the counts and a tie, and is given in full below" {
+  (name, class) = ("Mary Wanjiku Njeri Kamau Otieno", "Moi Avenue Primary 4 East")
+  rows = "{name},{class},S4,538\n{name},{class},A1,715"
+  screen = screen_after("v", app_with(fixtures.rival_questions, rows))
+  expect screen.contains("… 0 2 0 Takes the") and screen.contains("… +1 │")
+  expect screen.contains("{name} · {class}")
+  expect screen.contains("Takes the smaller digit from the larger · Writes a column's")
+}
+
 type Columns = Int where 1 <= it <= 120
 type Rows = Int where 1 <= it <= 40
 

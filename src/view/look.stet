@@ -2,6 +2,7 @@
 import extra/tui { Style }
 import /src/app { Facet }
 import /src/grouping { Heading }
+import /src/pupil { Pupil }
 import /src/slip
 
 pub const heading = Style { bold: true }
@@ -34,9 +35,16 @@ pub fn description(group: Heading) -> Str {
 pub fn choice(facet: Facet, name: Text?) -> Text {
   match name {
     none => if facet is :topic { "All topics" } else { "All classes" }
-    some("") => "No {facet.name}"
-    some(given) => one_line(given)
+    some(given) => name_or_none(given, facet.name)
   }
+}
+
+pub fn pupil(who: Pupil) -> Text {
+  "{name_or_none(who.name, "name")} · {name_or_none(who.class, "class")}"
+}
+
+pub fn name_or_none(name: Str, kind: Str) -> Text {
+  if name.is_empty() { "No {kind}" } else { one_line(name) }
 }
 
 // A cell of either file may have line breaks. A label or a title would draw each as a question

@@ -1,0 +1,60 @@
+import ./fixtures { rival_questions, sent_by }
+import ./pupil_model { Inbox, Sender, question_rows, receive, reply_rows }
+
+fn roster_of(rows: Str, filter: Filter = Filter {}, questions: Str = rival_questions) -> Roster {
+  (bank, replies) = fixtures.load(questions, rows)
+  Roster(Frozen.of(bank), Frozen.of(replies), filter)
+}
+
+fn listed(roster: Roster) -> List<Text> {
+  roster.rows.map(row => "{row.pupil.name}/{row.pupil.class}")
+}
+
+test "classes and names are sorted with their numbers in order, and in any case" {
+  senders = ["P 10,G 4", "amina,G 10", "p 9,G 4", "Baraka,G 10", ",G 4"]
+  expect listed(roster_of(senders.map(sender => "{sender},A1,85").join("\n")))
+    == ["/G 4", "p 9/G 4", "P 10/G 4", "amina/G 10", "Baraka/G 10"]
+}
+
+test "two classes that differ only in case aren't mixed together" {
+  expect listed(roster_of("C,4a,A1,85\nB,4A,A1,85\nA,4a,A1,85")) == ["A/4a", "C/4a", "B/4A"]
+}
+
+test "the main slip goes by questions, and not by replies" {
+  expect roster_of(sent_by("Amina", "A1,75 A1,75 A1,75 S3,26 S1,28")).rows[0].main_slips
+    == [:smaller_from_larger]
+}
+
+test "a reply that wasn't marked is neither right nor wrong" {
+  row = roster_of(sent_by("Amina", "A1,hello Z9,5")).rows[0]
+  expect (row.chosen.size, row.right, row.wrong, row.undecided) == (2, 0, 0, 0)
+}
+
+test "an answer is undecided if no slip is in the running" {
+  roster = roster_of(fixtures.circle_replies, Filter {}, fixtures.circle_questions)
+  expect not roster.rows[0].pupil.is_undecided(roster.replies[1].slips())
+  expect roster.rows[0].undecided == 1
+}
+
+test "narrowing keeps a pupil selected, unless they have no replies left" {
+  var roster = roster_of(fixtures.two_grades)
+  roster.selected = 3
+  roster.narrow(Filter { topic: "Addition" })
+  expect listed(roster)[roster.selected] == "Baraka/Grade 4"
+  roster.narrow(Filter { topic: "Subtraction" })
+  expect roster.selected == 0 and listed(roster) == ["Zawadi/Grade 10", "Otieno/Grade 4"]
+}
+
+test "the rows are those of the plain model" (inbox: Inbox, by_topic: Bool, by_class: Bool) {
+  all = receive(inbox)
+  filter = pupil_model.filter_for(all[0], by_topic, by_class)
+  rows = roster_of(reply_rows(all), filter, question_rows()).rows.map(row => pupil_model.Line {
+    sender: Sender.all.first_where(
+      each => each.pupil == row.pupil.name and each.class == row.pupil.class
+    ) else panic("only they sent replies"),
+    counts: (row.right, row.wrong, row.undecided),
+    main_slips: row.main_slips,
+  })
+
+  expect rows == pupil_model.lines(all, filter)
+}
