@@ -1,17 +1,12 @@
 // An opened group: its cases above, and the selected one's working below.
 import extra/term_ui as ui
-import extra/tui { Run, Style }
-import /src/answer { Answer }
-import /src/bank { Bank }
-import /src/diagnosis { Diagnosis }
+import extra/tui { Style }
 import /src/marking { Marked }
-import /src/methods { carry_out, correct_working }
 import /src/review { Popup, Review }
 import /src/slip { Slip }
-import /src/working { Working }
 import ./look
+import ./marked_reply { question_text }
 import ./rivals
-import ./steps { Side }
 
 const columns = [
   ui.TableColumn { title: "Id", width: :at_most(10) },
@@ -24,16 +19,17 @@ const columns = [
 // `rows` is the height that there is for both parts.
 pub fn show(edit review: Review, rows: Size) {
   ui.autofocus("cases")
-  case_list(edit review, max(rows / 3 - 3, 1))
+  case_list(edit review, rows)
 
   example = review.example(review.selected)
-  title = "{question_text(example, review.bank.value)}, answered {example.answer_text()}"
-  ui.panel(look.one_line(title), height: :fill, padding: (1, 0), () => {
-    // Each case starts at the top.
-    ui.component("{review.selected}", () => ui.scroll("working", () => {
-      explain(example, review.shown)
-      rivals.summarize(review.rivals)
-    }))
+  marked_reply.panel(example, review.bank.value, review.selected, () => {
+    if example.slips().size > 1 {
+      marked_reply.name_slips(example.slips(), review.shown)
+      ui.separator()
+    }
+
+    marked_reply.explain(example, review.shown)
+    rivals.summarize(review.rivals)
   })
 
   if not review.rivals.is_empty() {
@@ -44,11 +40,7 @@ pub fn show(edit review: Review, rows: Size) {
 
   if ui.is_pressed(:char('p'), help: "pupils") { review.list_senders() }
   if review.popup is some(popup) { show_popup(edit review, popup) }
-
-  is_on_cases = ui.has_focus("cases")
-  if ui.is_pressed(:tab, help: if is_on_cases { "scroll" } else { "list" }) {
-    ui.focus(if is_on_cases { "working" } else { "cases" })
-  }
+  marked_reply.tab_between_panel_and("cases")
 }
 
 fn show_popup(edit review: Review, popup: Popup) {
@@ -92,9 +84,9 @@ fn sender_row(pupil: Str, class: Str, message: Str, verdict: Str?, width: Size, 
   })
 }
 
-fn case_list(edit review: Review, max_rows: Size) {
+fn case_list(edit review: Review, rows: Size) {
   cases = review.cases
-  height: ui.Length = :fixed(min(cases.size, max_rows) + 3)  // with the border and the header
+  height = marked_reply.list_height(cases.size, rows)
   ui.panel(look.title(review.heading), height: height, padding: (1, 0), () => {
     selected = ui.table_list("cases", columns, cases.size, review.selected, (row, column) => {
       example = review.example(row)
@@ -115,76 +107,4 @@ fn case_list(edit review: Review, max_rows: Size) {
 
     if selected != review.selected { review.select(selected) }
   })
-}
-
-fn question_text(marked: Marked, bank: Bank) -> Str {
-  bank.entries.get(marked.reply.question)?.text else "Unknown question"
-}
-
-fn explain(marked: Marked, shown: Slip?) {
-  match marked.outcome {
-    :diagnosed(diagnosis) => if shown is some(slip) {
-      with_slip(diagnosis, slip)
-    } else {
-      without_slip(diagnosis)
-    }
-    :unreadable => {
-      message = look.paragraph(marked.reply.answer)
-      ui.text("No single answer could be found in this message:\n“{message}”")
-    }
-    :unworkable(why) => ui.text("This question can't be worked here, because {why.reason}.")
-    :not_in_bank =>
-      ui.text("The bank has no question with the id “{look.one_line(marked.reply.question)}”.")
-  }
-}
-
-fn with_slip(diagnosis: Diagnosis, slip: Slip) {
-  if diagnosis.slips.size > 1 { name_slips(diagnosis.slips, slip) }
-
-  working = carry_out(slip, diagnosis.question) else panic("a slip that fits has a working")
-  steps.side_by_side(
-    Side {
-      title: slip.title,
-      ending: as_sent(working.answer, diagnosis.answer),
-      working,
-      style: look.wrong,
-    },
-    correct_side(diagnosis),
-  )
-}
-
-fn name_slips(slips: [Slip], shown: Slip) {
-  var runs: List<Run> = [Run { text: "{slips.size} slips fit: ", style: look.uncertain }]
-  for at, slip in slips {
-    if at > 0 { runs.push(Run { text: " · " }) }
-    runs.push(Run { text: slip.title, style: Style { ..look.uncertain, underline: slip == shown } })
-  }
-
-  ui.styled_text(runs)
-  ui.separator()
-}
-
-// No steps are made up for the pupil, so that side has only the answer.
-fn without_slip(diagnosis: Diagnosis) {
-  pupils = Side {
-    title: if diagnosis.is_right {
-      "The answer is right"
-    } else {
-      "No known slip gives this answer"
-    },
-    working: Working { steps: [], answer: diagnosis.answer },
-    ending: diagnosis.answer.text,
-    style: if diagnosis.is_right { look.right } else { look.uncertain },
-  }
-
-  steps.side_by_side(pupils, correct_side(diagnosis))
-}
-
-fn correct_side(diagnosis: Diagnosis) -> Side {
-  working = correct_working(diagnosis.question)
-  Side { title: "Correct working", ending: working.answer.text, working, style: look.right }
-}
-
-fn as_sent(worked: Answer, sent: Answer) -> Text {
-  if worked.text == sent.text { sent.text } else { "{worked.text}, sent as {sent.text}" }
 }
