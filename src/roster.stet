@@ -3,6 +3,7 @@ import ./bank { Bank }
 import ./grouping { Filter }
 import ./marking { Marked }
 import ./names { ranks }
+import ./profile { Profile }
 import ./pupil { Pupil, sent_by_pupil }
 import ./slip { Slip }
 import ./weighing { RightAnswers }
@@ -25,6 +26,7 @@ pub type Roster {
   pupils: Frozen<List<Frozen<Pupil>>>,
   pub readonly rows: Frozen<List<Row>>,
   pub selected: Size = 0,
+  pub profile: Profile? = none,
 }
 
 pub fn Roster.new(bank: Frozen<Bank>, replies: Frozen<List<Marked>>, filter: Filter) -> Roster {
@@ -33,7 +35,12 @@ pub fn Roster.new(bank: Frozen<Bank>, replies: Frozen<List<Marked>>, filter: Fil
   Roster { bank, replies, pupils: Frozen.of(pupils), rows: Frozen.of(rows) }
 }
 
-// The tutor's pupil stays selected, if they have any replies left.
+pub fn Roster.open_selected(edit self) {
+  row = @rows[@selected]
+  @profile = Profile(@bank, @replies, row.pupil, Frozen.of(row.chosen))
+}
+
+// The tutor's pupil stays selected, and stays open, if they have any replies left.
 pub fn Roster.narrow(edit self, filter: Filter) {
   before = @rows.get(@selected)?.pupil
   @rows = Frozen.of(rows_for(@pupils.value, @replies.value, filter))
@@ -41,6 +48,7 @@ pub fn Roster.narrow(edit self, filter: Filter) {
     row => before is some(pupil) and row.pupil.name == pupil.name and row.pupil.class == pupil.class
   )
   @selected = kept else 0
+  if @profile is not none and kept is not none { @open_selected() } else { @profile = none }
 }
 
 fn all_pupils(bank: Bank, replies: [Marked]) -> List<Frozen<Pupil>> {

@@ -3,6 +3,7 @@ import extra/term_ui as ui
 import ./app { App }
 import ./view/look
 import ./view/opened
+import ./view/opened_pupil
 import ./view/overview
 import ./view/picker
 import ./view/pupil_list
@@ -14,8 +15,13 @@ pub fn show(edit app: App) {
     ui.with_size((_, rows) => opened.show(edit review, rows))
     if ui.is_pressed(:escape, help: "back") { app.review = none }
   } else if edit app.roster is some(roster) {
-    pupil_list.show(edit roster)
-    if ui.is_pressed(:char('v'), help: "slips") { app.switch_list() }
+    if edit roster.profile is some(profile) {
+      ui.with_size((width, rows) => opened_pupil.show(edit profile, width, rows))
+      if ui.is_pressed(:escape, help: "back") { roster.profile = none }
+    } else {
+      pupil_list.show(edit roster)
+      if ui.is_pressed(:char('v'), help: "slips") { app.switch_list() }
+    }
   } else {
     overview.show(edit app)
     if ui.is_pressed(:char('v'), help: "pupils") { app.switch_list() }

@@ -4,6 +4,7 @@ import ./fixtures
 import ./grouping { Heading }
 import ./marking
 import ./methods { carry_out, correct_working }
+import ./pupil_model
 import ./question { Question }
 import ./slip { Slip }
 import ./slip_model
@@ -12,6 +13,7 @@ import ./working { Working }
 const down = "\x1b[B"
 const up = "\x1b[A"
 const right = "\x1b[C"
+const left_key = "\x1b[D"
 const home = "\x1b[H"
 const escape = "\x1b"
 
@@ -280,7 +282,7 @@ test "no cell gains a question mark on any screen, and p shows all of a reply" (
   // The reply is unreadable, is to a word problem, or is to a question that isn't in the bank.
   for bank in ["{id},{topic},47 + 38", "{id},{topic},{question}", "A1,,47 + 38"] {
     app = app_with(bank, "{sender},{id},{sent}")
-    for keys in ["\r", "\rp", "t", "c", "t{down}\r", "c{down}\r"] {
+    for keys in ["\r", "\rp", "t", "c", "t{down}\r", "c{down}\r", "v", "v\r"] {
       expect not screen_after(keys, app).contains("?")
     }
 
@@ -293,12 +295,12 @@ test "no cell gains a question mark on any screen, and p shows all of a reply" (
   // The question is the one to ask next.
   spaced = other.map(gap => gap.text).join("")
   app = app_with("S1,,50 - 38\n{id},,\"52{spaced}- 38\"", "Amina,4,S1,28")
-  for keys in ["\r", "\ra"] { expect not screen_after(keys, app).contains("?") }
+  for keys in ["\r", "\ra", "v\r"] { expect not screen_after(keys, app).contains("?") }
 }
 
 test "a message can't send codes to the terminal" {
   app = app_with("S1,,50 - 38", "A\x1b[2J,4\x07,S1,\x1b]0;x\x07")
-  screen = screen_after(each("\r", "\rp", "c"), app)
+  screen = screen_after(each("\r", "\rp", "c", "v", "v\r"), app)
   expect not screen.contains("\x1b") and not screen.contains("\x07")
 }
 
@@ -307,8 +309,6 @@ test "a long working can be scrolled to its answer" {
   expect not screen_after("\r", app).contains("→ 138264")
   expect screen_after("\r\t" + down.repeat(40), app).contains("→ 138264 │ → 53646432")
 }
-
-// These are the ticket's cases for the list of pupils.
 
 test "v switches between the slips and the pupils, on the first screen only" {
   expect screen_after("v").contains("Pupil Class Right Wrong Undecided Main slip")
@@ -353,6 +353,130 @@ test "a long name leaves room for the counts and a tie, and is given in full bel
   expect screen.contains("Takes the smaller digit from the larger · Writes a column's")
 }
 
+const smaller_title = "“Takes the smaller digit from the larger”"
+const zero_title = "“Thinks 0 take away 7 is 7”"
+
+test "an opened pupil has each reply in the file's order, with its question, message and result" {
+  app = amina_sends("S1,Ans.28 S4,538 S2,25 A1,99 P2,sijui Z9,5 P1,3.12")
+  expect whole_screen("v\r", app).contains("""
+    │ S1 50 - 38 Ans.28 Likeliest: Takes the smaller digit from the larger │
+    │ S4 620 - 158 538 Takes the smaller digit from the larger │
+    │ S2 70 - 45 25 Right │
+    │ A1 47 + 38 99 Unexplained │
+    │ P2 2.75 + 1.58 sijui No answer found in the message │
+    │ Z9 Unknown question 5 Set aside │
+    │ P1 2.7 + 1.5 3.12 Undecided │
+    """)
+  expect screen_after("v\r\t" + down, app).contains("The message was “Ans.28”.")
+}
+
+test "Esc goes back to the pupil's row, and v does nothing until then" {
+  expect screen_after("v" + down + "\r" + escape) == screen_after("v" + down)
+  expect screen_after("v\rv") == screen_after("v\r")
+}
+
+test "an undecided answer has its question to ask, and what each slip in the running gives" {
+  screen = screen_after("v\r", amina_sends("S2,35"))
+  expect screen.contains("""
+    │ Undecided. Ask S4 (620 - 158). │
+    │ {smaller_title} gives 538. │
+    │ {zero_title} gives 478. │
+    │ “Borrows without taking one off” gives 572. │
+    """)
+
+  narrower = screen_after("v\r", amina_sends("S2,35 S1,28"))
+  expect narrower.contains("gives 478.") and not narrower.contains("572")
+  expect screen_after("v\r", amina_sends("S1,28 S4,462")).contains("{zero_title} gives 14 (right).")
+  expect screen_after("v\r", app_with("P3,,0.5 + 0.5\nA1,,47 + 38", "Juma,4,P3,0.1"))
+    .contains("“Works each side of the point apart” can't be made on it.")
+}
+
+test "it says why there's no question to ask" {
+  nothing = "Undecided, with no question to ask: "
+  expect screen_after("v\r", amina_sends("S1,28 S4,538 S4,538 S3,14"))
+    .contains(nothing + "no new one in the bank")
+  expect screen_after("v\r", app_with(fixtures.circle_questions, fixtures.circle_replies))
+    .contains(nothing + "each slip is behind another.")
+  expect screen_after("v\r", app_with(fixtures.rival_questions, ",4,S1,28"))
+    .contains(nothing + "the reply has no name.")
+}
+
+test "the likeliest slip's working is first, and Left and Right show the others" {
+  app = amina_sends("S1,28 S3,14")
+  screen = screen_after("v\r", app)
+  expect screen.contains("Likeliest: Thinks 0 take away 7 is 7.")
+  expect screen.contains("✗ Ones: 0 take away 8, write 8")
+  expect screen_after("v\r" + each(left_key, right), app).contains("✗ Ones: turn it round")
+  expect screen_after("v\r" + right + right, app) == screen
+  expect screen_after("v\r" + right + down + up, app) == screen
+
+  right_answer = screen_after("v\r" + down, app)
+  expect right_answer.contains("The answer is right") and not right_answer.contains("✗")
+}
+
+test "the questions that favour each slip are shown, with the pupil's answers" {
+  app = amina_sends("S1,28 S4,538 S4,538 S3,14")
+  expect whole_screen("v\r", app).contains("""
+    │ 1 question favours {smaller_title} over {zero_title}: S4 (620 - 158), answered 538. │
+    │ 1 question favours {zero_title} over {smaller_title}: S3 (52 - 38), answered 14. │
+    """)
+  expect screen_after("v\r\t" + down.repeat(9), app).contains("S3 (52 - 38), answered 14.")
+}
+
+test "a narrowed pupil has just the chosen replies, but is weighed on them all" {
+  (app, decimals) = (amina_sends("P1,3.12 A1,715"), "t" + down + down + "\r")
+  screen = whole_screen(each("v\r" + decimals, decimals + "v\r"), app)
+  expect screen.contains(
+    "Result │\n│ P1 2.7 + 1.5 3.12 Likeliest: Writes a column's whole total │\n╰"
+  )
+  expect screen.contains("fit: Writes a column's whole total · Works each side of the point apart")
+  expect screen.contains("A1 (47 + 38), answered 715.")
+}
+
+test "narrowing closes a pupil who has no replies left" {
+  grade_10 = "c" + down + down + "\r"
+  expect screen_after("v\r" + grade_10, two_grades()) == screen_after(grade_10 + "v", two_grades())
+}
+
+test "each pupil's screen agrees with the plain model" (inbox: pupil_model.Inbox, by_topic: Bool) {
+  all = pupil_model.receive(inbox)
+  app = app_with(pupil_model.question_rows(), pupil_model.reply_rows(all))
+  keys = if by_topic { choose("t", all.map(sent => sent.asked.topic)) } else { "" }
+  filter = pupil_model.filter_for(all[0], by_topic, false)
+  for row, line in pupil_model.lines(all, filter) {
+    for at, sent in pupil_model.chosen(all, line.sender, filter) {
+      if sent.slips.size < 2 { continue }
+      screen = screen_after(keys + "v" + down.repeat(row) + "\r" + down.repeat(at), app, (250, 60))
+      check_weighing(screen, all, sent)
+    }
+  }
+}
+
+fn check_weighing(screen: Str, all: [pupil_model.Sent], sent: pupil_model.Sent) {
+  running = pupil_model.running(all, sent)
+  expect screen.contains("slips fit: {sent.slips.map(slip => slip.title).join(" · ")} ")
+  expect screen.contains("│ {(running.first() else sent.slips[0]).title} │ Correct working")
+  expect screen.contains(match (running[..], pupil_model.to_ask(all, sent)) {
+    ([only], _) => "│ Likeliest: {only.title}. │"
+    (_, some(asked)) => "│ Undecided. Ask {asked.name} ({asked.text}). │"
+    else => "│ Undecided, with no question to ask"
+  })
+
+  for first in sent.slips {
+    for second in sent.slips {
+      (count, pair) = (
+        pupil_model.favouring(all, sent.sender, first, second),
+        "“{first.title}” over “{second.title}”",
+      )
+      expect if count == 0 {
+        not screen.contains(pair)
+      } else {
+        screen.contains("│ {count.with_noun("question favours", "questions favour")} {pair}")
+      }
+    }
+  }
+}
+
 type Columns = Int where 1 <= it <= 120
 type Rows = Int where 1 <= it <= 40
 
@@ -366,6 +490,12 @@ test "whatever is pressed, on any screen, what's shown fits the case and the fil
     events = session.active_events()
     session.send_event(events[choice % events.size])
     _ = render(edit session, edit app)
+
+    if app.roster is some(roster) and roster.profile is some(profile) {
+      expect profile.chosen.all(at => app.filter.allows(profile.replies[at]))
+      slips = profile.reply(profile.selected).slips()
+      expect if profile.shown is some(slip) { slips.has(slip) } else { slips.is_empty() }
+    }
 
     review = app.review else continue
     expect review.cases.all(case => case.all(at => app.filter.allows(review.replies[at])))

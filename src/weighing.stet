@@ -67,3 +67,22 @@ fn is_behind(clues: [Clue], slip: Slip, other: Slip) -> Bool {
 pub fn behind_none(clues: [Clue], slips: [Slip]) -> List<Slip> {
   slips.filter(slip => not slips.any(other => is_behind(clues, slip, other)))
 }
+
+// The answers that favour one slip over another, under their questions' ids.
+pub data Evidence { favoured: Slip, other: Slip, answers: Map<Text, List<Text>> }
+
+// Leaves out a pair of slips if nothing favours the first over the second.
+pub fn evidence_among(clues: [Clue], slips: [Slip]) -> List<Evidence> {
+  slips.flat_map(favoured => slips.filter_map(other => evidence(clues, favoured, other)))
+}
+
+fn evidence(clues: [Clue], favoured: Slip, other: Slip) -> Evidence? {
+  var answers = Map<Text, List<Text>>()
+  for clue in clues {
+    if clue.leaning.favours(favoured, other) {
+      answers.get_or_insert(clue.question, []).push(clue.answer)
+    }
+  }
+
+  if answers.is_empty() { none } else { Evidence { favoured, other, answers } }
+}

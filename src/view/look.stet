@@ -1,8 +1,10 @@
 // The styles and the words that the screens share.
 import extra/tui { Style }
+import /src/answer { Answer }
 import /src/app { Facet }
 import /src/grouping { Heading }
 import /src/pupil { Pupil }
+import /src/question { Question }
 import /src/slip
 
 pub const heading = Style { bold: true }
@@ -37,6 +39,11 @@ pub fn choice(facet: Facet, name: Text?) -> Text {
     none => if facet is :topic { "All topics" } else { "All classes" }
     some(given) => name_or_none(given, facet.name)
   }
+}
+
+// What a slip gives for a question that could be asked next.
+pub fn prediction(answer: Answer, question: Question) -> Text {
+  if question.is_answered_by(answer) { "{answer.text} (right)" } else { answer.text }
 }
 
 pub fn pupil(who: Pupil) -> Text {

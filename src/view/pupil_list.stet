@@ -21,6 +21,7 @@ pub fn show(edit roster: Roster) {
 
     ui.separator()
     ui.column(height: :fixed(3), () => in_full(rows[roster.selected]))
+    if ui.is_pressed(:enter, help: "open") { roster.open_selected() }
   })
 }
 

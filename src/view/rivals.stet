@@ -63,6 +63,5 @@ fn side(prediction: Prediction, question: Question) -> Side {
 }
 
 fn outcome(prediction: Prediction, question: Question) -> Text {
-  answer = prediction.working.answer
-  if question.is_answered_by(answer) { "{answer.text} (right)" } else { answer.text }
+  look.prediction(prediction.working.answer, question)
 }
