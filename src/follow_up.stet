@@ -8,6 +8,8 @@ import ./pupil { Pupil }
 import ./question { Question }
 import ./slip { Slip }
 
+pub data FollowUp { pupil: Frozen<Pupil>, question: Size }
+
 // A question that tells apart some pairs of slips. It's weak if one of the slips gets it right,
 // since a pupil with no slip gives that answer too.
 data Candidate { at: Size, pairs: Size, is_weak: Bool, length: Size }
@@ -27,6 +29,25 @@ pub fn Adviser.question_for(edit self, pupil: Pupil, marked: Marked) -> Size? {
 
   if not @shortlists.has(running) { @shortlists[running] = shortlist(@bank.value, running) }
   choose(@shortlists[running], marked.topic, pupil.answered, @bank.value)
+}
+
+// The questions for these replies of a pupil's, each once, in the bank's order.
+pub fn Adviser.questions_for(
+  edit self,
+  pupil: Pupil,
+  among: [Size],
+  replies: [Marked],
+) -> List<Size> {
+  var advised = Set<(Str, [Slip])>(), questions = Set<Size>()
+  for at in among {
+    // Replies with the same topic and the same slips get the same question.
+    marked = replies[at]
+    if advised.add((marked.topic, marked.slips())) and @question_for(pupil, marked) is some(found) {
+      questions.add(found)
+    }
+  }
+
+  questions.keys().sorted()
 }
 
 fn shortlist(bank: Bank, slips: [Slip]) -> Shortlist {

@@ -12,7 +12,7 @@ fn disk_with_files() -> FakeDisk {
 }
 
 with Env = FakeEnv { vars: Map(), arguments: ["questions.csv", "replies.csv"] },
-  Fs, Disk = disk_with_files(),
+  Fs, Disk, FileInfo, FileControl = disk_with_files(),
   Log = FakeLog.new(),
   Signals = FakeSignals.new(),
   Stdin = FakeStdin { input: [], stays_open: true },
@@ -25,6 +25,15 @@ test "q quits, and the terminal is put back" {
   Stdin.after(2s, "q")
   expect main() == 0 and Terminal.mode is :normal
   expect Stdout.out.contains("Unexplained")
+}
+
+test "s saves the questions to ask, and the program carries on" {
+  run_as_written()
+  Stdin.after(1s, "vs")
+  Stdin.after(2s, "q")
+  expect main() == 0
+  expect Fs.files["follow-up.csv"]
+    == "pupil,class,question,text\nAmina,4 East,S4,620 - 158\nBaraka,4 West,S4,620 - 158\n".bytes
 }
 
 test "Ctrl-C isn't a success" {

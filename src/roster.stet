@@ -1,10 +1,12 @@
 // The list of pupils: a row for each who has a reply in the chosen topic and class.
 import ./bank { Bank }
+import ./follow_up { Adviser, FollowUp }
 import ./grouping { Filter }
 import ./marking { Marked }
 import ./names { ranks }
 import ./profile { Profile }
 import ./pupil { Pupil, sent_by_pupil }
+import ./saving { Saved }
 import ./slip { Slip }
 import ./weighing { RightAnswers }
 
@@ -27,6 +29,8 @@ pub type Roster {
   pub readonly rows: Frozen<List<Row>>,
   pub selected: Size = 0,
   pub profile: Profile? = none,
+  // How the last try at saving these rows' questions ended.
+  pub saved: Saved? = none,
 }
 
 pub fn Roster.new(bank: Frozen<Bank>, replies: Frozen<List<Marked>>, filter: Filter) -> Roster {
@@ -48,7 +52,20 @@ pub fn Roster.narrow(edit self, filter: Filter) {
     row => before is some(pupil) and row.pupil.name == pupil.name and row.pupil.class == pupil.class
   )
   @selected = kept else 0
+  @saved = none
   if @profile is not none and kept is not none { @open_selected() } else { @profile = none }
+}
+
+// The questions to ask, in the order of the rows.
+pub fn Roster.follow_ups(self) -> List<FollowUp> {
+  var adviser = Adviser(@bank), found = List<FollowUp>()
+  for row in @rows.value {
+    for question in adviser.questions_for(row.pupil.value, row.chosen, @replies.value) {
+      found.push(FollowUp { pupil: row.pupil, question })
+    }
+  }
+
+  found
 }
 
 fn all_pupils(bank: Bank, replies: [Marked]) -> List<Frozen<Pupil>> {

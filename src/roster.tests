@@ -58,3 +58,27 @@ test "the rows are those of the plain model" (inbox: Inbox, by_topic: Bool, by_c
 
   expect rows == pupil_model.lines(all, filter)
 }
+
+test "the questions to ask are those of the plain model" (
+  inbox: Inbox,
+  by_topic: Bool,
+  by_class: Bool,
+) {
+  all = receive(inbox)
+  filter = pupil_model.filter_for(all[0], by_topic, by_class)
+  expected = pupil_model.lines(all, filter).flat_map(line => {
+    asked =
+      pupil_model.chosen(all, line.sender, filter).filter_map(sent => pupil_model.to_ask(all, sent))
+    pupil_model.Asked.all
+      .filter(each => asked.has(each))
+      .map(each => "{line.sender.pupil}/{line.sender.class}/{Int(each)}")
+  })
+
+  follow_ups = roster_of(reply_rows(all), filter, question_rows()).follow_ups()
+  expect follow_ups.map(each => "{each.pupil.name}/{each.pupil.class}/{each.question}") == expected
+}
+
+test "a pupil's questions are in the bank's order, and not their replies'" {
+  expect roster_of(sent_by("Amina", "P1,3.12 S1,28")).follow_ups().map(each => each.question)
+    == [3, 6]
+}

@@ -1,4 +1,5 @@
 // A Session runs the view with no terminal.
+import system { FakeDisk }
 import ./bank { Bank }
 import ./fixtures
 import ./grouping { Heading }
@@ -16,6 +17,8 @@ const right = "\x1b[C"
 const left_key = "\x1b[D"
 const home = "\x1b[H"
 const escape = "\x1b"
+
+with Fs, Disk, FileInfo, FileControl = FakeDisk.new()
 
 fn new_app() -> App { App(fixtures.small_bank(), fixtures.marked_replies()) }
 
@@ -475,6 +478,56 @@ fn check_weighing(screen: Str, all: [pupil_model.Sent], sent: pupil_model.Sent) 
       }
     }
   }
+}
+
+const header = "pupil,class,question,text\n"
+
+fn saved_files() -> List<(Text, Text)> {
+  Fs.files.map((name, contents) => (Text(name), Text(contents.utf8() else panic("it's UTF-8"))))
+}
+
+test "s saves each of a pupil's questions once, and says so" {
+  app = amina_sends(each("S1,28", "S2,35 S1,28"))
+  expect screen_after("vs", app).contains("Saved 1 row to follow-up.csv.")
+  expect saved_files() == [("follow-up.csv", header + "Amina,4 East,S4,620 - 158\n")]
+}
+
+test "s saves no file if there's nothing to ask" {
+  app = amina_sends(each("S1,28 S4,538", "S1,28 S4,538 S4,538 S3,14", ""))
+  expect screen_after("vs", app).contains("There's nothing to ask, so no file was saved.")
+  expect saved_files().is_empty()
+}
+
+test "s works only in the list of pupils" {
+  _ = screen_after(each("s", "\rs", "v\rs", "vts"), amina_sends("S1,28"))
+  expect saved_files().is_empty()
+}
+
+test "a blank name has a row, but nothing is saved for it, or for a namesake" {
+  rows = "Amina,4 East,S1,28\nAmina,4 West,S4,538\n" + fixtures.sent_by("", "S1,28 S4,538")
+  screen = screen_after("vs", app_with(fixtures.rival_questions, rows))
+  expect screen.contains("│ No name 4 East 0 2 1 ") and screen.contains("│ Amina 4 East 0 1 1 │")
+  expect saved_files() == [("follow-up.csv", header + "Amina,4 East,S4,620 - 158\n")]
+}
+
+test "s saves the chosen pupils in the list's order, and a second s takes the next name" {
+  grade_10 = "c" + down + down + "\r"
+  screen = screen_after("vs" + grade_10 + "s", two_grades())
+  expect screen.contains("Saved 1 row to follow-up-2.csv.")
+  zawadi = "Zawadi,Grade 10,S4,620 - 158\n"
+  expect saved_files() == [
+    ("follow-up.csv", header + "\"Njeri, M\",Grade 4,P2,2.75 + 1.58\n" + zawadi),
+    ("follow-up-2.csv", header + zawadi),
+  ]
+
+  expect not screen_after("vs" + grade_10, two_grades()).contains("Saved")
+}
+
+test "it says so if saving fails, and carries on" {
+  Fs.free_bytes = 0
+  expect screen_after("vs", two_grades()).contains("Couldn't save ")
+  expect screen_after("vs\r", two_grades()) == screen_after("v\r", two_grades())
+  expect saved_files().is_empty()
 }
 
 type Columns = Int where 1 <= it <= 120

@@ -2,6 +2,7 @@
 import extra/term_ui as ui
 import extra/tui { Style }
 import /src/roster { Roster, Row }
+import /src/saving { Saved }
 import /src/slip { Slip }
 import ./look
 
@@ -23,6 +24,26 @@ pub fn show(edit roster: Roster) {
     ui.column(height: :fixed(3), () => in_full(rows[roster.selected]))
     if ui.is_pressed(:enter, help: "open") { roster.open_selected() }
   })
+
+  if ui.is_pressed(:char('s'), help: "save") {
+    roster.saved = saving.save(roster.follow_ups(), roster.bank.value)
+  }
+
+  if roster.saved is some(saved) { report(saved) }
+}
+
+fn report(saved: Saved) {
+  match saved {
+    :written(name, rows) =>
+      ui.text("Saved {rows.with_noun("row", "rows")} to {name}.", style: look.right)
+    :nothing_to_ask =>
+      ui.text("There's nothing to ask, so no file was saved.", style: look.uncertain)
+    :failed(why) => ui.text("Couldn't save {why}.", style: look.wrong)
+    :left_unfinished(why) => ui.text(
+      "Couldn't save {why}. Don't use that file, which couldn't be removed.",
+      style: look.wrong,
+    )
+  }
 }
 
 // A long name or class is cut short, so that it can't crowd out the rest.
