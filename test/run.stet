@@ -30,7 +30,24 @@ fn write_files() {
   io.save("replies.csv", replies)
 }
 
-fn main() {
+// 200,000 replies from 5,000 pupils to 2,000 questions. Each pupil has 30 answers that two slips
+// fit, and 10 right ones that favour neither. Again only the last question tells the two apart.
+fn write_files_for_pupils() {
+  var questions = "id,topic,question\n", replies = "pupil,class,question,answer\n"
+  for id in 1..2_000 { questions.add("S{id},Topic {id % 20},{id}50 - 38\n") }
+  questions.add("Last,Subtraction,52 - 38\n")
+  for count in 0..200_000 {
+    (pupil, id) = (count % 5_000, count % 1_999 + 1)
+    ending = if count < 150_000 { 28 } else { 12 }
+    replies.add("Pupil {pupil},Class {pupil % 50},S{id},{id}{ending}\n")
+  }
+
+  io.save("questions.csv", questions)
+  io.save("replies.csv", replies)
+}
+
+// Each step is the keys to type, and then the text to wait for.
+fn play(steps: [(Str, Str)]) {
   program = settings.program("PROGRAM") else panic("PROGRAM isn't set")
   options = exec.Start {
     input: :terminal,
@@ -40,19 +57,41 @@ fn main() {
     input_permit: exec.any_input(),
   }
 
-  write_files()
   :started(child) =
     exec.start("{program} questions.csv replies.csv", options) else panic("it didn't start")
   terminal = Exec.stream(child, :input) else panic("it has no terminal")
   var screen = tui.Pane.new(80, 24, 0)
-  wait_for(terminal, edit screen, "replies, 50,000 explained by a slip")
-  terminal.add("c\x1b[B\r".bytes)
-  wait_for(terminal, edit screen, "replies, 1,000 explained by a slip")
-  terminal.add("\r".bytes)
-  wait_for(terminal, edit screen, "Ask Last (52 - 38). This slip gives 26")
+  for (keys, text) in steps {
+    terminal.add(keys.bytes)
+    wait_for(terminal, edit screen, text)
+  }
+
   terminal.add("q".bytes)
 
   // Read to the end, since it can't end while the terminal's buffer is full.
   while tasks.limit_waits(10s, () => terminal.next()) is not none {}
   if not exec.wait_for_end(child) is :exited(0) { panic("it didn't end cleanly") }
+}
+
+fn main() {
+  write_files()
+  play([
+    ("", "replies, 50,000 explained by a slip"),
+    ("c\x1b[B\r", "replies, 1,000 explained by a slip"),
+    ("\r", "Ask Last (52 - 38). This slip gives 26"),
+  ])
+
+  write_files_for_pupils()
+  play([
+    ("", "200,000 replies, 150,000 explained by a slip"),
+    ("v", "5,000 pupils"),
+    ("\x1b[B".repeat(200), "Pupil 2 · Class 2"),
+    ("s", "Saved 5,000 rows to follow-up.csv."),
+    ("\r", "Undecided. Ask Last (52 - 38)."),
+  ])
+
+  rows = io.read_text("follow-up.csv").lines().map(line => Text(line))
+  if rows.size != 5_001 or rows[2] != "Pupil 50,Class 0,Last,52 - 38" {
+    panic("follow-up.csv has {rows.size} lines, and begins {rows.first_items(3)}")
+  }
 }
