@@ -4,7 +4,7 @@ import ./grouping { Filter, Group, Heading, count_pupils, is_under, is_wanted, s
 import ./marking { Marked }
 import ./names { distinct_names }
 import ./review { Review, is_review_of }
-import ./roster { Roster }
+import ./roster { Roster, is_list_of }
 
 // `shared` counts the replies that another slip fits too.
 pub data Summary { group: Group, pupils: Size, shared: Size }
@@ -82,6 +82,11 @@ spec fn reviews_selected_row(app: App) -> Bool {
     and identical(review.bank, app.bank)
 }
 
+spec fn lists_chosen_pupils(app: App) -> Bool {
+  roster = app.roster else return true
+  is_list_of(roster.rows.value, roster.replies.value, app.filter)
+}
+
 pub fn App.new(take bank: Bank, take replies: List<Marked>) -> App {
   claim result.replies.value == old replies and result.filter == Filter {} and result.review is none
 
@@ -104,6 +109,8 @@ pub fn App.open_selected(edit self) {
 
 // Pupils are weighed here and not as the files load, so that the program starts quickly.
 pub fn App.switch_list(edit self) {
+  claim lists_chosen_pupils(self) and identical(self, App { ..old self, roster: @roster })
+
   @roster = if @roster is none { Roster(@bank, @replies, @filter) } else { none }
 }
 
@@ -130,6 +137,7 @@ pub fn App.narrow(edit self, facet: Facet, choice: Text?) {
   claim @filter.topic == if facet is :topic { choice } else { old @filter.topic }
   claim @filter.class == if facet is :class { choice } else { old @filter.class }
   claim identical(@replies, old @replies) and reviews_selected_row(self)
+  claim lists_chosen_pupils(self)
 
   heading = @summaries.get(@selected)?.group.heading
   match facet {

@@ -1,14 +1,51 @@
 // Chooses the question to ask a pupil whose answer is undecided. A question is known by its
 // position in the bank.
-import ./answer { Answer }
+import ./answer { Answer, is_same }
 import ./bank { Bank, Entry }
 import ./marking { Marked }
 import ./methods { carry_out }
-import ./pupil { Pupil }
+import ./pupil { Pupil, running_of }
 import ./question { Question }
 import ./slip { Slip }
 
 pub data FollowUp { pupil: Frozen<Pupil>, question: Size }
+
+// Both slips can be made on the question, and their answers differ.
+spec fn tells_apart(question: Question, first: Slip, second: Slip) -> Bool {
+  carry_out(first, question) is some(one)
+    and carry_out(second, question) is some(other)
+    and not is_same(one.answer, other.answer)
+}
+
+spec fn is_separating(entry: Entry, slips: [Slip]) -> Bool {
+  opaque
+  entry.content is :workable(question) and any first in slips {
+    any second in slips { tells_apart(question, first, second) }
+  }
+}
+
+// The question is in the bank, is new to a pupil who has a name, and tells apart two of the slips
+// that are in the running for their reply.
+pub spec fn is_worth_asking(at: Size, bank: Bank, pupil: Pupil, marked: Marked) -> Bool {
+  at < bank.entries.size
+    and pupil.name.size > 0
+    and not pupil.answered.has(bank.entries.value_at(at).id)
+    and is_separating(bank.entries.value_at(at), running_of(pupil, marked.slips()))
+}
+
+spec fn is_shortlist(list: Shortlist, bank: Bank, slips: [Slip]) -> Bool {
+  (every each in list.all {
+    each.at < bank.entries.size and is_separating(bank.entries.value_at(each.at), slips)
+  })
+    and (every at in 0..bank.entries.size {
+      if is_separating(bank.entries.value_at(at), slips) {
+        any each in list.all { each.at == at }
+      }
+    })
+    and every _, on_topic in list.by_topic {
+      every each in on_topic { list.all.has(each) }
+    }
+}
 
 // A question that tells apart some pairs of slips. It's weak if one of the slips gets it right,
 // since a pupil with no slip gives that answer too.
@@ -19,11 +56,20 @@ data Shortlist { all: List<Candidate>, by_topic: Map<Text, List<Candidate>> }
 
 // Making a shortlist works through the whole bank, so each is kept for the next pupil.
 pub type Adviser { pub readonly bank: Frozen<Bank>, shortlists: Map<List<Slip>, Shortlist> = Map() }
+  claim every slips, list in @shortlists { is_shortlist(list, @bank.value, slips) }
+  claim every method { identical(@bank, old @bank) }
 
 pub fn Adviser.new(bank: Frozen<Bank>) -> Adviser { Adviser { bank } }
 
 // `marked` is one of this pupil's replies.
 pub fn Adviser.question_for(edit self, pupil: Pupil, marked: Marked) -> Size? {
+  claim if result is some(at) { is_worth_asking(at, @bank.value, pupil, marked) }
+
+  // There's one whenever the bank has a question that would do.
+  claim every at in 0..@bank.entries.size {
+    if is_worth_asking(at, @bank.value, pupil, marked) { result is not none }
+  }
+
   running = pupil.in_the_running(marked.slips())
   if pupil.name.is_empty() or running.size < 2 { return none }
 
@@ -38,6 +84,12 @@ pub fn Adviser.questions_for(
   among: [Size],
   replies: [Marked],
 ) -> List<Size> {
+  claim every question in result {
+    any at in among {
+      at < replies.size and is_worth_asking(question, @bank.value, pupil, replies[at])
+    }
+  }
+
   var advised = Set<(Str, [Slip])>(), questions = Set<Size>()
   for at in among {
     // Replies with the same topic and the same slips get the same question.
@@ -51,6 +103,8 @@ pub fn Adviser.questions_for(
 }
 
 fn shortlist(bank: Bank, slips: [Slip]) -> Shortlist {
+  claim is_shortlist(result, bank, slips)
+
   var all = List<Candidate>()
   for at in 0..bank.entries.size {
     if candidate(at, bank.entries.value_at(at), slips) is some(found) { all.push(found) }
@@ -61,17 +115,34 @@ fn shortlist(bank: Bank, slips: [Slip]) -> Shortlist {
 }
 
 fn candidate(at: Size, entry: Entry, slips: [Slip]) -> Candidate? {
+  claim (result is not none) == is_separating(entry, slips)
+  claim if result is some(found) { found.at == at }
+
   :workable(question) = entry.content else return none
   answers = slips.filter_map(slip => answer_under(slip, question))
-  var pairs: Size = 0
-  for done, answer in answers {
-    pairs += answers[..done].count(other => not other.equals(answer))
-  }
+  pairs = count_differing_pairs(answers)
 
   if pairs == 0 { return none }
 
   is_weak = answers.any(answer => question.is_answered_by(answer))
   Candidate { at, pairs, is_weak, length: entry.text.char_count() }
+}
+
+fn count_differing_pairs(answers: [Answer]) -> Size {
+  claim (result == 0) == every one in answers {
+    every other in answers { is_same(one, other) }
+  }
+
+  var pairs: Size = 0
+  for done, answer in answers {
+    invariant (pairs == 0) == every one in answers[..done] {
+      every other in answers[..done] { is_same(one, other) }
+    }
+
+    pairs += answers[..done].count(other => not other.equals(answer))
+  }
+
+  pairs
 }
 
 // Returns none if the slip can't be made on this question.
@@ -90,5 +161,5 @@ fn choose(shortlist: Shortlist, topic: Str, answered: Set<Text>, bank: Bank) -> 
 }
 
 fn first_new(candidates: [Candidate], answered: Set<Text>, bank: Bank) -> Candidate? {
-  candidates.first_where(each => not answered.has(bank.entries.key_at(each.at)))
+  candidates.first_where(each => not answered.has(bank.entries.value_at(each.at).id))
 }

@@ -10,8 +10,11 @@ import extra/term_ui as ui
 import ./app { App }
 import ./bank { Bank }
 import ./marking
+import ./saving
 import ./sheet { BadSheet }
 import ./view
+
+claim never uses files except [io.read_text, saving.save]
 
 // Groups pupils' arithmetic answers by the faulty method that would produce them.
 data Options {

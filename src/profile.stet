@@ -1,8 +1,8 @@
 // A pupil whom the tutor has opened: their replies, the selected one and the slip that's shown.
 import ./bank { Bank }
-import ./follow_up { Adviser }
+import ./follow_up { Adviser, is_worth_asking }
 import ./marking { Marked }
-import ./pupil { Pupil }
+import ./pupil { Pupil, running_of }
 import ./slip { Slip }
 import ./weighing { Evidence, evidence_among }
 
@@ -19,6 +19,23 @@ pub type Profile {
   pub readonly evidence: Frozen<List<Evidence>>,
   pub readonly to_ask: Size?,
 }
+  claim @selected < @chosen.size and @chosen[@selected] < @replies.size
+  claim is_one_of(@shown, @replies[@chosen[@selected]].slips())
+  claim if @to_ask is some(at) {
+    is_worth_asking(at, @bank.value, @pupil.value, @replies[@chosen[@selected]])
+  }
+
+  // Moving about never changes whose replies these are.
+  claim every method {
+    identical(@pupil, old @pupil)
+      and identical(@chosen, old @chosen)
+      and identical(@replies, old @replies)
+      and identical(@bank, old @bank)
+  }
+
+spec fn is_one_of(shown: Slip?, slips: [Slip]) -> Bool {
+  if shown is some(slip) { slips.has(slip) } else { slips.size == 0 }
+}
 
 pub fn Profile.new(
   bank: Frozen<Bank>,
@@ -27,6 +44,17 @@ pub fn Profile.new(
   chosen: Frozen<List<Size>>,
   selected: Size = 0,
 ) -> Profile {
+  claim identical(result.pupil, pupil)
+    and identical(result.chosen, chosen)
+    and identical(result.replies, replies)
+    and identical(result.bank, bank)
+    and result.selected == selected
+
+  // The likeliest slip's working is shown first.
+  claim if running_of(pupil.value, replies[chosen[selected]].slips()) is [likeliest] {
+    result.shown == likeliest
+  }
+
   marked = replies[chosen[selected]]
   slips = marked.slips()
   var adviser = Adviser(bank)

@@ -1,7 +1,10 @@
 // A pupil, with all that they sent on any topic, and what it says about their slips.
 import ./marking { Marked }
 import ./slip { Slip }
-import ./weighing { Clue, RightAnswers, behind_none, leaning_of }
+import ./weighing {
+  Clue, RightAnswers, behind_none, favouring, has_clue, is_behind_none, is_in_favour, leaning_of,
+  same_size,
+}
 
 pub type Pupil {
   pub readonly name: Text,
@@ -14,11 +17,67 @@ pub type Pupil {
   // The slips in the running, under each list of several that fits one of their answers.
   weighed: Map<List<Slip>, List<Slip>>,
 }
+  claim every slips, running in @weighed {
+    running == slips.filter(slip => is_behind_none(@clues, slips, slip))
+  }
+
+// Those of the slips that the pupil's answers leave behind none of the others.
+pub spec fn running_of(pupil: Pupil, slips: [Slip]) -> [Slip] {
+  slips.filter(slip => is_behind_none(pupil.clues, slips, slip))
+}
+
+// A sender is a class and a name.
+pub spec fn is_from(sender: (Str, Str), marked: Marked) -> Bool {
+  marked.reply.class == sender.0 and marked.reply.pupil == sender.1
+}
+
+// These are the positions of all of the sender's replies, in order.
+pub spec fn is_sent_by(sender: (Str, Str), sent: [Size], replies: [Marked]) -> Bool {
+  (every at in sent { at < replies.size and is_from(sender, replies[at]) })
+    and every at, marked in replies {
+      if is_from(sender, marked) { sent.has(at) }
+    }
+}
+
+// The reply is to this question, and favours the first slip over the second.
+spec fn is_witness(marked: Marked, id: Str, first: Slip, second: Slip) -> Bool {
+  marked.reply.question == id
+    and marked.outcome is :diagnosed(found)
+    and is_in_favour(found, first, second)
+}
+
+spec fn has_witness(replies: [Marked], among: [Size], id: Str, first: Slip, second: Slip) -> Bool {
+  any at in among {
+    at < replies.size and is_witness(replies[at], id, first, second)
+  }
+}
+
+// The pupil has all that they sent among these replies, and nothing that anyone else did.
+pub spec fn is_up_to_date(pupil: Pupil, replies: [Marked]) -> Bool {
+  is_sent_by((pupil.class, pupil.name), pupil.sent, replies)
+    and (every at in pupil.sent { pupil.answered.has(replies[at].reply.question) })
+    and (every id in pupil.answered {
+      any at in pupil.sent { replies[at].reply.question == id }
+    })
+    and every id: Text, first: Slip, second: Slip {
+      has_clue(pupil.clues, id, first, second)
+        == (pupil.name.size > 0 and has_witness(replies, pupil.sent, id, first, second))
+    }
+}
 
 // Where each pupil's replies are, under their class and name.
 pub fn sent_by_pupil(replies: [Marked]) -> Map<(Str, Str), List<Size>> {
+  claim every sender, sent in result { is_sent_by(sender, sent, replies) }
+  claim every marked in replies { result.has(marked.pupil()) }
+
   var sent = Map<(Str, Str), List<Size>>()
-  for at, marked in replies { sent.get_or_insert(marked.pupil(), []).push(at) }
+  for at, marked in replies {
+    invariant every sender, theirs in sent { is_sent_by(sender, theirs, replies[..at]) }
+    invariant every earlier in replies[..at] { sent.has(earlier.pupil()) }
+
+    sent.get_or_insert(marked.pupil(), []).push(at)
+  }
+
   sent
 }
 
@@ -28,6 +87,9 @@ pub fn Pupil.new(
   replies: [Marked],
   right_answers: RightAnswers,
 ) -> Pupil {
+  proved require is_sent_by(sender, sent, replies)
+  claim result.class == sender.0 and result.name == sender.1 and is_up_to_date(result, replies)
+
   (class, name) = sender
 
   // Replies with a blank name may be from anyone, so they favour nothing.
@@ -44,30 +106,122 @@ pub fn Pupil.new(
 
 // A repeated answer is one clue.
 fn clues_in(sent: [Size], replies: [Marked], right_answers: RightAnswers) -> List<Clue> {
-  var clues = Set<Clue>()
-  for at in sent {
-    marked = replies[at]
-    :diagnosed(found) = marked.outcome else continue
-    leaning = leaning_of(found, right_answers)
-    if not leaning.backs.is_empty() {
-      clues.add(Clue { question: marked.reply.question, answer: found.answer.text, leaning })
-    }
+  claim every id: Text, first: Slip, second: Slip {
+    has_clue(result, id, first, second) == has_witness(replies, sent, id, first, second)
   }
 
-  clues.keys()
+  Set.of(sent.filter_map(at => clue_in(replies[at], right_answers))).keys()
+}
+
+fn clue_in(marked: Marked, right_answers: RightAnswers) -> Clue? {
+  claim every id: Text, first: Slip, second: Slip {
+    is_witness(marked, id, first, second)
+      == (result is some(clue) and clue.question == id and clue.leaning.favours(first, second))
+  }
+
+  :diagnosed(found) = marked.outcome else return none
+  leaning = leaning_of(found, right_answers)
+  if leaning.backs.is_empty() { return none }
+  Clue { question: marked.reply.question, answer: found.answer.text, leaning }
 }
 
 // `slips` are those that fit one of this pupil's answers.
 pub fn Pupil.in_the_running(self, slips: [Slip]) -> List<Slip> {
+  claim result == running_of(self, slips)
+
   @weighed.get(slips) else behind_none(@clues, slips)
 }
 
 // A slip that's alone in fitting is the likeliest too.
 pub fn Pupil.likeliest(self, slips: [Slip]) -> Slip? {
+  claim if result is some(slip) { slips.has(slip) and running_of(self, slips) == [slip] }
+  claim (result is none) == (running_of(self, slips).size != 1)
+
   [only] = @in_the_running(slips) else return none
   only
 }
 
 pub fn Pupil.is_undecided(self, slips: [Slip]) -> Bool {
   slips.size > 1 and @likeliest(slips) is none
+}
+
+// What's in the running depends only on which replies the pupil sent. It doesn't matter what else
+// is in the two lists, what order they're in, or how often a reply is repeated.
+pub proof fn only_their_replies_count(
+  one: Pupil,
+  these: [Marked],
+  other: Pupil,
+  those: [Marked],
+  slips: [Slip],
+) {
+  require is_up_to_date(one, these), is_up_to_date(other, those)
+  require one.name == other.name, one.class == other.class
+  require every marked in these {
+    if is_from((one.class, one.name), marked) { those.has(marked) }
+  }
+
+  require every marked in those {
+    if is_from((one.class, one.name), marked) { these.has(marked) }
+  }
+
+  claim running_of(one, slips) == running_of(other, slips)
+
+  prove every id: Text, first: Slip, second: Slip {
+    has_witness(these, one.sent, id, first, second)
+      == has_witness(those, other.sent, id, first, second)
+  } by {
+    witness_is_in_both((one.class, one.name), one.sent, these, other.sent, those, id, first, second)
+    witness_is_in_both((one.class, one.name), other.sent, those, one.sent, these, id, first, second)
+  }
+
+  prove every id: Text, first: Slip, second: Slip {
+    has_clue(one.clues, id, first, second) == has_clue(other.clues, id, first, second)
+  }
+
+  prove every first: Slip, second: Slip {
+    favouring(one.clues, first, second).size() == favouring(other.clues, first, second).size()
+  } by {
+    same_size(
+      favouring(one.clues, first, second).keys(),
+      favouring(other.clues, first, second).keys(),
+    )
+  }
+
+  prove every slip: Slip {
+    is_behind_none(one.clues, slips, slip) == is_behind_none(other.clues, slips, slip)
+  }
+
+  filter_same(
+    slips,
+    slip => is_behind_none(one.clues, slips, slip),
+    slip => is_behind_none(other.clues, slips, slip),
+  )
+}
+
+proof fn witness_is_in_both(
+  sender: (Str, Str),
+  here: [Size],
+  these: [Marked],
+  there: [Size],
+  those: [Marked],
+  id: Str,
+  first: Slip,
+  second: Slip,
+) {
+  require is_sent_by(sender, here, these), is_sent_by(sender, there, those)
+  require every marked in these {
+    if is_from(sender, marked) { those.has(marked) }
+  }
+
+  claim if has_witness(these, here, id, first, second) {
+    has_witness(those, there, id, first, second)
+  }
+
+  if here.first_where(at => at < these.size and is_witness(these[at], id, first, second))
+      is some(at) {
+    prove those.has(these[at])
+    if those.find(these[at]) is some(found) {
+      prove is_witness(those[found], id, first, second) and there.has(found)
+    }
+  }
 }

@@ -1,11 +1,11 @@
 // The list of pupils: a row for each who has a reply in the chosen topic and class.
 import ./bank { Bank }
-import ./follow_up { Adviser, FollowUp }
-import ./grouping { Filter }
+import ./follow_up { Adviser, FollowUp, is_worth_asking }
+import ./grouping { Filter, is_wanted }
 import ./marking { Marked }
 import ./names { ranks }
 import ./profile { Profile }
-import ./pupil { Pupil, sent_by_pupil }
+import ./pupil { Pupil, is_up_to_date, sent_by_pupil }
 import ./saving { Saved }
 import ./slip { Slip }
 import ./weighing { RightAnswers }
@@ -32,8 +32,33 @@ pub type Roster {
   // How the last try at saving these rows' questions ended.
   pub saved: Saved? = none,
 }
+  claim is_everyone(@pupils.value, @replies.value)
+  claim every row in @rows.value { is_up_to_date(row.pupil.value, @replies.value) }
+
+spec fn is_everyone(pupils: [Frozen<Pupil>], replies: [Marked]) -> Bool {
+  (every pupil in pupils { is_up_to_date(pupil.value, replies) }) and every at in 0..replies.size {
+    any pupil in pupils { pupil.sent.has(at) }
+  }
+}
+
+// A row has just its pupil's replies from the chosen topic and class, and none of those is left
+// out.
+pub spec fn is_list_of(rows: [Row], replies: [Marked], filter: Filter) -> Bool {
+  (every row in rows {
+    every at in row.chosen {
+      row.pupil.sent.has(at) and at < replies.size and is_wanted(filter, replies[at])
+    }
+  })
+    and every at, marked in replies {
+      if is_wanted(filter, marked) {
+        any row in rows { row.chosen.has(at) }
+      }
+    }
+}
 
 pub fn Roster.new(bank: Frozen<Bank>, replies: Frozen<List<Marked>>, filter: Filter) -> Roster {
+  claim identical(result.replies, replies) and is_list_of(result.rows.value, replies.value, filter)
+
   pupils = all_pupils(bank.value, replies.value)
   rows = rows_for(pupils, replies.value, filter)
   Roster { bank, replies, pupils: Frozen.of(pupils), rows: Frozen.of(rows) }
@@ -46,6 +71,8 @@ pub fn Roster.open_selected(edit self) {
 
 // The tutor's pupil stays selected, and stays open, if they have any replies left.
 pub fn Roster.narrow(edit self, filter: Filter) {
+  claim identical(@replies, old @replies) and is_list_of(@rows.value, @replies.value, filter)
+
   before = @rows.get(@selected)?.pupil
   @rows = Frozen.of(rows_for(@pupils.value, @replies.value, filter))
   kept = @rows.find_where(
@@ -58,6 +85,15 @@ pub fn Roster.narrow(edit self, filter: Filter) {
 
 // The questions to ask, in the order of the rows.
 pub fn Roster.follow_ups(self) -> List<FollowUp> {
+  claim every each in result {
+    any row in @rows.value {
+      identical(row.pupil, each.pupil) and any at in row.chosen {
+        at < @replies.size
+          and is_worth_asking(each.question, @bank.value, row.pupil.value, @replies[at])
+      }
+    }
+  }
+
   var adviser = Adviser(@bank), found = List<FollowUp>()
   for row in @rows.value {
     for question in adviser.questions_for(row.pupil.value, row.chosen, @replies.value) {
@@ -69,6 +105,8 @@ pub fn Roster.follow_ups(self) -> List<FollowUp> {
 }
 
 fn all_pupils(bank: Bank, replies: [Marked]) -> List<Frozen<Pupil>> {
+  claim is_everyone(result, replies)
+
   right_answers = RightAnswers(bank)
   var pupils = sent_by_pupil(replies)
     .map((sender, sent) => Frozen.of(Pupil(sender, sent, replies, right_answers)))
@@ -79,6 +117,10 @@ fn all_pupils(bank: Bank, replies: [Marked]) -> List<Frozen<Pupil>> {
 }
 
 fn rows_for(pupils: [Frozen<Pupil>], replies: [Marked], filter: Filter) -> List<Row> {
+  proved require is_everyone(pupils, replies)
+  claim is_list_of(result, replies, filter)
+  claim every row in result { is_up_to_date(row.pupil.value, replies) }
+
   var rows = pupils.filter_map(pupil => row_for(pupil, replies, filter))
   rows.sort_by(row => -row.wrong)
   rows

@@ -12,6 +12,16 @@ pub type Saved =
   | left_unfinished(io.Error)
 
 pub fn save(follow_ups: [FollowUp], bank: Bank) -> Saved {
+  // Only a file that this call has made is removed, and no file that's already there is opened.
+  claim before io.remove(removed, _) { io.create_new(removed, _) returned _ }
+  claim never uses files except [
+    io.create_new,
+    io.File.add,
+    io.File.sync,
+    io.sync_parent,
+    io.remove,
+  ]
+
   if follow_ups.is_empty() { return :nothing_to_ask }
 
   var number = 1

@@ -1,9 +1,51 @@
 // Weighs a pupil's answers, to say which of several slips that fit is the likeliest.
+import ./answer { is_same_value }
 import ./bank { Bank }
 import ./diagnosis { Diagnosis }
 import ./methods { carry_out }
 import ./question { Question }
 import ./slip { Slip }
+
+// What it means for an answer to favour one slip over another.
+pub spec fn is_in_favour(found: Diagnosis, first: Slip, second: Slip) -> Bool {
+  opaque
+  if found.is_right {
+    is_worked(first, found.question, true) and is_worked(second, found.question, false)
+  } else {
+    found.slips.has(first) and not found.slips.has(second)
+  }
+}
+
+// The slip can be made on the question, and its answer is right, or else is wrong.
+spec fn is_worked(slip: Slip, question: Question, is_right: Bool) -> Bool {
+  carry_out(slip, question) is some(working)
+    and is_right
+      == (working.answer.value is some(value) and is_same_value(value, question.right_value))
+}
+
+spec fn is_leaning_if_right(leaning: Leaning, question: Question) -> Bool {
+  every slip: Slip {
+    leaning.backs.has(slip) == is_worked(slip, question, true)
+      and leaning.tells_against.has(slip) == is_worked(slip, question, false)
+  }
+}
+
+pub spec fn has_clue(clues: [Clue], id: Str, first: Slip, second: Slip) -> Bool {
+  any clue in clues { clue.question == id and clue.leaning.favours(first, second) }
+}
+
+// The ids of the questions that favour one slip over another, each once.
+pub spec fn favouring(clues: [Clue], first: Slip, second: Slip) -> SpecSet<Text> {
+  claim every id: Text { result.has(id) == has_clue(clues, id, first, second) }
+
+  SpecSet.of(clues.filter(clue => clue.leaning.favours(first, second)).map(clue => clue.question))
+}
+
+pub spec fn is_behind_none(clues: [Clue], slips: [Slip], slip: Slip) -> Bool {
+  every other in slips {
+    favouring(clues, slip, other).size() >= favouring(clues, other, slip).size()
+  }
+}
 
 // An answer to a question favours each slip that it backs over each that it tells against.
 pub data Leaning { backs: List<Slip>, tells_against: List<Slip> }
@@ -14,6 +56,7 @@ pub data Clue { question: Text, answer: Text, leaning: Leaning }
 // How the right answer to each question leans. That takes every slip's working, so it's found once
 // for a question, and not for each reply.
 pub type RightAnswers { leanings: Map<Question, Leaning> }
+  claim every question, leaning in @leanings { is_leaning_if_right(leaning, question) }
 
 pub fn RightAnswers.new(bank: Bank) -> RightAnswers {
   var leanings = Map<Question, Leaning>()
@@ -26,6 +69,8 @@ pub fn RightAnswers.new(bank: Bank) -> RightAnswers {
 
 // A slip that can't be made on the question is on neither side.
 fn leaning_if_right(question: Question) -> Leaning {
+  claim is_leaning_if_right(result, question)
+
   Leaning {
     backs: Slip.all.filter(slip => gets_right(slip, question) == true),
     tells_against: Slip.all.filter(slip => gets_right(slip, question) == false),
@@ -33,10 +78,17 @@ fn leaning_if_right(question: Question) -> Leaning {
 }
 
 fn gets_right(slip: Slip, question: Question) -> Bool? {
+  claim (result == true) == is_worked(slip, question, true)
+  claim (result == false) == is_worked(slip, question, false)
+
   question.is_answered_by((try carry_out(slip, question)).answer)
 }
 
 pub fn leaning_of(found: Diagnosis, right_answers: RightAnswers) -> Leaning {
+  claim every first: Slip, second: Slip {
+    result.favours(first, second) == is_in_favour(found, first, second)
+  }
+
   if found.is_right {
     return right_answers.leanings.get(found.question) else leaning_if_right(found.question)
   }
@@ -48,23 +100,36 @@ pub fn Leaning.favours(self, first: Slip, second: Slip) -> Bool {
   @backs.has(first) and @tells_against.has(second)
 }
 
-// A question is here once, however often it was answered.
-fn questions_favouring(clues: [Clue], first: Slip, second: Slip) -> Set<Str> {
-  var questions = Set<Str>()
-  for clue in clues {
+// A question counts once, however often it was answered.
+fn count_favouring(clues: [Clue], first: Slip, second: Slip) -> Size {
+  claim result == favouring(clues, first, second).size()
+
+  var questions = Set<Text>()
+  for done, clue in clues {
+    invariant every id: Text {
+      questions.has(id) == has_clue(clues[..done], id, first, second)
+    }
+
     if clue.leaning.favours(first, second) { questions.add(clue.question) }
   }
 
-  questions
+  spec ids = favouring(clues, first, second)
+  prove clues[..clues.size] == clues
+  prove every id: Text { questions.has(id) == ids.has(id) }
+  prove every id in questions.keys() { ids.has(id) }
+  prove every id in ids.keys() { questions.has(id) }
+  proof same_size(questions.keys(), ids.keys())
+  questions.size
 }
 
 fn is_behind(clues: [Clue], slip: Slip, other: Slip) -> Bool {
-  slip != other
-    and questions_favouring(clues, slip, other).size < questions_favouring(clues, other, slip).size
+  slip != other and count_favouring(clues, slip, other) < count_favouring(clues, other, slip)
 }
 
 // Slips can be behind each other in a circle, so this may leave none.
 pub fn behind_none(clues: [Clue], slips: [Slip]) -> List<Slip> {
+  claim result == slips.filter(slip => is_behind_none(clues, slips, slip))
+
   slips.filter(slip => not slips.any(other => is_behind(clues, slip, other)))
 }
 
@@ -85,4 +150,13 @@ fn evidence(clues: [Clue], favoured: Slip, other: Slip) -> Evidence? {
   }
 
   if answers.is_empty() { none } else { Evidence { favoured, other, answers } }
+}
+
+pub proof fn same_size(these: [Text], those: [Text]) {
+  require these.all_distinct(id => id), those.all_distinct(id => id)
+  require (every id in these { those.has(id) }), every id in those { these.has(id) }
+  claim these.size == those.size
+
+  pigeonhole(these, id => id, those)
+  pigeonhole(those, id => id, these)
 }
