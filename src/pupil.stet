@@ -171,11 +171,9 @@ pub proof fn only_their_replies_count(
       == has_witness(those, other.sent, id, first, second)
   } by {
     witness_is_in_both((one.class, one.name), one.sent, these, other.sent, those, id, first, second)
-    witness_is_in_both((one.class, one.name), other.sent, those, one.sent, these, id, first, second)
-  }
 
-  prove every id: Text, first: Slip, second: Slip {
-    has_clue(one.clues, id, first, second) == has_clue(other.clues, id, first, second)
+    // The same holds the other way round.
+    witness_is_in_both((one.class, one.name), other.sent, those, one.sent, these, id, first, second)
   }
 
   prove every first: Slip, second: Slip {
@@ -187,10 +185,6 @@ pub proof fn only_their_replies_count(
     )
   }
 
-  prove every slip: Slip {
-    is_behind_none(one.clues, slips, slip) == is_behind_none(other.clues, slips, slip)
-  }
-
   filter_same(
     slips,
     slip => is_behind_none(one.clues, slips, slip),
@@ -198,6 +192,7 @@ pub proof fn only_their_replies_count(
   )
 }
 
+// A reply that favours a slip in one list does so in any other that has the sender's replies.
 proof fn witness_is_in_both(
   sender: (Str, Str),
   here: [Size],
@@ -215,13 +210,5 @@ proof fn witness_is_in_both(
 
   claim if has_witness(these, here, id, first, second) {
     has_witness(those, there, id, first, second)
-  }
-
-  if here.first_where(at => at < these.size and is_witness(these[at], id, first, second))
-      is some(at) {
-    prove those.has(these[at])
-    if those.find(these[at]) is some(found) {
-      prove is_witness(those[found], id, first, second) and there.has(found)
-    }
   }
 }

@@ -114,8 +114,6 @@ fn count_favouring(clues: [Clue], first: Slip, second: Slip) -> Size {
   }
 
   spec ids = favouring(clues, first, second)
-  prove clues[..clues.size] == clues
-  prove every id: Text { questions.has(id) == ids.has(id) }
   prove every id in questions.keys() { ids.has(id) }
   prove every id in ids.keys() { questions.has(id) }
   proof same_size(questions.keys(), ids.keys())
@@ -152,6 +150,7 @@ fn evidence(clues: [Clue], favoured: Slip, other: Slip) -> Evidence? {
   if answers.is_empty() { none } else { Evidence { favoured, other, answers } }
 }
 
+// Two lists of the same ids, with no repeats, are as long as each other.
 pub proof fn same_size(these: [Text], those: [Text]) {
   require these.all_distinct(id => id), those.all_distinct(id => id)
   require (every id in these { those.has(id) }), every id in those { these.has(id) }
