@@ -110,6 +110,9 @@ pub fn App.open_selected(edit self) {
 // Pupils are weighed here and not as the files load, so that the program starts quickly.
 pub fn App.switch_list(edit self) {
   claim lists_chosen_pupils(self) and identical(self, App { ..old self, roster: @roster })
+  claim if @roster is some(roster) {
+    identical(roster.replies, @replies) and identical(roster.bank, @bank)
+  }
 
   @roster = if @roster is none { Roster(@bank, @replies, @filter) } else { none }
 }

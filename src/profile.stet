@@ -37,6 +37,15 @@ spec fn is_one_of(shown: Slip?, slips: [Slip]) -> Bool {
   if shown is some(slip) { slips.has(slip) } else { slips.size == 0 }
 }
 
+pub spec fn shows_likeliest(profile: Profile) -> Bool {
+  slips = profile.replies[profile.chosen[profile.selected]].slips()
+  if running_of(profile.pupil.value, slips) is [likeliest] {
+    profile.shown == likeliest
+  } else {
+    true
+  }
+}
+
 pub fn Profile.new(
   bank: Frozen<Bank>,
   replies: Frozen<List<Marked>>,
@@ -48,12 +57,8 @@ pub fn Profile.new(
     and identical(result.chosen, chosen)
     and identical(result.replies, replies)
     and identical(result.bank, bank)
-    and result.selected == selected
 
-  // The likeliest slip's working is shown first.
-  claim if running_of(pupil.value, replies[chosen[selected]].slips()) is [likeliest] {
-    result.shown == likeliest
-  }
+  claim result.selected == selected and shows_likeliest(result)
 
   marked = replies[chosen[selected]]
   slips = marked.slips()
@@ -73,6 +78,8 @@ pub fn Profile.new(
 pub fn Profile.reply(self, row: Size) -> read Marked { @replies[@chosen[row]] }
 
 pub fn Profile.select(edit self, row: Size) {
+  claim @selected == row and shows_likeliest(self)
+
   self = Profile(@bank, @replies, @pupil, @chosen, row)
 }
 

@@ -31,7 +31,7 @@ pub spec fn is_from(sender: (Str, Str), marked: Marked) -> Bool {
   marked.reply.class == sender.0 and marked.reply.pupil == sender.1
 }
 
-// These are the positions of all of the sender's replies, in order.
+// These are the positions of all of the sender's replies, and of no others.
 pub spec fn is_sent_by(sender: (Str, Str), sent: [Size], replies: [Marked]) -> Bool {
   (every at in sent { at < replies.size and is_from(sender, replies[at]) })
     and every at, marked in replies {

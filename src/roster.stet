@@ -4,7 +4,7 @@ import ./follow_up { Adviser, FollowUp, is_worth_asking }
 import ./grouping { Filter, is_wanted }
 import ./marking { Marked }
 import ./names { ranks }
-import ./profile { Profile }
+import ./profile { Profile, shows_likeliest }
 import ./pupil { Pupil, is_up_to_date, sent_by_pupil }
 import ./saving { Saved }
 import ./slip { Slip }
@@ -57,7 +57,8 @@ pub spec fn is_list_of(rows: [Row], replies: [Marked], filter: Filter) -> Bool {
 }
 
 pub fn Roster.new(bank: Frozen<Bank>, replies: Frozen<List<Marked>>, filter: Filter) -> Roster {
-  claim identical(result.replies, replies) and is_list_of(result.rows.value, replies.value, filter)
+  claim identical(result.replies, replies) and identical(result.bank, bank)
+  claim is_list_of(result.rows.value, replies.value, filter)
 
   pupils = all_pupils(bank.value, replies.value)
   rows = rows_for(pupils, replies.value, filter)
@@ -65,6 +66,14 @@ pub fn Roster.new(bank: Frozen<Bank>, replies: Frozen<List<Marked>>, filter: Fil
 }
 
 pub fn Roster.open_selected(edit self) {
+  claim identical(self, Roster { ..old self, profile: @profile })
+  claim @profile is some(profile)
+    and identical(profile.pupil, @rows[@selected].pupil)
+    and profile.chosen.value == @rows[@selected].chosen
+    and identical(profile.replies, @replies)
+    and identical(profile.bank, @bank)
+    and shows_likeliest(profile)
+
   row = @rows[@selected]
   @profile = Profile(@bank, @replies, row.pupil, Frozen.of(row.chosen))
 }
