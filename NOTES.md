@@ -1,18 +1,15 @@
 # Notes
 
 ## Open questions
-- Should replies with a blank name be in the list of pupils? The ticket doesn't say. So that none goes
-  missing (rule 5), each class's are in one row, "No name", though they may be from several pupils.
-- Will follow-up.csv be opened in a spreadsheet? Its cells are written unaltered, as the ticket asks,
-  and with no byte-order mark. So Excel may run a name that starts with `=` as a formula, or show
-  × and ÷ wrongly, unless the file is imported as text.
+None.
 
 ## Rules that must always hold
 1. A slip is offered only if carrying it out gives exactly the pupil's answer.
 2. When several slips fit an answer, I see them all.
 3. An answer that no slip gives stays unexplained, and a right answer is never blamed on a slip.
 4. A suggested question comes from the bank, and gives different answers under the two slips.
-5. No reply goes missing, and narrowing shows just the topic and class that I chose.
+5. No reply goes missing, apart from earlier tries while l is on, and narrowing shows just the topic
+   and class that I chose.
 6. The working that I'm shown is the working that gave the answer, and the correct working is
    correct.
 7. Punctuation after an opening word never changes the pupil's number, or the groups that the reply
@@ -23,12 +20,15 @@
     right, or blamed for a slip.
 11. A reply that repeats a division of whole numbers or decimals before an `=` is in the same groups,
     whether it's written with ÷ or a slash.
-12. Which slip is likeliest depends only on what that pupil sent. Other pupils, the filter, the order
-    of the rows and repeated rows never change it.
+12. Which slip is likeliest depends only on what that pupil sent. Other pupils, the filter, l, the
+    order of the rows and repeated rows never change it.
 13. The likeliest slip fits, and the others that fit are still shown.
 14. A question to ask is from the bank, is new to that pupil, and gives different answers under two
     slips in the running.
 15. Saving never overwrites anything, and a save that fails leaves no file.
+16. With l on, a named pupil has just one try left at each question that they tried, and it's their
+    last. README.md says what a try is.
+17. Switching l off brings back every reply in the chosen topic and class.
 
 ## Other rules
 - Answers are compared by exact value, so 1/3 fits a slip that gives 2/6. Nothing is rounded, so 0.33
@@ -68,7 +68,9 @@
 - In a multiplication the longer number goes on top, or the first if they're as long as each other.
 - "Divides each digit by itself" needs a divisor of one digit. If that doesn't go into the first
   digit, the first two are taken together, so 138 ÷ 4 gives 32.
-- Every row of the replies counts, even a second one from the same pupil. A pupil is a name in a class.
+- While l is off, every row of the replies counts, even a second one from the same pupil.
+- A pupil is a name in a class. In the list of pupils, each class's replies with a blank name are in
+  one row, "No name", though they may be from several pupils.
 - Ids, topics, classes and names are compared as they're spelled, apart from spaces around them.
   A tab, a line break or a no-break space counts as a space.
 - In the bank, a decimal needs a digit before its point, and a slash divides only between spaces. So
@@ -92,9 +94,11 @@
 - A pupil has replied to a question even if no answer was found in the message, so it isn't asked again.
 - A question to ask is chosen from the whole bank, whatever the filter. One of the slips in the
   running may have no answer to it, so long as two others differ.
-- A main slip comes from the replies in the chosen topic and class. A question that was answered in
-  two ways can count for two slips.
-- Narrowing keeps a pupil selected, and open, if they have any replies left.
+- A main slip comes from the replies in the chosen topic and class, without the earlier tries if l is
+  on. A question that was answered in two ways can count for two slips.
+- Narrowing, or pressing l, keeps a slip or a pupil selected, and open, if it has any replies left.
+  An open one goes back to its first answer.
+- While l is on, the senders that a suggestion is chosen for are just those that p lists.
 - The lines of follow-up.csv end in LF. A name that a folder or a link has isn't free.
 - The program exits with 0 after q, 1 if it can't load a file or use the terminal, 2 for a wrong command
   line and 130 after Ctrl-C.
