@@ -31,6 +31,11 @@ test "cells read back as the two files had them" {
     == ["Wanjirũ \"Shiro\"\nM", "", "S,\"4", "1,620  − 158"]
 }
 
+test "a cell that a spreadsheet would run is unaltered, and there's no byte-order mark" {
+  expect save_for("=Amina,+4,S1,28") is :written(_, 1)
+  expect Fs.files["follow-up.csv"] == "pupil,class,question,text\n=Amina,+4,S4,620 - 158\n".bytes
+}
+
 test "a disk that fills up, or can't sync, is left as it was" {
   Fs.files["follow-up.csv"] = copy "old".bytes
   match each(0..4) {
