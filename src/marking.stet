@@ -12,7 +12,25 @@ pub data Reply { pupil: Text, class: Text, question: Text, answer: Text }
 pub type Outcome = diagnosed(Diagnosis) | unreadable | unworkable(Unworkable) | not_in_bank
 
 // `topic` is empty if the question has none, or isn't in the bank.
-pub data Marked { reply: Reply, topic: Text, outcome: Outcome }
+pub data Marked { reply: Reply, topic: Text, outcome: Outcome, is_earlier_try: Bool = false }
+
+// Both are answers that one named pupil gave to one question.
+pub spec fn are_tries_at_one_question(one: Marked, other: Marked) -> Bool {
+  one.outcome is :diagnosed(_)
+    and other.outcome is :diagnosed(_)
+    and one.reply.pupil.size > 0
+    and one.reply.pupil == other.reply.pupil
+    and one.reply.class == other.reply.class
+    and one.reply.question == other.reply.question
+}
+
+// A reply is an earlier try just when another try at its question is further down the file.
+pub spec fn has_earlier_tries_noted(replies: [Marked]) -> Bool {
+  every at, marked in replies {
+    marked.is_earlier_try
+      == any later in at + 1..replies.size { are_tries_at_one_question(marked, replies[later]) }
+  }
+}
 
 pub fn read_replies(text: Str) -> List<Reply> fails BadSheet {
   sheet.read_rows(text, ["pupil", "class", "question", "answer"]).map(row => {
@@ -25,10 +43,20 @@ pub fn mark_all(replies: [Reply], bank: Bank) -> List<Marked> {
   // No reply is lost, added or changed.
   claim result.size == replies.size
   claim every at, marked in result {
-    marked.reply == replies[at] and marked == mark(replies[at], bank)
+    marked.reply == replies[at]
+      and marked == Marked { ..mark(replies[at], bank), is_earlier_try: marked.is_earlier_try }
   }
 
-  replies.map(reply => mark(reply, bank))
+  claim has_earlier_tries_noted(result)
+
+  var all = replies.map(reply => mark(reply, bank))
+  var tried_later = Set<(Str, Str, Str)>()
+  for at, reply in reverse replies {
+    all[at].is_earlier_try =
+      all[at].is_try() and not tried_later.add((reply.class, reply.pupil, reply.question))
+  }
+
+  all
 }
 
 fn mark(reply: Reply, bank: Bank) -> Marked {
@@ -73,6 +101,9 @@ pub fn Marked.slips(self) -> [Slip] {
 
   if @outcome is :diagnosed(diagnosis) { diagnosis.slips } else { [] }
 }
+
+// A reply with a blank name may be from anyone, and one that wasn't marked puts nothing right.
+fn Marked.is_try(self) -> Bool { not @reply.pupil.is_empty() and @outcome is :diagnosed(_) }
 
 // Two classes may each have an Amina.
 pub fn Marked.pupil(self) -> (Str, Str) { (@reply.class, @reply.pupil) }

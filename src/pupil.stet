@@ -145,6 +145,13 @@ pub fn Pupil.is_undecided(self, slips: [Slip]) -> Bool {
   slips.size > 1 and @likeliest(slips) is none
 }
 
+// The reply is in the list, though it may be an earlier try in just one of the two places.
+pub spec fn has_reply(replies: [Marked], marked: Marked) -> Bool {
+  any each in replies {
+    each.reply == marked.reply and each.outcome == marked.outcome
+  }
+}
+
 // What's in the running depends only on which replies the pupil sent. It doesn't matter what else
 // is in the two lists, what order they're in, or how often a reply is repeated.
 pub proof fn only_their_replies_count(
@@ -157,11 +164,11 @@ pub proof fn only_their_replies_count(
   require is_up_to_date(one, these), is_up_to_date(other, those)
   require one.name == other.name, one.class == other.class
   require every marked in these {
-    if is_from((one.class, one.name), marked) { those.has(marked) }
+    if is_from((one.class, one.name), marked) { has_reply(those, marked) }
   }
 
   require every marked in those {
-    if is_from((one.class, one.name), marked) { these.has(marked) }
+    if is_from((one.class, one.name), marked) { has_reply(these, marked) }
   }
 
   claim running_of(one, slips) == running_of(other, slips)
@@ -205,7 +212,7 @@ proof fn witness_is_in_both(
 ) {
   require is_sent_by(sender, here, these), is_sent_by(sender, there, those)
   require every marked in these {
-    if is_from(sender, marked) { those.has(marked) }
+    if is_from(sender, marked) { has_reply(those, marked) }
   }
 
   claim if has_witness(these, here, id, first, second) {

@@ -136,6 +136,15 @@ pub fn to_ask(all: [Sent], sent: Sent) -> Asked? {
     )
 }
 
+fn is_try(sent: Sent) -> Bool { sent.sender is not :nameless and sent.message != "hello" }
+
+pub fn is_earlier_try(all: [Sent], at: Size) -> Bool {
+  last = all.find_last_where(
+    each => is_try(each) and each.sender == all[at].sender and each.asked == all[at].asked
+  )
+  is_try(all[at]) and last != at
+}
+
 // Narrows to the topic or the class of this reply, or to both or neither.
 pub fn filter_for(sent: Sent, by_topic: Bool, by_class: Bool) -> Filter {
   Filter {
