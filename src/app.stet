@@ -44,7 +44,7 @@ pub type App {
     @topics.has(marked.topic) and @classes.has(marked.reply.class)
   }
 
-// Each heading has one row, with just its replies from the chosen topic and class, counted once.
+// Each heading has one row, with just those of its replies that the filter allows, counted once.
 spec fn is_overview(rows: [Summary], replies: [Marked], filter: Filter) -> Bool {
   rows.all_distinct(row => row.group.heading)
     and (every row in rows { is_row(row, replies, filter) })

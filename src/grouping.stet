@@ -3,8 +3,8 @@
 import ./marking { Marked, Outcome }
 import ./slip { Slip }
 
-// none means every topic, or every class.
-pub data Filter { topic: Text? = none, class: Text? = none }
+// none means every topic, or every class. `last_tries` leaves out the earlier ones.
+pub data Filter { topic: Text? = none, class: Text? = none, last_tries: Bool = false }
 
 pub type Heading = slip(Slip) | unexplained | unreadable | set_aside | right
 
@@ -14,6 +14,10 @@ pub data Group { heading: Heading, members: List<Size> }
 pub type Case = List<Size> where it.size > 0
 
 pub spec fn is_wanted(filter: Filter, marked: Marked) -> Bool {
+  is_in_topic_and_class(filter, marked) and not (filter.last_tries and marked.is_earlier_try)
+}
+
+pub spec fn is_in_topic_and_class(filter: Filter, marked: Marked) -> Bool {
   (filter.topic is none or filter.topic == marked.topic)
     and (filter.class is none or filter.class == marked.reply.class)
 }
@@ -73,6 +77,7 @@ spec fn a_heading_for(outcome: Outcome) -> Heading {
 pub fn Filter.allows(self, marked: Marked) -> Bool {
   claim result == is_wanted(self, marked)
 
+  if @last_tries and marked.is_earlier_try { return false }
   if @topic is some(topic) and topic != marked.topic { return false }
   if @class is some(class) and class != marked.reply.class { return false }
   true
@@ -99,7 +104,7 @@ fn Heading.covers(self, outcome: Outcome) -> Bool {
 
 // Returns the groups that have any replies: the slips, commonest first, and then the rest.
 pub fn group(replies: [Marked], filter: Filter) -> List<Group> {
-  // A group has only replies that belong under its heading, from the chosen topic and class.
+  // A group has only replies that belong under its heading, and that the filter allows.
   claim every group in result {
     every at in group.members {
       at < replies.size

@@ -24,6 +24,14 @@ test "narrowing by topic and class together" {
   expect group([], Filter {}).is_empty()
 }
 
+test "last tries leaves out the earlier ones, within a topic and a class too" {
+  rows = fixtures.sent_by("Amina", "A1,75 S3,24 A1,85") + "Amina,4 West,A1,75"
+  (_, replies) = fixtures.load(fixtures.questions, rows)
+  expect group(replies, Filter { last_tries: true }).map(each => each.members) == [[3], [1], [2]]
+  expect group(replies, Filter { topic: "Addition", class: "4 East", last_tries: true })
+    == [Group { heading: :right, members: [2] }]
+}
+
 test "one answer is one case, however it was worded" {
   replies = marked_replies()
   expect group(replies, Filter {})[0].cases(replies) == [[0, 1], [2]]

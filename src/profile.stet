@@ -10,7 +10,7 @@ pub type Profile {
   pub readonly bank: Frozen<Bank>,
   pub readonly replies: Frozen<List<Marked>>,
   pub readonly pupil: Frozen<Pupil>,
-  // Their replies in the chosen topic and class.
+  // Their replies that the filter allows.
   pub readonly chosen: Frozen<List<Size>>,
   pub readonly selected: Size,
   // One of the slips that fit the selected reply, or none if none does.

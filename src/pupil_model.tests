@@ -146,15 +146,21 @@ pub fn is_earlier_try(all: [Sent], at: Size) -> Bool {
 }
 
 // Narrows to the topic or the class of this reply, or to both or neither.
-pub fn filter_for(sent: Sent, by_topic: Bool, by_class: Bool) -> Filter {
+pub fn filter_for(sent: Sent, by_topic: Bool, by_class: Bool, last_tries: Bool) -> Filter {
   Filter {
     topic: if by_topic { sent.asked.topic } else { none },
     class: if by_class { sent.sender.class } else { none },
+    last_tries,
   }
 }
 
 pub fn chosen(all: [Sent], sender: Sender, filter: Filter) -> List<Sent> {
-  all.filter(
+  var left = List<Sent>()
+  for at, sent in all {
+    if not (filter.last_tries and is_earlier_try(all, at)) { left.push(sent) }
+  }
+
+  left.filter(
     sent => sent.sender == sender
       and (filter.topic is none or filter.topic == sent.asked.topic)
       and (filter.class is none or filter.class == sender.class)

@@ -1,4 +1,4 @@
-// The list of pupils: a row for each who has a reply in the chosen topic and class.
+// The list of pupils: a row for each who has a reply that the filter allows.
 import ./bank { Bank }
 import ./follow_up { Adviser, FollowUp, is_worth_asking }
 import ./grouping { Filter, is_wanted }
@@ -10,7 +10,7 @@ import ./saving { Saved }
 import ./slip { Slip }
 import ./weighing { RightAnswers }
 
-// `chosen` has the pupil's replies in the chosen topic and class, and the rest is about just those.
+// `chosen` has the pupil's replies that the filter allows, and the rest is about just those.
 // `main_slips` is in alphabetical order, and has several if they tie.
 pub data Row {
   pupil: Frozen<Pupil>,
@@ -41,8 +41,7 @@ spec fn is_everyone(pupils: [Frozen<Pupil>], replies: [Marked]) -> Bool {
   }
 }
 
-// A row has just its pupil's replies from the chosen topic and class, and none of those is left
-// out.
+// A row has just its pupil's replies that the filter allows, and none of those is left out.
 pub spec fn is_list_of(rows: [Row], replies: [Marked], filter: Filter) -> Bool {
   (every row in rows {
     every at in row.chosen {

@@ -45,9 +45,14 @@ test "narrowing keeps a pupil selected, unless they have no replies left" {
   expect roster.selected == 0 and listed(roster) == ["Zawadi/Grade 10", "Otieno/Grade 4"]
 }
 
-test "the rows are those of the plain model" (inbox: Inbox, by_topic: Bool, by_class: Bool) {
+test "the rows are those of the plain model" (
+  inbox: Inbox,
+  by_topic: Bool,
+  by_class: Bool,
+  last_tries: Bool,
+) {
   all = receive(inbox)
-  filter = pupil_model.filter_for(all[0], by_topic, by_class)
+  filter = pupil_model.filter_for(all[0], by_topic, by_class, last_tries)
   rows = roster_of(reply_rows(all), filter, question_rows()).rows.map(row => pupil_model.Line {
     sender: Sender.all.first_where(
       each => each.pupil == row.pupil.name and each.class == row.pupil.class
@@ -63,9 +68,10 @@ test "the questions to ask are those of the plain model" (
   inbox: Inbox,
   by_topic: Bool,
   by_class: Bool,
+  last_tries: Bool,
 ) {
   all = receive(inbox)
-  filter = pupil_model.filter_for(all[0], by_topic, by_class)
+  filter = pupil_model.filter_for(all[0], by_topic, by_class, last_tries)
   expected = pupil_model.lines(all, filter).flat_map(line => {
     asked =
       pupil_model.chosen(all, line.sender, filter).filter_map(sent => pupil_model.to_ask(all, sent))
@@ -87,4 +93,10 @@ test "the same slips on two topics get a question from each" {
   questions = "S1,One,50 - 38\nS2,Two,60 - 38\nS3,One,52 - 38\nS4,Two,62 - 38"
   roster = roster_of(sent_by("Amina", "S1,28 S2,38"), Filter {}, questions)
   expect roster.follow_ups().map(each => each.question) == [2, 3]
+}
+
+test "an earlier try that's left out is still weighed" {
+  row = roster_of(sent_by("Amina", "S1,28 S4,538 S4,462"), Filter { last_tries: true }).rows[0]
+  expect row.chosen == [0, 2] and (row.right, row.wrong, row.undecided) == (1, 1, 0)
+  expect row.main_slips == [:smaller_from_larger]
 }

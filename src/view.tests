@@ -445,7 +445,7 @@ test "each pupil's screen agrees with the plain model" (inbox: pupil_model.Inbox
   all = pupil_model.receive(inbox)
   app = app_with(pupil_model.question_rows(), pupil_model.reply_rows(all))
   keys = if by_topic { choose("t", all.map(sent => sent.asked.topic)) } else { "" }
-  filter = pupil_model.filter_for(all[0], by_topic, false)
+  filter = pupil_model.filter_for(all[0], by_topic, false, false)
   for row, line in pupil_model.lines(all, filter) {
     for at, sent in pupil_model.chosen(all, line.sender, filter) {
       if sent.slips.size < 2 { continue }
