@@ -135,26 +135,43 @@ pub fn App.open_picker(edit self, facet: Facet) {
   @picker = Picker { facet, selected }
 }
 
-// The tutor's slip stays selected, and stays open, if it has any replies left.
 pub fn App.narrow(edit self, facet: Facet, choice: Text?) {
   claim @filter.topic == if facet is :topic { choice } else { old @filter.topic }
   claim @filter.class == if facet is :class { choice } else { old @filter.class }
+  claim @filter.last_tries == old @filter.last_tries
+  claim identical(@replies, old @replies) and reviews_selected_row(self)
+  claim lists_chosen_pupils(self)
+
+  @picker = none
+  @set_filter(match facet {
+    :topic => Filter { ..@filter, topic: choice }
+    :class => Filter { ..@filter, class: choice }
+  })
+}
+
+// Switches between all replies and last tries.
+pub fn App.switch_tries(edit self) {
+  claim @filter == Filter { ..old @filter, last_tries: not old @filter.last_tries }
+  claim identical(@replies, old @replies) and reviews_selected_row(self)
+  claim lists_chosen_pupils(self)
+
+  @set_filter(Filter { ..@filter, last_tries: not @filter.last_tries })
+}
+
+// The tutor's slip stays selected, and stays open, if it has any replies left.
+fn App.set_filter(edit self, take filter: Filter) {
+  claim @filter == old filter
   claim identical(@replies, old @replies) and reviews_selected_row(self)
   claim lists_chosen_pupils(self)
 
   heading = @summaries.get(@selected)?.group.heading
-  match facet {
-    :topic => @filter.topic = choice
-    :class => @filter.class = choice
-  }
-
+  @filter = filter
   @summaries = Frozen.of(summarize(@replies.value, @filter))
   @totals = add_up(@replies.value, @filter)
   kept = @summaries.find_where(summary => summary.group.heading == heading)
   @selected = kept else 0
   if @review is not none and kept is not none { @open_selected() } else { @review = none }
   if edit @roster is some(roster) { roster.narrow(@filter) }
-  @picker = none
 }
 
 fn summarize(replies: [Marked], filter: Filter) -> List<Summary> {

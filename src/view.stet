@@ -29,6 +29,8 @@ pub fn show(edit app: App) {
 
   if ui.is_pressed(:char('t'), help: "topic") { app.open_picker(:topic) }
   if ui.is_pressed(:char('c'), help: "class") { app.open_picker(:class) }
+  tries = if app.filter.last_tries { "all replies" } else { "last tries" }
+  if ui.is_pressed(:char('l'), help: tries) { app.switch_tries() }
   if ui.is_pressed(:char('q'), help: "quit") { ui.quit() }
   ui.key_help()
 
@@ -38,6 +40,7 @@ pub fn show(edit app: App) {
 fn title_bar(app: App) {
   ui.row(gap: 2, padding: (1, 0), () => {
     ui.label("Why that wrong answer", style: look.heading)
+    if app.filter.last_tries { ui.label("Last tries", style: look.advice) }
     (topic, class) = (look.choice(:topic, app.filter.topic), look.choice(:class, app.filter.class))
     ui.label("{topic} · {class}", style: look.heading, align: :right, width: :fill)
   })

@@ -530,6 +530,143 @@ test "it says so if saving fails, and carries on" {
   expect saved_files().is_empty()
 }
 
+const tries_questions = """
+  S1,Subtraction,50 - 38
+  S3,Subtraction,52 - 38
+  S4,Subtraction,620 - 158
+  A1,Addition,47 + 38
+  """
+
+fn tries(rows: Str) -> App { app_with(tries_questions, rows) }
+
+fn amina_puts_it_right() -> App {
+  tries("Amina,4 East,A1,75\nJuma,4 East,A1,75\nAmina,4 East,A1,85")
+}
+
+test "l leaves out a slip that has been put right, and l again brings it back" {
+  app = amina_puts_it_right()
+  start = screen_after("", app)
+  expect start.contains(" 3 replies, 2 explained") and start.contains("Forgets the carry 2 2 ")
+
+  last = screen_after("l", app)
+  expect last.contains(" 2 replies, 1 explained") and last.contains("Forgets the carry 1 1 ")
+  expect last.contains("Right answers 1 1 ")
+
+  senders = screen_after(each("l\rp", "\rlp"), app)
+  expect senders.contains("Juma 4 East 75") and not senders.contains("Amina")
+  expect screen_after("ll", app) == start
+}
+
+test "the last try is kept even if it's wrong and an earlier one was right" {
+  app = tries(fixtures.sent_by("Amina", "A1,85 A1,75 A1,75"))
+  expect screen_after("v", app).contains("│ Amina 4 East 1 2 0 ")
+  expect screen_after(each("vl", "lv"), app).contains("│ Amina 4 East 0 1 0 ")
+  expect screen_after("vl\r", app).contains("Result │\n│ A1 47 + 38 75 Forgets the carry │\n╰")
+  expect screen_after("vv", app).contains("Right answers")
+  expect not screen_after("vlv", app).contains("Right answers")
+}
+
+test "l never leaves out a reply that isn't a try, or a try because of one" {
+  rows = fixtures.sent_by("Amina", "A1,75 A1,thanks")
+    + fixtures.sent_by("Juma", "A1,75 A1,99 Z9,5 Z9,6")
+    + fixtures.sent_by("", "A1,75 A1,85")
+  screen = screen_after("l", tries(rows))
+  expect screen.contains(" 7 replies, 2 explained")
+  expect screen.contains("Forgets the carry 2 2 ") and screen.contains("Set aside 2 1 ")
+  for title in ["Unexplained", "Right answers", "No answer found in the message"] {
+    expect screen.contains("{title} 1 1 ")
+  }
+
+  expect not screen_after("l\rp", tries(rows)).contains("Juma")
+}
+
+test "l works together with t and c, and closes a slip that has no replies left" {
+  app = tries("Amina,4 East,A1,75\nAmina,4 West,A1,715\nAmina,4 West,A1,85\nAmina,4 West,S3,24")
+  expect screen_after("l", app).contains("Forgets the carry 1 1 ")
+
+  narrow = "c" + down + down + "\rt" + down + "\r"
+  last = screen_after(each("l" + narrow, narrow + "l"), app)
+  expect last.contains("Last tries Addition · 4 West")
+  expect last.contains(" 1 reply, 0 explained") and last.contains("Right answers 1 1 ")
+
+  all = screen_after("l" + narrow + "l", app)
+  expect all.contains(" 2 replies, 1 explained") and all.contains("Right answers 1 1 ")
+  expect all.contains("Writes a column's whole total 1 1 ")
+
+  open = "l" + narrow + "l" + home + "\r"
+  expect screen_after(open, app).contains("╭ Writes a column's whole total ")
+  expect screen_after(open + "l", app) == last
+}
+
+test "l keeps a slip selected, and open, though its row moves" {
+  app = tries(
+    fixtures.sent_by("Amina", "A1,75 A1,75 A1,85") + "Juma,4,A1,75\nJuma,4,S3,24\nOtieno,4,S3,24"
+  )
+  expect row_of(screen_after("", app), "Forgets the carry 3 ") == 0
+  expect row_of(screen_after("l", app), "Forgets the carry 1 ") == 1
+  expect screen_after(each("l\r", "\rl"), app).contains("A1 47 + 38 75 1 1 ")
+}
+
+test "l keeps a pupil selected, and open, though their row moves" {
+  app = tries(
+    fixtures.sent_by("Otieno", "A1,75 S3,24 S3,14") + fixtures.sent_by("Zawadi", "A1,75 S3,24")
+  )
+  expect row_of(screen_after("v", app), "Otieno 4 East 1 2 0 Borrows without taking one off +1 ")
+    == 0
+
+  open = screen_after("v\rl", app)
+  expect open.contains("╭ Otieno · 4 East ")
+  expect open.contains("Result │\n│ A1 47 + 38 75 Forgets the carry │\n│ S3 52 - 38 14 Right │\n╰")
+
+  list = screen_after("v\rl" + escape, app)
+  expect row_of(list, "Otieno 4 East 1 1 0 Forgets the carry │") == 1
+  expect list.contains("│ Otieno · 4 East ")
+}
+
+test "s saves no question for an earlier try that's left out" {
+  app = tries("Amina,4 East,S1,28\nJuma,4 East,S1,28\nAmina,4 East,S1,12")
+  expect screen_after("vsls", app).contains("│ Amina 4 East 1 0 0 │")
+  juma = "Juma,4 East,S4,620 - 158\n"
+  expect saved_files() == [
+    ("follow-up.csv", header + "Amina,4 East,S4,620 - 158\n" + juma),
+    ("follow-up-2.csv", header + juma),
+  ]
+
+  expect not screen_after("vsl", app).contains("Saved")
+}
+
+test "l doesn't change which slip is likeliest, or the questions that favour it" {
+  app = tries(fixtures.sent_by("Amina", "S1,28 S4,538 S4,462"))
+  expect screen_after("l\rp", app)
+    .contains("Amina 4 East 28 Takes the smaller digit from the larger ")
+  screen = whole_screen("lv\r", app)
+  expect screen.contains("│ S1 50 - 38 28 Likeliest: Takes the smaller digit from the larger │")
+  expect screen.contains("S4 (620 - 158), answered 538.")
+}
+
+test "the top line and the keys' help mention l on every screen" {
+  (keys, app) = (each("", "\r", "v", "v\r"), amina_puts_it_right())
+  (off, on) = (screen_after(keys, app), screen_after(keys + "l", app))
+  expect not off.contains("Last tries") and off.contains("l last tries")
+  expect on.lines()[0].contains("Last tries") and on.contains("l all replies")
+  expect screen_after(keys + "ll", app) == off
+}
+
+test "a long topic doesn't push Last tries off the top line" {
+  app = app_with("A1,{"Addition ".repeat(12)},47 + 38", "Amina,4,A1,75")
+  expect screen_after("lt" + down + "\r", app).lines()[0].contains("Last tries Addition")
+}
+
+test "l does nothing in a dialog, like t and c" {
+  keys = each("t", "c", "\rp", "\ra")
+  expect screen_after(keys + "l" + escape) == screen_after(keys + escape)
+}
+
+test "l works when there are no replies" {
+  screen = screen_after(each("l", "vl"), App(fixtures.small_bank(), []))
+  expect screen.contains("Last tries") and screen.contains("There are no replies here.")
+}
+
 type Columns = Int where 1 <= it <= 120
 type Rows = Int where 1 <= it <= 40
 
