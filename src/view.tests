@@ -441,11 +441,16 @@ test "narrowing closes a pupil who has no replies left" {
   expect screen_after("v\r" + grade_10, two_grades()) == screen_after(grade_10 + "v", two_grades())
 }
 
-test "each pupil's screen agrees with the plain model" (inbox: pupil_model.Inbox, by_topic: Bool) {
+test "each pupil's screen agrees with the plain model" (
+  inbox: pupil_model.Inbox,
+  by_topic: Bool,
+  last_tries: Bool,
+) {
   all = pupil_model.receive(inbox)
   app = app_with(pupil_model.question_rows(), pupil_model.reply_rows(all))
-  keys = if by_topic { choose("t", all.map(sent => sent.asked.topic)) } else { "" }
-  filter = pupil_model.filter_for(all[0], by_topic, false, false)
+  var keys = if by_topic { choose("t", all.map(sent => sent.asked.topic)) } else { "" }
+  if last_tries { keys += "l" }
+  filter = pupil_model.filter_for(all[0], by_topic, false, last_tries)
   for row, line in pupil_model.lines(all, filter) {
     for at, sent in pupil_model.chosen(all, line.sender, filter) {
       if sent.slips.size < 2 { continue }
@@ -674,7 +679,11 @@ test "whatever is pressed, on any screen, what's shown fits the case and the fil
   choices: List<u8>,
   size: (Columns, Rows),
 ) {
-  var app = new_app(), session = ui.Session.new(size)
+  // Two more replies put a slip right, and spoil a right answer, so that l has some to leave out.
+  rows = fixtures.replies + "\nAmina,4 East,S1,12\nChebet,4 East,A1,715"
+  bank = fixtures.small_bank()
+  var app = App(bank, marking.mark_all(marking.read_replies(rows), bank))
+  var session = ui.Session.new(size)
   _ = render(edit session, edit app)
   for choice in choices.first_items(60) {
     events = session.active_events()
@@ -741,12 +750,26 @@ fn Texted.headings(self) -> List<Heading> {
   if @slips().is_empty() { [:unexplained] } else { @slips().map(slip => Heading.slip(slip)) }
 }
 
+// Whether l is pressed before narrowing, and after it.
+table TriesKey | before: Str | after: Str | ends_on: Bool {
+  unused       | ""          | ""         | false
+  first        | "l"         | ""         | true
+  last         | ""          | "l"        | true
+  twice        | "l"         | "l"        | false
+}
+
+// Every one of these replies is a try.
+fn last_tries(inbox: [Texted]) -> List<Texted> {
+  Map.of(inbox, each => ((each.pupil, each.class, each.asked), each)).values()
+}
+
 // Nothing is wrapped or scrolled on a screen of this size.
 fn whole_screen(keys: Str, app: App) -> Text { screen_after(keys, app, (200, 36)) }
 
 test "the tutor is shown each reply under every slip that fits it, with that slip's working" (
   inbox: Inbox,
   narrows_to: (Bool, Bool),
+  tries_key: TriesKey,
 ) {
   rows = Asked.all.map(asked => "{asked.name},{asked.topic},{asked.text}")
   app = app_with(
@@ -758,10 +781,11 @@ test "the tutor is shown each reply under every slip that fits it, with that sli
 
   // The topic and the class that are chosen are those of the first reply.
   (by_topic, by_class) = narrows_to
-  var keys = ""
+  var keys: Text = tries_key.before
   if by_topic { keys += choose("t", inbox.map(each => each.asked.topic)) }
   if by_class { keys += choose("c", inbox.map(each => each.class.name)) }
-  wanted = inbox.filter(
+  keys += tries_key.after
+  wanted = (if tries_key.ends_on { last_tries(inbox) } else { inbox }).filter(
     each => (not by_topic or each.asked.topic == inbox[0].asked.topic)
       and (not by_class or each.class == inbox[0].class)
   )
