@@ -32,12 +32,13 @@ fn write_files() {
 
 // 200,000 replies from 5,000 pupils to 2,000 questions. Each pupil has 30 answers that two slips
 // fit, and 10 right ones that favour neither. Again only the last question tells the two apart.
-fn write_files_for_pupils() {
+// `tries` is how often a pupil answers each of their questions, and the right answers come last.
+fn write_files_for_pupils(tries: Int) {
   var questions = "id,topic,question\n", replies = "pupil,class,question,answer\n"
   for id in 1..2_000 { questions.add("S{id},Topic {id % 20},{id}50 - 38\n") }
   questions.add("Last,Subtraction,52 - 38\n")
   for count in 0..200_000 {
-    (pupil, id) = (count % 5_000, count % 1_999 + 1)
+    (pupil, id) = (count % 5_000, count % (200_000 / tries) % 1_999 + 1)
     ending = if count < 150_000 { 28 } else { 12 }
     replies.add("Pupil {pupil},Class {pupil % 50},S{id},{id}{ending}\n")
   }
@@ -81,7 +82,7 @@ fn main() {
     ("\r", "Ask Last (52 - 38). This slip gives 26"),
   ])
 
-  write_files_for_pupils()
+  write_files_for_pupils(tries: 1)
   play([
     ("", "200,000 replies, 150,000 explained by a slip"),
     ("v", "5,000 pupils"),
@@ -94,4 +95,13 @@ fn main() {
   if rows.size != 5_001 or rows[2] != "Pupil 50,Class 0,Last,52 - 38" {
     panic("follow-up.csv has {rows.size} lines, and begins {rows.first_items(3)}")
   }
+
+  write_files_for_pupils(tries: 2)
+  play([
+    ("", "200,000 replies, 150,000 explained by a slip"),
+    ("l", "100,000 replies, 50,000 explained by a slip"),
+    ("v", "Class 0    10    10        10"),
+    ("l", "Class 0    10    30        30"),
+    ("v", "200,000 replies, 150,000 explained by a slip"),
+  ])
 }
