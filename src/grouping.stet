@@ -60,7 +60,7 @@ pub spec fn senders(replies: [Marked], among: [Size]) -> Int {
 
 // Every outcome has a heading to go under. This names one, for the proof that no reply goes
 // missing.
-spec fn a_heading_for(outcome: Outcome) -> Heading {
+pub spec fn a_heading_for(outcome: Outcome) -> Heading {
   claim is_under(result, outcome)
 
   :diagnosed(found) = outcome

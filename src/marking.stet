@@ -32,6 +32,15 @@ pub spec fn has_earlier_tries_noted(replies: [Marked]) -> Bool {
   }
 }
 
+// So narrowing to a topic never parts a pupil's tries at a question.
+pub spec fn has_one_topic_per_question(replies: [Marked]) -> Bool {
+  every one in replies {
+    every other in replies {
+      if one.reply.question == other.reply.question { one.topic == other.topic }
+    }
+  }
+}
+
 pub fn read_replies(text: Str) -> List<Reply> fails BadSheet {
   sheet.read_rows(text, ["pupil", "class", "question", "answer"]).map(row => {
     [pupil, class, question, answer] = row else panic("a row has a cell for each name")
@@ -47,11 +56,30 @@ pub fn mark_all(replies: [Reply], bank: Bank) -> List<Marked> {
       and marked == Marked { ..mark(replies[at], bank), is_earlier_try: marked.is_earlier_try }
   }
 
-  claim has_earlier_tries_noted(result)
+  claim has_earlier_tries_noted(result) and has_one_topic_per_question(result)
 
   var all = replies.map(reply => mark(reply, bank))
   var tried_later = Set<(Str, Str, Str)>()
   for at, reply in reverse replies {
+    invariant all.size == replies.size
+    invariant every each, marked in all {
+      marked == Marked { ..mark(replies[each], bank), is_earlier_try: marked.is_earlier_try }
+    }
+
+    invariant every key: (Text, Text, Text) {
+      tried_later.has(key) == any later in at..all.size {
+        all[later].is_try()
+          and replies[later].class == key.0
+          and replies[later].pupil == key.1
+          and replies[later].question == key.2
+      }
+    }
+
+    invariant every each in at..all.size {
+      all[each].is_earlier_try
+        == any later in each + 1..all.size { are_tries_at_one_question(all[each], all[later]) }
+    }
+
     all[at].is_earlier_try =
       all[at].is_try() and not tried_later.add((reply.class, reply.pupil, reply.question))
   }
