@@ -46,6 +46,14 @@ pub const rival_questions = """
   P2,Decimals,2.75 + 1.58
   """
 
+// S3 and S9 are the same sum.
+pub const revision_questions = """
+  S1,Subtraction,50 - 38
+  S3,Subtraction,52 - 38
+  S9,Revision,52−38
+  A1,Addition,47 + 38
+  """
+
 pub const two_grades = """
   Zawadi,Grade 10,S1,28
   Zawadi,Grade 10,S2,35

@@ -672,6 +672,41 @@ test "l works when there are no replies" {
   expect screen.contains("Last tries") and screen.contains("There are no replies here.")
 }
 
+test "a pupil or a class is one, whatever its capitals and spaces" {
+  app = app_with(fixtures.revision_questions, """
+    Amina Ali,4 East,A1,75
+    AMINA  ali,4\u{a0}east,A1,85
+    Juma,4 EAST,A1,75
+    Amina Ali,4 West,A1,75
+    """)
+  expect screen_after("v", app).contains("╭ 3 pupils ")
+  expect app.choices(:class) == [none, "4 East", "4 West"]
+  expect screen_after("vl", app).contains("│ Amina Ali 4 East 1 0 0 │")
+  expect screen_after("l", app).contains("Forgets the carry 2 2 ")
+}
+
+test "an accent may be typed as its own character, but a name without it is another pupil's" {
+  first = "Wanjirũ,4 East,S1,28\n"
+  app = app_with(fixtures.revision_questions, first + "WANJIRU\u{303},4 East,S3,26")
+  expect screen_after("v", app).contains("╭ 1 pupil ")
+  expect screen_after("v", app).contains("│ Wanjirũ 4 East 0 2 0 ")
+  expect screen_after("v\r", app).contains("Likeliest: Takes the smaller digit from the larger.")
+
+  two = app_with(fixtures.revision_questions, first + "Wanjiru,4 East,S3,26")
+  expect screen_after("v", two).contains("╭ 2 pupils ")
+}
+
+test "a pupil and a class are shown and saved as first spelled, even if that reply is left out" {
+  app = app_with(
+    fixtures.revision_questions,
+    "Juma,4 east,A1,85\namina,4 East,A1,hello\nAMINA,4 EAST,S1,28",
+  )
+  subtraction = "t" + down + down + "\r"
+  expect screen_after(subtraction + "\rp", app).contains("│ amina 4 east 28 ")
+  expect screen_after(subtraction + "vs", app).contains("│ amina 4 east 0 1 1 │")
+  expect saved_files() == [("follow-up.csv", header + "amina,4 east,S3,52 - 38\n")]
+}
+
 type Columns = Int where 1 <= it <= 120
 type Rows = Int where 1 <= it <= 40
 
