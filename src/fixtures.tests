@@ -1,4 +1,5 @@
 // A small bank and its replies, for the tests of several modules.
+import unicode
 import ./bank { Bank }
 import ./marking { Marked }
 
@@ -95,4 +96,28 @@ pub fn load(question_rows: Str, reply_rows: Str) -> (Bank, List<Marked>) {
 // The rows for a pupil in 4 East, from each question's id and its message, as in "S1,28 S4,538".
 pub fn sent_by(name: Str, answers: Str) -> Text {
   answers.words().map(answer => "{name},4 East,{answer}\n").join("")
+}
+
+pub type Capitals = as_given | all_small | all_large
+
+pub table Spacing | text: Str {
+  one             | " "
+  two             | "  "
+  no_break        | "\u{a0}"
+  tab             | "\t"
+  line_break      | " \r\n"
+  wide            | "\u{3000}"
+}
+
+// A way to type a name that leaves it the same name.
+pub data Spelling { capitals: Capitals, spacing: Spacing, splits_accents: Bool }
+
+pub fn Spelling.of(self, name: Str) -> Text {
+  cased = match @capitals {
+    :as_given => Text(name)
+    :all_small => unicode.lower(name)
+    :all_large => unicode.upper(name)
+  }
+
+  (if @splits_accents { unicode.nfd(cased) } else { cased }).replace(" ", @spacing.text)
 }

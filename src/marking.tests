@@ -1,4 +1,4 @@
-import ./fixtures { sent_by }
+import ./fixtures { Spelling, sent_by }
 import ./grouping { Filter, Heading, group }
 import ./methods { carry_out, correct_working }
 import ./pupil_model { Inbox }
@@ -388,5 +388,37 @@ test "the earlier tries are those of the plain model" (inbox: Inbox) {
   (_, replies) = fixtures.load(pupil_model.question_rows(), pupil_model.reply_rows(all))
   for at, each in replies {
     expect each.is_earlier_try == pupil_model.is_earlier_try(all, at)
+  }
+}
+
+// No two of these are the same name, though some are close. Each may be a pupil's or a class's.
+table Name  | text: Str {
+  accented  | "Wanjirũ wa Njeri"
+  plain     | "Wanjiru wa Njeri"
+  joined    | "Wanjirũ waNjeri"
+  reordered | "Njeri wa Wanjirũ"
+  blank     | ""
+}
+
+data Typed { name: Name, spelling: Spelling }
+data From { pupil: Typed, class: Typed }
+
+fn Typed.text(self) -> Text { @spelling.of(@name.text) }
+
+test "however they're typed, each pupil and each class has just its first spelling" (
+  senders: List<From>,
+) {
+  sent = senders.map(each => Reply {
+    pupil: each.pupil.text(),
+    class: each.class.text(),
+    question: "A1",
+    answer: "",
+  })
+
+  for at, each in mark_all(sent, fixtures.small_bank()) {
+    in_class = senders.filter(other => other.class.name == senders[at].class.name)
+    theirs = in_class.filter(other => other.pupil.name == senders[at].pupil.name)
+    expect each.reply
+      == Reply { ..sent[at], pupil: theirs[0].pupil.text(), class: in_class[0].class.text() }
   }
 }

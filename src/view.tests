@@ -1,5 +1,6 @@
 // A Session runs the view with no terminal.
 import system { FakeDisk }
+import ./app { Summary }
 import ./bank { Bank }
 import ./fixtures
 import ./grouping { Heading }
@@ -705,6 +706,36 @@ test "a pupil and a class are shown and saved as first spelled, even if that rep
   expect screen_after(subtraction + "\rp", app).contains("│ amina 4 east 28 ")
   expect screen_after(subtraction + "vs", app).contains("│ amina 4 east 0 1 1 │")
   expect saved_files() == [("follow-up.csv", header + "amina,4 east,S3,52 - 38\n")]
+}
+
+// The groups, and each pupil's row and questions to ask. A pupil is known by their first reply.
+fn findings(rows: Str, last_tries: Bool) -> (List<Summary>, List<Text>) {
+  var app = app_with(pupil_model.question_rows(), rows)
+  if last_tries { app.switch_tries() }
+  app.switch_list()
+  roster = app.roster else panic("it was switched to")
+  pupils = roster.rows.map(row => {
+    running = row.chosen.map(at => row.pupil.in_the_running(roster.replies[at].slips()))
+    "{row.pupil.sent} {row.right} {row.wrong} {row.undecided} {row.main_slips} {running}"
+  })
+
+  questions = roster.follow_ups().map(each => "{each.pupil.sent[0]} is asked {each.question}")
+  (app.summaries.value, (pupils + questions).sorted())
+}
+
+test "retyping names and classes changes no count, likeliest slip or question to ask" (
+  inbox: pupil_model.Inbox,
+  spellings: [(fixtures.Spelling, fixtures.Spelling); 14],
+  last_tries: Bool,
+) {
+  all = pupil_model.receive(inbox)
+  var retyped = ""
+  for at, sent in all {
+    (pupil, class) = (spellings[at].0.of(sent.sender.pupil), spellings[at].1.of(sent.sender.class))
+    retyped.add("\"{pupil}\",\"{class}\",{sent.asked.name},{sent.message}\n")
+  }
+
+  expect findings(retyped, last_tries) == findings(pupil_model.reply_rows(all), last_tries)
 }
 
 type Columns = Int where 1 <= it <= 120
