@@ -29,6 +29,8 @@ None.
 16. With l on, a named pupil has just one try left at each question that they tried, and it's their
     last. README.md says what a try is.
 17. Switching l off brings back every reply in the chosen topic and class.
+18. Changing the capitals or spacing of a name or class, or how an accent is typed, never changes a
+    count, a likeliest slip or a question to ask.
 
 ## Other rules
 - Answers are compared by exact value, so 1/3 fits a slip that gives 2/6. Nothing is rounded, so 0.33
@@ -71,8 +73,10 @@ None.
 - While l is off, every row of the replies counts, even a second one from the same pupil.
 - A pupil is a name in a class. In the list of pupils, each class's replies with a blank name are in
   one row, "No name", though they may be from several pupils.
-- Ids, topics, classes and names are compared as they're spelled, apart from spaces around them.
-  A tab, a line break or a no-break space counts as a space.
+- Ids and topics are compared as they're spelled, apart from spaces around them. There, and in names
+  and classes, a tab, a line break or a no-break space counts as a space.
+- A name's first spelling is the first in its own class, so `Amina` in 4 East may be listed beside
+  `amina` in 4 West. `MaryAnne`, with no space, isn't `Mary Anne`.
 - In the bank, a decimal needs a digit before its point, and a slash divides only between spaces. So
   `.5 + .25` and `84/4` are set aside. A reply that repeats a division of whole numbers or decimals
   may space its slash in any way.

@@ -1,6 +1,7 @@
 // The pupils' replies, each marked against its question.
 import ./bank { Bank, Entry }
 import ./diagnosis { Diagnosis, diagnose }
+import ./names { spelling_key }
 import ./question { Unworkable }
 import ./sheet { BadSheet }
 import ./slip { Slip }
@@ -41,6 +42,24 @@ pub spec fn has_one_topic_per_question(replies: [Marked]) -> Bool {
   }
 }
 
+spec fn is_same_class(one: Reply, other: Reply) -> Bool {
+  spelling_key(one.class) == spelling_key(other.class)
+}
+
+spec fn is_same_pupil(one: Reply, other: Reply) -> Bool {
+  is_same_class(one, other) and spelling_key(one.pupil) == spelling_key(other.pupil)
+}
+
+// `reply` is the one at `at`, with the class of the first reply from its class, and the name of the
+// first from its pupil.
+spec fn is_first_spelling(reply: Reply, sent: [Reply], at: Int) -> Bool {
+  sent.get(at) is some(own)
+    and sent.find_where(each => is_same_class(each, own)) is some(first_of_class)
+    and sent.find_where(each => is_same_pupil(each, own)) is some(first_of_pupil)
+    and reply
+      == Reply { ..own, pupil: sent[first_of_pupil].pupil, class: sent[first_of_class].class }
+}
+
 pub fn read_replies(text: Str) -> List<Reply> fails BadSheet {
   sheet.read_rows(text, ["pupil", "class", "question", "answer"]).map(row => {
     [pupil, class, question, answer] = row else panic("a row has a cell for each name")
@@ -48,16 +67,17 @@ pub fn read_replies(text: Str) -> List<Reply> fails BadSheet {
   })
 }
 
-pub fn mark_all(replies: [Reply], bank: Bank) -> List<Marked> {
-  // No reply is lost, added or changed.
-  claim result.size == replies.size
+pub fn mark_all(sent: [Reply], bank: Bank) -> List<Marked> {
+  // No reply is lost or added, and none is changed except to respell its name and class.
+  claim result.size == sent.size
   claim every at, marked in result {
-    marked.reply == replies[at]
-      and marked == Marked { ..mark(replies[at], bank), is_earlier_try: marked.is_earlier_try }
+    is_first_spelling(marked.reply, sent, at)
+      and marked == Marked { ..mark(marked.reply, bank), is_earlier_try: marked.is_earlier_try }
   }
 
   claim has_earlier_tries_noted(result) and has_one_topic_per_question(result)
 
+  replies = as_first_spelled(sent)
   var all = replies.map(reply => mark(reply, bank))
   var tried_later = Set<(Str, Str, Str)>()
   for at, reply in reverse replies {
@@ -85,6 +105,39 @@ pub fn mark_all(replies: [Reply], bank: Bank) -> List<Marked> {
   }
 
   all
+}
+
+// Gives each pupil and each class one spelling, so that the rest of the program can compare them as
+// plain text.
+fn as_first_spelled(sent: [Reply]) -> List<Reply> {
+  claim result.size == sent.size
+  claim every at, reply in result { is_first_spelling(reply, sent, at) }
+
+  classes = first_positions(sent.map(reply => spelling_key(reply.class)))
+  pupils =
+    first_positions(List.filled_by(sent.size, at => (classes[at], spelling_key(sent[at].pupil))))
+  List.filled_by(sent.size, at => Reply {
+    ..sent[at],
+    pupil: sent[pupils[at]].pupil,
+    class: sent[classes[at]].class,
+  })
+}
+
+// For each key, where the first one that's equal to it is.
+fn first_positions<K: Key + Copy>(keys: [K]) -> List<Size> {
+  claim result.size == keys.size
+  claim every at, first in result { keys.find(keys[at]) == first }
+
+  var seen = Map<K, Size>(), firsts = List<Size>()
+  for at, key in keys {
+    invariant firsts.size == at and every each, first in firsts { keys.find(keys[each]) == first }
+    invariant every earlier in keys[..at] { seen.has(earlier) }
+    invariant every known, first in seen { keys.find(known) == first }
+
+    firsts.push(seen.get_or_insert(key, at))
+  }
+
+  firsts
 }
 
 fn mark(reply: Reply, bank: Bank) -> Marked {

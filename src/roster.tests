@@ -16,8 +16,8 @@ test "classes and names are sorted with their numbers in order, and in any case"
     == ["/G 4", "p 9/G 4", "P 10/G 4", "amina/G 10", "Baraka/G 10"]
 }
 
-test "two classes that differ only in case aren't mixed together" {
-  expect listed(roster_of("C,4a,A1,85\nB,4A,A1,85\nA,4a,A1,85")) == ["A/4a", "C/4a", "B/4A"]
+test "a class is listed together, whatever its capitals" {
+  expect listed(roster_of("C,4a,A1,85\nB,4A,A1,85\nA,4a,A1,85")) == ["A/4a", "B/4a", "C/4a"]
 }
 
 test "the main slip goes by questions, and not by replies" {
