@@ -738,6 +738,23 @@ test "retyping names and classes changes no count, likeliest slip or question to
   expect findings(retyped, last_tries) == findings(pupil_model.reply_rows(all), last_tries)
 }
 
+fn amina_asks_again() -> App {
+  app_with(fixtures.revision_questions, "Amina,4 East,S1,28\nAmina,4 East,S3,please resend")
+}
+
+test "a question is still asked after a message with no answer" {
+  _ = screen_after("vs", amina_asks_again())
+  expect saved_files() == [("follow-up.csv", header + "Amina,4 East,S3,52 - 38\n")]
+}
+
+test "a question is still suggested after a message with no answer, which is still listed" {
+  expect screen_after("\r", amina_asks_again()).contains("Ask S3 (52 - 38).")
+
+  unread = screen_after(down + down + "\r", amina_asks_again())
+  expect unread.contains("╭ No answer found in the message ")
+  expect unread.contains("S3 52 - 38 please resend 1 ")
+}
+
 type Columns = Int where 1 <= it <= 120
 type Rows = Int where 1 <= it <= 40
 
