@@ -121,7 +121,9 @@ pub fn to_ask(all: [Sent], sent: Sent) -> Asked? {
   if sent.sender is :nameless { return none }
   slips = running(all, sent)
   unasked = Asked.all.filter(
-    asked => not all.any(each => each.sender == sent.sender and each.asked == asked)
+    asked => not all.any(
+      each => is_try(each) and each.sender == sent.sender and each.asked == asked
+    )
   )
   unasked
     .filter(asked => pairs_told_apart(slips, asked) > 0)
