@@ -31,6 +31,7 @@ None.
 17. Switching l off brings back every reply in the chosen topic and class.
 18. Changing the capitals or spacing of a name or class, or how an accent is typed, never changes a
     count, a likeliest slip or a question to ask.
+19. A message with no answer never changes what a pupil is asked.
 
 ## Other rules
 - Answers are compared by exact value, so 1/3 fits a slip that gives 2/6. Nothing is rounded, so 0.33
@@ -87,15 +88,15 @@ None.
 - A question is suggested only if both slips can be made on it. So it's of an operation and a kind of
   number that both are about, and leaves neither pupil stuck.
 - A suggestion is chosen from the whole bank, whatever the filter. It prefers, in this order, a
-  question that none of the answer's senders has replied to, one on the same topic, one that both
-  slips get wrong, and a shorter one. A tie goes to the earlier one in the bank.
+  question to which none of the answer's senders has sent a right, explained or unexplained answer,
+  one on the same topic, one that both slips get wrong, and a shorter one. A tie goes to the earlier
+  one in the bank.
 - Only an answer that several slips fit can be undecided. An unexplained one isn't.
 - A slip that can't be made on a question gives no answer to it, right or wrong. So a right answer to
   that question counts neither for that slip nor against it.
 - Every slip that fits can be behind another, in a circle. Then none is in the running, the answer is
   undecided, and there's no question to ask.
 - An undecided answer starts with the working of the first slip in the running, if there is one.
-- A pupil has replied to a question even if no answer was found in the message, so it isn't asked again.
 - A question to ask is chosen from the whole bank, whatever the filter. One of the slips in the
   running may have no answer to it, so long as two others differ.
 - A main slip comes from the replies in the chosen topic and class, without the earlier tries if l is

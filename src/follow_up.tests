@@ -29,9 +29,11 @@ test asked_of_amina {
   "S2,35 S3,24"               => none
 }
 
-test "a question isn't asked again, even if the reply had no answer" {
-  expect asked_of_amina("S1,28 S4,sijui") == "S3"
-  expect asked_of_amina("S1,28 S4,sijui S3,999") is none
+test "a question is used up by an unexplained answer, but not by a message with none" {
+  expect asked_of_amina("S1,28 S4,999") == "S3"
+  expect asked_of_amina("S1,28 S4,999 S3,999") is none
+  expect asked_of_amina("S1,28 S4,sijui") == "S4"
+  expect asked_of_amina("S1,28 S4,sijui S4,999 S4,sijui") == "S3"
 }
 
 test "only the pupil's own replies rule a question out, and a blank name is asked nothing" {
@@ -43,7 +45,7 @@ test "the best question tells the most pairs apart, even if it's worse in every 
   // Three slips give 35 for S2. Two of them agree on Two, and one gets Three right.
   questions = "S2,Ours,70 - 45\nTwo,Ours,50 - 38\nThree,Theirs,552 - 138"
   expect asked_of_amina("S2,35", questions) == "Three"
-  expect asked_of_amina("S2,35 Three,sijui", questions) == "Two"
+  expect asked_of_amina("S2,35 Three,999", questions) == "Two"
 }
 
 test "a tie goes to the topic, then to one that no slip gets right, the shorter and the earlier" {
@@ -59,7 +61,7 @@ test "a tie goes to the topic, then to one that no slip gets right, the shorter 
   var answers = "S1,28"
   for best in ["Z", "A", "Long", "Weak", "Other"] {
     expect asked_of_amina(answers, questions) == best
-    answers += " {best},sijui"
+    answers += " {best},999"
   }
 
   expect asked_of_amina(answers, questions) is none

@@ -186,5 +186,10 @@ pub fn Marked.slips(self) -> [Slip] {
 // A reply with a blank name may be from anyone, and one that wasn't marked puts nothing right.
 fn Marked.is_try(self) -> Bool { not @reply.pupil.is_empty() and @outcome is :diagnosed(_) }
 
+// The question that this reply uses up. A message with no answer uses up none.
+pub fn Marked.answered(self) -> Str? {
+  if @outcome is :diagnosed(_) { @reply.question } else { none }
+}
+
 // Two classes may each have an Amina.
 pub fn Marked.pupil(self) -> (Str, Str) { (@reply.class, @reply.pupil) }

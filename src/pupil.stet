@@ -11,7 +11,7 @@ pub type Pupil {
   pub readonly class: Text,
   // Where their replies are in the list of all of them.
   pub readonly sent: List<Size>,
-  // The ids of the questions that they've replied to, with an answer or not.
+  // The ids of the questions that they've sent an answer to.
   pub readonly answered: Set<Text>,
   pub readonly clues: List<Clue>,
   // The slips in the running, under each list of several that fits one of their answers.
@@ -55,9 +55,13 @@ spec fn has_witness(replies: [Marked], among: [Size], id: Str, first: Slip, seco
 // The pupil has all that they sent among these replies, and nothing that anyone else did.
 pub spec fn is_up_to_date(pupil: Pupil, replies: [Marked]) -> Bool {
   is_sent_by((pupil.class, pupil.name), pupil.sent, replies)
-    and (every at in pupil.sent { pupil.answered.has(replies[at].reply.question) })
+    and (every at in pupil.sent {
+      if replies[at].outcome is :diagnosed(_) { pupil.answered.has(replies[at].reply.question) }
+    })
     and (every id in pupil.answered {
-      any at in pupil.sent { replies[at].reply.question == id }
+      any at in pupil.sent {
+        replies[at].outcome is :diagnosed(_) and replies[at].reply.question == id
+      }
     })
     and every id: Text, first: Slip, second: Slip {
       has_clue(pupil.clues, id, first, second)
@@ -100,7 +104,7 @@ pub fn Pupil.new(
     if slips.size > 1 and not weighed.has(slips) { weighed[slips] = behind_none(clues, slips) }
   }
 
-  answered = Set.of(sent.map(at => Text(replies[at].reply.question)))
+  answered = Set.of(sent.filter_map(at => Text(try replies[at].answered())))
   Pupil { name, class, sent, answered, clues, weighed }
 }
 

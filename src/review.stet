@@ -174,7 +174,7 @@ fn audience_of(case: Case, replies: [Marked]) -> Audience {
   pupils = Set.of(case.map(at => replies[at].pupil()))
   var answered = Set<Text>()
   for marked in replies {
-    if pupils.has(marked.pupil()) { answered.add(marked.reply.question) }
+    if marked.answered() is some(id) and pupils.has(marked.pupil()) { answered.add(id) }
   }
 
   Audience { topic: replies[case[0]].topic, answered }
