@@ -792,6 +792,53 @@ test "messages with no answer change nothing that's suggested or asked" (
   ) == all_advice(pupil_model.reply_rows(pupil_model.receive(inbox)), last_tries)
 }
 
+// The answers are written as in "S1,28 S4,538", and `more` has any rows to add to the bank.
+fn amina_revises(answers: Str, more: Str = "") -> App {
+  app_with("{fixtures.revision_questions}\n{more}", fixtures.sent_by("Amina", answers))
+}
+
+test "a sum under two ids favours a slip once, though its replies are still counted by id" {
+  (app, keys) =
+    (amina_revises("S1,28 S3,26 S9,26 S4,478", "S4,Subtraction,620 - 158"), each("v", "lv"))
+  expect screen_after(keys, app)
+    .contains("│ Amina 4 East 0 4 1 Takes the smaller digit from the larger │")
+
+  opened = whole_screen(keys + "\r", app)
+  expect opened.contains("Undecided, with no question to ask")
+  expect opened.contains("""
+    │ 1 question favours {smaller_title} over {zero_title}: S3 (52 - 38), answered 26. │
+    │ 1 question favours {zero_title} over {smaller_title}: S4 (620 - 158), answered 478. │
+    """)
+  expect whole_screen(keys + "v\r", app).contains("│ S3 52 - 38 26 1 1 │\n│ S9 52−38 26 1 1 │")
+}
+
+test "a sum that's answered under two ids can favour each slip, under the id that did" {
+  expect whole_screen("v\r", amina_revises("S1,28 S9,26 S3,14")).contains("""
+    │ 1 question favours {smaller_title} over {zero_title}: S9 (52−38), answered 26. │
+    │ 1 question favours {zero_title} over {smaller_title}: S3 (52 - 38), answered 14. │
+    """)
+}
+
+test "trying a sum under one id uses up its others" {
+  expect screen_after("vs", amina_revises("S1,28 S3,99")).contains("There's nothing to ask")
+  expect saved_files().is_empty()
+  expect screen_after("\r", amina_revises("S1,28 S3,99", "S5,Revision,1052 - 38"))
+    .contains("Ask S5 ")
+}
+
+test "s saves a sum once, under the earliest of the ids that were chosen" {
+  app = amina_revises("S1,28 S8,35", "S8,Revision,70 - 45")
+  expect screen_after("v\r", app).contains("Undecided. Ask S3 ")
+  expect screen_after("v\r" + down, app).contains("Undecided. Ask S9 ")
+
+  revision = "t" + down + "\r"
+  _ = screen_after("vs" + revision + "s", app)
+  expect saved_files() == [
+    ("follow-up.csv", header + "Amina,4 East,S3,52 - 38\n"),
+    ("follow-up-2.csv", header + "Amina,4 East,S9,52−38\n"),
+  ]
+}
+
 type Columns = Int where 1 <= it <= 120
 type Rows = Int where 1 <= it <= 40
 
