@@ -90,6 +90,9 @@ pub fn Adviser.questions_for(
     }
   }
 
+  // No sum is asked twice.
+  claim result.all_distinct(question => @bank.entries.value_at(question).content)
+
   var advised = Set<(Str, [Slip])>(), questions = Set<Size>()
   for at in among {
     // Replies with the same topic and the same slips get the same question.

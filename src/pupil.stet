@@ -149,15 +149,20 @@ pub fn Pupil.is_undecided(self, slips: [Slip]) -> Bool {
   slips.size > 1 and @likeliest(slips) is none
 }
 
-// The reply is in the list, though it may be an earlier try in just one of the two places.
-pub spec fn has_reply(replies: [Marked], marked: Marked) -> Bool {
-  any each in replies {
-    each.reply == marked.reply and each.outcome == marked.outcome
+// Each answer that `one` gave to a sum, `other` gave too.
+pub spec fn is_echoed(one: Pupil, these: [Marked], other: Pupil, those: [Marked]) -> Bool {
+  every marked in these {
+    if is_from((one.class, one.name), marked) and marked.outcome is :diagnosed(_) {
+      any each in those {
+        is_from((other.class, other.name), each) and each.outcome == marked.outcome
+      }
+    }
   }
 }
 
-// What's in the running depends only on which replies the pupil sent. It doesn't matter what else
-// is in the two lists, what order they're in, or how often a reply is repeated.
+// What's in the running depends only on which answers the pupil gave to which sums. It doesn't
+// matter what else is in the two lists, what order they're in, how the pupil's name is spelled, or
+// how often an answer is repeated, under one id or several.
 pub proof fn only_their_replies_count(
   one: Pupil,
   these: [Marked],
@@ -166,25 +171,18 @@ pub proof fn only_their_replies_count(
   slips: [Slip],
 ) {
   require is_up_to_date(one, these), is_up_to_date(other, those)
-  require one.name == other.name, one.class == other.class
-  require every marked in these {
-    if is_from((one.class, one.name), marked) { has_reply(those, marked) }
-  }
-
-  require every marked in those {
-    if is_from((one.class, one.name), marked) { has_reply(these, marked) }
-  }
-
+  require (one.name.size > 0) == (other.name.size > 0)
+  require is_echoed(one, these, other, those), is_echoed(other, those, one, these)
   claim running_of(one, slips) == running_of(other, slips)
 
   prove every id: Text, first: Slip, second: Slip {
     has_witness(these, one.sent, id, first, second)
       == has_witness(those, other.sent, id, first, second)
   } by {
-    witness_is_in_both((one.class, one.name), one.sent, these, other.sent, those, id, first, second)
+    witness_is_in_both(one, these, other, those, id, first, second)
 
     // The same holds the other way round.
-    witness_is_in_both((one.class, one.name), other.sent, those, one.sent, these, id, first, second)
+    witness_is_in_both(other, those, one, these, id, first, second)
   }
 
   prove every first: Slip, second: Slip {
@@ -203,23 +201,20 @@ pub proof fn only_their_replies_count(
   )
 }
 
-// A reply that favours a slip in one list does so in any other that has the sender's replies.
+// An answer that favours a slip in one list does so in any other that has it.
 proof fn witness_is_in_both(
-  sender: (Str, Str),
-  here: [Size],
+  one: Pupil,
   these: [Marked],
-  there: [Size],
+  other: Pupil,
   those: [Marked],
   id: Str,
   first: Slip,
   second: Slip,
 ) {
-  require is_sent_by(sender, here, these), is_sent_by(sender, there, those)
-  require every marked in these {
-    if is_from(sender, marked) { has_reply(those, marked) }
-  }
-
-  claim if has_witness(these, here, id, first, second) {
-    has_witness(those, there, id, first, second)
+  require is_sent_by((one.class, one.name), one.sent, these)
+  require is_sent_by((other.class, other.name), other.sent, those)
+  require is_echoed(one, these, other, those)
+  claim if has_witness(these, one.sent, id, first, second) {
+    has_witness(those, other.sent, id, first, second)
   }
 }

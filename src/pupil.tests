@@ -1,5 +1,6 @@
 import ./fixtures { rival_questions, sent_by }
 import ./pupil_model { Inbox, Texted, question_rows, receive, reply_rows }
+import ./weighing { Evidence, evidence_among }
 
 const smaller = Slip.smaller_from_larger
 const zero = Slip.zero_minus_digit
@@ -73,4 +74,25 @@ test "other pupils, the order of the rows and repeated rows change nothing" (
 
 fn running_among(inbox: [Texted]) -> List<List<Slip>> {
   running(reply_rows(receive(inbox)), question_rows())
+}
+
+// What each pupil's answers say about every pair of slips.
+fn all_evidence(questions: Str, rows: Str) -> List<List<Evidence>> {
+  (bank, replies) = fixtures.load(questions, rows)
+  right_answers = RightAnswers(bank)
+  sent_by_pupil(replies).map(
+    (sender, sent) => evidence_among(Pupil(sender, sent, replies, right_answers).clues, Slip.all)
+  )
+}
+
+test "sending the same answers under new ids for their sums lists nothing more" (inbox: Inbox) {
+  all = receive(inbox)
+  (questions, rows) = (question_rows(), reply_rows(all))
+  more_questions =
+    pupil_model.Asked.all.map(asked => "\nnew {asked.name},,{asked.text.replace(" ", "")}")
+  more_rows = all.map(
+    sent => "\n{sent.sender.pupil},{sent.sender.class},new {sent.asked.name},{sent.message}"
+  )
+  expect all_evidence(questions + more_questions.join(""), rows + more_rows.join(""))
+    == all_evidence(questions, rows)
 }

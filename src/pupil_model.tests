@@ -17,7 +17,20 @@ pub table Asked | topic: Str | text: Str     | right: (Int, Int) {
   p1            | "Points"   | "2.7 + 1.5"   | (42, 10)
   p2            | "Points"   | "2.75 + 1.58" | (433, 100)
   p3            | "Points"   | "0.5 + 0.5"   | (1, 1)
+  s3_again      | "Points"   | "52−38"       | (14, 1)
+  s4_again      | "Take"     | "620 – 158 =" | (462, 1)
+  p2_again      | "Mixed"    | "2.75+1.58"   | (433, 100)
 }
+
+// The first question in the bank that's the same sum.
+table sum_of(asked: Asked) -> Asked {
+  :s3_again => :s3
+  :s4_again => :s4
+  :p2_again => :p2
+  else      => asked
+}
+
+pub fn is_same_sum(one: Asked, other: Asked) -> Bool { sum_of(one) == sum_of(other) }
 
 pub table Sender | pupil: Str | class: Str {
   amina_east     | "Amina"    | "4 East"
@@ -93,7 +106,7 @@ pub fn favours(sent: Sent, first: Slip, second: Slip) -> Bool {
 pub fn favouring(all: [Sent], sender: Sender, first: Slip, second: Slip) -> Int {
   Asked.all.count(
     asked => all.any(
-      sent => sent.sender == sender and sent.asked == asked and favours(sent, first, second)
+      sent => sent.sender == sender and sum_of(sent.asked) == asked and favours(sent, first, second)
     )
   )
 }
@@ -122,7 +135,7 @@ pub fn to_ask(all: [Sent], sent: Sent) -> Asked? {
   slips = running(all, sent)
   unasked = Asked.all.filter(
     asked => not all.any(
-      each => is_try(each) and each.sender == sent.sender and each.asked == asked
+      each => is_try(each) and each.sender == sent.sender and is_same_sum(each.asked, asked)
     )
   )
   unasked
@@ -132,7 +145,7 @@ pub fn to_ask(all: [Sent], sent: Sent) -> Asked? {
         -pairs_told_apart(slips, asked),
         asked.topic != sent.asked.topic,
         slips.any(slip => gives_right(slip, asked)),
-        asked.text.size,
+        asked.text.char_count(),
         Int(asked),
       )
     )

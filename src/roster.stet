@@ -5,7 +5,7 @@ import ./grouping { Filter, is_wanted }
 import ./marking { Marked }
 import ./names { ranks }
 import ./profile { Profile, shows_likeliest }
-import ./pupil { Pupil, is_up_to_date, sent_by_pupil }
+import ./pupil { Pupil, is_from, is_up_to_date, sent_by_pupil }
 import ./saving { Saved }
 import ./slip { Slip }
 import ./weighing { RightAnswers }
@@ -98,6 +98,16 @@ pub fn Roster.follow_ups(self) -> List<FollowUp> {
       identical(row.pupil, each.pupil) and any at in row.chosen {
         at < @replies.size
           and is_worth_asking(each.question, @bank.value, row.pupil.value, @replies[at])
+      }
+    }
+  }
+
+  // A pupil is never asked a sum that they've tried, under any id.
+  claim every each in result {
+    every marked in @replies.value {
+      if is_from((each.pupil.class, each.pupil.name), marked)
+          and marked.outcome is :diagnosed(tried) {
+        @bank.entries.value_at(each.question).content != :workable(tried.question)
       }
     }
   }

@@ -1,5 +1,5 @@
 import ./fixtures { rival_questions, sent_by }
-import ./pupil_model { Inbox, Sender, question_rows, receive, reply_rows }
+import ./pupil_model { Inbox, Sender, is_same_sum, question_rows, receive, reply_rows }
 
 fn roster_of(rows: Str, filter: Filter = Filter {}, questions: Str = rival_questions) -> Roster {
   (bank, replies) = fixtures.load(questions, rows)
@@ -77,6 +77,7 @@ test "the questions to ask are those of the plain model" (
       pupil_model.chosen(all, line.sender, filter).filter_map(sent => pupil_model.to_ask(all, sent))
     pupil_model.Asked.all
       .filter(each => asked.has(each))
+      .filter(each => not asked.any(other => Int(other) < Int(each) and is_same_sum(other, each)))
       .map(each => "{line.sender.pupil}/{line.sender.class}/{Int(each)}")
   })
 
