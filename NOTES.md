@@ -1,7 +1,11 @@
 # Notes
 
 ## Open questions
-None.
+1. Are `2.5 + 1.3` and `2.50 + 1.30` the same sum? For now they aren't, and nor are `1/2 + 1/3` and
+   `2/4 + 1/3`, since a slip can give a different answer to each.
+2. Does "a pupil is never asked a sum that they've tried" cover an opened slip's suggestion? For now
+   it covers an opened pupil and s. A suggestion only prefers a new sum, so it may be one that its
+   senders have tried, if the bank has no other.
 
 ## Rules that must always hold
 1. A slip is offered only if carrying it out gives exactly the pupil's answer.
@@ -23,8 +27,8 @@ None.
 12. Which slip is likeliest depends only on what that pupil sent. Other pupils, the filter, l, the
     order of the rows and repeated rows never change it.
 13. The likeliest slip fits, and the others that fit are still shown.
-14. A question to ask is from the bank, is new to that pupil, and gives different answers under two
-    slips in the running.
+14. A question to ask is from the bank, is never a sum that the pupil has tried, under any id, and
+    gives different answers under two slips in the running.
 15. Saving never overwrites anything, and a save that fails leaves no file.
 16. With l on, a named pupil has just one try left at each question that they tried, and it's their
     last. README.md says what a try is.
@@ -88,7 +92,7 @@ None.
 - A question is suggested only if both slips can be made on it. So it's of an operation and a kind of
   number that both are about, and leaves neither pupil stuck.
 - A suggestion is chosen from the whole bank, whatever the filter. It prefers, in this order, a
-  question to which none of the answer's senders has sent a right, explained or unexplained answer,
+  sum to which none of the answer's senders has sent a right, explained or unexplained answer,
   one on the same topic, one that both slips get wrong, and a shorter one. A tie goes to the earlier
   one in the bank.
 - Only an answer that several slips fit can be undecided. An unexplained one isn't.
@@ -96,6 +100,8 @@ None.
   that question counts neither for that slip nor against it.
 - Every slip that fits can be behind another, in a circle. Then none is in the running, the answer is
   undecided, and there's no question to ask.
+- A sum that favours a slip is listed under the id of the first reply in which it did, with each of
+  the answers that did.
 - An undecided answer starts with the working of the first slip in the running, if there is one.
 - A question to ask is chosen from the whole bank, whatever the filter. One of the slips in the
   running may have no answer to it, so long as two others differ.

@@ -24,34 +24,45 @@ spec fn is_separating(entry: Entry, slips: [Slip]) -> Bool {
   }
 }
 
-// The question is in the bank, is new to a pupil who has a name, and tells apart two of the slips
-// that are in the running for their reply.
+// The question is in the bank, is a new sum to a pupil who has a name, and tells apart two of the
+// slips that are in the running for their reply.
 pub spec fn is_worth_asking(at: Size, bank: Bank, pupil: Pupil, marked: Marked) -> Bool {
   at < bank.entries.size
     and pupil.name.size > 0
-    and not pupil.answered.has(bank.entries.value_at(at).id)
+    and bank.entries.value_at(at).content is :workable(sum)
+    and not pupil.answered.has(sum)
     and is_separating(bank.entries.value_at(at), running_of(pupil, marked.slips()))
 }
 
+spec fn is_candidate(each: Candidate, bank: Bank, slips: [Slip]) -> Bool {
+  each.at < bank.entries.size
+    and bank.entries.value_at(each.at).content == :workable(each.sum)
+    and is_separating(bank.entries.value_at(each.at), slips)
+}
+
+spec fn lists_every_sum(candidates: [Candidate], bank: Bank, slips: [Slip]) -> Bool {
+  every at in 0..bank.entries.size {
+    if is_separating(bank.entries.value_at(at), slips)
+        and bank.entries.value_at(at).content is :workable(sum) {
+      any each in candidates { each.sum == sum }
+    }
+  }
+}
+
 spec fn is_shortlist(list: Shortlist, bank: Bank, slips: [Slip]) -> Bool {
-  (every each in list.all {
-    each.at < bank.entries.size and is_separating(bank.entries.value_at(each.at), slips)
-  })
-    and (every at in 0..bank.entries.size {
-      if is_separating(bank.entries.value_at(at), slips) {
-        any each in list.all { each.at == at }
-      }
-    })
+  (every each in list.all { is_candidate(each, bank, slips) })
+    and lists_every_sum(list.all, bank, slips)
     and every _, on_topic in list.by_topic {
-      every each in on_topic { list.all.has(each) }
+      every each in on_topic { is_candidate(each, bank, slips) }
     }
 }
 
 // A question that tells apart some pairs of slips. It's weak if one of the slips gets it right,
 // since a pupil with no slip gives that answer too.
-data Candidate { at: Size, pairs: Size, is_weak: Bool, length: Size }
+data Candidate { at: Size, sum: Question, pairs: Size, is_weak: Bool, length: Size }
 
-// The candidates for some slips, the best first, from the whole bank and from each topic.
+// The candidates for some slips, the best first, from the whole bank and from each topic. A list
+// has a sum under just its best id, so a pupil who has tried it needn't pass over all the others.
 data Shortlist { all: List<Candidate>, by_topic: Map<Text, List<Candidate>> }
 
 // Making a shortlist works through the whole bank, so each is kept for the next pupil.
@@ -74,10 +85,11 @@ pub fn Adviser.question_for(edit self, pupil: Pupil, marked: Marked) -> Size? {
   if pupil.name.is_empty() or running.size < 2 { return none }
 
   if not @shortlists.has(running) { @shortlists[running] = shortlist(@bank.value, running) }
-  choose(@shortlists[running], marked.topic, pupil.answered, @bank.value)
+  choose(@shortlists[running], marked.topic, pupil.answered)
 }
 
-// The questions for these replies of a pupil's, each once, in the bank's order.
+// The questions for these replies of a pupil's, in the bank's order. A sum that's chosen under
+// several ids is kept under the earliest.
 pub fn Adviser.questions_for(
   edit self,
   pupil: Pupil,
@@ -102,7 +114,7 @@ pub fn Adviser.questions_for(
     }
   }
 
-  questions.keys().sorted()
+  first_of_each(questions.keys().sorted(), question => @bank.entries.value_at(question).content)
 }
 
 fn shortlist(bank: Bank, slips: [Slip]) -> Shortlist {
@@ -114,12 +126,43 @@ fn shortlist(bank: Bank, slips: [Slip]) -> Shortlist {
   }
 
   all.sort_by(each => (-each.pairs, each.is_weak, each.length))
-  Shortlist { by_topic: all.group_by(each => Text(bank.entries.value_at(each.at).topic)), all }
+  prove every each in all { is_candidate(each, bank, slips) }
+  prove lists_every_sum(all, bank, slips)
+  in_bank = first_of_each(all, each => each.sum)
+  prove lists_every_sum(in_bank, bank, slips)
+  in_topics = first_of_each(all, each => (each.sum, bank.entries.value_at(each.at).topic[..]))
+  prove every each in in_topics { is_candidate(each, bank, slips) }
+  by_topic = in_topics.group_by(each => Text(bank.entries.value_at(each.at).topic))
+  prove every _, on_topic in by_topic {
+    every each in on_topic { in_topics.has(each) }
+  }
+
+  Shortlist { all: in_bank, by_topic }
+}
+
+// Keeps the first item that has each key.
+fn first_of_each<T: Copy + Equal, K: Key + Copy>(items: [T], key: fn(T) -> K) -> List<T> {
+  claim result.all_distinct(key) and every kept in result { items.has(kept) }
+  claim every item in items {
+    any kept in result { key(kept) == key(item) }
+  }
+
+  var seen = Set<K>(), firsts = List<T>()
+  for done, item in items {
+    invariant every each in items[..done] { seen.has(key(each)) }
+    invariant every known in seen {
+      any kept in firsts { key(kept) == known }
+    }
+
+    if seen.add(key(item)) { firsts.push(item) }
+  }
+
+  firsts
 }
 
 fn candidate(at: Size, entry: Entry, slips: [Slip]) -> Candidate? {
   claim (result is not none) == is_separating(entry, slips)
-  claim if result is some(found) { found.at == at }
+  claim if result is some(found) { found.at == at and entry.content == :workable(found.sum) }
 
   :workable(question) = entry.content else return none
   answers = slips.filter_map(slip => answer_under(slip, question))
@@ -128,7 +171,7 @@ fn candidate(at: Size, entry: Entry, slips: [Slip]) -> Candidate? {
   if pairs == 0 { return none }
 
   is_weak = answers.any(answer => question.is_answered_by(answer))
-  Candidate { at, pairs, is_weak, length: entry.text.char_count() }
+  Candidate { at, sum: question, pairs, is_weak, length: entry.text.char_count() }
 }
 
 fn count_differing_pairs(answers: [Answer]) -> Size {
@@ -152,10 +195,10 @@ fn count_differing_pairs(answers: [Answer]) -> Size {
 pub fn answer_under(slip: Slip, question: Question) -> Answer? { carry_out(slip, question)?.answer }
 
 // The topic counts for less than the number of pairs, and for more than the rest.
-fn choose(shortlist: Shortlist, topic: Str, answered: Set<Text>, bank: Bank) -> Size? {
-  best = try first_new(shortlist.all, answered, bank)
+fn choose(shortlist: Shortlist, topic: Str, answered: Set<Question>) -> Size? {
+  best = try first_new(shortlist.all, answered)
   if shortlist.by_topic.get(topic) is some(on_topic)
-      and first_new(on_topic, answered, bank) is some(nearer)
+      and first_new(on_topic, answered) is some(nearer)
       and nearer.pairs == best.pairs {
     return nearer.at
   }
@@ -163,6 +206,6 @@ fn choose(shortlist: Shortlist, topic: Str, answered: Set<Text>, bank: Bank) -> 
   best.at
 }
 
-fn first_new(candidates: [Candidate], answered: Set<Text>, bank: Bank) -> Candidate? {
-  candidates.first_where(each => not answered.has(bank.entries.value_at(each.at).id))
+fn first_new(candidates: [Candidate], answered: Set<Question>) -> Candidate? {
+  candidates.first_where(each => not answered.has(each.sum))
 }

@@ -51,7 +51,7 @@ test "the best question tells the most pairs apart, even if it's worse in every 
 test "a tie goes to the topic, then to one that no slip gets right, the shorter and the earlier" {
   questions = """
     S1,Ours,50 - 38
-    Other,Theirs,620 - 158
+    Other,Theirs,820 - 158
     Weak,Ours,52 - 38
     Long,Ours,6620 - 158
     Z,Ours,620 - 158

@@ -2,7 +2,7 @@
 import ./bank { Bank, Entry }
 import ./diagnosis { Diagnosis, diagnose }
 import ./names { spelling_key }
-import ./question { Unworkable }
+import ./question { Question, Unworkable }
 import ./sheet { BadSheet }
 import ./slip { Slip }
 import ./texting { read_answer }
@@ -186,9 +186,9 @@ pub fn Marked.slips(self) -> [Slip] {
 // A reply with a blank name may be from anyone, and one that wasn't marked puts nothing right.
 fn Marked.is_try(self) -> Bool { not @reply.pupil.is_empty() and @outcome is :diagnosed(_) }
 
-// The question that this reply uses up. A message with no answer uses up none.
-pub fn Marked.answered(self) -> Str? {
-  if @outcome is :diagnosed(_) { @reply.question } else { none }
+// The sum that this reply uses up, under all of its ids. A message with no answer uses up none.
+pub fn Marked.answered(self) -> Question? {
+  if @outcome is :diagnosed(diagnosis) { diagnosis.question } else { none }
 }
 
 // Two classes may each have an Amina.

@@ -1,5 +1,6 @@
 // A pupil, with all that they sent on any topic, and what it says about their slips.
 import ./marking { Marked }
+import ./question { Question }
 import ./slip { Slip }
 import ./weighing {
   Clue, RightAnswers, behind_none, favouring, has_clue, is_behind_none, is_in_favour, leaning_of,
@@ -11,8 +12,8 @@ pub type Pupil {
   pub readonly class: Text,
   // Where their replies are in the list of all of them.
   pub readonly sent: List<Size>,
-  // The ids of the questions that they've sent an answer to.
-  pub readonly answered: Set<Text>,
+  // The sums that they've sent an answer to.
+  pub readonly answered: Set<Question>,
   pub readonly clues: List<Clue>,
   // The slips in the running, under each list of several that fits one of their answers.
   weighed: Map<List<Slip>, List<Slip>>,
@@ -39,16 +40,22 @@ pub spec fn is_sent_by(sender: (Str, Str), sent: [Size], replies: [Marked]) -> B
     }
 }
 
-// The reply is to this question, and favours the first slip over the second.
-spec fn is_witness(marked: Marked, id: Str, first: Slip, second: Slip) -> Bool {
-  marked.reply.question == id
-    and marked.outcome is :diagnosed(found)
+// The reply is to this sum, and favours the first slip over the second.
+spec fn is_witness(marked: Marked, sum: Question, first: Slip, second: Slip) -> Bool {
+  marked.outcome is :diagnosed(found)
+    and found.question == sum
     and is_in_favour(found, first, second)
 }
 
-spec fn has_witness(replies: [Marked], among: [Size], id: Str, first: Slip, second: Slip) -> Bool {
+spec fn has_witness(
+  replies: [Marked],
+  among: [Size],
+  sum: Question,
+  first: Slip,
+  second: Slip,
+) -> Bool {
   any at in among {
-    at < replies.size and is_witness(replies[at], id, first, second)
+    at < replies.size and is_witness(replies[at], sum, first, second)
   }
 }
 
@@ -56,16 +63,16 @@ spec fn has_witness(replies: [Marked], among: [Size], id: Str, first: Slip, seco
 pub spec fn is_up_to_date(pupil: Pupil, replies: [Marked]) -> Bool {
   is_sent_by((pupil.class, pupil.name), pupil.sent, replies)
     and (every at in pupil.sent {
-      if replies[at].outcome is :diagnosed(_) { pupil.answered.has(replies[at].reply.question) }
+      if replies[at].outcome is :diagnosed(found) { pupil.answered.has(found.question) }
     })
-    and (every id in pupil.answered {
+    and (every sum in pupil.answered {
       any at in pupil.sent {
-        replies[at].outcome is :diagnosed(_) and replies[at].reply.question == id
+        replies[at].outcome is :diagnosed(found) and found.question == sum
       }
     })
-    and every id: Text, first: Slip, second: Slip {
-      has_clue(pupil.clues, id, first, second)
-        == (pupil.name.size > 0 and has_witness(replies, pupil.sent, id, first, second))
+    and every sum: Question, first: Slip, second: Slip {
+      has_clue(pupil.clues, sum, first, second)
+        == (pupil.name.size > 0 and has_witness(replies, pupil.sent, sum, first, second))
     }
 }
 
@@ -104,29 +111,29 @@ pub fn Pupil.new(
     if slips.size > 1 and not weighed.has(slips) { weighed[slips] = behind_none(clues, slips) }
   }
 
-  answered = Set.of(sent.filter_map(at => Text(try replies[at].answered())))
+  answered = Set.of(sent.filter_map(at => replies[at].answered()))
   Pupil { name, class, sent, answered, clues, weighed }
 }
 
 // A repeated answer is one clue.
 fn clues_in(sent: [Size], replies: [Marked], right_answers: RightAnswers) -> List<Clue> {
-  claim every id: Text, first: Slip, second: Slip {
-    has_clue(result, id, first, second) == has_witness(replies, sent, id, first, second)
+  claim every sum: Question, first: Slip, second: Slip {
+    has_clue(result, sum, first, second) == has_witness(replies, sent, sum, first, second)
   }
 
   Set.of(sent.filter_map(at => clue_in(replies[at], right_answers))).keys()
 }
 
 fn clue_in(marked: Marked, right_answers: RightAnswers) -> Clue? {
-  claim every id: Text, first: Slip, second: Slip {
-    is_witness(marked, id, first, second)
-      == (result is some(clue) and clue.question == id and clue.leaning.favours(first, second))
+  claim every sum: Question, first: Slip, second: Slip {
+    is_witness(marked, sum, first, second)
+      == (result is some(clue) and clue.sum == sum and clue.leaning.favours(first, second))
   }
 
   :diagnosed(found) = marked.outcome else return none
   leaning = leaning_of(found, right_answers)
   if leaning.backs.is_empty() { return none }
-  Clue { question: marked.reply.question, answer: found.answer.text, leaning }
+  Clue { sum: found.question, id: marked.reply.question, answer: found.answer.text, leaning }
 }
 
 // `slips` are those that fit one of this pupil's answers.
@@ -175,14 +182,14 @@ pub proof fn only_their_replies_count(
   require is_echoed(one, these, other, those), is_echoed(other, those, one, these)
   claim running_of(one, slips) == running_of(other, slips)
 
-  prove every id: Text, first: Slip, second: Slip {
-    has_witness(these, one.sent, id, first, second)
-      == has_witness(those, other.sent, id, first, second)
+  prove every sum: Question, first: Slip, second: Slip {
+    has_witness(these, one.sent, sum, first, second)
+      == has_witness(those, other.sent, sum, first, second)
   } by {
-    witness_is_in_both(one, these, other, those, id, first, second)
+    witness_is_in_both(one, these, other, those, sum, first, second)
 
     // The same holds the other way round.
-    witness_is_in_both(other, those, one, these, id, first, second)
+    witness_is_in_both(other, those, one, these, sum, first, second)
   }
 
   prove every first: Slip, second: Slip {
@@ -207,14 +214,14 @@ proof fn witness_is_in_both(
   these: [Marked],
   other: Pupil,
   those: [Marked],
-  id: Str,
+  sum: Question,
   first: Slip,
   second: Slip,
 ) {
   require is_sent_by((one.class, one.name), one.sent, these)
   require is_sent_by((other.class, other.name), other.sent, those)
   require is_echoed(one, these, other, those)
-  claim if has_witness(these, one.sent, id, first, second) {
-    has_witness(those, other.sent, id, first, second)
+  claim if has_witness(these, one.sent, sum, first, second) {
+    has_witness(those, other.sent, sum, first, second)
   }
 }

@@ -24,6 +24,7 @@ pub data Fraction { top: Digits, bottom: Bottom }
 
 pub type Operands = numerals(Numeral, Numeral) | fractions(Fraction, Fraction)
 
+// Two are equal if they're the same sum, however it was written and whatever its ids.
 pub type Question {
   pub readonly operation: Operation,
   pub readonly operands: Operands,

@@ -15,6 +15,13 @@ test "decimals, fractions and thousands are read" {
   expect is_worth("1,250 - 250", 1000, 1)
 }
 
+test "it's the same sum however it's written, but not with other numbers, order or operation" {
+  sum = Question.read("1,250 × 2.5")
+  expect Question.read(each("1250x2.5", "1250  *  2.5 = ?", "01250 X 2.5")) == sum
+  expect Question.read(each("2.5 × 1250", "1250 + 2.5", "125 × 25", "1250 × 2.50")) != sum
+  expect Question.read("1/2 + 1/3") != Question.read("2/4 + 1/3")
+}
+
 test "a question that can't be worked says why" {
   odd = each("", "47", "1/2", "1 + 2 + 3", "2 + 3 × 4", "-3 + 4", "1,5 + 2", "2 1/2 + 1", "1. + 2")
   expect Question.read(odd) fails :not_a_sum

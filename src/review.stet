@@ -5,6 +5,7 @@ import ./grouping { Case, Group, Heading, is_one_case, is_under }
 import ./marking { Marked }
 import ./methods { carry_out }
 import ./pupil { Pupil, sent_by_pupil }
+import ./question { Question }
 import ./slip { Slip }
 import ./suggestion { Audience, Suggestion, suggest }
 import ./weighing { RightAnswers }
@@ -172,9 +173,9 @@ fn find_rivals(case: Case, shown: Slip?, bank: Bank, replies: [Marked]) -> List<
 
 fn audience_of(case: Case, replies: [Marked]) -> Audience {
   pupils = Set.of(case.map(at => replies[at].pupil()))
-  var answered = Set<Text>()
+  var answered = Set<Question>()
   for marked in replies {
-    if marked.answered() is some(id) and pupils.has(marked.pupil()) { answered.add(id) }
+    if marked.answered() is some(sum) and pupils.has(marked.pupil()) { answered.add(sum) }
   }
 
   Audience { topic: replies[case[0]].topic, answered }

@@ -1,7 +1,8 @@
 // Returns the id of the suggested question. Each row is an id, a topic and a question.
 fn suggested(rows: [Str], first: Slip, second: Slip, answered: [Text] = []) -> Text? {
   bank = Bank.read("id,topic,question\n{rows.join("\n")}")
-  suggest(bank, first, second, Audience { topic: "Ours", answered: Set.of(answered) })?.entry.id
+  sums = answered.map(id => Question.read(bank.entries[id].text))
+  suggest(bank, first, second, Audience { topic: "Ours", answered: Set.of(sums) })?.entry.id
 }
 
 fn for_subtraction(rows: [Str], answered: [Text] = []) -> Text? {
@@ -26,7 +27,7 @@ test "both slips have to apply to the question" {
 
 test "the best question is new, on the topic, wrong under both slips and short, in that order" {
   rows: List<Str> = [
-    "Other,Theirs,620 - 158",
+    "Other,Theirs,820 - 158",
     "Weak,Ours,52 - 38",
     "Long,Ours,6620 - 158",
     "Best,Ours,620 - 158",

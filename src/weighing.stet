@@ -30,15 +30,15 @@ spec fn is_leaning_if_right(leaning: Leaning, question: Question) -> Bool {
   }
 }
 
-pub spec fn has_clue(clues: [Clue], id: Str, first: Slip, second: Slip) -> Bool {
-  any clue in clues { clue.question == id and clue.leaning.favours(first, second) }
+pub spec fn has_clue(clues: [Clue], sum: Question, first: Slip, second: Slip) -> Bool {
+  any clue in clues { clue.sum == sum and clue.leaning.favours(first, second) }
 }
 
-// The ids of the questions that favour one slip over another, each once.
-pub spec fn favouring(clues: [Clue], first: Slip, second: Slip) -> SpecSet<Text> {
-  claim every id: Text { result.has(id) == has_clue(clues, id, first, second) }
+// The sums that favour one slip over another, each once.
+pub spec fn favouring(clues: [Clue], first: Slip, second: Slip) -> SpecSet<Question> {
+  claim every sum: Question { result.has(sum) == has_clue(clues, sum, first, second) }
 
-  SpecSet.of(clues.filter(clue => clue.leaning.favours(first, second)).map(clue => clue.question))
+  SpecSet.of(clues.filter(clue => clue.leaning.favours(first, second)).map(clue => clue.sum))
 }
 
 pub spec fn is_behind_none(clues: [Clue], slips: [Slip], slip: Slip) -> Bool {
@@ -50,8 +50,8 @@ pub spec fn is_behind_none(clues: [Clue], slips: [Slip], slip: Slip) -> Bool {
 // An answer to a question favours each slip that it backs over each that it tells against.
 pub data Leaning { backs: List<Slip>, tells_against: List<Slip> }
 
-// `question` is an id in the bank, and `answer` is as it was understood.
-pub data Clue { question: Text, answer: Text, leaning: Leaning }
+// `id` is the one that the sum was answered under, and `answer` is as it was understood.
+pub data Clue { sum: Question, id: Text, answer: Text, leaning: Leaning }
 
 // How the right answer to each question leans. That takes every slip's working, so it's found once
 // for a question, and not for each reply.
@@ -100,24 +100,22 @@ pub fn Leaning.favours(self, first: Slip, second: Slip) -> Bool {
   @backs.has(first) and @tells_against.has(second)
 }
 
-// A question counts once, however often it was answered.
+// A sum counts once, however often it was answered, and under however many ids.
 fn count_favouring(clues: [Clue], first: Slip, second: Slip) -> Size {
   claim result == favouring(clues, first, second).size()
 
-  var questions = Set<Text>()
+  var sums = Set<Question>()
   for done, clue in clues {
-    invariant every id: Text {
-      questions.has(id) == has_clue(clues[..done], id, first, second)
-    }
+    invariant every sum: Question { sums.has(sum) == has_clue(clues[..done], sum, first, second) }
 
-    if clue.leaning.favours(first, second) { questions.add(clue.question) }
+    if clue.leaning.favours(first, second) { sums.add(clue.sum) }
   }
 
-  spec ids = favouring(clues, first, second)
-  prove every id in questions.keys() { ids.has(id) }
-  prove every id in ids.keys() { questions.has(id) }
-  proof same_size(questions.keys(), ids.keys())
-  questions.size
+  spec expected = favouring(clues, first, second)
+  prove every sum in sums.keys() { expected.has(sum) }
+  prove every sum in expected.keys() { sums.has(sum) }
+  proof same_size(sums.keys(), expected.keys())
+  sums.size
 }
 
 fn is_behind(clues: [Clue], slip: Slip, other: Slip) -> Bool {
@@ -131,8 +129,8 @@ pub fn behind_none(clues: [Clue], slips: [Slip]) -> List<Slip> {
   slips.filter(slip => not slips.any(other => is_behind(clues, slip, other)))
 }
 
-// The answers that favour one slip over another, under their questions' ids.
-pub data Evidence { favoured: Slip, other: Slip, answers: Map<Text, List<Text>> }
+// The answers that favour one slip over another, with each sum's under the first of their ids.
+pub data Evidence { favoured: Slip, other: Slip, answers: Map<Text, Set<Text>> }
 
 // Leaves out a pair of slips if nothing favours the first over the second.
 pub fn evidence_among(clues: [Clue], slips: [Slip]) -> List<Evidence> {
@@ -140,22 +138,22 @@ pub fn evidence_among(clues: [Clue], slips: [Slip]) -> List<Evidence> {
 }
 
 fn evidence(clues: [Clue], favoured: Slip, other: Slip) -> Evidence? {
-  var answers = Map<Text, List<Text>>()
+  var ids = Map<Question, Str>(), answers = Map<Text, Set<Text>>()
   for clue in clues {
     if clue.leaning.favours(favoured, other) {
-      answers.get_or_insert(clue.question, []).push(clue.answer)
+      answers.get_or_insert(ids.get_or_insert(clue.sum, clue.id), Set()).add(clue.answer)
     }
   }
 
   if answers.is_empty() { none } else { Evidence { favoured, other, answers } }
 }
 
-// Two lists of the same ids, with no repeats, are as long as each other.
-pub proof fn same_size(these: [Text], those: [Text]) {
-  require these.all_distinct(id => id), those.all_distinct(id => id)
-  require (every id in these { those.has(id) }), every id in those { these.has(id) }
+// Two lists of the same sums, with no repeats, are as long as each other.
+pub proof fn same_size(these: [Question], those: [Question]) {
+  require these.all_distinct(sum => sum), those.all_distinct(sum => sum)
+  require (every sum in these { those.has(sum) }), every sum in those { these.has(sum) }
   claim these.size == those.size
 
-  pigeonhole(these, id => id, those)
-  pigeonhole(those, id => id, these)
+  pigeonhole(these, sum => sum, those)
+  pigeonhole(those, sum => sum, these)
 }

@@ -126,7 +126,7 @@ fn evidence(pairs: [Evidence], pupil: Pupil, bank: Bank) {
 
   for pair in pairs {
     questions = pair.answers.map(
-      (id, answers) => "{id} ({bank.entries[id].text}), answered {answers.join(" and ")}"
+      (id, answers) => "{id} ({bank.entries[id].text}), answered {answers.keys().join(" and ")}"
     )
     count = pair.answers.size.with_noun("question favours", "questions favour")
     ui.text(
