@@ -839,6 +839,30 @@ test "s saves a sum once, under the earliest of the ids that were chosen" {
   ]
 }
 
+const long_topic = "Addition of two-digit numbers with regrouping, week 3"
+const first_topic_and_class = "t" + down + "\rc" + down + "\r"
+
+fn top_line(keys: Str, app: App, size: (Size, Size) = (80, 24)) -> Text {
+  screen_after(keys, app, size).lines()[0]
+}
+
+test "a long topic is shortened, so that the top line has the class" {
+  app = app_with("A1,\"{long_topic}\",47 + 38", "Amina,4 East,A1,75")
+  keys = first_topic_and_class + each("", "\r", "v", "v\r")
+  expect top_line(keys, app)
+    == "Why that wrong answer Addition of two-digit numbers with regrouping… · 4 East"
+  expect top_line(keys + "l", app)
+    == "Why that wrong answer Last tries Addition of two-digit numbers wit… · 4 East"
+  expect top_line(keys + "l", app, (160, 24))
+    == "Why that wrong answer Last tries {long_topic} · 4 East"
+}
+
+test "no dialog hides the top line" {
+  keys = first_topic_and_class + "l"
+  expect top_line(keys + each("t", "c", "\rp", "\ra"), amina_revises("S1,28"))
+    == "Why that wrong answer Last tries Subtraction · 4 East"
+}
+
 type Columns = Int where 1 <= it <= 120
 type Rows = Int where 1 <= it <= 40
 
