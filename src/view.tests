@@ -1,5 +1,6 @@
 // A Session runs the view with no terminal.
 import system { FakeDisk }
+import extra/tui
 import ./app { Summary }
 import ./bank { Bank }
 import ./fixtures
@@ -861,6 +862,51 @@ test "no dialog hides the top line" {
   keys = first_topic_and_class + "l"
   expect top_line(keys + each("t", "c", "\rp", "\ra"), amina_revises("S1,28"))
     == "Why that wrong answer Last tries Subtraction · 4 East"
+}
+
+// What's in the middle of a topic or a class. Some take more or fewer columns than characters.
+table Filler | text: Str  | drawn: Str {
+  letter     | "a"        | "a"
+  accented   | "u\u{303}" | "u\u{303}"
+  wide       | "語"       | "語"
+  control    | "\x07"     | "?"
+  line_break | "a\n"      | "a "
+  tab        | "a\t"      | "a "
+}
+
+type Repeats = Int where 0 <= it <= 50
+type Wide = Int where 80 <= it <= 170
+data Named { filler: Filler, repeats: Repeats }
+
+fn Named.cell(self, end: Str) -> Text { "\"{end}{@filler.text.repeat(@repeats)}{end}\"" }
+fn Named.drawn(self, end: Str) -> Text { "{end}{@filler.drawn.repeat(@repeats)}{end}" }
+
+test "from 80 columns, the top line has the topic and the class, cut only as they have to be" (
+  topic: Named,
+  class: Named,
+  columns: Wide,
+  last_tries: Bool,
+  screen: u8,
+) {
+  app = app_with("S1,{topic.cell("T")},50 - 38", "Amina,{class.cell("C")},S1,28")
+  keys = ["", "\r", "v", "v\r", "\rp", "\ra", "t", "c"][screen % 8]
+  tries = if last_tries { "l" } else { "" }
+  line = top_line(first_topic_and_class + tries + keys, app, (columns, 24))
+
+  start = if last_tries { "Why that wrong answer Last tries " } else { "Why that wrong answer " }
+  expect line.starts_with(start) and line.contains(" · ")
+  shown = line.trim_prefix(start).split_text(" · ").list()
+  wholes = [topic.drawn("T"), class.drawn("C")]
+
+  // There's a column at each edge, and one more between the parts than `line` has kept.
+  room = columns - 2 - start.size - (if last_tries { 2 } else { 1 }) - 3
+  both_fit = wholes.sum(whole => tui.display_width(whole)) <= room
+  for at, whole in wholes {
+    if shown[at] == whole { continue }
+    expect not both_fit and tui.display_width(whole) > 16
+    expect shown[at].ends_with("…") and whole.starts_with(shown[at].trim_suffix("…"))
+    expect tui.display_width(shown[at]) >= 16
+  }
 }
 
 type Columns = Int where 1 <= it <= 120
