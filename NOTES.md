@@ -110,6 +110,9 @@
 - Narrowing, or pressing l, keeps a slip or a pupil selected, and open, if it has any replies left.
   An open one goes back to its first answer.
 - While l is on, the senders that a suggestion is chosen for are just those that p lists.
+- On the top line, the topic and the class may each have half of the room, and any that the other
+  leaves. Below 80 columns, that can shorten even a short one. The dialogs of p and a leave the line
+  in sight, and so do those of t and c if the terminal has 16 rows or more.
 - The lines of follow-up.csv end in LF. A name that a folder or a link has isn't free.
 - The program exits with 0 after q, 1 if it can't load a file or use the terminal, 2 for a wrong command
   line and 130 after Ctrl-C.

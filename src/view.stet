@@ -1,5 +1,6 @@
 // What the screen shows, and what each key does.
 import extra/term_ui as ui
+import extra/tui
 import ./app { App }
 import ./view/look
 import ./view/opened
@@ -42,6 +43,18 @@ fn title_bar(app: App) {
     ui.label("Why that wrong answer", style: look.heading)
     if app.filter.last_tries { ui.label("Last tries", style: look.advice) }
     (topic, class) = (look.choice(:topic, app.filter.topic), look.choice(:class, app.filter.class))
-    ui.label("{topic} · {class}", style: look.heading, align: :right, width: :fill)
+    ui.with_size(height: :fixed(1), (width, _) => {
+      ui.label(both_within(topic, class, width), style: look.heading, align: :right)
+    })
   })
+}
+
+// Each name may have half of the room, and any that the other leaves. On a screen of 80 columns,
+// half is at least 20.
+fn both_within(topic: Str, class: Str, width: Size) -> Text {
+  // A tab's width would depend on where it fell.
+  (left, right) = (topic.replace("\t", " "), class.replace("\t", " "))
+  room = max(width - tui.display_width(" · "), 0)
+  right_room = min(tui.display_width(right), max(room / 2, room - tui.display_width(left)))
+  "{tui.truncate(left, room - right_room)} · {tui.truncate(right, right_room)}"
 }

@@ -864,6 +864,10 @@ test "no dialog hides the top line" {
     == "Why that wrong answer Last tries Subtraction · 4 East"
 }
 
+test "the dialogs of p and a say once how to close them" {
+  expect screen_after(each("\rp", "\ra")).count("escape close") == 1
+}
+
 // What's in the middle of a topic or a class. Some take more or fewer columns than characters.
 table Filler | text: Str  | drawn: Str {
   letter     | "a"        | "a"

@@ -39,17 +39,18 @@ pub fn show(edit review: Review, rows: Size) {
   }
 
   if ui.is_pressed(:char('p'), help: "pupils") { review.list_senders() }
-  if review.popup is some(popup) { show_popup(edit review, popup) }
+  if review.popup is some(popup) { show_popup(edit review, popup, rows) }
   marked_reply.tab_between_panel_and("cases")
 }
 
-fn show_popup(edit review: Review, popup: Popup) {
+// It's no taller than what it covers, so the top line stays in sight.
+fn show_popup(edit review: Review, popup: Popup, rows: Size) {
   title = match popup {
     :questions => "What to ask next"
     :pupils(_) => "Who sent this answer"
   }
 
-  ui.dialog("popup", title, width: :fill, height: :fill, () => {
+  ui.dialog("popup", title, width: :fill, height: :fixed(rows), () => {
     match popup {
       :questions => ui.scroll("questions", () => rivals.work_through(review.rivals))
       :pupils(likeliest) => ui.with_size((width, _) => {
@@ -58,7 +59,6 @@ fn show_popup(edit review: Review, popup: Popup) {
     }
 
     if ui.is_pressed(:escape, help: "close") { review.popup = none }
-    ui.key_help()
   })
 }
 
