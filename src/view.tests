@@ -913,6 +913,22 @@ test "from 80 columns, the top line has the topic and the class, cut only as the
   }
 }
 
+test "empty rows above either header are passed over, but count in a line number" {
+  separator = each(",", ";")
+  bank = Bank.read(",,\nid,topic,question\n{fixtures.revision_questions}".replace(",", separator))
+  top = ",,,\n \npupil,class,question,answer\n"
+  replies = marking.read_replies("{top}Amina,4 East,A1,75\n".replace(",", separator))
+  screen = screen_after("", App(bank, marking.mark_all(replies, bank)))
+  expect screen.contains(" 1 reply, 1 explained") and screen.contains("Forgets the carry 1 1 ")
+
+  _ = marking.read_replies("{top}Amina,4 East,A1\n".replace(",", separator)) catch e {
+    expect e.message.contains("line 4")
+    return
+  }
+
+  panic("a row of three cells was accepted")
+}
+
 type Columns = Int where 1 <= it <= 120
 type Rows = Int where 1 <= it <= 40
 
