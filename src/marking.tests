@@ -285,6 +285,36 @@ test "every row is loaded as it was written, apart from one that's been cleared"
   ) == expected
 }
 
+type Blank = List<Gap> where 1 <= it.size <= 6
+type Blanks = List<Blank> where it.size <= 3
+
+// The replies, or else why they were refused.
+fn loaded(text: Str) -> (List<Reply>, Text) {
+  (read_replies(text), "") catch e { ([], e.message) }
+}
+
+test "empty rows change nothing that's loaded or refused, apart from a line's number" (
+  above: Blanks,
+  between: Blanks,
+  below: Blanks,
+  export: Export,
+) {
+  // A guess at the separator looks at just the first 20 rows.
+  times = each(1, 25)
+  empty = [above, between, below].map(
+    rows => rows.map(row => export.line(row.map(gap => Text(gap.text)))).join("").repeat(times)
+  )
+
+  last_column = each("answer", "message")
+  header = export.line(["pupil", "class", "question", last_column])
+  row = export.line(each(["Amina", "4", "A1", "75"], ["Amina", "4", "A1"]))
+  (replies, refusal) = loaded(export.start + header + row)
+
+  line = 2 + (empty[0] + empty[1]).count("\n")
+  expect loaded(export.start + empty[0] + header + empty[1] + row + empty[2])
+    == (replies, refusal.replace("line 2", "line {line}"))
+}
+
 test "the header decides the separator, whatever the messages hold" {
   text = "Answer;question;sent;CLASS;pupil\r\n;;1,250;\"\r\n1,250\";\"\r\n1,250\""
   expect read_replies(text) == [Reply { pupil: "1,250", class: "1,250", question: "", answer: "" }]
