@@ -36,6 +36,7 @@
 18. Changing the capitals or spacing of a name or class, or how an accent is typed, never changes a
     count, a likeliest slip or a question to ask.
 19. A message with no answer never changes what a pupil is asked.
+20. Empty rows never change what's loaded.
 
 ## Other rules
 - Answers are compared by exact value, so 1/3 fits a slip that gives 2/6. Nothing is rounded, so 0.33

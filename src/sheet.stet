@@ -14,9 +14,7 @@ fn pick_columns(text: Str, names: [Str]) -> List<List<Text>> {
   var reader = csv.reader(text, separator_of(text, names)), rows = List<List<Text>>()
   header = read_header(edit reader)
   columns = names.map(name => column_of(header, name))
-  while reader.next() {
-    // A spreadsheet writes a row that's been cleared as a line of commas.
-    if reader.row.all(cell => unicode.trim(cell).is_empty()) { continue }
+  while next_filled_row(edit reader) {
     if reader.row.size != header.size {
       fail csv.ParseError { line: reader.line, kind: :wrong_cell_count }
     }
@@ -28,21 +26,33 @@ fn pick_columns(text: Str, names: [Str]) -> List<List<Text>> {
   rows
 }
 
-// The header decides, since a guess from the rows can be misled by what a pupil has texted. If no
-// separator gives all of the columns, the guess serves to say which one is missing.
+// The header decides, since a guess from the rows can be misled by empty ones, or by what a pupil
+// has texted. If no separator gives any of the columns, the guess serves to say what's wrong.
 fn separator_of(text: Str, names: [Str]) -> csv.Separator {
   separators: List<csv.Separator> = [',', ';', '\t', '|']
+  var best = csv.guess_separator(text), most_found = 0
   for separator in separators {
     var reader = csv.reader(text, separator)
     header = read_header(edit reader) catch _ { continue }
-    if names.all(name => header.has(name)) { return separator }
+    found = names.count(name => header.has(name))
+    if found > most_found { (best, most_found) = (separator, found) }
   }
 
-  csv.guess_separator(text)
+  best
 }
 
 fn read_header(edit reader: csv.Reader) -> List<Text> {
-  if reader.next() { reader.row.map(name => unicode.trim(name).lower_ascii()) } else { [] }
+  if not next_filled_row(edit reader) { return [] }
+  reader.row.map(name => unicode.trim(name).lower_ascii())
+}
+
+// A spreadsheet writes a row that's been cleared as a line of commas.
+fn next_filled_row(edit reader: csv.Reader) -> Bool {
+  while reader.next() {
+    if reader.row.any(cell => not unicode.trim(cell).is_empty()) { return true }
+  }
+
+  false
 }
 
 fn column_of(header: [Text], name: Str) -> Size {
