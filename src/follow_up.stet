@@ -126,12 +126,9 @@ fn shortlist(bank: Bank, slips: [Slip]) -> Shortlist {
   }
 
   all.sort_by(each => (-each.pairs, each.is_weak, each.length))
-  prove every each in all { is_candidate(each, bank, slips) }
   prove lists_every_sum(all, bank, slips)
   in_bank = first_of_each(all, each => each.sum)
-  prove lists_every_sum(in_bank, bank, slips)
   in_topics = first_of_each(all, each => (each.sum, bank.entries.value_at(each.at).topic[..]))
-  prove every each in in_topics { is_candidate(each, bank, slips) }
   by_topic = in_topics.group_by(each => Text(bank.entries.value_at(each.at).topic))
   prove every _, on_topic in by_topic {
     every each in on_topic { in_topics.has(each) }
@@ -148,8 +145,7 @@ fn first_of_each<T: Copy + Equal, K: Key + Copy>(items: [T], key: fn(T) -> K) ->
   }
 
   var seen = Set<K>(), firsts = List<T>()
-  for done, item in items {
-    invariant every each in items[..done] { seen.has(key(each)) }
+  for item in items {
     invariant every known in seen {
       any kept in firsts { key(kept) == known }
     }

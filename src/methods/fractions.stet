@@ -51,6 +51,8 @@ fn over_common_bottom(left: Fraction, operation: Operation, right: Fraction) -> 
 
   bottom = common_bottom(left, right)
   (first, second) = (left.top * (bottom / left.bottom), right.top * (bottom / right.bottom))
+
+  // Rewriting the two fractions changes neither their sum nor their difference.
   proof rewritten_alike(left, right, first, second, bottom)
 
   var steps: List<Step> = [step("The common bottom is {bottom}")]
