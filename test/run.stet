@@ -47,6 +47,31 @@ fn write_files_for_pupils(tries: Int) {
   io.save("replies.csv", replies)
 }
 
+// 200,000 replies from 5,000 pupils, who type their names and classes in two ways. The bank has
+// 52 - 38 under 2,000 ids, and every pupil has tried it, which leaves just the last question to
+// ask.
+fn write_files_with_repeats() {
+  var questions = ",,\nid,topic,question\n", replies = ",,,\npupil,class,question,answer\n"
+  for id in 0..2_000 {
+    questions.add("S{id},Topic {id % 20},{id + 1}50 - 38\nR{id},Topic {id % 20},52 - 38\n")
+  }
+
+  questions.add("Last,Revision,1052 - 38\n")
+  for count in 0..200_000 {
+    (pupil, id) = (count % 5_000, count % 1_999)
+    replies.add(
+      if count < 195_000 {
+        "Wanjirũ {pupil},Class {pupil % 50},S{id},{id + 1}28\n"
+      } else {
+        "WANJIRU\u{303}  {pupil},class\u{a0}{pupil % 50},R{id},99\n"
+      }
+    )
+  }
+
+  io.save("questions.csv", questions)
+  io.save("replies.csv", replies)
+}
+
 // Each step is the keys to type, and then the text to wait for.
 fn play(steps: [(Str, Str)]) {
   program = settings.program("PROGRAM") else panic("PROGRAM isn't set")
@@ -103,5 +128,13 @@ fn main() {
     ("v", "Class 0    10    10        10"),
     ("l", "Class 0    10    30        30"),
     ("v", "200,000 replies, 150,000 explained by a slip"),
+  ])
+
+  write_files_with_repeats()
+  play([
+    ("", "200,000 replies, 195,000 explained by a slip"),
+    ("v", "5,000 pupils"),
+    ("s", "Saved 5,000 rows to follow-up-2.csv."),
+    ("\r", "Undecided. Ask Last (1052 - 38)."),
   ])
 }
