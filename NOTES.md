@@ -1,42 +1,29 @@
 # Notes
 
-## Open questions
-1. Are `2.5 + 1.3` and `2.50 + 1.30` the same sum? For now they aren't, and nor are `1/2 + 1/3` and
-   `2/4 + 1/3`, since a slip can give a different answer to each.
-2. Does "a pupil is never asked a sum that they've tried" cover an opened slip's suggestion? For now
-   it covers an opened pupil and s. A suggestion only prefers a new sum, so it may be one that its
-   senders have tried, if the bank has no other.
-
 ## Rules that must always hold
-1. A slip is offered only if carrying it out gives exactly the pupil's answer.
-2. When several slips fit an answer, I see them all.
-3. An answer that no slip gives stays unexplained, and a right answer is never blamed on a slip.
-4. A suggested question comes from the bank, and gives different answers under the two slips.
-5. No reply goes missing, apart from earlier tries while l is on, and narrowing shows just the topic
-   and class that I chose.
-6. The working that I'm shown is the working that gave the answer, and the correct working is
-   correct.
-7. Punctuation after an opening word never changes the pupil's number, or the groups that the reply
-   is in. README.md says which marks are punctuation.
-8. A point or a minus that belongs to the number is never lost.
+1. A slip is offered only if carrying it out gives exactly the pupil's answer. An answer that no slip
+   gives stays unexplained, and a right answer is never blamed on a slip.
+2. When several slips fit an answer, they're all shown, even if one of them is likeliest. The
+   likeliest is always one that fits.
+3. The working that's shown is the working that gave the answer, and the correct working is correct.
+4. A question that's suggested or asked is from the bank, and gives different answers under two slips
+   that fit. For a pupil, both of those are in the running.
+5. An opened pupil and s never ask a sum that the pupil has tried, under any id. An opened slip only
+   prefers a new sum, so it may suggest one that its senders have tried, if the bank has no other.
+6. Every reply in the chosen topic and class is counted, even a repeated one, and no other reply is.
+   The one exception is while l is on, when a named pupil has just their last try at each question.
+7. Which slip is likeliest depends only on what that pupil sent, and never on other pupils, t, c, l,
+   the order of the rows or repeated rows. Neither it, nor what the pupil is asked, is changed by a
+   message with no answer. Nor are they, or any count, changed by the capitals or spacing of a name
+   or a class, or by how an accent is typed.
+8. Punctuation after an opening word never changes the pupil's number, or the groups that the reply
+   is in, and a point or a minus that belongs to the number is never lost.
 9. A message that offers two answers isn't guessed at.
-10. A pupil who only sends back a division of whole numbers that goes exactly is never counted as
-    right, or blamed for a slip.
-11. A reply that repeats a division of whole numbers or decimals before an `=` is in the same groups,
-    whether it's written with ÷ or a slash.
-12. Which slip is likeliest depends only on what that pupil sent. Other pupils, the filter, l, the
-    order of the rows and repeated rows never change it.
-13. The likeliest slip fits, and the others that fit are still shown.
-14. A question to ask is from the bank, is never a sum that the pupil has tried, under any id, and
-    gives different answers under two slips in the running.
-15. Saving never overwrites anything, and a save that fails leaves no file.
-16. With l on, a named pupil has just one try left at each question that they tried, and it's their
-    last. README.md says what a try is.
-17. Switching l off brings back every reply in the chosen topic and class.
-18. Changing the capitals or spacing of a name or class, or how an accent is typed, never changes a
-    count, a likeliest slip or a question to ask.
-19. A message with no answer never changes what a pupil is asked.
-20. Empty rows never change what's loaded.
+10. Repeating the question earns nothing. A pupil who only sends back a division of whole numbers that
+    goes exactly is neither right nor blamed for a slip. A reply that repeats a division of whole
+    numbers or decimals before an `=` is in the same groups, whether it has ÷ or a slash.
+11. Empty rows never change what's loaded.
+12. Saving never overwrites anything, and a save that fails leaves no file.
 
 ## Other rules
 - Answers are compared by exact value, so 1/3 fits a slip that gives 2/6. Nothing is rounded, so 0.33
@@ -76,7 +63,6 @@
 - In a multiplication the longer number goes on top, or the first if they're as long as each other.
 - "Divides each digit by itself" needs a divisor of one digit. If that doesn't go into the first
   digit, the first two are taken together, so 138 ÷ 4 gives 32.
-- While l is off, every row of the replies counts, even a second one from the same pupil.
 - A pupil is a name in a class. In the list of pupils, each class's replies with a blank name are in
   one row, "No name", though they may be from several pupils.
 - Ids and topics are compared as they're spelled, apart from spaces around them. There, and in names
@@ -87,6 +73,8 @@
   `.5 + .25` and `84/4` are set aside. A reply that repeats a division of whole numbers or decimals
   may space its slash in any way.
 - Two decimals are set aside if they need more than nine columns once their points are lined up.
+- Two sums differ if a number is written with other digits, since a slip can give a different answer
+  to each. So `2.5 + 1.3` isn't `2.50 + 1.30`, and `1/2 + 1/3` isn't `2/4 + 1/3`.
 - A reply to a question that isn't in the bank is under "No topic".
 - One of the two slips may get a suggested question right, since the two answers still differ. A slip
   that the numbers give no chance, as equal bottoms give "Keeps the larger bottom", gets it right.
@@ -113,7 +101,7 @@
 - While l is on, the senders that a suggestion is chosen for are just those that p lists.
 - On the top line, the topic and the class may each have half of the room, and any that the other
   leaves. Below 80 columns, that can shorten even a short one. The dialogs of p and a leave the line
-  in sight, and so do those of t and c if the terminal has 16 rows or more.
+  in sight. The lists of t and c may cover it, but only on a terminal of 15 rows or fewer.
 - The lines of follow-up.csv end in LF. A name that a folder or a link has isn't free.
 - The program exits with 0 after q, 1 if it can't load a file or use the terminal, 2 for a wrong command
   line and 130 after Ctrl-C.
