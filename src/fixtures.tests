@@ -1,5 +1,6 @@
 // A small bank and its replies, for the tests of several modules.
 import unicode
+import ./app { App }
 import ./bank { Bank }
 import ./marking { Marked }
 
@@ -47,7 +48,7 @@ pub const rival_questions = """
   P2,Decimals,2.75 + 1.58
   """
 
-// S3 and S9 are the same sum.
+// Here only 52 - 38 tells apart the two slips that give 28 for S1, and it's both S3 and S9.
 pub const revision_questions = """
   S1,Subtraction,50 - 38
   S3,Subtraction,52 - 38
@@ -93,9 +94,19 @@ pub fn load(question_rows: Str, reply_rows: Str) -> (Bank, List<Marked>) {
   (bank, marking.mark_all(sent, bank))
 }
 
+pub fn app_with(question_rows: Str, reply_rows: Str) -> App {
+  (bank, marked) = load(question_rows, reply_rows)
+  App(bank, marked)
+}
+
 // The rows for a pupil in 4 East, from each question's id and its message, as in "S1,28 S4,538".
 pub fn sent_by(name: Str, answers: Str) -> Text {
   answers.words().map(answer => "{name},4 East,{answer}\n").join("")
+}
+
+// The program with no replies but Amina's, which are written as for `sent_by`.
+pub fn amina_sends(answers: Str, question_rows: Str = rival_questions) -> App {
+  app_with(question_rows, sent_by("Amina", answers))
 }
 
 pub type Capitals = as_given | all_small | all_large

@@ -3,7 +3,7 @@ import system { FakeDisk }
 import extra/tui
 import ./app { Summary }
 import ./bank { Bank }
-import ./fixtures
+import ./fixtures { amina_sends, app_with, revision_questions, rival_questions, sent_by }
 import ./grouping { Heading }
 import ./marking
 import ./methods { carry_out, correct_working }
@@ -155,11 +155,6 @@ test "a works the suggested question under both slips" {
   expect screen_after("\ra" + escape) == screen_after("\r")
 }
 
-fn app_with(questions: Str, replies: Str) -> App {
-  bank = Bank.read("id,topic,question\n{questions}")
-  App(bank, marking.mark_all(marking.read_replies("pupil,class,question,answer\n{replies}"), bank))
-}
-
 test "it says so if the bank can't tell two slips apart" {
   app = app_with("S1,,50 - 38", "Amina,4,S1,28")
   expect screen_after(each("\r", "\ra"), app)
@@ -199,11 +194,6 @@ test "p lists who sent the answer, and what they wrote" {
   expect not screen_after("\rc" + down + "\rp").contains("Baraka")
 }
 
-// In the ticket's bank. The answers are written as in "S1,28 S4,538".
-fn amina_sends(answers: Str) -> App {
-  app_with(fixtures.rival_questions, fixtures.sent_by("Amina", answers))
-}
-
 test "p gives the likeliest slip in each group that the answer is in" {
   app = amina_sends("S1,28 S4,538")
   expect screen_after("", app).contains("Takes the smaller digit from the larger 2 1 1 ")
@@ -213,8 +203,8 @@ test "p gives the likeliest slip in each group that the answer is in" {
 }
 
 test "p gives each pupil their own likeliest slip, where several slips fit" {
-  rows = fixtures.sent_by("Amina", "S1,28 S3,14 S1,28") + fixtures.sent_by("", "S1,28 S4,538")
-  app = app_with(fixtures.rival_questions, rows + "Amina,4 West,S1,28")
+  rows = sent_by("Amina", "S1,28 S3,14 S1,28") + sent_by("", "S1,28 S4,538")
+  app = app_with(rival_questions, rows + "Amina,4 West,S1,28")
   screen = screen_after("\rp", app)
   expect screen.count("Amina 4 East 28 Thinks 0 take away 7 is 7 ") == 2
   expect screen.contains("│ 4 East 28 Undecided ") and screen.contains("Amina 4 West 28 Undecided ")
@@ -338,7 +328,7 @@ test "t and c narrow the slips and the pupils alike" {
   expect screen_after("v" + decimals + "v", app) == screen_after(decimals, app)
 }
 
-fn two_grades() -> App { app_with(fixtures.rival_questions, fixtures.two_grades) }
+fn two_grades() -> App { app_with(rival_questions, fixtures.two_grades) }
 
 test "the most wrong answers come first, and then the class and the name" {
   expect screen_after("v", two_grades()).contains("""
@@ -352,7 +342,7 @@ test "the most wrong answers come first, and then the class and the name" {
 test "a long name leaves room for the counts and a tie, and is given in full below" {
   (name, class) = ("Mary Wanjiku Njeri Kamau Otieno", "Moi Avenue Primary 4 East")
   rows = "{name},{class},S4,538\n{name},{class},A1,715"
-  screen = screen_after("v", app_with(fixtures.rival_questions, rows))
+  screen = screen_after("v", app_with(rival_questions, rows))
   expect screen.contains("… 0 2 0 Takes the") and screen.contains("… +1 │")
   expect screen.contains("{name} · {class}")
   expect screen.contains("Takes the smaller digit from the larger · Writes a column's")
@@ -402,7 +392,7 @@ test "it says why there's no question to ask" {
     .contains(nothing + "no new one in the bank")
   expect screen_after("v\r", app_with(fixtures.circle_questions, fixtures.circle_replies))
     .contains(nothing + "each slip is behind another.")
-  expect screen_after("v\r", app_with(fixtures.rival_questions, ",4,S1,28"))
+  expect screen_after("v\r", app_with(rival_questions, ",4,S1,28"))
     .contains(nothing + "the reply has no name.")
 }
 
@@ -511,8 +501,8 @@ test "s works only in the list of pupils" {
 }
 
 test "a blank name has a row, but nothing is saved for it, or for a namesake" {
-  rows = "Amina,4 East,S1,28\nAmina,4 West,S4,538\n" + fixtures.sent_by("", "S1,28 S4,538")
-  screen = screen_after("vs", app_with(fixtures.rival_questions, rows))
+  rows = "Amina,4 East,S1,28\nAmina,4 West,S4,538\n" + sent_by("", "S1,28 S4,538")
+  screen = screen_after("vs", app_with(rival_questions, rows))
   expect screen.contains("│ No name 4 East 0 2 1 ") and screen.contains("│ Amina 4 East 0 1 1 │")
   expect saved_files() == [("follow-up.csv", header + "Amina,4 East,S4,620 - 158\n")]
 }
@@ -537,17 +527,8 @@ test "it says so if saving fails, and carries on" {
   expect saved_files().is_empty()
 }
 
-const tries_questions = """
-  S1,Subtraction,50 - 38
-  S3,Subtraction,52 - 38
-  S4,Subtraction,620 - 158
-  A1,Addition,47 + 38
-  """
-
-fn tries(rows: Str) -> App { app_with(tries_questions, rows) }
-
 fn amina_puts_it_right() -> App {
-  tries("Amina,4 East,A1,75\nJuma,4 East,A1,75\nAmina,4 East,A1,85")
+  app_with(rival_questions, "Amina,4 East,A1,75\nJuma,4 East,A1,75\nAmina,4 East,A1,85")
 }
 
 test "l leaves out a slip that has been put right, and l again brings it back" {
@@ -565,7 +546,7 @@ test "l leaves out a slip that has been put right, and l again brings it back" {
 }
 
 test "the last try is kept even if it's wrong and an earlier one was right" {
-  app = tries(fixtures.sent_by("Amina", "A1,85 A1,75 A1,75"))
+  app = app_with(rival_questions, sent_by("Amina", "A1,85 A1,75 A1,75"))
   expect screen_after("v", app).contains("│ Amina 4 East 1 2 0 ")
   expect screen_after(each("vl", "lv"), app).contains("│ Amina 4 East 0 1 0 ")
   expect screen_after("vl\r", app).contains("Result │\n│ A1 47 + 38 75 Forgets the carry │\n╰")
@@ -574,21 +555,24 @@ test "the last try is kept even if it's wrong and an earlier one was right" {
 }
 
 test "l never leaves out a reply that isn't a try, or a try because of one" {
-  rows = fixtures.sent_by("Amina", "A1,75 A1,thanks")
-    + fixtures.sent_by("Juma", "A1,75 A1,99 Z9,5 Z9,6")
-    + fixtures.sent_by("", "A1,75 A1,85")
-  screen = screen_after("l", tries(rows))
+  rows = sent_by("Amina", "A1,75 A1,thanks")
+    + sent_by("Juma", "A1,75 A1,99 Z9,5 Z9,6")
+    + sent_by("", "A1,75 A1,85")
+  screen = screen_after("l", app_with(rival_questions, rows))
   expect screen.contains(" 7 replies, 2 explained")
   expect screen.contains("Forgets the carry 2 2 ") and screen.contains("Set aside 2 1 ")
   for title in ["Unexplained", "Right answers", "No answer found in the message"] {
     expect screen.contains("{title} 1 1 ")
   }
 
-  expect not screen_after("l\rp", tries(rows)).contains("Juma")
+  expect not screen_after("l\rp", app_with(rival_questions, rows)).contains("Juma")
 }
 
 test "l works together with t and c, and closes a slip that has no replies left" {
-  app = tries("Amina,4 East,A1,75\nAmina,4 West,A1,715\nAmina,4 West,A1,85\nAmina,4 West,S3,24")
+  app = app_with(
+    rival_questions,
+    "Amina,4 East,A1,75\nAmina,4 West,A1,715\nAmina,4 West,A1,85\nAmina,4 West,S3,24",
+  )
   expect screen_after("l", app).contains("Forgets the carry 1 1 ")
 
   narrow = "c" + down + down + "\rt" + down + "\r"
@@ -606,8 +590,9 @@ test "l works together with t and c, and closes a slip that has no replies left"
 }
 
 test "l keeps a slip selected, and open, though its row moves" {
-  app = tries(
-    fixtures.sent_by("Amina", "A1,75 A1,75 A1,85") + "Juma,4,A1,75\nJuma,4,S3,24\nOtieno,4,S3,24"
+  app = app_with(
+    rival_questions,
+    sent_by("Amina", "A1,75 A1,75 A1,85") + "Juma,4,A1,75\nJuma,4,S3,24\nOtieno,4,S3,24",
   )
   expect row_of(screen_after("", app), "Forgets the carry 3 ") == 0
   expect row_of(screen_after("l", app), "Forgets the carry 1 ") == 1
@@ -615,8 +600,9 @@ test "l keeps a slip selected, and open, though its row moves" {
 }
 
 test "l keeps a pupil selected, and open, though their row moves" {
-  app = tries(
-    fixtures.sent_by("Otieno", "A1,75 S3,24 S3,14") + fixtures.sent_by("Zawadi", "A1,75 S3,24")
+  app = app_with(
+    rival_questions,
+    sent_by("Otieno", "A1,75 S3,24 S3,14") + sent_by("Zawadi", "A1,75 S3,24"),
   )
   expect row_of(screen_after("v", app), "Otieno 4 East 1 2 0 Borrows without taking one off +1 ")
     == 0
@@ -631,7 +617,7 @@ test "l keeps a pupil selected, and open, though their row moves" {
 }
 
 test "s saves no question for an earlier try that's left out" {
-  app = tries("Amina,4 East,S1,28\nJuma,4 East,S1,28\nAmina,4 East,S1,12")
+  app = app_with(rival_questions, "Amina,4 East,S1,28\nJuma,4 East,S1,28\nAmina,4 East,S1,12")
   expect screen_after("vsls", app).contains("│ Amina 4 East 1 0 0 │")
   juma = "Juma,4 East,S4,620 - 158\n"
   expect saved_files() == [
@@ -643,7 +629,7 @@ test "s saves no question for an earlier try that's left out" {
 }
 
 test "l doesn't change which slip is likeliest, or the questions that favour it" {
-  app = tries(fixtures.sent_by("Amina", "S1,28 S4,538 S4,462"))
+  app = app_with(rival_questions, sent_by("Amina", "S1,28 S4,538 S4,462"))
   expect screen_after("l\rp", app)
     .contains("Amina 4 East 28 Takes the smaller digit from the larger ")
   screen = whole_screen("lv\r", app)
@@ -675,7 +661,7 @@ test "l works when there are no replies" {
 }
 
 test "a pupil or a class is one, whatever its capitals and spaces" {
-  app = app_with(fixtures.revision_questions, """
+  app = app_with(revision_questions, """
     Amina Ali,4 East,A1,75
     AMINA  ali,4\u{a0}east,A1,85
     Juma,4 EAST,A1,75
@@ -689,20 +675,17 @@ test "a pupil or a class is one, whatever its capitals and spaces" {
 
 test "an accent may be typed as its own character, but a name without it is another pupil's" {
   first = "Wanjirũ,4 East,S1,28\n"
-  app = app_with(fixtures.revision_questions, first + "WANJIRU\u{303},4 East,S3,26")
+  app = app_with(revision_questions, first + "WANJIRU\u{303},4 East,S3,26")
   expect screen_after("v", app).contains("╭ 1 pupil ")
   expect screen_after("v", app).contains("│ Wanjirũ 4 East 0 2 0 ")
   expect screen_after("v\r", app).contains("Likeliest: Takes the smaller digit from the larger.")
 
-  two = app_with(fixtures.revision_questions, first + "Wanjiru,4 East,S3,26")
+  two = app_with(revision_questions, first + "Wanjiru,4 East,S3,26")
   expect screen_after("v", two).contains("╭ 2 pupils ")
 }
 
 test "a pupil and a class are shown and saved as first spelled, even if that reply is left out" {
-  app = app_with(
-    fixtures.revision_questions,
-    "Juma,4 east,A1,85\namina,4 East,A1,hello\nAMINA,4 EAST,S1,28",
-  )
+  app = app_with(revision_questions, "Juma,4 east,A1,85\namina,4 East,A1,hello\nAMINA,4 EAST,S1,28")
   subtraction = "t" + down + down + "\r"
   expect screen_after(subtraction + "\rp", app).contains("│ amina 4 east 28 ")
   expect screen_after(subtraction + "vs", app).contains("│ amina 4 east 0 1 1 │")
@@ -740,7 +723,7 @@ test "retyping names and classes changes no count, likeliest slip or question to
 }
 
 fn amina_asks_again() -> App {
-  app_with(fixtures.revision_questions, "Amina,4 East,S1,28\nAmina,4 East,S3,please resend")
+  app_with(revision_questions, "Amina,4 East,S1,28\nAmina,4 East,S3,please resend")
 }
 
 test "a question is still asked after a message with no answer" {
@@ -793,14 +776,11 @@ test "messages with no answer change nothing that's suggested or asked" (
   ) == all_advice(pupil_model.reply_rows(pupil_model.receive(inbox)), last_tries)
 }
 
-// The answers are written as in "S1,28 S4,538", and `more` has any rows to add to the bank.
-fn amina_revises(answers: Str, more: Str = "") -> App {
-  app_with("{fixtures.revision_questions}\n{more}", fixtures.sent_by("Amina", answers))
-}
-
 test "a sum under two ids favours a slip once, though its replies are still counted by id" {
-  (app, keys) =
-    (amina_revises("S1,28 S3,26 S9,26 S4,478", "S4,Subtraction,620 - 158"), each("v", "lv"))
+  (app, keys) = (
+    amina_sends("S1,28 S3,26 S9,26 S4,478", revision_questions + "\nS4,Subtraction,620 - 158"),
+    each("v", "lv"),
+  )
   expect screen_after(keys, app)
     .contains("│ Amina 4 East 0 4 1 Takes the smaller digit from the larger │")
 
@@ -814,21 +794,24 @@ test "a sum under two ids favours a slip once, though its replies are still coun
 }
 
 test "a sum that's answered under two ids can favour each slip, under the id that did" {
-  expect whole_screen("v\r", amina_revises("S1,28 S9,26 S3,14")).contains("""
+  expect whole_screen("v\r", amina_sends("S1,28 S9,26 S3,14", revision_questions)).contains("""
     │ 1 question favours {smaller_title} over {zero_title}: S9 (52−38), answered 26. │
     │ 1 question favours {zero_title} over {smaller_title}: S3 (52 - 38), answered 14. │
     """)
 }
 
 test "trying a sum under one id uses up its others" {
-  expect screen_after("vs", amina_revises("S1,28 S3,99")).contains("There's nothing to ask")
+  expect screen_after("vs", amina_sends("S1,28 S3,99", revision_questions))
+    .contains("There's nothing to ask")
   expect saved_files().is_empty()
-  expect screen_after("\r", amina_revises("S1,28 S3,99", "S5,Revision,1052 - 38"))
-    .contains("Ask S5 ")
+  expect screen_after(
+    "\r",
+    amina_sends("S1,28 S3,99", revision_questions + "\nS5,Revision,1052 - 38"),
+  ).contains("Ask S5 ")
 }
 
 test "s saves a sum once, under the earliest of the ids that were chosen" {
-  app = amina_revises("S1,28 S8,35", "S8,Revision,70 - 45")
+  app = amina_sends("S1,28 S8,35", revision_questions + "\nS8,Revision,70 - 45")
   expect screen_after("v\r", app).contains("Undecided. Ask S3 ")
   expect screen_after("v\r" + down, app).contains("Undecided. Ask S9 ")
 
@@ -860,7 +843,7 @@ test "a long topic is shortened, so that the top line has the class" {
 
 test "no dialog hides the top line" {
   keys = first_topic_and_class + "l"
-  expect top_line(keys + each("t", "c", "\rp", "\ra"), amina_revises("S1,28"))
+  expect top_line(keys + each("t", "c", "\rp", "\ra"), amina_sends("S1,28", revision_questions))
     == "Why that wrong answer Last tries Subtraction · 4 East"
 }
 
@@ -915,7 +898,7 @@ test "from 80 columns, the top line has the topic and the class, cut only as the
 
 test "empty rows above either header are passed over, but count in a line number" {
   separator = each(",", ";")
-  bank = Bank.read(",,\nid,topic,question\n{fixtures.revision_questions}".replace(",", separator))
+  bank = Bank.read(",,\nid,topic,question\n{revision_questions}".replace(",", separator))
   top = ",,,\n \npupil,class,question,answer\n"
   replies = marking.read_replies("{top}Amina,4 East,A1,75\n".replace(",", separator))
   screen = screen_after("", App(bank, marking.mark_all(replies, bank)))
