@@ -1,39 +1,15 @@
-// A Session runs the view with no terminal.
 import system { FakeDisk }
 import extra/tui
+import ./view/screens {
+  choose, down, escape, home, left_key, render, right, row_of, screen_after, up, whole_screen,
+}
 import ./app { Summary }
 import ./bank { Bank }
 import ./fixtures { amina_sends, app_with, revision_questions, rival_questions, sent_by }
-import ./grouping { Heading }
 import ./marking
-import ./methods { carry_out, correct_working }
 import ./pupil_model
-import ./question { Question }
-import ./slip { Slip }
-import ./slip_model
-import ./working { Working }
-
-const down = "\x1b[B"
-const up = "\x1b[A"
-const right = "\x1b[C"
-const left_key = "\x1b[D"
-const home = "\x1b[H"
-const escape = "\x1b"
 
 with Fs, Disk, FileInfo, FileControl = FakeDisk.new()
-
-fn new_app() -> App { App(fixtures.small_bank(), fixtures.marked_replies()) }
-
-fn render(edit session: ui.Session, edit app: App) -> Text {
-  session.render((edit provider) => with ui.View = edit provider { show(edit app) }).text()
-}
-
-// Returns the screen after these keys are typed, with each run of spaces made into one.
-fn screen_after(keys: Str, take app: App = new_app(), size: (Size, Size) = (80, 24)) -> Text {
-  var session = ui.Session.new(size)
-  session.send_keys(keys, uses_alt: false)
-  render(edit session, edit app).lines().map(line => line.words().list().join(" ")).join("\n")
-}
 
 test "the overview counts each slip's replies, pupils and shared replies" {
   screen = screen_after("")
@@ -943,162 +919,4 @@ test "whatever is pressed, on any screen, what's shown fits the case and the fil
     if review.shown is some(slip) { named.push(slip) }
     expect Set.of(named) == Set.of(review.example(review.selected).slips())
   }
-}
-
-// The test below takes a tutor through every screen, and compares each with a plain list of
-// replies.
-
-table Asked | topic: Str | text: Str {
-  first     | "Take"     | "50 - 35"
-  second    | "Take"     | "50 - 25"
-  third     | "Add"      | "17 + 8"
-}
-
-// These are right, unexplained, or fit up to three slips, depending on the question.
-table Sent    | number: Int {
-  fifteen     | 15
-  twenty_five | 25
-  thirty_five | 35
-}
-
-type Class = east | west
-type Pupil = amina | baraka
-data Texted { pupil: Pupil, class: Class, asked: Asked, sent: Sent, is_worded: Bool }
-type Inbox = List<Texted> where 1 <= it.size <= 8
-
-fn Texted.message(self) -> Text { "{if @is_worded { "Ans." } else { "" }}{@sent.number}" }
-
-fn Texted.question(self) -> Question {
-  Question.read(@asked.text) catch _ { panic("it's a sum") }
-}
-
-fn Texted.is_right(self) -> Bool {
-  @sent.number == if @asked is :first { 15 } else { 25 }
-}
-
-fn Texted.slips(self) -> List<Slip> {
-  question = @question()
-  Slip.all.filter(
-    slip => not @is_right()
-      and slip_model.answer(slip, question.operation, question.operands) is some((top, bottom))
-      and top == @sent.number * bottom
-  )
-}
-
-fn Texted.headings(self) -> List<Heading> {
-  if @is_right() { return [:right] }
-  if @slips().is_empty() { [:unexplained] } else { @slips().map(slip => Heading.slip(slip)) }
-}
-
-// Whether l is pressed before narrowing, and after it.
-table TriesKey | before: Str | after: Str | ends_on: Bool {
-  unused       | ""          | ""         | false
-  first        | "l"         | ""         | true
-  last         | ""          | "l"        | true
-  twice        | "l"         | "l"        | false
-}
-
-// Every one of these replies is a try.
-fn last_tries(inbox: [Texted]) -> List<Texted> {
-  Map.of(inbox, each => ((each.pupil, each.class, each.asked), each)).values()
-}
-
-// Nothing is wrapped or scrolled on a screen of this size.
-fn whole_screen(keys: Str, app: App) -> Text { screen_after(keys, app, (200, 36)) }
-
-test "the tutor is shown each reply under every slip that fits it, with that slip's working" (
-  inbox: Inbox,
-  narrows_to: (Bool, Bool),
-  tries_key: TriesKey,
-) {
-  rows = Asked.all.map(asked => "{asked.name},{asked.topic},{asked.text}")
-  app = app_with(
-    rows.join("\n"),
-    inbox
-      .map(each => "{each.pupil.name},{each.class.name},{each.asked.name},{each.message()}")
-      .join("\n"),
-  )
-
-  // The topic and the class that are chosen are those of the first reply.
-  (by_topic, by_class) = narrows_to
-  var keys: Text = tries_key.before
-  if by_topic { keys += choose("t", inbox.map(each => each.asked.topic)) }
-  if by_class { keys += choose("c", inbox.map(each => each.class.name)) }
-  keys += tries_key.after
-  wanted = (if tries_key.ends_on { last_tries(inbox) } else { inbox }).filter(
-    each => (not by_topic or each.asked.topic == inbox[0].asked.topic)
-      and (not by_class or each.class == inbox[0].class)
-  )
-
-  overview = whole_screen(keys, app)
-  explained = wanted.count(each => not each.slips().is_empty())
-  expect overview.contains(" {wanted.size.with_noun("reply", "replies")}, {explained} explained")
-
-  for heading in Set.of(wanted.flat_map(each => each.headings())) {
-    members = wanted.filter(each => each.headings().has(heading))
-    pupils = Set.of(members.map(each => (each.class, each.pupil))).size
-    shared = members.count(each => each.slips().size > 1)
-    counts = "{members.size} {pupils}{if shared > 0 { " {shared}" } else { "" }}"
-    row = row_of(overview, "{look.title(heading)} {counts} ")
-    check_group(keys + home + down.repeat(row) + "\r", app, heading, members)
-  }
-}
-
-// The keys that choose the first of these names.
-fn choose(key: Str, names: [Str]) -> Text {
-  key + down.repeat(1 + Set.of(names).count(name => name < names[0])) + "\r"
-}
-
-// Where a row is in the screen's table, which starts below the title bar, a border and a header.
-fn row_of(screen: Str, start: Str) -> Int {
-  at = screen.lines().find_where(line => line.contains(" {start}"))
-  (at else panic("there's no row {start} in\n{screen}")) - 3
-}
-
-fn check_group(keys: Str, app: App, heading: Heading, members: [Texted]) {
-  opened = whole_screen(keys, app)
-  for _, case in members.group_by(each => (each.asked, each.sent)) {
-    (asked, sent, slips) = (case[0].asked, case[0].sent.number, case[0].slips())
-    fitting = if slips.is_empty() { "" } else { "{slips.size} " }
-    at_case =
-      keys + down.repeat(row_of(opened, "{asked.name} {asked.text} {sent} {case.size} {fitting}│"))
-
-    senders = whole_screen(at_case + "p", app)
-    for sender in case {
-      line = "{sender.pupil.name} {sender.class.name} {sender.message()} "
-      expect senders.count(line) == case.count(each => each == sender)
-    }
-
-    :slip(first) = heading else {
-      expect not whole_screen(at_case, app).contains("✗")
-      continue
-    }
-
-    for turn in 0..slips.size {
-      slip = slips[((slips.find(first) else panic("it fits")) + turn) % slips.size]
-      screen = whole_screen(at_case + right.repeat(turn), app)
-      if slips.size > 1 {
-        expect screen.contains("slips fit: {slips.map(each => each.title).join(" · ")} ")
-      }
-
-      expect screen.contains(side_by_side(slip, case[0].question(), sent))
-      expect screen.count("Ask ") + screen.count("No question in the bank") == slips.size - 1
-    }
-  }
-}
-
-fn side_by_side(slip: Slip, question: Question, sent: Int) -> Text {
-  (left, correct) = (carry_out(slip, question) else panic("it fits"), correct_working(question))
-  var rows: List<Text> = ["│ {slip.title} │ Correct working │"]
-  for at in 0..max(left.steps.size, correct.steps.size) {
-    rows.push("│ {step_cell(left, at)}│ {step_cell(correct, at)}│")
-  }
-
-  rows.push("│ → {sent} │ → {correct.answer.text} │")
-  rows.join("\n")
-}
-
-fn step_cell(working: Working, at: Size) -> Text {
-  step = working.steps.get(at) else return ""
-  "{if step.is_mistake { "✗ " } else { "" }}{step.text} "
 }
