@@ -109,6 +109,10 @@ pub fn amina_sends(answers: Str, question_rows: Str = rival_questions) -> App {
   app_with(question_rows, sent_by("Amina", answers))
 }
 
+pub fn amina_puts_it_right() -> App {
+  app_with(rival_questions, "Amina,4 East,A1,75\nJuma,4 East,A1,75\nAmina,4 East,A1,85")
+}
+
 pub type Capitals = as_given | all_small | all_large
 
 pub table Spacing | text: Str {
