@@ -113,6 +113,10 @@ pub fn amina_puts_it_right() -> App {
   app_with(rival_questions, "Amina,4 East,A1,75\nJuma,4 East,A1,75\nAmina,4 East,A1,85")
 }
 
+pub fn amina_asks_again() -> App {
+  app_with(revision_questions, "Amina,4 East,S1,28\nAmina,4 East,S3,please resend")
+}
+
 pub type Capitals = as_given | all_small | all_large
 
 pub table Spacing | text: Str {
