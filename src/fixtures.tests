@@ -109,6 +109,8 @@ pub fn amina_sends(answers: Str, question_rows: Str = rival_questions) -> App {
   app_with(question_rows, sent_by("Amina", answers))
 }
 
+pub fn two_grades_app() -> App { app_with(rival_questions, two_grades) }
+
 pub fn amina_puts_it_right() -> App {
   app_with(rival_questions, "Amina,4 East,A1,75\nJuma,4 East,A1,75\nAmina,4 East,A1,85")
 }

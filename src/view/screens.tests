@@ -1,4 +1,5 @@
 // Helpers for the tests of every screen. A Session runs the view with no terminal.
+import system { FakeDisk }
 import extra/term_ui as ui
 import /src/app { App }
 import /src/fixtures
@@ -10,6 +11,8 @@ pub const right = "\x1b[C"
 pub const left_key = "\x1b[D"
 pub const home = "\x1b[H"
 pub const escape = "\x1b"
+
+with Fs, Disk, FileInfo, FileControl = FakeDisk.new()
 
 fn new_app() -> App { App(fixtures.small_bank(), fixtures.marked_replies()) }
 
@@ -36,4 +39,11 @@ pub fn choose(key: Str, names: [Str]) -> Text {
 pub fn row_of(screen: Str, start: Str) -> Int {
   at = screen.lines().find_where(line => line.contains(" {start}"))
   (at else panic("there's no row {start} in\n{screen}")) - 3
+}
+
+// The first line of a file that s saves.
+pub const header = "pupil,class,question,text\n"
+
+pub fn saved_files() -> List<(Text, Text)> {
+  Fs.files.map((name, contents) => (Text(name), Text(contents.utf8() else panic("it's UTF-8"))))
 }
