@@ -1,8 +1,10 @@
+import ./app { App }
 import ./fixtures { Spelling, sent_by }
 import ./grouping { Filter, Heading, group }
 import ./methods { carry_out, correct_working }
 import ./pupil_model { Inbox }
 import ./question { Question }
+import ./view/screens { screen_after }
 
 fn marked(row: Str) -> Marked {
   bank = Bank.read("id,topic,question\nA1,Addition,47 + 38\nW1,Stories,Two cows\n")
@@ -451,4 +453,20 @@ test "however they're typed, each pupil and each class has just its first spelli
     expect each.reply
       == Reply { ..sent[at], pupil: theirs[0].pupil.text(), class: in_class[0].class.text() }
   }
+}
+
+test "empty rows above either header are passed over, but count in a line number" {
+  separator = each(",", ";")
+  bank = Bank.read(",,\nid,topic,question\n{fixtures.revision_questions}".replace(",", separator))
+  top = ",,,\n \npupil,class,question,answer\n"
+  replies = read_replies("{top}Amina,4 East,A1,75\n".replace(",", separator))
+  screen = screen_after("", App(bank, mark_all(replies, bank)))
+  expect screen.contains(" 1 reply, 1 explained") and screen.contains("Forgets the carry 1 1 ")
+
+  _ = read_replies("{top}Amina,4 East,A1\n".replace(",", separator)) catch e {
+    expect e.message.contains("line 4")
+    return
+  }
+
+  panic("a row of three cells was accepted")
 }

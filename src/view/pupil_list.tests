@@ -3,7 +3,7 @@ import /src/fixtures {
   amina_asks_again, amina_sends, app_with, revision_questions, rival_questions, sent_by,
   two_grades_app,
 }
-import ./screens { down, header, saved_files, screen_after }
+import ./screens { down, saved_files, saved_header, screen_after }
 
 with Fs, Disk, FileInfo, FileControl = FakeDisk.new()
 
@@ -57,7 +57,7 @@ test "the last try is kept even if it's wrong and an earlier one was right" {
 test "s saves each of a pupil's questions once, and says so" {
   app = amina_sends(each("S1,28", "S2,35 S1,28"))
   expect screen_after("vs", app).contains("Saved 1 row to follow-up.csv.")
-  expect saved_files() == [("follow-up.csv", header + "Amina,4 East,S4,620 - 158\n")]
+  expect saved_files() == [("follow-up.csv", saved_header + "Amina,4 East,S4,620 - 158\n")]
 }
 
 test "s saves no file if there's nothing to ask" {
@@ -75,7 +75,7 @@ test "a blank name has a row, but nothing is saved for it, or for a namesake" {
   rows = "Amina,4 East,S1,28\nAmina,4 West,S4,538\n" + sent_by("", "S1,28 S4,538")
   screen = screen_after("vs", app_with(rival_questions, rows))
   expect screen.contains("│ No name 4 East 0 2 1 ") and screen.contains("│ Amina 4 East 0 1 1 │")
-  expect saved_files() == [("follow-up.csv", header + "Amina,4 East,S4,620 - 158\n")]
+  expect saved_files() == [("follow-up.csv", saved_header + "Amina,4 East,S4,620 - 158\n")]
 }
 
 test "s saves the chosen pupils in the list's order, and a second s takes the next name" {
@@ -84,8 +84,8 @@ test "s saves the chosen pupils in the list's order, and a second s takes the ne
   expect screen.contains("Saved 1 row to follow-up-2.csv.")
   zawadi = "Zawadi,Grade 10,S4,620 - 158\n"
   expect saved_files() == [
-    ("follow-up.csv", header + "\"Njeri, M\",Grade 4,P2,2.75 + 1.58\n" + zawadi),
-    ("follow-up-2.csv", header + zawadi),
+    ("follow-up.csv", saved_header + "\"Njeri, M\",Grade 4,P2,2.75 + 1.58\n" + zawadi),
+    ("follow-up-2.csv", saved_header + zawadi),
   ]
 
   expect not screen_after("vs" + grade_10, two_grades_app()).contains("Saved")
@@ -96,8 +96,8 @@ test "s saves no question for an earlier try that's left out" {
   expect screen_after("vsls", app).contains("│ Amina 4 East 1 0 0 │")
   juma = "Juma,4 East,S4,620 - 158\n"
   expect saved_files() == [
-    ("follow-up.csv", header + "Amina,4 East,S4,620 - 158\n" + juma),
-    ("follow-up-2.csv", header + juma),
+    ("follow-up.csv", saved_header + "Amina,4 East,S4,620 - 158\n" + juma),
+    ("follow-up-2.csv", saved_header + juma),
   ]
 
   expect not screen_after("vsl", app).contains("Saved")
@@ -105,7 +105,7 @@ test "s saves no question for an earlier try that's left out" {
 
 test "a question is still asked after a message with no answer" {
   _ = screen_after("vs", amina_asks_again())
-  expect saved_files() == [("follow-up.csv", header + "Amina,4 East,S3,52 - 38\n")]
+  expect saved_files() == [("follow-up.csv", saved_header + "Amina,4 East,S3,52 - 38\n")]
 }
 
 test "trying a sum under one id uses up its others" {
@@ -126,8 +126,8 @@ test "s saves a sum once, under the earliest of the ids that were chosen" {
   revision = "t" + down + "\r"
   _ = screen_after("vs" + revision + "s", app)
   expect saved_files() == [
-    ("follow-up.csv", header + "Amina,4 East,S3,52 - 38\n"),
-    ("follow-up-2.csv", header + "Amina,4 East,S9,52−38\n"),
+    ("follow-up.csv", saved_header + "Amina,4 East,S3,52 - 38\n"),
+    ("follow-up-2.csv", saved_header + "Amina,4 East,S9,52−38\n"),
   ]
 }
 

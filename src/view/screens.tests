@@ -42,7 +42,7 @@ pub fn row_of(screen: Str, start: Str) -> Int {
 }
 
 // The first line of a file that s saves.
-pub const header = "pupil,class,question,text\n"
+pub const saved_header = "pupil,class,question,text\n"
 
 pub fn saved_files() -> List<(Text, Text)> {
   Fs.files.map((name, contents) => (Text(name), Text(contents.utf8() else panic("it's UTF-8"))))
