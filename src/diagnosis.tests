@@ -1,3 +1,4 @@
+import ./fixtures { filed }
 import ./texting { read_answer }
 
 fn diagnosed(asked: Str, message: Str) -> Diagnosis {
@@ -36,6 +37,23 @@ test "a fraction over zero is explained only as it was written" {
 }
 
 expect diagnosed("0.3 × 0.2", "0.6").slips == [:keeps_decimal_places, :splits_at_point]
+
+test "a product with no point is under the slip that ignores it, but a sum isn't" {
+  (asked, message) = each(("0.3 × 0.2", "6"), ("2.5 × 3", "75"), ("1.3 × 1.2", "156"))
+  expect filed(asked, message) == (message, [:slip(:ignores_point)])
+  expect filed("2.7 + 1.5", "42") == ("42", [:unexplained])
+}
+
+test "a decimal times a whole number is under the slip that works each side apart" {
+  expect filed(each("2.5 × 3", "3 × 2.5"), "6.15") == ("6.15", [:slip(:splits_at_point)])
+  expect filed("4 × 1.25", each("4.100", "4.1")).1 == [:slip(:splits_at_point)]
+  expect filed("2.05 × 3", "6.15") == ("6.15", [:right])
+}
+
+test "a slip's answer that's too long to be texted still fits a shorter one of its value" {
+  expect filed("50000000.5 × 20000000", "1000000000000000.1").1 == [:slip(:splits_at_point)]
+  expect filed("99999999.9 × 99999999", each("7", "1/9223372036854775807")).1 == [:unexplained]
+}
 
 test "a miscounted remainder isn't blamed on a decimal that has the same value" {
   expect diagnosed("17 ÷ 5", each("3 r 1", "3 1/5")).slips.is_empty()

@@ -2,7 +2,8 @@
 import unicode
 import ./app { App }
 import ./bank { Bank }
-import ./marking { Marked }
+import ./grouping { Filter, Heading, group }
+import ./marking { Marked, Reply }
 
 pub const questions = """
   id,topic,question
@@ -117,6 +118,23 @@ pub fn amina_puts_it_right() -> App {
 
 pub fn amina_asks_again() -> App {
   app_with(revision_questions, "Amina,4 East,S1,28\nAmina,4 East,S3,please resend")
+}
+
+// The answer that a message is taken for, and every group that the reply is in.
+pub fn filed(asked: Str, message: Str) -> (Text, List<Heading>) {
+  bank = Bank.read("id,topic,question\nQ1,,\"{asked}\"\n")
+  reply = Reply { pupil: "Amina", class: "4", question: "Q1", answer: message }
+  marked = marking.mark_all([reply], bank)
+  (marked[0].answer_text(), group(marked, Filter {}).map(found => found.heading))
+}
+
+// Space that may be left between two parts of a message, or in an empty cell.
+pub table Gap | text: Str {
+  nothing     | ""
+  space       | " "
+  spaces      | "  "
+  no_break    | "\u{a0}"
+  line_break  | "\n"
 }
 
 pub type Capitals = as_given | all_small | all_large

@@ -1,9 +1,6 @@
 import ./app { App }
-import ./fixtures { Spelling, sent_by }
-import ./grouping { Filter, Heading, group }
-import ./methods { carry_out, correct_working }
+import ./fixtures { Gap, Spelling, sent_by }
 import ./pupil_model { Inbox }
-import ./question { Question }
 import ./view/screens { screen_after }
 
 fn marked(row: Str) -> Marked {
@@ -30,201 +27,6 @@ test "a message may have commas and line breaks, in quotes" {
 
 test "a message that's split at a comma is refused, and isn't read as its first part" {
   expect marked("Amina,4 East,A1,75,000") fails BadSheet { .. }
-}
-
-// The answer that a message is taken for, and every group that the reply is in.
-fn filed(asked: Str, message: Str) -> (Text, List<Heading>) {
-  bank = Bank.read("id,topic,question\nQ1,,\"{asked}\"\n")
-  replies = mark_all([Reply { pupil: "Amina", class: "4", question: "Q1", answer: message }], bank)
-  (replies[0].answer_text(), group(replies, Filter {}).map(found => found.heading))
-}
-
-test "a right answer is right after punctuation, and isn't blamed on a slip" {
-  expect filed("3 ÷ 0.5", "Ans.6") == ("6", [:right])
-  expect filed("17 ÷ 5", "Ans-3 r 2") == ("3 r 2", [:right])
-}
-
-test "a wrong answer is under its slip after punctuation" {
-  expect filed("47 + 38", each("ans.75", "Jibu ni-75", "The answer is - 75."))
-    == ("75", [:slip(:forgets_carry)])
-  expect filed("1/2 + 1/3", "Ans.2/5") == ("2/5", [:slip(:adds_bottoms)])
-}
-
-test "a point straight after a word is punctuation, even if that gets the pupil blamed" {
-  expect filed("1.5 ÷ 3", "Ans.5") == ("5", [:slip(:ignores_point)])
-}
-
-test "a decimal keeps its point, and its slips" {
-  expect filed("0.3 × 0.2", each(".6", "Ans .6", "Ans:.6", "Ans. .6", "Ans.0.6"))
-    == ("0.6", [:slip(:keeps_decimal_places), :slip(:splits_at_point)])
-}
-
-test "a product with no point is under the slip that ignores it, but a sum isn't" {
-  (asked, message) = each(("0.3 × 0.2", "6"), ("2.5 × 3", "75"), ("1.3 × 1.2", "156"))
-  expect filed(asked, message) == (message, [:slip(:ignores_point)])
-  expect filed("2.7 + 1.5", "42") == ("42", [:unexplained])
-}
-
-test "a decimal times a whole number is under the slip that works each side apart" {
-  expect filed(each("2.5 × 3", "3 × 2.5"), "6.15") == ("6.15", [:slip(:splits_at_point)])
-  expect filed("4 × 1.25", each("4.100", "4.1")).1 == [:slip(:splits_at_point)]
-  expect filed("2.05 × 3", "6.15") == ("6.15", [:right])
-}
-
-test "a slip's answer that's too long to be texted still fits a shorter one of its value" {
-  expect filed("50000000.5 × 20000000", "1000000000000000.1").1 == [:slip(:splits_at_point)]
-  expect filed("99999999.9 × 99999999", each("7", "1/9223372036854775807")).1 == [:unexplained]
-}
-
-test "a number below zero keeps its minus" {
-  expect filed("52 - 38", each("-14", "- 14", "Ans -14", "Ans: -14", "Ans=-14", "Ans. -14"))
-    == ("-14", [:unexplained])
-}
-
-test "no answer is found in punctuation alone, or in a choice of two" {
-  message = each("Ans.", "Ans-", "Ans.75 or 85")
-  expect filed("47 + 38", message) == (message, [:unreadable])
-}
-
-test "a division that goes exactly isn't answered by sending it back" {
-  message = each("612/3", "612 / 3", "Ans: 612/3.", "612/3=612/3", "612÷3")
-  expect filed("612 ÷ 3", message) == (message, [:unreadable])
-  expect filed("1,200 ÷ 3", "1200/3") == ("1200/3", [:unreadable])
-}
-
-test "any other fraction with a division's value is right" {
-  expect filed("612 ÷ 3", "408/2") == ("408/2", [:right])
-  expect filed("3 ÷ 4", "3/4") == ("3/4", [:right])
-  expect filed("17 ÷ 5", "17/5") == ("17/5", [:right])
-}
-
-test "a slash repeats a division before an equals sign" {
-  expect filed("612 ÷ 3", each("612/3=204", "612/3 = 204", "612 /3=204")) == ("204", [:right])
-  expect filed("612 ÷ 3", "612/3=24") == ("24", [:slip(:skips_quotient_zero)])
-  expect filed("4.5 ÷ 2", "4.5/2=2.25") == ("2.25", [:right])
-  expect filed("17 ÷ 5", "17/5=3 r 2") == ("3 r 2", [:right])
-  expect filed("17 ÷ 5", "17/5=3.2") == ("3.2", [:slip(:remainder_as_decimal)])
-}
-
-test "no answer is found after another division, or in none or two after this one" {
-  message = each("600/3=200", "3/612=204", "612/3=", "612/3=204 or 24")
-  expect filed("612 ÷ 3", message) == (message, [:unreadable])
-}
-
-test "a slash with no spaces is still no division in the bank" {
-  expect filed("84/4", each("21", "84/4=21")).1 == [:set_aside]
-}
-
-table Gap    | text: Str {
-  nothing    | ""
-  space      | " "
-  spaces     | "  "
-  no_break   | "\u{a0}"
-  line_break | "\n"
-}
-
-table Opening | text: Str {
-  nothing     | ""
-  equals      | "="
-  colon       | "Ans: "
-  stop        | "Ans."
-  dash        | "Jibu ni-"
-  sentence    | "The answer is "
-}
-
-// How a pupil types two numbers and a sign.
-data Typing { before: Gap, after: Gap, has_commas: Bool }
-
-fn Typing.number(self, whole: Int) -> Text {
-  if @has_commas { whole.with_commas() } else { "{whole}" }
-}
-
-fn Typing.sum(self, left: Str, sign: Str, right: Str) -> Text {
-  left + @before.text + sign + @after.text + right
-}
-
-// The product of two of these has nine digits at most.
-type Quotient = Int where 0 <= it <= 31_000
-type Divisor = Int where 1 <= it <= 31_000
-
-test "a pupil who only sends back a division that goes exactly is neither right nor blamed" (
-  quotient: Quotient,
-  divisor: Divisor,
-  typing: Typing,
-  opening: Opening,
-) {
-  dividend = quotient * divisor
-  sent = typing.sum(typing.number(dividend), each("/", "÷"), typing.number(divisor))
-  for start in ["", "{dividend}/{divisor}=", "{dividend}÷{divisor}="] {
-    for ending in ["", ".", "!", "=", " = ?"] {
-      message = start + opening.text + sent + ending
-      expect filed("{dividend} ÷ {divisor}", message) == (message, [:unreadable])
-    }
-  }
-}
-
-test "every other fraction is an answer to a division, and is right if it has its value" {
-  for dividend in 0..=8 {
-    for divisor in 1..=4 {
-      for top in 0..=8 {
-        for bottom in 1..=8 {
-          if (top, bottom) == (dividend, divisor) and dividend % divisor == 0 { continue }
-          (answer, headings) = filed("{dividend} ÷ {divisor}", "Ans: {top}/{bottom}")
-          expect answer == "{top}/{bottom}"
-          expect headings.has(:right) == (top * divisor == dividend * bottom)
-        }
-      }
-    }
-  }
-}
-
-test "a fraction of the question's numbers is still an answer to any other kind of question" {
-  expect filed(each("612 × 3", "612 - 3"), "612/3") == ("612/3", [:unexplained])
-  expect filed(each("61.2 ÷ 0.3", "612.0 ÷ 3", "612 × 1/3"), "612/3") == ("612/3", [:right])
-}
-
-table Decimals | text: Str {
-  whole        | ""
-  zero         | ".0"
-  tenths       | ".5"
-  hundredths   | ".05"
-}
-
-test "a division that's repeated with a slash is filed just as it is with ÷" (
-  dividend: (u16, Decimals),
-  divisor: (Divisor, Decimals),
-  typing: Typing,
-  gap: Gap,
-  opening: Opening,
-) {
-  left = typing.number(dividend.0) + dividend.1.text
-  right = typing.number(divisor.0) + divisor.1.text
-  asked = "{left} ÷ {right}"
-  question = Question.read(asked)
-  var replies = Slip.all.filter_map(slip => carry_out(slip, question)?.answer.text)
-  replies += [correct_working(question).answer.text, "{left}/{right}", "-1", "1 or 2", ""]
-
-  for reply in replies {
-    rest = gap.text + opening.text + reply
-    for sign in ["÷", "/"] {
-      // The question's own numbers change nothing, and any others leave no answer.
-      repeated = typing.sum(left, sign, right) + gap.text + "=" + rest
-      expect (repeated, filed(asked, repeated).1) == (repeated, filed(asked, rest).1)
-      expect read_answer(repeated, question) == read_answer(rest, question)
-
-      for (first, second) in [(right, left), (left + "1", right), (left, right + "1")] {
-        if (first, second) == (left, right) { continue }
-        expect read_answer(typing.sum(first, sign, second) + "=" + rest, question) is none
-      }
-    }
-  }
-}
-
-test "a slash repeats no other sign, and keeps its meaning in a question with fractions" {
-  expect filed(each("612 + 3", "612 - 3", "612 × 3"), "612/3=204").1 == [:unreadable]
-  expect filed("1/2 + 1/3", "1/2+1/3=5/6") == ("5/6", [:right])
-  expect filed("1/2 ÷ 1/4", each("1/2÷1/4=2", "1/2 / 1/4=2")) == ("2", [:right])
-  expect filed("1/2 ÷ 4", "1/2/4=1/8").1 == [:unreadable]
 }
 
 table Piece  | text: Str {

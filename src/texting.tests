@@ -1,4 +1,5 @@
 import ./answer { Value }
+import ./fixtures { Gap, filed }
 
 // How a message is understood, as the answer to this question.
 fn read(message: Str, asked: Str = "47 + 38") -> Text? {
@@ -22,6 +23,36 @@ test "other signs after a word are left for the number" {
 
 test "a colon or an equals sign may follow the punctuation" {
   expect read(each("Ans.: 85", "Ans. = 85", "Ans:- =85")) == "85"
+}
+
+test "a right answer is right after punctuation, and isn't blamed on a slip" {
+  expect filed("3 ÷ 0.5", "Ans.6") == ("6", [:right])
+  expect filed("17 ÷ 5", "Ans-3 r 2") == ("3 r 2", [:right])
+}
+
+test "a wrong answer is under its slip after punctuation" {
+  expect filed("47 + 38", each("ans.75", "Jibu ni-75", "The answer is - 75."))
+    == ("75", [:slip(:forgets_carry)])
+  expect filed("1/2 + 1/3", "Ans.2/5") == ("2/5", [:slip(:adds_bottoms)])
+}
+
+test "a point straight after a word is punctuation, even if that gets the pupil blamed" {
+  expect filed("1.5 ÷ 3", "Ans.5") == ("5", [:slip(:ignores_point)])
+}
+
+test "a decimal keeps its point, and its slips" {
+  expect filed("0.3 × 0.2", each(".6", "Ans .6", "Ans:.6", "Ans. .6", "Ans.0.6"))
+    == ("0.6", [:slip(:keeps_decimal_places), :slip(:splits_at_point)])
+}
+
+test "a number below zero keeps its minus" {
+  expect filed("52 - 38", each("-14", "- 14", "Ans -14", "Ans: -14", "Ans=-14", "Ans. -14"))
+    == ("-14", [:unexplained])
+}
+
+test "no answer is found in punctuation alone, or in a choice of two" {
+  message = each("Ans.", "Ans-", "Ans.75 or 85")
+  expect filed("47 + 38", message) == (message, [:unreadable])
 }
 
 test "each kind of number is read" {
@@ -83,14 +114,6 @@ test "an answer that was read reads back the same" (pieces: List<Piece>) {
 test "any text is read or left alone" (message: Text) { _ = read(message) }
 
 // The tests below build a message around a number, and expect to get that number back.
-
-table Gap    | text: Str {
-  nothing    | ""
-  space      | " "
-  spaces     | "  "
-  no_break   | "\u{a0}"
-  line_break | "\n"
-}
 
 table Mark   | text: Str {
   stop       | "."
