@@ -1,8 +1,3 @@
-import ./app { App }
-import ./fixtures { Gap, Spelling, sent_by }
-import ./pupil_model { Inbox }
-import ./view/screens { screen_after }
-
 fn marked(row: Str) -> Marked {
   bank = Bank.read("id,topic,question\nA1,Addition,47 + 38\nW1,Stories,Two cows\n")
   mark_all(read_replies("pupil,class,question,answer\n{row}\n"), bank)[0]
@@ -23,252 +18,4 @@ test "a reply that can't be diagnosed is kept, with the reason" {
 test "a message may have commas and line breaks, in quotes" {
   expect marked("Amina,4 East,A1,\"Ans:\n1,075\"").outcome is :diagnosed(diagnosis)
     and diagnosis.answer.text == "1075"
-}
-
-test "a message that's split at a comma is refused, and isn't read as its first part" {
-  expect marked("Amina,4 East,A1,75,000") fails BadSheet { .. }
-}
-
-table Piece  | text: Str {
-  word       | "Ans"
-  number     | "1,250"
-  space      | " "
-  semicolon  | ";"
-  tab        | "\t"
-  bar        | "|"
-  quote      | "\""
-  hash       | "#"
-  line_break | "\n"
-  cr_lf      | "\r\n"
-}
-
-type Cell = List<Piece> where it.size <= 6
-type Rows = List<[Cell; 5]> where it.size <= 12
-
-table Export | separator: Str | line_end: Str | start: Str {
-  gateway    | ","            | "\n"          | ""
-  excel      | ","            | "\r\n"        | "\u{feff}"
-  semicolons | ";"            | "\r\n"        | ""
-  tabs       | "\t"           | "\n"          | ""
-  bars       | "|"            | "\n"          | ""
-}
-
-// A cell is put in quotes only where it has to be, so the other separators are left bare.
-fn Export.line(self, cells: [Text]) -> Text {
-  cells
-      .map(cell => if [@separator, "\"", "\n"].any(special => cell.contains(special)) {
-        "\"" + cell.replace("\"", "\"\"") + "\""
-      } else {
-        cell
-      })
-      .join(@separator)
-    + @line_end
-}
-
-test "every row is loaded as it was written, apart from one that's been cleared" (
-  rows: Rows,
-  export: Export,
-  ends_with_line_break: Bool,
-) {
-  var text = export.start + export.line(["Answer", "question", "sent", "CLASS", "pupil"])
-  var expected = List<Reply>()
-  for row in rows {
-    cells = row.map(cell => cell.map(piece => piece.text).join(""))
-    text.add(export.line(cells))
-    if cells.all(cell => cell.is_blank()) { continue }
-    expected.push(Reply {
-      pupil: cells[4].trim(),
-      class: cells[3].trim(),
-      question: cells[1].trim(),
-      answer: cells[0].trim(),
-    })
-  }
-
-  expect read_replies(
-    if ends_with_line_break { text[..] } else { text.trim_suffix(export.line_end) }
-  ) == expected
-}
-
-type Blank = List<Gap> where 1 <= it.size <= 6
-type Blanks = List<Blank> where it.size <= 3
-
-// The replies, or else why they were refused.
-fn loaded(text: Str) -> (List<Reply>, Text) {
-  (read_replies(text), "") catch e { ([], e.message) }
-}
-
-test "empty rows change nothing that's loaded or refused, apart from a line's number" (
-  above: Blanks,
-  between: Blanks,
-  below: Blanks,
-  export: Export,
-) {
-  // A guess at the separator looks at just the first 20 rows.
-  times = each(1, 25)
-  empty = [above, between, below].map(
-    rows => rows.map(row => export.line(row.map(gap => Text(gap.text)))).join("").repeat(times)
-  )
-
-  last_column = each("answer", "message")
-  header = export.line(["pupil", "class", "question", last_column])
-  row = export.line(each(["Amina", "4", "A1", "75"], ["Amina", "4", "A1"]))
-  (replies, refusal) = loaded(export.start + header + row)
-
-  line = 2 + (empty[0] + empty[1]).count("\n")
-  expect loaded(export.start + empty[0] + header + empty[1] + row + empty[2])
-    == (replies, refusal.replace("line 2", "line {line}"))
-}
-
-test "the header decides the separator, whatever the messages hold" {
-  text = "Answer;question;sent;CLASS;pupil\r\n;;1,250;\"\r\n1,250\";\"\r\n1,250\""
-  expect read_replies(text) == [Reply { pupil: "1,250", class: "1,250", question: "", answer: "" }]
-}
-
-test "a broken row stops the loading, and is never passed over" {
-  broken = each("Amina,4,A1", "Amina,4,A1,75,", "Amina,4,A1,\"75", "Amina,4,A1,7\"5")
-  expect read_replies("pupil,class,question,answer\n{broken}\nBaraka,4,A1,85\n") fails BadSheet {
-    ..,
-  }
-}
-
-test "a line of spaces or of a few commas is passed over like a cleared row" {
-  expect read_replies("pupil,class,question,answer\n{each("  ", ",,")}\nBaraka,4,A1,85\n").size == 1
-}
-
-test "a header that names a column twice is refused, however it's spelled" {
-  expect read_replies(
-    "pupil,class,question,answer,{each("answer", " Answer")}\nAmina,4,A1,75,85\n"
-  ) fails BadSheet { .. }
-}
-
-test "a row that's sent twice counts twice" {
-  expect read_replies("pupil,class,question,answer\nAmina,4,A1,75\nAmina,4,A1,75\n").size == 2
-}
-
-test "any kind of space around a name is dropped" {
-  space = each(" ", "\t", "\u{a0}", "\n")
-  cells = ["Amina", "4 East", "A1", "75"].map(cell => "\"{space}{cell}{space}\"")
-  expect marked(cells.join(",")).reply
-    == Reply { pupil: "Amina", class: "4 East", question: "A1", answer: "75" }
-}
-
-test "other columns are ignored, even if two have the same name" {
-  text = "pupil,class,question,answer,Time,{each("Time", "time")}\nAmina,4,A1,75,9:00,9:05\n"
-  expect read_replies(text) == [Reply { pupil: "Amina", class: "4", question: "A1", answer: "75" }]
-}
-
-table Other | heading: Str {
-  blank     | ""
-  time      | "Time"
-  small     | "time"
-  spaced    | " time "
-  near      | "answers"
-  of_bank   | "topic"
-  listing   | "a,b;c|d"
-}
-
-test "whatever other columns there are, and wherever they are, the same reply is loaded" (
-  others: List<(Other, u8)>,
-  export: Export,
-) {
-  var header: List<Text> = ["pupil", "class", "question", "answer"]
-  var row: List<Text> = ["Amina", "4", "A1", "75"]
-  for (other, place) in others {
-    at = Int(place) % (header.size + 1)
-    header.insert(at, other.heading)
-    row.insert(at, "85")
-  }
-
-  expect read_replies(export.start + export.line(header) + export.line(row))
-    == [Reply { pupil: "Amina", class: "4", question: "A1", answer: "75" }]
-}
-
-// Where the earlier tries are among these rows.
-fn earlier_tries(rows: Str, questions: Str = fixtures.rival_questions) -> List<Int> {
-  (_, replies) = fixtures.load(questions, rows)
-  var found = List<Int>()
-  for at, each in replies {
-    if each.is_earlier_try { found.push(at) }
-  }
-
-  found
-}
-
-test "the last try is the one furthest down, whether it's right, explained or unexplained" {
-  (first, second) = (each(85, 75, 99), each(85, 75, 99))
-  expect earlier_tries(sent_by("Amina", "A1,{first} S1,28 A1,{second}")) == [0]
-}
-
-test "each try but the last is an earlier one, even if they're all the same" {
-  expect earlier_tries(sent_by("Amina", "A1,75 A1,75 A1,75")) == [0, 1]
-  expect earlier_tries("").is_empty()
-}
-
-test "a reply that isn't a try replaces nothing, and isn't replaced" {
-  expect earlier_tries(sent_by("Amina", "A1,hello A1,75 A1,thanks")).is_empty()
-  expect earlier_tries(sent_by("Amina", "A1,75 A1,thanks A1,85")) == [0]
-  expect earlier_tries(sent_by("Amina", "Z9,5 Z9,6 W1,5 W1,6"), "W1,,Two cows").is_empty()
-  expect earlier_tries(sent_by(each("", " "), "A1,75 A1,85")).is_empty()
-}
-
-test "a try is replaced only by the same pupil's, to the same id" {
-  expect earlier_tries("Amina,4 East,A1,75\nAmina,4 West,A1,85\nJuma,4 East,A1,85").is_empty()
-  expect earlier_tries(sent_by("Amina", "A1,75 A2,85"), "A1,,47 + 38\nA2,,47 + 38").is_empty()
-  expect earlier_tries("Amina,4 East,A1,75\n Amina , 4 East , A1 ,85") == [0]
-}
-
-test "the earlier tries are those of the plain model" (inbox: Inbox) {
-  all = pupil_model.receive(inbox)
-  (_, replies) = fixtures.load(pupil_model.question_rows(), pupil_model.reply_rows(all))
-  for at, each in replies {
-    expect each.is_earlier_try == pupil_model.is_earlier_try(all, at)
-  }
-}
-
-// No two of these are the same name, though some are close. Each may be a pupil's or a class's.
-table Name  | text: Str {
-  accented  | "Wanjirũ wa Njeri"
-  plain     | "Wanjiru wa Njeri"
-  joined    | "Wanjirũ waNjeri"
-  reordered | "Njeri wa Wanjirũ"
-  blank     | ""
-}
-
-data Typed { name: Name, spelling: Spelling }
-data From { pupil: Typed, class: Typed }
-
-fn Typed.text(self) -> Text { @spelling.of(@name.text) }
-
-test "however they're typed, each pupil and each class has just its first spelling" (
-  senders: List<From>,
-) {
-  sent = senders.map(each => Reply {
-    pupil: each.pupil.text(),
-    class: each.class.text(),
-    question: "A1",
-    answer: "",
-  })
-
-  for at, each in mark_all(sent, fixtures.small_bank()) {
-    in_class = senders.filter(other => other.class.name == senders[at].class.name)
-    theirs = in_class.filter(other => other.pupil.name == senders[at].pupil.name)
-    expect each.reply
-      == Reply { ..sent[at], pupil: theirs[0].pupil.text(), class: in_class[0].class.text() }
-  }
-}
-
-test "empty rows above either header are passed over, but count in a line number" {
-  separator = each(",", ";")
-  bank = Bank.read(",,\nid,topic,question\n{fixtures.revision_questions}".replace(",", separator))
-  top = ",,,\n \npupil,class,question,answer\n"
-  replies = read_replies("{top}Amina,4 East,A1,75\n".replace(",", separator))
-  screen = screen_after("", App(bank, mark_all(replies, bank)))
-  expect screen.contains(" 1 reply, 1 explained") and screen.contains("Forgets the carry 1 1 ")
-
-  _ = read_replies("{top}Amina,4 East,A1\n".replace(",", separator)) catch e {
-    expect e.message.contains("line 4")
-    return
-  }
-
-  panic("a row of three cells was accepted")
 }

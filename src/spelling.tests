@@ -1,6 +1,7 @@
 import system { FakeDisk }
 import ./app { Summary }
-import ./fixtures { app_with, revision_questions }
+import ./fixtures { Spelling, app_with, revision_questions }
+import ./marking { Reply, mark_all }
 import ./pupil_model
 import ./view/screens { down, saved_files, saved_header, screen_after }
 
@@ -55,7 +56,7 @@ fn findings(rows: Str, last_tries: Bool) -> (List<Summary>, List<Text>) {
 
 test "retyping names and classes changes no count, likeliest slip or question to ask" (
   inbox: pupil_model.Inbox,
-  spellings: [(fixtures.Spelling, fixtures.Spelling); 14],
+  spellings: [(Spelling, Spelling); 14],
   last_tries: Bool,
 ) {
   all = pupil_model.receive(inbox)
@@ -66,4 +67,36 @@ test "retyping names and classes changes no count, likeliest slip or question to
   }
 
   expect findings(retyped, last_tries) == findings(pupil_model.reply_rows(all), last_tries)
+}
+
+// No two of these are the same name, though some are close. Each may be a pupil's or a class's.
+table Name  | text: Str {
+  accented  | "Wanjirũ wa Njeri"
+  plain     | "Wanjiru wa Njeri"
+  joined    | "Wanjirũ waNjeri"
+  reordered | "Njeri wa Wanjirũ"
+  blank     | ""
+}
+
+data Typed { name: Name, spelling: Spelling }
+data From { pupil: Typed, class: Typed }
+
+fn Typed.text(self) -> Text { @spelling.of(@name.text) }
+
+test "however they're typed, each pupil and each class has just its first spelling" (
+  senders: List<From>,
+) {
+  sent = senders.map(each => Reply {
+    pupil: each.pupil.text(),
+    class: each.class.text(),
+    question: "A1",
+    answer: "",
+  })
+
+  for at, each in mark_all(sent, fixtures.small_bank()) {
+    in_class = senders.filter(other => other.class.name == senders[at].class.name)
+    theirs = in_class.filter(other => other.pupil.name == senders[at].pupil.name)
+    expect each.reply
+      == Reply { ..sent[at], pupil: theirs[0].pupil.text(), class: in_class[0].class.text() }
+  }
 }
