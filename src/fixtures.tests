@@ -38,13 +38,18 @@ pub fn marked_replies() -> List<Marked> {
   marking.mark_all(marking.read_replies(replies) catch e { panic("{e.message}") }, small_bank())
 }
 
-// A bank on which several slips often fit, for following pupils.
-pub const rival_questions = """
+// Several slips often fit an answer to one of these.
+pub const whole_number_questions = """
   S1,Subtraction,50 - 38
   S2,Subtraction,70 - 45
   S3,Subtraction,52 - 38
   S4,Subtraction,620 - 158
   A1,Addition,47 + 38
+  """
+
+// The same, with a topic on which other slips compete.
+pub const rival_questions = """
+  {whole_number_questions}
   P1,Decimals,2.7 + 1.5
   P2,Decimals,2.75 + 1.58
   """

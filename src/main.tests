@@ -27,6 +27,17 @@ test "q quits, and the terminal is put back" {
   expect Stdout.out.contains("Unexplained")
 }
 
+test "q does nothing until Esc has closed a list" {
+  run_as_written()
+  Stdin.after(1s, "tq")
+  Stdin.after(2s, "\x1b")
+
+  // This file is saved only if the program is still running.
+  Stdin.after(3s, "vs")
+  Stdin.after(4s, "q")
+  expect main() == 0 and Fs.files.has("follow-up.csv")
+}
+
 test "s saves the questions to ask, and the program carries on" {
   run_as_written()
   Stdin.after(1s, "vs")

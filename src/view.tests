@@ -1,9 +1,11 @@
 import system { FakeDisk }
 import extra/tui
 import ./app
-import ./fixtures { amina_puts_it_right, amina_sends, app_with, revision_questions }
+import ./fixtures {
+  amina_puts_it_right, amina_sends, app_with, revision_questions, whole_number_questions,
+}
 import ./marking
-import ./view/screens { down, escape, render, screen_after }
+import ./view/screens { down, escape, left_key, render, screen_after, whole_screen }
 
 with Fs, Disk, FileInfo, FileControl = FakeDisk.new()
 
@@ -14,6 +16,19 @@ test "v switches between the slips and the pupils, on the first screen only" {
   expect screen_after(down + "vv") == screen_after(down)
   expect screen_after("\rv") == screen_after("\r")
   expect screen_after("v", App(fixtures.small_bank(), [])).contains("There are no replies here.")
+}
+
+test "Left goes back through the slips that fit, and round, in an opened slip or pupil" {
+  (open, app) = (each("\r", "v\r"), amina_sends("S2,35", whole_number_questions))
+  for turns, title in [
+    "Takes the smaller digit from the larger",
+    "Borrows without taking one off",
+    "Thinks 0 take away 7 is 7",
+  ] {
+    expect whole_screen(open + left_key.repeat(turns), app).contains("│ {title} │ Correct working")
+  }
+
+  expect whole_screen(open + left_key.repeat(3), app) == whole_screen(open, app)
 }
 
 test "the top line and the keys' help mention l on every screen" {

@@ -1,5 +1,7 @@
 import system { FakeDisk }
-import /src/fixtures { amina_asks_again, amina_sends, app_with, rival_questions, sent_by }
+import /src/fixtures {
+  amina_asks_again, amina_sends, app_with, rival_questions, sent_by, whole_number_questions,
+}
 import ./screens { down, escape, right, screen_after, up }
 
 with Fs, Disk, FileInfo, FileControl = FakeDisk.new()
@@ -17,6 +19,15 @@ test "narrowing keeps a slip open that isn't the first" {
 test "narrowing keeps a slip open, unless it has no replies left" {
   expect screen_after("\rc" + down + "\r").contains("S1 50 - 38 28 1 2")
   expect screen_after("\rc" + down.repeat(3) + "\r").contains("3 replies, 1 explained")
+}
+
+test "l takes an open slip back to its first answer" {
+  app = amina_sends("S3,26 S4,538", whole_number_questions)
+  expect screen_after("\r" + down, app).contains("╭ 620 - 158, answered 538 ")
+
+  screen = screen_after("\r" + down + "l", app)
+  expect screen.contains("╭ Takes the smaller digit from the larger ")
+  expect screen.contains("╭ 52 - 38, answered 26 ")
 }
 
 test "one answer is one line however it's punctuated, and each message is shown as it was sent" {
@@ -120,6 +131,14 @@ test "a question is passed over if these pupils have answered it, but not if oth
   expect screen_after("\r", app_with(questions, "Amina,4,S1,28\nAmina,5,S3,1")).contains("Ask S3")
   screen = screen_after("\r", app_with(questions, "Amina,4,S1,28\nAmina,4,S3,1"))
   expect screen.contains("Ask S2") and screen.contains("14 (right)")
+}
+
+test "with l on, a question is chosen for just the senders who are left" {
+  rows = sent_by("Amina", "S1,28") + sent_by("Juma", "S1,28 S4,999 S1,12")
+  app = app_with(whole_number_questions, rows)
+  (all, last) = (screen_after("\r", app), screen_after("\rl", app))
+  expect all.contains("│ S1 50 - 38 28 2 2 │") and all.contains("Ask S3 (52 - 38).")
+  expect last.contains("│ S1 50 - 38 28 1 2 │") and last.contains("Ask S4 (620 - 158).")
 }
 
 test "a question is still suggested after a message with no answer, which is still listed" {

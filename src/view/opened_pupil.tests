@@ -1,6 +1,7 @@
 import system { FakeDisk }
 import /src/fixtures {
   amina_sends, app_with, revision_questions, rival_questions, sent_by, two_grades_app,
+  whole_number_questions,
 }
 import /src/pupil_model
 import ./screens { choose, down, escape, left_key, right, row_of, screen_after, up, whole_screen }
@@ -39,6 +40,15 @@ test "a narrowed pupil has just the chosen replies, but is weighed on them all" 
   )
   expect screen.contains("fit: Writes a column's whole total · Works each side of the point apart")
   expect screen.contains("A1 (47 + 38), answered 715.")
+}
+
+test "narrowing takes an open pupil back to their first reply" {
+  app = amina_sends("S3,26 S4,538", whole_number_questions)
+  expect screen_after("v\r" + down, app).contains("╭ 620 - 158, answered 538 ")
+
+  screen = screen_after("v\r" + down + "c" + down + "\r", app)
+  expect screen.contains("All topics · 4 East") and screen.contains("╭ Amina · 4 East ")
+  expect screen.contains("╭ 52 - 38, answered 26 ")
 }
 
 test "narrowing closes a pupil who has no replies left" {
@@ -86,6 +96,12 @@ test "the questions that favour each slip are shown, with the pupil's answers" {
     │ 1 question favours {zero_title} over {smaller_title}: S3 (52 - 38), answered 14. │
     """)
   expect screen_after("v\r\t" + down.repeat(9), app).contains("S3 (52 - 38), answered 14.")
+}
+
+test "a question that favours a slip has each way that its answer was written" {
+  expect whole_screen("v\r", amina_sends("S1,28 S4,538 S4,538.0", whole_number_questions)).contains(
+    "│ 1 question favours {smaller_title} over {zero_title}: S4 (620 - 158), answered 538 and 538.0. │"
+  )
 }
 
 test "l doesn't change which slip is likeliest, or the questions that favour it" {

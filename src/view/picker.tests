@@ -1,4 +1,5 @@
 import system { FakeDisk }
+import /src/fixtures { amina_sends, whole_number_questions }
 import ./screens { down, escape, home, screen_after }
 
 with Fs, Disk, FileInfo, FileControl = FakeDisk.new()
@@ -22,4 +23,15 @@ test "Esc leaves the filter as it was" {
 test "a reply to an unknown question has no topic" {
   expect screen_after("t" + down + "\r").contains("No topic · All classes")
   expect screen_after("t" + down + "\r").contains("Set aside 1 1")
+}
+
+test "ids and topics that differ in their capitals aren't the same" {
+  app = amina_sends("A1,75 a1,75 A2,21", whole_number_questions + "\nA2,addition,15 + 16")
+  overview = screen_after("", app)
+  expect overview.contains("Forgets the carry 2 1 ") and overview.contains("Set aside 1 1 ")
+
+  expect app.choices(:topic) == [none, "", "Addition", "addition"]
+  for choice in ["All topics", "No topic", "Addition", "addition"] {
+    expect screen_after("t", app).contains("│ {choice} │")
+  }
 }

@@ -118,6 +118,19 @@ test "trying a sum under one id uses up its others" {
   ).contains("Ask S5 ")
 }
 
+test "a sum with more zeros after its points isn't the one that was tried" {
+  questions = "P1,Decimals,2.7 + 1.5\nP2,Decimals,2.75 + 1.58\nP3,Decimals,2.750 + 1.580"
+  _ = screen_after("vs", amina_sends("P1,3.12 P2,99", questions))
+  expect saved_files() == [("follow-up.csv", saved_header + "Amina,4 East,P3,2.750 + 1.580\n")]
+}
+
+test "s never saves a sum that was tried, though an opened slip may still suggest it" {
+  app = amina_sends("S1,28 S3,99", "S1,Subtraction,50 - 38\nS3,Subtraction,52 - 38")
+  expect screen_after("\r", app).contains("Ask S3 (52 - 38).")
+  expect screen_after("vs", app).contains("There's nothing to ask, so no file was saved.")
+  expect saved_files().is_empty()
+}
+
 test "s saves a sum once, under the earliest of the ids that were chosen" {
   app = amina_sends("S1,28 S8,35", revision_questions + "\nS8,Revision,70 - 45")
   expect screen_after("v\r", app).contains("Undecided. Ask S3 ")
