@@ -17,7 +17,7 @@ fn all_advice(rows: Str, last_tries: Bool) -> List<Text> {
 
   app.switch_list()
   roster = app.roster else panic("it was switched to")
-  advice + roster.follow_ups().map(each => "{each.pupil.name}/{each.pupil.class}: {each.question}")
+  advice + roster.follow_ups().map(each => "{each.pupil.name}/{each.pupil.class}: {each.to_ask}")
 }
 
 test "messages with no answer change nothing that's suggested or asked" (

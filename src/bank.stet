@@ -10,6 +10,9 @@ pub data Entry { id: Text, topic: Text, text: Text, content: Content }
 // The entries are in the file's order, under their ids.
 pub data Bank { entries: Map<Text, Entry> }
 
+// Where an entry is in that order.
+pub type BankPosition = Size
+
 pub fn Bank.read(text: Str) -> Bank fails BadSheet {
   // The id and the text that the tutor is told to ask are those of the question that was worked.
   claim if succeeds {

@@ -1,14 +1,13 @@
-// Chooses the question to ask a pupil whose answer is undecided. A question is known by its
-// position in the bank.
+// Chooses the question to ask a pupil whose answer is undecided.
 import ./answer { Answer, is_same }
-import ./bank { Bank, Entry }
+import ./bank { Bank, BankPosition, Entry }
 import ./marking { Marked }
 import ./methods { carry_out }
 import ./pupil { Pupil, running_of }
 import ./question { Question }
 import ./slip { Slip }
 
-pub data FollowUp { pupil: Frozen<Pupil>, question: Size }
+pub data FollowUp { pupil: Frozen<Pupil>, to_ask: BankPosition }
 
 // Both slips can be made on the question, and their answers differ.
 spec fn tells_apart(question: Question, first: Slip, second: Slip) -> Bool {
@@ -26,11 +25,11 @@ spec fn is_separating(entry: Entry, slips: [Slip]) -> Bool {
 
 // The question is in the bank, is a new sum to a pupil who has a name, and tells apart two of the
 // slips that are in the running for their reply.
-pub spec fn is_worth_asking(at: Size, bank: Bank, pupil: Pupil, marked: Marked) -> Bool {
+pub spec fn is_worth_asking(at: BankPosition, bank: Bank, pupil: Pupil, marked: Marked) -> Bool {
   at < bank.entries.size
     and pupil.name.size > 0
     and bank.entries.value_at(at).content is :workable(sum)
-    and not pupil.answered.has(sum)
+    and not pupil.answered_sums.has(sum)
     and is_separating(bank.entries.value_at(at), running_of(pupil, marked.slips()))
 }
 
@@ -59,7 +58,7 @@ spec fn is_shortlist(list: Shortlist, bank: Bank, slips: [Slip]) -> Bool {
 
 // A question that tells apart some pairs of slips. It's weak if one of the slips gets it right,
 // since a pupil with no slip gives that answer too.
-data Candidate { at: Size, sum: Question, pairs: Size, is_weak: Bool, length: Size }
+data Candidate { at: BankPosition, sum: Question, pairs: Size, is_weak: Bool, length: Size }
 
 // The candidates for some slips, the best first, from the whole bank and from each topic. A list
 // has a sum under just its best id, so a pupil who has tried it needn't pass over all the others.
@@ -73,7 +72,7 @@ pub type Adviser { pub readonly bank: Frozen<Bank>, shortlists: Map<List<Slip>, 
 pub fn Adviser.new(bank: Frozen<Bank>) -> Adviser { Adviser { bank } }
 
 // `marked` is one of this pupil's replies.
-pub fn Adviser.question_for(edit self, pupil: Pupil, marked: Marked) -> Size? {
+pub fn Adviser.question_for(edit self, pupil: Pupil, marked: Marked) -> BankPosition? {
   claim if result is some(at) { is_worth_asking(at, @bank.value, pupil, marked) }
 
   // There's one whenever the bank has a question that would do.
@@ -85,7 +84,7 @@ pub fn Adviser.question_for(edit self, pupil: Pupil, marked: Marked) -> Size? {
   if pupil.name.is_empty() or running.size < 2 { return none }
 
   if not @shortlists.has(running) { @shortlists[running] = shortlist(@bank.value, running) }
-  choose(@shortlists[running], marked.topic, pupil.answered)
+  choose(@shortlists[running], marked.topic, pupil.answered_sums)
 }
 
 // The questions for these replies of a pupil's, in the bank's order. A sum that's chosen under
@@ -95,26 +94,26 @@ pub fn Adviser.questions_for(
   pupil: Pupil,
   among: [Size],
   replies: [Marked],
-) -> List<Size> {
-  claim every question in result {
+) -> List<BankPosition> {
+  claim every position in result {
     any at in among {
-      at < replies.size and is_worth_asking(question, @bank.value, pupil, replies[at])
+      at < replies.size and is_worth_asking(position, @bank.value, pupil, replies[at])
     }
   }
 
   // No sum is asked twice.
-  claim result.all_distinct(question => @bank.entries.value_at(question).content)
+  claim result.all_distinct(position => @bank.entries.value_at(position).content)
 
-  var advised = Set<(Str, [Slip])>(), questions = Set<Size>()
+  var advised = Set<(Str, [Slip])>(), positions = Set<BankPosition>()
   for at in among {
     // Replies with the same topic and the same slips get the same question.
     marked = replies[at]
     if advised.add((marked.topic, marked.slips())) and @question_for(pupil, marked) is some(found) {
-      questions.add(found)
+      positions.add(found)
     }
   }
 
-  first_of_each(questions.keys().sorted(), question => @bank.entries.value_at(question).content)
+  first_of_each(positions.keys().sorted(), position => @bank.entries.value_at(position).content)
 }
 
 fn shortlist(bank: Bank, slips: [Slip]) -> Shortlist {
@@ -156,7 +155,7 @@ fn first_of_each<T: Copy + Equal, K: Key + Copy>(items: [T], key: fn(T) -> K) ->
   firsts
 }
 
-fn candidate(at: Size, entry: Entry, slips: [Slip]) -> Candidate? {
+fn candidate(at: BankPosition, entry: Entry, slips: [Slip]) -> Candidate? {
   claim (result is not none) == is_separating(entry, slips)
   claim if result is some(found) { found.at == at and entry.content == :workable(found.sum) }
 
@@ -191,10 +190,10 @@ fn count_differing_pairs(answers: [Answer]) -> Size {
 pub fn answer_under(slip: Slip, question: Question) -> Answer? { carry_out(slip, question)?.answer }
 
 // The topic counts for less than the number of pairs, and for more than the rest.
-fn choose(shortlist: Shortlist, topic: Str, answered: Set<Question>) -> Size? {
-  best = try first_new(shortlist.all, answered)
+fn choose(shortlist: Shortlist, topic: Str, answered_sums: Set<Question>) -> BankPosition? {
+  best = try first_new(shortlist.all, answered_sums)
   if shortlist.by_topic.get(topic) is some(on_topic)
-      and first_new(on_topic, answered) is some(nearer)
+      and first_new(on_topic, answered_sums) is some(nearer)
       and nearer.pairs == best.pairs {
     return nearer.at
   }
@@ -202,6 +201,6 @@ fn choose(shortlist: Shortlist, topic: Str, answered: Set<Question>) -> Size? {
   best.at
 }
 
-fn first_new(candidates: [Candidate], answered: Set<Question>) -> Candidate? {
-  candidates.first_where(each => not answered.has(each.sum))
+fn first_new(candidates: [Candidate], answered_sums: Set<Question>) -> Candidate? {
+  candidates.first_where(each => not answered_sums.has(each.sum))
 }

@@ -33,7 +33,7 @@ pub spec fn is_under(heading: Heading, outcome: Outcome) -> Bool {
 }
 
 pub spec fn is_same_case(one: Marked, other: Marked) -> Bool {
-  one.reply.question == other.reply.question
+  one.reply.question_id == other.reply.question_id
     and one.outcome == other.outcome
     and (one.outcome is :diagnosed(_) or one.reply.answer == other.reply.answer)
 }
@@ -219,7 +219,7 @@ pub fn Group.cases(self, replies: [Marked]) -> List<Case> {
 
 // The outcome follows from the other two. It's here so that a case never depends on that.
 fn case_key(marked: Marked) -> (Str, Str, read Outcome) {
-  (marked.reply.question, marked.answer_text(), marked.outcome)
+  (marked.reply.question_id, marked.answer_text(), marked.outcome)
 }
 
 pub fn count_pupils(replies: [Marked], among: [Size]) -> Size {

@@ -7,8 +7,8 @@ import ./sheet { BadSheet }
 import ./slip { Slip }
 import ./texting { read_answer }
 
-// `question` is an id in the bank, and `answer` is the text message.
-pub data Reply { pupil: Text, class: Text, question: Text, answer: Text }
+// `answer` is the text message.
+pub data Reply { pupil: Text, class: Text, question_id: Text, answer: Text }
 
 pub type Outcome = diagnosed(Diagnosis) | unreadable | unworkable(Unworkable) | not_in_bank
 
@@ -22,7 +22,7 @@ pub spec fn are_tries_at_one_question(one: Marked, other: Marked) -> Bool {
     and one.reply.pupil.size > 0
     and one.reply.pupil == other.reply.pupil
     and one.reply.class == other.reply.class
-    and one.reply.question == other.reply.question
+    and one.reply.question_id == other.reply.question_id
 }
 
 // A reply is an earlier try just when another try at its question is further down the file.
@@ -37,7 +37,7 @@ pub spec fn has_earlier_tries_noted(replies: [Marked]) -> Bool {
 pub spec fn has_one_topic_per_question(replies: [Marked]) -> Bool {
   every one in replies {
     every other in replies {
-      if one.reply.question == other.reply.question { one.topic == other.topic }
+      if one.reply.question_id == other.reply.question_id { one.topic == other.topic }
     }
   }
 }
@@ -62,8 +62,8 @@ spec fn is_first_spelling(reply: Reply, sent: [Reply], at: Int) -> Bool {
 
 pub fn read_replies(text: Str) -> List<Reply> fails BadSheet {
   sheet.read_rows(text, ["pupil", "class", "question", "answer"]).map(row => {
-    [pupil, class, question, answer] = row else panic("a row has a cell for each name")
-    Reply { pupil, class, question, answer }
+    [pupil, class, question_id, answer] = row else panic("a row has a cell for each name")
+    Reply { pupil, class, question_id, answer }
   })
 }
 
@@ -91,7 +91,7 @@ pub fn mark_all(sent: [Reply], bank: Bank) -> List<Marked> {
         all[later].is_try()
           and replies[later].class == key.0
           and replies[later].pupil == key.1
-          and replies[later].question == key.2
+          and replies[later].question_id == key.2
       }
     }
 
@@ -101,7 +101,7 @@ pub fn mark_all(sent: [Reply], bank: Bank) -> List<Marked> {
     }
 
     all[at].is_earlier_try =
-      all[at].is_try() and not tried_later.add((reply.class, reply.pupil, reply.question))
+      all[at].is_try() and not tried_later.add((reply.class, reply.pupil, reply.question_id))
   }
 
   all
@@ -145,20 +145,20 @@ fn mark(reply: Reply, bank: Bank) -> Marked {
 
   // A diagnosis is of this pupil's own message, and of the question that it answers.
   claim if result.outcome is :diagnosed(diagnosis) {
-    bank.entries.get(reply.question) is some(asked)
+    bank.entries.get(reply.question_id) is some(asked)
       and asked.content == :workable(diagnosis.question)
       and read_answer(reply.answer, diagnosis.question) == diagnosis.answer
   }
 
   // A reply has its question's topic, and is diagnosed whenever it can be.
-  claim if bank.entries.get(reply.question) is some(asked) { result.topic == asked.topic }
-  claim if bank.entries.get(reply.question) is some(asked)
+  claim if bank.entries.get(reply.question_id) is some(asked) { result.topic == asked.topic }
+  claim if bank.entries.get(reply.question_id) is some(asked)
       and asked.content is :workable(question)
       and read_answer(reply.answer, question) is not none {
     result.outcome is :diagnosed(_)
   }
 
-  entry = bank.entries.get(reply.question)
+  entry = bank.entries.get(reply.question_id)
     else return Marked { reply, topic: "", outcome: :not_in_bank }
   Marked { reply, topic: entry.topic, outcome: outcome_of(reply.answer, entry) }
 }
@@ -187,7 +187,7 @@ pub fn Marked.slips(self) -> [Slip] {
 fn Marked.is_try(self) -> Bool { not @reply.pupil.is_empty() and @outcome is :diagnosed(_) }
 
 // The sum that this reply uses up, under all of its ids. A message with no answer uses up none.
-pub fn Marked.answered(self) -> Question? {
+pub fn Marked.answered_sum(self) -> Question? {
   if @outcome is :diagnosed(diagnosis) { diagnosis.question } else { none }
 }
 

@@ -1,5 +1,5 @@
 // A pupil whom the tutor has opened: their replies, the selected one and the slip that's shown.
-import ./bank { Bank }
+import ./bank { Bank, BankPosition }
 import ./follow_up { Adviser, is_worth_asking }
 import ./marking { Marked }
 import ./pupil { Pupil, running_of }
@@ -17,7 +17,7 @@ pub type Profile {
   pub readonly shown: Slip?,
   // These are kept because finding them works through all of the pupil's answers, and the bank.
   pub readonly evidence: Frozen<List<Evidence>>,
-  pub readonly to_ask: Size?,
+  pub readonly to_ask: BankPosition?,
 }
   claim @selected < @chosen.size and @chosen[@selected] < @replies.size
   claim is_one_of(@shown, @replies[@chosen[@selected]].slips())

@@ -12,8 +12,7 @@ pub type Pupil {
   pub readonly class: Text,
   // Where their replies are in the list of all of them.
   pub readonly sent: List<Size>,
-  // The sums that they've sent an answer to.
-  pub readonly answered: Set<Question>,
+  pub readonly answered_sums: Set<Question>,
   pub readonly clues: List<Clue>,
   // The slips in the running, under each list of several that fits one of their answers.
   weighed: Map<List<Slip>, List<Slip>>,
@@ -63,9 +62,9 @@ spec fn has_witness(
 pub spec fn is_up_to_date(pupil: Pupil, replies: [Marked]) -> Bool {
   is_sent_by((pupil.class, pupil.name), pupil.sent, replies)
     and (every at in pupil.sent {
-      if replies[at].outcome is :diagnosed(found) { pupil.answered.has(found.question) }
+      if replies[at].outcome is :diagnosed(found) { pupil.answered_sums.has(found.question) }
     })
-    and (every sum in pupil.answered {
+    and (every sum in pupil.answered_sums {
       any at in pupil.sent {
         replies[at].outcome is :diagnosed(found) and found.question == sum
       }
@@ -111,8 +110,8 @@ pub fn Pupil.new(
     if slips.size > 1 and not weighed.has(slips) { weighed[slips] = behind_none(clues, slips) }
   }
 
-  answered = Set.of(sent.filter_map(at => replies[at].answered()))
-  Pupil { name, class, sent, answered, clues, weighed }
+  answered_sums = Set.of(sent.filter_map(at => replies[at].answered_sum()))
+  Pupil { name, class, sent, answered_sums, clues, weighed }
 }
 
 // A repeated answer is one clue.
@@ -133,7 +132,12 @@ fn clue_in(marked: Marked, right_answers: RightAnswers) -> Clue? {
   :diagnosed(found) = marked.outcome else return none
   leaning = leaning_of(found, right_answers)
   if leaning.backs.is_empty() { return none }
-  Clue { sum: found.question, id: marked.reply.question, answer: found.answer.text, leaning }
+  Clue {
+    sum: found.question,
+    question_id: marked.reply.question_id,
+    answer: found.answer.text,
+    leaning,
+  }
 }
 
 // `slips` are those that fit one of this pupil's answers.

@@ -173,10 +173,10 @@ fn find_rivals(case: Case, shown: Slip?, bank: Bank, replies: [Marked]) -> List<
 
 fn audience_of(case: Case, replies: [Marked]) -> Audience {
   pupils = Set.of(case.map(at => replies[at].pupil()))
-  var answered = Set<Question>()
+  var answered_sums = Set<Question>()
   for marked in replies {
-    if marked.answered() is some(sum) and pupils.has(marked.pupil()) { answered.add(sum) }
+    if marked.answered_sum() is some(sum) and pupils.has(marked.pupil()) { answered_sums.add(sum) }
   }
 
-  Audience { topic: replies[case[0]].topic, answered }
+  Audience { topic: replies[case[0]].topic, answered_sums }
 }

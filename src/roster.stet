@@ -97,7 +97,7 @@ pub fn Roster.follow_ups(self) -> List<FollowUp> {
     any row in @rows.value {
       identical(row.pupil, each.pupil) and any at in row.chosen {
         at < @replies.size
-          and is_worth_asking(each.question, @bank.value, row.pupil.value, @replies[at])
+          and is_worth_asking(each.to_ask, @bank.value, row.pupil.value, @replies[at])
       }
     }
   }
@@ -107,15 +107,15 @@ pub fn Roster.follow_ups(self) -> List<FollowUp> {
     every marked in @replies.value {
       if is_from((each.pupil.class, each.pupil.name), marked)
           and marked.outcome is :diagnosed(tried) {
-        @bank.entries.value_at(each.question).content != :workable(tried.question)
+        @bank.entries.value_at(each.to_ask).content != :workable(tried.question)
       }
     }
   }
 
   var adviser = Adviser(@bank), found = List<FollowUp>()
   for row in @rows.value {
-    for question in adviser.questions_for(row.pupil.value, row.chosen, @replies.value) {
-      found.push(FollowUp { pupil: row.pupil, question })
+    for to_ask in adviser.questions_for(row.pupil.value, row.chosen, @replies.value) {
+      found.push(FollowUp { pupil: row.pupil, to_ask })
     }
   }
 
@@ -159,12 +159,12 @@ fn row_for(pupil: Frozen<Pupil>, replies: [Marked], filter: Filter) -> Row? {
 
 // The slips that are likeliest on the most questions.
 fn main_slips(pupil: Pupil, chosen: [Size], replies: [Marked]) -> List<Slip> {
-  var questions = Map<Slip, Set<Str>>()
+  var question_ids = Map<Slip, Set<Str>>()
   for at in chosen {
     slip = pupil.likeliest(replies[at].slips()) else continue
-    questions.get_or_insert(slip, Set()).add(replies[at].reply.question)
+    question_ids.get_or_insert(slip, Set()).add(replies[at].reply.question_id)
   }
 
-  most = questions.map((_, ids) => ids.size).max() else return []
-  questions.keys().filter(slip => questions[slip].size == most).sorted_by(slip => slip.title)
+  most = question_ids.map((_, ids) => ids.size).max() else return []
+  question_ids.keys().filter(slip => question_ids[slip].size == most).sorted_by(slip => slip.title)
 }

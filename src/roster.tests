@@ -82,18 +82,18 @@ test "the questions to ask are those of the plain model" (
   })
 
   follow_ups = roster_of(reply_rows(all), filter, question_rows()).follow_ups()
-  expect follow_ups.map(each => "{each.pupil.name}/{each.pupil.class}/{each.question}") == expected
+  expect follow_ups.map(each => "{each.pupil.name}/{each.pupil.class}/{each.to_ask}") == expected
 }
 
 test "a pupil's questions are in the bank's order, and not their replies'" {
-  expect roster_of(sent_by("Amina", "P1,3.12 S1,28")).follow_ups().map(each => each.question)
+  expect roster_of(sent_by("Amina", "P1,3.12 S1,28")).follow_ups().map(each => each.to_ask)
     == [3, 6]
 }
 
 test "the same slips on two topics get a question from each" {
   questions = "S1,One,50 - 38\nS2,Two,60 - 38\nS3,One,52 - 38\nS4,Two,62 - 38"
   roster = roster_of(sent_by("Amina", "S1,28 S2,38"), Filter {}, questions)
-  expect roster.follow_ups().map(each => each.question) == [2, 3]
+  expect roster.follow_ups().map(each => each.to_ask) == [2, 3]
 }
 
 test "an earlier try that's left out is still weighed" {

@@ -57,7 +57,7 @@ fn as_csv(follow_ups: [FollowUp], bank: Bank) -> Text {
   var writer = csv.Writer.for_programs(',', line_ending: :lf)
   writer.write_row(["pupil", "class", "question", "text"])
   for each in follow_ups {
-    entry = bank.entries.value_at(each.question)
+    entry = bank.entries.value_at(each.to_ask)
     writer.write_row([each.pupil.name, each.pupil.class, entry.id, entry.text])
   }
 

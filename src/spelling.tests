@@ -50,7 +50,7 @@ fn findings(rows: Str, last_tries: Bool) -> (List<Summary>, List<Text>) {
     "{row.pupil.sent} {row.right} {row.wrong} {row.undecided} {row.main_slips} {running}"
   })
 
-  questions = roster.follow_ups().map(each => "{each.pupil.sent[0]} is asked {each.question}")
+  questions = roster.follow_ups().map(each => "{each.pupil.sent[0]} is asked {each.to_ask}")
   (app.summaries.value, (pupils + questions).sorted())
 }
 
@@ -89,7 +89,7 @@ test "however they're typed, each pupil and each class has just its first spelli
   sent = senders.map(each => Reply {
     pupil: each.pupil.text(),
     class: each.class.text(),
-    question: "A1",
+    question_id: "A1",
     answer: "",
   })
 

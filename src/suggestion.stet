@@ -29,7 +29,7 @@ pub proof fn settles_it(suggestion: Suggestion, reply: Answer) {
 }
 
 // The pupils that the question is for: their topic, and the sums that any of them has answered.
-pub data Audience { topic: Text, answered: Set<Question> }
+pub data Audience { topic: Text, answered_sums: Set<Question> }
 
 pub fn suggest(bank: Bank, first: Slip, second: Slip, audience: Audience) -> Suggestion? {
   // A suggestion is from the bank, and is about these two slips.
@@ -80,7 +80,7 @@ fn separating(entry: Entry, first: Slip, second: Slip) -> Suggestion? {
 // slip gives it too.
 fn Suggestion.drawbacks(self, audience: Audience) -> (Bool, Bool, Bool, Size) {
   (
-    audience.answered.has(@question),
+    audience.answered_sums.has(@question),
     @entry.topic != audience.topic,
     @question.is_answered_by(@first.working.answer)
       or @question.is_answered_by(@second.working.answer),

@@ -2,7 +2,7 @@
 fn suggested(rows: [Str], first: Slip, second: Slip, answered: [Text] = []) -> Text? {
   bank = Bank.read("id,topic,question\n{rows.join("\n")}")
   sums = answered.map(id => Question.read(bank.entries[id].text))
-  suggest(bank, first, second, Audience { topic: "Ours", answered: Set.of(sums) })?.entry.id
+  suggest(bank, first, second, Audience { topic: "Ours", answered_sums: Set.of(sums) })?.entry.id
 }
 
 fn for_subtraction(rows: [Str], answered: [Text] = []) -> Text? {

@@ -50,8 +50,8 @@ pub spec fn is_behind_none(clues: [Clue], slips: [Slip], slip: Slip) -> Bool {
 // An answer to a question favours each slip that it backs over each that it tells against.
 pub data Leaning { backs: List<Slip>, tells_against: List<Slip> }
 
-// `id` is the one that the sum was answered under, and `answer` is as it was understood.
-pub data Clue { sum: Question, id: Text, answer: Text, leaning: Leaning }
+// `question_id` is the one that the sum was answered under, and `answer` is as it was understood.
+pub data Clue { sum: Question, question_id: Text, answer: Text, leaning: Leaning }
 
 // How the right answer to each question leans. That takes every slip's working, so it's found once
 // for a question, and not for each reply.
@@ -141,7 +141,7 @@ fn evidence(clues: [Clue], favoured: Slip, other: Slip) -> Evidence? {
   var ids = Map<Question, Str>(), answers = Map<Text, Set<Text>>()
   for clue in clues {
     if clue.leaning.favours(favoured, other) {
-      answers.get_or_insert(ids.get_or_insert(clue.sum, clue.id), Set()).add(clue.answer)
+      answers.get_or_insert(ids.get_or_insert(clue.sum, clue.question_id), Set()).add(clue.answer)
     }
   }
 

@@ -32,7 +32,7 @@ pub fn tab_between_panel_and(list: Str) {
 }
 
 pub fn question_text(marked: Marked, bank: Bank) -> Str {
-  bank.entries.get(marked.reply.question)?.text else "Unknown question"
+  bank.entries.get(marked.reply.question_id)?.text else "Unknown question"
 }
 
 pub fn explain(marked: Marked, shown: Slip?) {
@@ -48,7 +48,7 @@ pub fn explain(marked: Marked, shown: Slip?) {
     }
     :unworkable(why) => ui.text("This question can't be worked here, because {why.reason}.")
     :not_in_bank =>
-      ui.text("The bank has no question with the id “{look.one_line(marked.reply.question)}”.")
+      ui.text("The bank has no question with the id “{look.one_line(marked.reply.question_id)}”.")
   }
 }
 

@@ -92,7 +92,7 @@ fn case_list(edit review: Review, rows: Size) {
       example = review.example(row)
       fitting = example.slips().size
       match column {
-        0 => ui.label(look.one_line(example.reply.question))
+        0 => ui.label(look.one_line(example.reply.question_id))
         1 => ui.label(look.one_line(question_text(example, review.bank.value)))
         2 => ui.label(look.one_line(example.answer_text()))
         3 => ui.label(cases[row].size.with_commas(), align: :right)

@@ -59,7 +59,7 @@ fn reply_list(edit profile: Profile, width: Size, rows: Size) {
     selected = ui.table_list("replies", columns, count, profile.selected, (row, column) => {
       marked = profile.reply(row)
       match column {
-        0 => ui.label(look.one_line(marked.reply.question))
+        0 => ui.label(look.one_line(marked.reply.question_id))
         1 => ui.label(look.one_line(question_text(marked, profile.bank.value)))
         2 => ui.label(look.one_line(marked.reply.answer))
         else => {
