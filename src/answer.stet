@@ -67,7 +67,7 @@ pub fn Answer.mixed(whole: Natural, top: Natural, bottom: Positive) -> Answer? {
   Answer { text: "{whole} {top}/{bottom}", value: Value { top: improper, bottom } }
 }
 
-// A remainder has a value only if it's less than the question's divisor. So 2 r 7 isn't a right
+// A remainder has a value only if it's less than the sum's divisor. So 2 r 7 isn't a right
 // answer to 17 ÷ 5. Returns none if the number is too large to hold.
 pub fn Answer.with_remainder(quotient: Natural, remainder: Natural, divisor: Positive?) -> Answer? {
   if remainder == 0 { return Answer.whole(quotient) }

@@ -1,9 +1,9 @@
 // The question bank.
-import ./question { Question, Unworkable }
 import ./sheet { BadSheet }
+import ./sum { Sum, Unworkable }
 
 // A bank also holds questions that this program can't work, such as word problems.
-pub type Content = workable(Question) | unworkable(Unworkable)
+pub type Content = workable(Sum) | unworkable(Unworkable)
 
 pub data Entry { id: Text, topic: Text, text: Text, content: Content }
 
@@ -14,12 +14,12 @@ pub data Bank { entries: Map<Text, Entry> }
 pub type BankPosition = Size
 
 pub fn Bank.read(text: Str) -> Bank fails BadSheet {
-  // The id and the text that the tutor is told to ask are those of the question that was worked.
+  // The id and the text that the tutor is told to ask are those of the sum that was worked.
   claim if succeeds {
     every id, entry in result.entries {
       entry.id == id
-        and if entry.content is :workable(question) {
-          Question.read(entry.text) returns worked and worked == question
+        and if entry.content is :workable(sum) {
+          Sum.read(entry.text) returns worked and worked == sum
         } else {
           true
         }
@@ -35,7 +35,7 @@ pub fn Bank.read(text: Str) -> Bank fails BadSheet {
 
     if entries.has(id) { fail BadSheet { message: "two questions have the id {id}" } }
 
-    content: Content = Content.workable(Question.read(question)) catch why { :unworkable(why) }
+    content: Content = Content.workable(Sum.read(question)) catch why { :unworkable(why) }
     entries[id] = Entry { id, topic, text: question, content }
   }
 

@@ -3,12 +3,8 @@ test "a bank is read as a spreadsheet exports it" {
     "\u{feff}Question, ID ,Topic,Author\r\n47 + 38, A1 ,Addition,Jo\r\n,,,\r\nTwo cows,W1,,Jo\r\n"
   )
   expect bank.entries.keys() == ["A1", "W1"]
-  expect bank.entries["A1"] == Entry {
-    id: "A1",
-    topic: "Addition",
-    text: "47 + 38",
-    content: :workable(Question.read("47+38")),
-  }
+  expect bank.entries["A1"]
+    == Entry { id: "A1", topic: "Addition", text: "47 + 38", content: :workable(Sum.read("47+38")) }
 
   expect bank.entries["W1"].content == :unworkable(:not_a_sum)
 }

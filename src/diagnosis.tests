@@ -2,8 +2,8 @@ import ./fixtures { filed }
 import ./texting { read_answer }
 
 fn diagnosed(asked: Str, message: Str) -> Diagnosis {
-  question = Question.read(asked)
-  diagnose(question, read_answer(message, question) else panic("it's not an answer"))
+  sum = Sum.read(asked)
+  diagnose(sum, read_answer(message, sum) else panic("it's not an answer"))
 }
 
 test "a wrong answer gets the slip that gives it" {
@@ -67,14 +67,13 @@ type Divisor = Int where 2 <= it <= 100
 // ended. So they can be blamed for just those slips whose working ends in the same way.
 fn check_remainders(dividend: Dividend, divisor: Divisor) {
   asked = "{dividend} ÷ {divisor}"
-  question = Question.read(asked)
+  sum = Sum.read(asked)
   quotient = dividend / divisor
   for times in Set.of([quotient, quotient / 10, quotient / 100 * 10 + quotient % 10]) {
     for left in 1..divisor {
       ending = "{times} r {left}"
       slips = Slip.all.filter(
-        slip => times * divisor + left != dividend
-          and carry_out(slip, question)?.answer.text == ending
+        slip => times * divisor + left != dividend and carry_out(slip, sum)?.answer.text == ending
       )
       for message in [ending, "{times} {left}/{divisor}", "{times * divisor + left}/{divisor}"] {
         expect (message, diagnosed(asked, message).slips) == (message, slips)

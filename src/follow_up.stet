@@ -4,22 +4,22 @@ import ./bank { Bank, BankPosition, Entry }
 import ./marking { Marked }
 import ./methods { carry_out }
 import ./pupil { Pupil, running_of }
-import ./question { Question }
 import ./slip { Slip }
+import ./sum { Sum }
 
 pub data FollowUp { pupil: Frozen<Pupil>, to_ask: BankPosition }
 
-// Both slips can be made on the question, and their answers differ.
-spec fn tells_apart(question: Question, first: Slip, second: Slip) -> Bool {
-  carry_out(first, question) is some(one)
-    and carry_out(second, question) is some(other)
+// Both slips can be made on the sum, and their answers differ.
+spec fn tells_apart(sum: Sum, first: Slip, second: Slip) -> Bool {
+  carry_out(first, sum) is some(one)
+    and carry_out(second, sum) is some(other)
     and not is_same(one.answer, other.answer)
 }
 
 spec fn is_separating(entry: Entry, slips: [Slip]) -> Bool {
   opaque
-  entry.content is :workable(question) and any first in slips {
-    any second in slips { tells_apart(question, first, second) }
+  entry.content is :workable(sum) and any first in slips {
+    any second in slips { tells_apart(sum, first, second) }
   }
 }
 
@@ -58,7 +58,7 @@ spec fn is_shortlist(list: Shortlist, bank: Bank, slips: [Slip]) -> Bool {
 
 // A question that tells apart some pairs of slips. It's weak if one of the slips gets it right,
 // since a pupil with no slip gives that answer too.
-data Candidate { at: BankPosition, sum: Question, pairs: Size, is_weak: Bool, length: Size }
+data Candidate { at: BankPosition, sum: Sum, pairs: Size, is_weak: Bool, length: Size }
 
 // The candidates for some slips, the best first, from the whole bank and from each topic. A list
 // has a sum under just its best id, so a pupil who has tried it needn't pass over all the others.
@@ -159,14 +159,14 @@ fn candidate(at: BankPosition, entry: Entry, slips: [Slip]) -> Candidate? {
   claim (result is not none) == is_separating(entry, slips)
   claim if result is some(found) { found.at == at and entry.content == :workable(found.sum) }
 
-  :workable(question) = entry.content else return none
-  answers = slips.filter_map(slip => answer_under(slip, question))
+  :workable(sum) = entry.content else return none
+  answers = slips.filter_map(slip => answer_under(slip, sum))
   pairs = count_differing_pairs(answers)
 
   if pairs == 0 { return none }
 
-  is_weak = answers.any(answer => question.is_answered_by(answer))
-  Candidate { at, sum: question, pairs, is_weak, length: entry.text.char_count() }
+  is_weak = answers.any(answer => sum.is_answered_by(answer))
+  Candidate { at, sum, pairs, is_weak, length: entry.text.char_count() }
 }
 
 fn count_differing_pairs(answers: [Answer]) -> Size {
@@ -186,11 +186,11 @@ fn count_differing_pairs(answers: [Answer]) -> Size {
   pairs
 }
 
-// Returns none if the slip can't be made on this question.
-pub fn answer_under(slip: Slip, question: Question) -> Answer? { carry_out(slip, question)?.answer }
+// Returns none if the slip can't be made on this sum.
+pub fn answer_under(slip: Slip, sum: Sum) -> Answer? { carry_out(slip, sum)?.answer }
 
 // The topic counts for less than the number of pairs, and for more than the rest.
-fn choose(shortlist: Shortlist, topic: Str, answered_sums: Set<Question>) -> BankPosition? {
+fn choose(shortlist: Shortlist, topic: Str, answered_sums: Set<Sum>) -> BankPosition? {
   best = try first_new(shortlist.all, answered_sums)
   if shortlist.by_topic.get(topic) is some(on_topic)
       and first_new(on_topic, answered_sums) is some(nearer)
@@ -201,6 +201,6 @@ fn choose(shortlist: Shortlist, topic: Str, answered_sums: Set<Question>) -> Ban
   best.at
 }
 
-fn first_new(candidates: [Candidate], answered_sums: Set<Question>) -> Candidate? {
+fn first_new(candidates: [Candidate], answered_sums: Set<Sum>) -> Candidate? {
   candidates.first_where(each => not answered_sums.has(each.sum))
 }

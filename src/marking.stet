@@ -2,9 +2,9 @@
 import ./bank { Bank, Entry }
 import ./diagnosis { Diagnosis, diagnose }
 import ./names { spelling_key }
-import ./question { Question, Unworkable }
 import ./sheet { BadSheet }
 import ./slip { Slip }
+import ./sum { Sum, Unworkable }
 import ./texting { read_answer }
 
 // `answer` is the text message.
@@ -143,18 +143,18 @@ fn first_positions<K: Key + Copy>(keys: [K]) -> List<Size> {
 fn mark(reply: Reply, bank: Bank) -> Marked {
   claim result.reply == reply
 
-  // A diagnosis is of this pupil's own message, and of the question that it answers.
+  // A diagnosis is of this pupil's own message, and of the sum that it answers.
   claim if result.outcome is :diagnosed(diagnosis) {
     bank.entries.get(reply.question_id) is some(asked)
-      and asked.content == :workable(diagnosis.question)
-      and read_answer(reply.answer, diagnosis.question) == diagnosis.answer
+      and asked.content == :workable(diagnosis.sum)
+      and read_answer(reply.answer, diagnosis.sum) == diagnosis.answer
   }
 
   // A reply has its question's topic, and is diagnosed whenever it can be.
   claim if bank.entries.get(reply.question_id) is some(asked) { result.topic == asked.topic }
   claim if bank.entries.get(reply.question_id) is some(asked)
-      and asked.content is :workable(question)
-      and read_answer(reply.answer, question) is not none {
+      and asked.content is :workable(sum)
+      and read_answer(reply.answer, sum) is not none {
     result.outcome is :diagnosed(_)
   }
 
@@ -165,8 +165,7 @@ fn mark(reply: Reply, bank: Bank) -> Marked {
 
 fn outcome_of(message: Str, entry: Entry) -> Outcome {
   match entry.content {
-    :workable(question) =>
-      :diagnosed(diagnose(question, read_answer(message, question) else return :unreadable))
+    :workable(sum) => :diagnosed(diagnose(sum, read_answer(message, sum) else return :unreadable))
     :unworkable(why) => :unworkable(why)
   }
 }
@@ -187,8 +186,8 @@ pub fn Marked.slips(self) -> [Slip] {
 fn Marked.is_try(self) -> Bool { not @reply.pupil.is_empty() and @outcome is :diagnosed(_) }
 
 // The sum that this reply uses up, under all of its ids. A message with no answer uses up none.
-pub fn Marked.answered_sum(self) -> Question? {
-  if @outcome is :diagnosed(diagnosis) { diagnosis.question } else { none }
+pub fn Marked.answered_sum(self) -> Sum? {
+  if @outcome is :diagnosed(diagnosis) { diagnosis.sum } else { none }
 }
 
 // Two classes may each have an Amina.

@@ -1,24 +1,24 @@
-// Works a question, correctly or with a slip, by the written method for its kind of numbers.
+// Works a sum, correctly or with a slip, by the written method for its kind of numbers.
 import ./methods/addition
 import ./methods/decimals
 import ./methods/division
 import ./methods/fractions
 import ./methods/multiplication
 import ./methods/subtraction
-import ./question { Operation, Question, is_answer_to }
 import ./slip { Slip }
+import ./sum { Operation, Sum, is_answer_to }
 import ./working { Working, is_faultless, mistake }
 
-pub spec fn reaches_right_answer(working: Working, question: Question) -> Bool {
-  is_answer_to(working.answer, question.operation, question.operands)
+pub spec fn reaches_right_answer(working: Working, sum: Sum) -> Bool {
+  is_answer_to(working.answer, sum.operation, sum.operands)
 }
 
-pub fn correct_working(question: Question) -> Working {
-  claim is_faultless(result.steps) and reaches_right_answer(result, question)
+pub fn correct_working(sum: Sum) -> Working {
+  claim is_faultless(result.steps) and reaches_right_answer(result, sum)
 
-  match question.operands {
-    :fractions(left, right) => fractions.correct(left, question.operation, right)
-    :numerals(left, right) => match (question.operation, question.divisor()) {
+  match sum.operands {
+    :fractions(left, right) => fractions.correct(left, sum.operation, right)
+    :numerals(left, right) => match (sum.operation, sum.divisor()) {
       (:add, _) => addition.correct(left, right)
       (:subtract, _) => subtraction.correct(left, right)
       (:multiply, _) => multiplication.correct(left, right)
@@ -28,26 +28,25 @@ pub fn correct_working(question: Question) -> Working {
   }
 }
 
-// Returns none if the slip can't be made on this kind of question. If it can, but these numbers
+// Returns none if the slip can't be made on this kind of sum. If it can, but these numbers
 // give it no chance, as when there's nothing to carry, the working is a correct one.
-pub fn carry_out(slip: Slip, question: Question) -> Working? {
+pub fn carry_out(slip: Slip, sum: Sum) -> Working? {
   // A slip changes the answer only by a step that's marked as its mistake.
   claim if result is some(working) and is_faultless(working.steps) {
-    reaches_right_answer(working, question)
+    reaches_right_answer(working, sum)
   }
 
-  if misread_sign(slip, question.operation) is some(operation) {
-    // Misreading 2 + 5 as 2 − 5 leaves a question that the pupil can't work.
-    misread = Question(operation, question.operands) catch _ { return none }
-    return correct_working(misread)
-      .after(mistake("Read {question.operation.sign} as {operation.sign}"))
+  if misread_sign(slip, sum.operation) is some(operation) {
+    // Misreading 2 + 5 as 2 − 5 leaves a sum that the pupil can't work.
+    misread = Sum(operation, sum.operands) catch _ { return none }
+    return correct_working(misread).after(mistake("Read {sum.operation.sign} as {operation.sign}"))
   }
 
-  match question.operands {
-    :fractions(left, right) => fractions.mistaken(slip, left, question.operation, right)
+  match sum.operands {
+    :fractions(left, right) => fractions.mistaken(slip, left, sum.operation, right)
     :numerals(left, right) if slip is :splits_at_point =>
-      decimals.each_side_apart(left, question.operation, right)
-    :numerals(left, right) => match (question.operation, question.divisor()) {
+      decimals.each_side_apart(left, sum.operation, right)
+    :numerals(left, right) => match (sum.operation, sum.divisor()) {
       (:add, _) => addition.mistaken(slip, left, right)
       (:subtract, _) => subtraction.mistaken(slip, left, right)
       (:multiply, _) => multiplication.mistaken(slip, left, right)

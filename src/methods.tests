@@ -1,15 +1,13 @@
 // The examples were worked by hand. Other questions are checked against src/slip_model.tests.
 import ./answer { Answer }
 import ./diagnosis { diagnose }
-import ./question { Bottom, Digits, Fraction, Numeral, Operands }
 import ./replay
 import ./slip_model { Worth }
-import ./sums
+import ./step_sums
+import ./sum { Bottom, Digits, Fraction, Numeral, Operands }
 import ./texting
 
-fn answer_under(slip: Slip, asked: Str) -> Text? {
-  carry_out(slip, Question.read(asked))?.answer.text
-}
+fn answer_under(slip: Slip, asked: Str) -> Text? { carry_out(slip, Sum.read(asked))?.answer.text }
 
 // The steps, with a ! before each mistake.
 fn lines(working: Working) -> List<Text> {
@@ -17,7 +15,7 @@ fn lines(working: Working) -> List<Text> {
 }
 
 fn steps_under(slip: Slip, asked: Str) -> List<Text> {
-  lines(carry_out(slip, Question.read(asked)) else panic("the slip doesn't apply"))
+  lines(carry_out(slip, Sum.read(asked)) else panic("the slip doesn't apply"))
 }
 
 test "slips in addition" {
@@ -197,7 +195,7 @@ test "slips with the sign" {
   expect answer_under(:multiplies_instead, "1/2 + 1/3") == "1/6"
 }
 
-fn correct_steps(asked: Str) -> List<Text> { lines(correct_working(Question.read(asked))) }
+fn correct_steps(asked: Str) -> List<Text> { lines(correct_working(Sum.read(asked))) }
 
 test "the correct working reads as it's taught" {
   expect correct_steps("2.5 + 1.75") == [
@@ -225,28 +223,28 @@ fn has_worth(answer: Answer, worth: Worth) -> Bool {
 // What has to hold of every question's working, whether it's correct or has a slip.
 fn check_workings(operands: Operands) {
   for operation in Operation.all {
-    question = Question(operation, operands) catch _ { continue }
-    correct = correct_working(question)
-    expect question.is_answered_by(correct.answer)
-    expect correct.steps.all(step => not step.is_mistake and sums.are_true(step.text))
+    sum = Sum(operation, operands) catch _ { continue }
+    correct = correct_working(sum)
+    expect sum.is_answered_by(correct.answer)
+    expect correct.steps.all(step => not step.is_mistake and step_sums.are_true(step.text))
     expect replay.answer(operation, operands, correct.steps) == correct.answer.text
 
     for slip in Slip.all {
-      (worked, modeled) = (carry_out(slip, question), slip_model.answer(slip, operation, operands))
+      (worked, modeled) = (carry_out(slip, sum), slip_model.answer(slip, operation, operands))
       expect (slip, worked is none) == (slip, modeled is none)
       (some(working), some(worth)) = (worked, modeled) else continue
       expect has_worth(working.answer, worth)
-      expect working.steps.all(step => sums.are_true(step.text))
+      expect working.steps.all(step => step_sums.are_true(step.text))
       expect replay.answer(operation, operands, working.steps) == working.answer.text
 
       // A wrong answer has a step to blame, and is recognized when a pupil texts it.
-      expect question.is_answered_by(working.answer) or working.steps.any(step => step.is_mistake)
-      found = texting.read_answer(working.answer.text, question)
+      expect sum.is_answered_by(working.answer) or working.steps.any(step => step.is_mistake)
+      found = texting.read_answer(working.answer.text, sum)
       is_too_long_to_text = slip is :splits_at_point and worth.0 > Int.max_value()
       expect (found is none) == is_too_long_to_text
       texted = found else continue
       expect texted.equals(working.answer)
-      expect question.is_answered_by(texted) or diagnose(question, texted).slips.has(slip)
+      expect sum.is_answered_by(texted) or diagnose(sum, texted).slips.has(slip)
     }
   }
 }

@@ -1,7 +1,7 @@
 // A pupil, with all that they sent on any topic, and what it says about their slips.
 import ./marking { Marked }
-import ./question { Question }
 import ./slip { Slip }
+import ./sum { Sum }
 import ./weighing {
   Clue, RightAnswers, behind_none, favouring, has_clue, is_behind_none, is_in_favour, leaning_of,
   same_size,
@@ -12,7 +12,7 @@ pub type Pupil {
   pub readonly class: Text,
   // Where their replies are in the list of all of them.
   pub readonly sent: List<Size>,
-  pub readonly answered_sums: Set<Question>,
+  pub readonly answered_sums: Set<Sum>,
   pub readonly clues: List<Clue>,
   // The slips in the running, under each list of several that fits one of their answers.
   weighed: Map<List<Slip>, List<Slip>>,
@@ -40,19 +40,11 @@ pub spec fn is_sent_by(sender: (Str, Str), sent: [Size], replies: [Marked]) -> B
 }
 
 // The reply is to this sum, and favours the first slip over the second.
-spec fn is_witness(marked: Marked, sum: Question, first: Slip, second: Slip) -> Bool {
-  marked.outcome is :diagnosed(found)
-    and found.question == sum
-    and is_in_favour(found, first, second)
+spec fn is_witness(marked: Marked, sum: Sum, first: Slip, second: Slip) -> Bool {
+  marked.outcome is :diagnosed(found) and found.sum == sum and is_in_favour(found, first, second)
 }
 
-spec fn has_witness(
-  replies: [Marked],
-  among: [Size],
-  sum: Question,
-  first: Slip,
-  second: Slip,
-) -> Bool {
+spec fn has_witness(replies: [Marked], among: [Size], sum: Sum, first: Slip, second: Slip) -> Bool {
   any at in among {
     at < replies.size and is_witness(replies[at], sum, first, second)
   }
@@ -62,14 +54,14 @@ spec fn has_witness(
 pub spec fn is_up_to_date(pupil: Pupil, replies: [Marked]) -> Bool {
   is_sent_by((pupil.class, pupil.name), pupil.sent, replies)
     and (every at in pupil.sent {
-      if replies[at].outcome is :diagnosed(found) { pupil.answered_sums.has(found.question) }
+      if replies[at].outcome is :diagnosed(found) { pupil.answered_sums.has(found.sum) }
     })
     and (every sum in pupil.answered_sums {
       any at in pupil.sent {
-        replies[at].outcome is :diagnosed(found) and found.question == sum
+        replies[at].outcome is :diagnosed(found) and found.sum == sum
       }
     })
-    and every sum: Question, first: Slip, second: Slip {
+    and every sum: Sum, first: Slip, second: Slip {
       has_clue(pupil.clues, sum, first, second)
         == (pupil.name.size > 0 and has_witness(replies, pupil.sent, sum, first, second))
     }
@@ -116,7 +108,7 @@ pub fn Pupil.new(
 
 // A repeated answer is one clue.
 fn clues_in(sent: [Size], replies: [Marked], right_answers: RightAnswers) -> List<Clue> {
-  claim every sum: Question, first: Slip, second: Slip {
+  claim every sum: Sum, first: Slip, second: Slip {
     has_clue(result, sum, first, second) == has_witness(replies, sent, sum, first, second)
   }
 
@@ -124,7 +116,7 @@ fn clues_in(sent: [Size], replies: [Marked], right_answers: RightAnswers) -> Lis
 }
 
 fn clue_in(marked: Marked, right_answers: RightAnswers) -> Clue? {
-  claim every sum: Question, first: Slip, second: Slip {
+  claim every sum: Sum, first: Slip, second: Slip {
     is_witness(marked, sum, first, second)
       == (result is some(clue) and clue.sum == sum and clue.leaning.favours(first, second))
   }
@@ -132,12 +124,7 @@ fn clue_in(marked: Marked, right_answers: RightAnswers) -> Clue? {
   :diagnosed(found) = marked.outcome else return none
   leaning = leaning_of(found, right_answers)
   if leaning.backs.is_empty() { return none }
-  Clue {
-    sum: found.question,
-    question_id: marked.reply.question_id,
-    answer: found.answer.text,
-    leaning,
-  }
+  Clue { sum: found.sum, question_id: marked.reply.question_id, answer: found.answer.text, leaning }
 }
 
 // `slips` are those that fit one of this pupil's answers.
@@ -186,7 +173,7 @@ pub proof fn only_their_replies_count(
   require is_echoed(one, these, other, those), is_echoed(other, those, one, these)
   claim running_of(one, slips) == running_of(other, slips)
 
-  prove every sum: Question, first: Slip, second: Slip {
+  prove every sum: Sum, first: Slip, second: Slip {
     has_witness(these, one.sent, sum, first, second)
       == has_witness(those, other.sent, sum, first, second)
   } by {
@@ -218,7 +205,7 @@ proof fn witness_is_in_both(
   these: [Marked],
   other: Pupil,
   those: [Marked],
-  sum: Question,
+  sum: Sum,
   first: Slip,
   second: Slip,
 ) {

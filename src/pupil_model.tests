@@ -1,9 +1,9 @@
 // Generated replies, and what the rules for following a pupil make of them, in the slowest and
 // plainest way. It's here to check those rules, so it must never share any code with them.
 import ./grouping { Filter }
-import ./question { Question }
 import ./slip { Slip }
 import ./slip_model { Worth }
+import ./sum { Sum }
 
 pub table Asked | topic: Str | text: Str     | right: (Int, Int) {
   s1            | "Take"     | "50 - 38"     | (12, 1)
@@ -58,8 +58,8 @@ pub fn reply_rows(all: [Sent]) -> Text {
 }
 
 fn gives(slip: Slip, asked: Asked) -> Worth? {
-  question = Question.read(asked.text) catch _ { panic("it's a sum") }
-  slip_model.answer(slip, question.operation, question.operands)
+  sum = Sum.read(asked.text) catch _ { panic("it's a sum") }
+  slip_model.answer(slip, sum.operation, sum.operands)
 }
 
 fn is_equal(one: Worth, other: Worth) -> Bool { one.0 * other.1 == other.0 * one.1 }

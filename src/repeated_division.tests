@@ -2,8 +2,8 @@
 // it back, as 612/3 does.
 import ./fixtures { Gap, filed }
 import ./methods { carry_out, correct_working }
-import ./question { Question }
 import ./slip { Slip }
+import ./sum { Sum }
 import ./texting { read_answer }
 
 test "a division that goes exactly isn't answered by sending it back" {
@@ -112,9 +112,9 @@ test "a division that's repeated with a slash is filed just as it is with ÷" (
   left = typing.number(dividend.0) + dividend.1.text
   right = typing.number(divisor.0) + divisor.1.text
   asked = "{left} ÷ {right}"
-  question = Question.read(asked)
-  var replies = Slip.all.filter_map(slip => carry_out(slip, question)?.answer.text)
-  replies += [correct_working(question).answer.text, "{left}/{right}", "-1", "1 or 2", ""]
+  sum = Sum.read(asked)
+  var replies = Slip.all.filter_map(slip => carry_out(slip, sum)?.answer.text)
+  replies += [correct_working(sum).answer.text, "{left}/{right}", "-1", "1 or 2", ""]
 
   for reply in replies {
     rest = gap.text + prefix.text + reply
@@ -122,11 +122,11 @@ test "a division that's repeated with a slash is filed just as it is with ÷" (
       // The question's own numbers change nothing, and any others leave no answer.
       repeated = typing.sum(left, sign, right) + gap.text + "=" + rest
       expect (repeated, filed(asked, repeated).1) == (repeated, filed(asked, rest).1)
-      expect read_answer(repeated, question) == read_answer(rest, question)
+      expect read_answer(repeated, sum) == read_answer(rest, sum)
 
       for (first, second) in [(right, left), (left + "1", right), (left, right + "1")] {
         if (first, second) == (left, right) { continue }
-        expect read_answer(typing.sum(first, sign, second) + "=" + rest, question) is none
+        expect read_answer(typing.sum(first, sign, second) + "=" + rest, sum) is none
       }
     }
   }

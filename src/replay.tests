@@ -2,8 +2,8 @@
 // has to start from the question's own numbers and from what the steps before it left. It has to be
 // as it's taught too, unless it's marked as a mistake. Whether its sums are true is for
 // src/sums.tests.
-import ./question { Fraction, Numeral, Operands, Operation }
-import ./sums { sums_in }
+import ./step_sums { sums_in }
+import ./sum { Fraction, Numeral, Operands, Operation }
 import ./working { Step }
 
 // Returns the answer that the steps write down.

@@ -5,9 +5,9 @@ import ./grouping { Case, Group, Heading, is_one_case, is_under }
 import ./marking { Marked }
 import ./methods { carry_out }
 import ./pupil { Pupil, sent_by_pupil }
-import ./question { Question }
 import ./slip { Slip }
 import ./suggestion { Audience, Suggestion, suggest }
+import ./sum { Sum }
 import ./weighing { RightAnswers }
 
 // Another slip that fits the case, and a question that would tell it from the one that's shown.
@@ -44,9 +44,9 @@ pub type Review {
     every _, entry in @bank.entries {
       if rival.suggestion is none
           and @shown is some(slip)
-          and entry.content is :workable(question)
-          and carry_out(slip, question) is some(one)
-          and carry_out(rival.slip, question) is some(other) {
+          and entry.content is :workable(sum)
+          and carry_out(slip, sum) is some(one)
+          and carry_out(rival.slip, sum) is some(other) {
         is_same(one.answer, other.answer)
       }
     }
@@ -77,7 +77,7 @@ pub proof fn shows_their_working(review: Review, at: Size) {
   require review.cases[review.selected].has(at)
   claim if review.shown is some(slip) {
     review.replies[at].outcome is :diagnosed(diagnosis)
-      and carry_out(slip, diagnosis.question) is some(working)
+      and carry_out(slip, diagnosis.sum) is some(working)
       and is_same(working.answer, diagnosis.answer)
   }
 }
@@ -173,7 +173,7 @@ fn find_rivals(case: Case, shown: Slip?, bank: Bank, replies: [Marked]) -> List<
 
 fn audience_of(case: Case, replies: [Marked]) -> Audience {
   pupils = Set.of(case.map(at => replies[at].pupil()))
-  var answered_sums = Set<Question>()
+  var answered_sums = Set<Sum>()
   for marked in replies {
     if marked.answered_sum() is some(sum) and pupils.has(marked.pupil()) { answered_sums.add(sum) }
   }

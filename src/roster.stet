@@ -107,7 +107,7 @@ pub fn Roster.follow_ups(self) -> List<FollowUp> {
     every marked in @replies.value {
       if is_from((each.pupil.class, each.pupil.name), marked)
           and marked.outcome is :diagnosed(tried) {
-        @bank.entries.value_at(each.to_ask).content != :workable(tried.question)
+        @bank.entries.value_at(each.to_ask).content != :workable(tried.sum)
       }
     }
   }

@@ -1,7 +1,7 @@
 // What each slip gives, worked out from its description with no steps, and by a formula where there
 // is one. It's here to check src/methods/, so it must never share any code with that.
-import ./question { Fraction, Numeral, Operands, Operation }
 import ./slip { Slip }
+import ./sum { Fraction, Numeral, Operands, Operation }
 
 // A top and a bottom. The bottom may be 0.
 pub type Worth = (i128, Int)

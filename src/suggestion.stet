@@ -2,8 +2,8 @@
 import ./answer { Answer, is_same }
 import ./bank { Bank, Entry }
 import ./methods { carry_out }
-import ./question { Question }
 import ./slip { Slip }
+import ./sum { Sum }
 import ./working { Working }
 
 // What one slip would do with the suggested question.
@@ -11,13 +11,13 @@ pub data Prediction { slip: Slip, working: Working }
 
 pub type Suggestion {
   pub readonly entry: Entry,
-  pub readonly question: Question,
+  pub readonly sum: Sum,
   pub readonly first: Prediction,
   pub readonly second: Prediction,
 }
-  claim @entry.content == :workable(@question)
-  claim carry_out(@first.slip, @question) == @first.working
-  claim carry_out(@second.slip, @question) == @second.working
+  claim @entry.content == :workable(@sum)
+  claim carry_out(@first.slip, @sum) == @first.working
+  claim carry_out(@second.slip, @sum) == @second.working
 
   // The question gives different answers under the two slips.
   claim not is_same(@first.working.answer, @second.working.answer)
@@ -29,7 +29,7 @@ pub proof fn settles_it(suggestion: Suggestion, reply: Answer) {
 }
 
 // The pupils that the question is for: their topic, and the sums that any of them has answered.
-pub data Audience { topic: Text, answered_sums: Set<Question> }
+pub data Audience { topic: Text, answered_sums: Set<Sum> }
 
 pub fn suggest(bank: Bank, first: Slip, second: Slip, audience: Audience) -> Suggestion? {
   // A suggestion is from the bank, and is about these two slips.
@@ -41,9 +41,9 @@ pub fn suggest(bank: Bank, first: Slip, second: Slip, audience: Audience) -> Sug
 
   // There's one whenever the bank has a question that would do.
   claim every _, entry in bank.entries {
-    if entry.content is :workable(question)
-        and carry_out(first, question) is some(one)
-        and carry_out(second, question) is some(other)
+    if entry.content is :workable(sum)
+        and carry_out(first, sum) is some(one)
+        and carry_out(second, sum) is some(other)
         and not is_same(one.answer, other.answer) {
       result is not none
     }
@@ -65,12 +65,12 @@ fn separating(entry: Entry, first: Slip, second: Slip) -> Suggestion? {
     result is not none
   }
 
-  :workable(question) = entry.content else return none
-  (one, other) = (try carry_out(first, question), try carry_out(second, question))
+  :workable(sum) = entry.content else return none
+  (one, other) = (try carry_out(first, sum), try carry_out(second, sum))
   if one.answer.equals(other.answer) { return none }
   Suggestion {
     entry,
-    question,
+    sum,
     first: Prediction { slip: first, working: one },
     second: Prediction { slip: second, working: other },
   }
@@ -80,10 +80,9 @@ fn separating(entry: Entry, first: Slip, second: Slip) -> Suggestion? {
 // slip gives it too.
 fn Suggestion.drawbacks(self, audience: Audience) -> (Bool, Bool, Bool, Size) {
   (
-    audience.answered_sums.has(@question),
+    audience.answered_sums.has(@sum),
     @entry.topic != audience.topic,
-    @question.is_answered_by(@first.working.answer)
-      or @question.is_answered_by(@second.working.answer),
+    @sum.is_answered_by(@first.working.answer) or @sum.is_answered_by(@second.working.answer),
     @entry.text.char_count(),
   )
 }

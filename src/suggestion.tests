@@ -1,7 +1,7 @@
 // Returns the id of the suggested question. Each row is an id, a topic and a question.
 fn suggested(rows: [Str], first: Slip, second: Slip, answered: [Text] = []) -> Text? {
   bank = Bank.read("id,topic,question\n{rows.join("\n")}")
-  sums = answered.map(id => Question.read(bank.entries[id].text))
+  sums = answered.map(id => Sum.read(bank.entries[id].text))
   suggest(bank, first, second, Audience { topic: "Ours", answered_sums: Set.of(sums) })?.entry.id
 }
 

@@ -2,7 +2,7 @@
 // message that could mean two things isn't read at all.
 import unicode
 import ./answer { Answer, Natural, Positive }
-import ./question { Question, without_commas }
+import ./sum { Sum, without_commas }
 
 // What may come before the number: words in English or Swahili, and then signs. Each is dropped in
 // this order.
@@ -12,9 +12,9 @@ const opening_signs: List<Text> = [":", "="]
 // A word comes before any that it begins with, or "rem" would be cut at its r.
 const remainder_words: List<Text> = ["remainder", "rem.", "rem", "r", "baki"]
 
-pub fn read_answer(message: Str, question: Question) -> Answer? {
+pub fn read_answer(message: Str, sum: Sum) -> Answer? {
   lower = message.lower_ascii()
-  var text = unicode.trim(without_repeated_question(lower, question))
+  var text = unicode.trim(without_repeated_question(lower, sum))
   for word in opening_words {
     if text.strip_prefix(word) is some(rest) { text = unicode.trim(without_punctuation(rest)) }
   }
@@ -31,31 +31,31 @@ pub fn read_answer(message: Str, question: Question) -> Answer? {
       return Answer.with_remainder(
         try read_whole(quotient),
         try read_whole(remainder),
-        question.divisor(),
+        sum.divisor(),
       )
     }
   }
 
   number = try read_number(text)
-  if is_question_sent_back(number, question) { none } else { number }
+  if is_question_sent_back(number, sum) { none } else { number }
 }
 
 // 612/3 is only a copy of 612 ÷ 3. But 3/4 does answer 3 ÷ 4, which leaves a remainder.
-fn is_question_sent_back(number: Answer, question: Question) -> Bool {
-  question.operands is :numerals(dividend, _)
-    and question.divisor() is some(divisor)
+fn is_question_sent_back(number: Answer, sum: Sum) -> Bool {
+  sum.operands is :numerals(dividend, _)
+    and sum.divisor() is some(divisor)
     and dividend.digits % divisor == 0
     and number == Answer.fraction(dividend.digits, divisor)
 }
 
 // "47+38=85" answers 47 + 38, but "47+30=77" answers something else.
-fn without_repeated_question(message: Str, question: Question) -> Str {
+fn without_repeated_question(message: Str, sum: Sum) -> Str {
   (before, some(after)) = message.cut('=') else return message
 
-  // Many phones have no ÷, and a slash can't be part of a fraction if the question has none.
-  sum = if question.operands is :numerals(_, _) { before.replace("/", "÷") } else { before }
-  repeated = Question.read(sum) catch _ { return message }
-  if repeated == question { after } else { message }
+  // Many phones have no ÷, and a slash can't be part of a fraction if the sum has none.
+  written = if sum.operands is :numerals(_, _) { before.replace("/", "÷") } else { before }
+  repeated = Sum.read(written) catch _ { return message }
+  if repeated == sum { after } else { message }
 }
 
 // Drops one ".", "-" or ":-" from the start of what follows an opening word. But a "." or "-" that

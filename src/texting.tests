@@ -3,7 +3,7 @@ import ./fixtures { Gap, filed }
 
 // How a message is understood, as the answer to this question.
 fn read(message: Str, asked: Str = "47 + 38") -> Text? {
-  read_answer(message, Question.read(asked))?.text
+  read_answer(message, Sum.read(asked))?.text
 }
 
 test "the words around an answer are dropped" {
@@ -69,7 +69,7 @@ test "what could be two answers is one number, if it's written as a fraction or 
 
 test "a remainder is counted against the question's divisor" {
   message = each("3r2", "3 R 2", "3 rem 2", "3 rem. 2", "3 remainder 2", "3 baki 2", "17÷5=3 r 2")
-  answer = read_answer(message, Question.read("17 ÷ 5")) else panic("it's an answer")
+  answer = read_answer(message, Sum.read("17 ÷ 5")) else panic("it's an answer")
   expect answer.text == "3 r 2" and answer.value == Value { top: 17, bottom: 5 }
 }
 
@@ -106,7 +106,7 @@ table spelling(piece: Piece) -> Str {
 }
 
 test "an answer that was read reads back the same" (pieces: List<Piece>) {
-  asked = Question.read("100 ÷ 9")
+  asked = Sum.read("100 ÷ 9")
   answer = read_answer(pieces.map(piece => spelling(piece)).join(""), asked) else return
   expect read_answer(answer.text, asked) == answer
 }
@@ -210,7 +210,7 @@ fn Number.forms(self) -> Forms {
   }
 }
 
-fn answer_in(message: Str) -> Answer? { read_answer(message, Question.read("100 ÷ 9")) }
+fn answer_in(message: Str) -> Answer? { read_answer(message, Sum.read("100 ÷ 9")) }
 
 test "a number is marked by the value that it's written with" (number: Number) {
   Forms { written, answer } = number.forms()
@@ -229,10 +229,10 @@ test "a remainder has a value just when it's less than the divisor of its own qu
         none
       }
 
-      expect read_answer(message, Question.read("50 ÷ {divisor}")) == Answer { text, value }
+      expect read_answer(message, Sum.read("50 ÷ {divisor}")) == Answer { text, value }
 
       for other in ["50 × {divisor}", "5.0 ÷ {divisor}", "50 ÷ {divisor}.0", "50 ÷ {divisor}/1"] {
-        expect read_answer(message, Question.read(other)) == Answer { text, value: none }
+        expect read_answer(message, Sum.read(other)) == Answer { text, value: none }
       }
     }
   }
@@ -263,7 +263,7 @@ test "what follows the punctuation is read, or left alone, just as it is by itse
   punctuation: Punctuation,
   pieces: List<Piece>,
 ) {
-  asked = Question.read("100 ÷ 9")
+  asked = Sum.read("100 ÷ 9")
   rest = pieces.map(piece => spelling(piece)).join("")
   expect read_answer(opening.punctuated(punctuation) + rest, asked) == read_answer(rest, asked)
 }

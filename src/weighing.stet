@@ -3,40 +3,39 @@ import ./answer { is_same_value }
 import ./bank { Bank }
 import ./diagnosis { Diagnosis }
 import ./methods { carry_out }
-import ./question { Question }
 import ./slip { Slip }
+import ./sum { Sum }
 
 // What it means for an answer to favour one slip over another.
 pub spec fn is_in_favour(found: Diagnosis, first: Slip, second: Slip) -> Bool {
   opaque
   if found.is_right {
-    is_worked(first, found.question, true) and is_worked(second, found.question, false)
+    is_worked(first, found.sum, true) and is_worked(second, found.sum, false)
   } else {
     found.slips.has(first) and not found.slips.has(second)
   }
 }
 
-// The slip can be made on the question, and its answer is right, or else is wrong.
-spec fn is_worked(slip: Slip, question: Question, is_right: Bool) -> Bool {
-  carry_out(slip, question) is some(working)
-    and is_right
-      == (working.answer.value is some(value) and is_same_value(value, question.right_value))
+// The slip can be made on the sum, and its answer is right, or else is wrong.
+spec fn is_worked(slip: Slip, sum: Sum, is_right: Bool) -> Bool {
+  carry_out(slip, sum) is some(working)
+    and is_right == (working.answer.value is some(value) and is_same_value(value, sum.right_value))
 }
 
-spec fn is_leaning_if_right(leaning: Leaning, question: Question) -> Bool {
+spec fn is_leaning_if_right(leaning: Leaning, sum: Sum) -> Bool {
   every slip: Slip {
-    leaning.backs.has(slip) == is_worked(slip, question, true)
-      and leaning.tells_against.has(slip) == is_worked(slip, question, false)
+    leaning.backs.has(slip) == is_worked(slip, sum, true)
+      and leaning.tells_against.has(slip) == is_worked(slip, sum, false)
   }
 }
 
-pub spec fn has_clue(clues: [Clue], sum: Question, first: Slip, second: Slip) -> Bool {
+pub spec fn has_clue(clues: [Clue], sum: Sum, first: Slip, second: Slip) -> Bool {
   any clue in clues { clue.sum == sum and clue.leaning.favours(first, second) }
 }
 
 // The sums that favour one slip over another, each once.
-pub spec fn favouring(clues: [Clue], first: Slip, second: Slip) -> SpecSet<Question> {
-  claim every sum: Question { result.has(sum) == has_clue(clues, sum, first, second) }
+pub spec fn favouring(clues: [Clue], first: Slip, second: Slip) -> SpecSet<Sum> {
+  claim every sum: Sum { result.has(sum) == has_clue(clues, sum, first, second) }
 
   SpecSet.of(clues.filter(clue => clue.leaning.favours(first, second)).map(clue => clue.sum))
 }
@@ -47,41 +46,41 @@ pub spec fn is_behind_none(clues: [Clue], slips: [Slip], slip: Slip) -> Bool {
   }
 }
 
-// An answer to a question favours each slip that it backs over each that it tells against.
+// An answer to a sum favours each slip that it backs over each that it tells against.
 pub data Leaning { backs: List<Slip>, tells_against: List<Slip> }
 
 // `question_id` is the one that the sum was answered under, and `answer` is as it was understood.
-pub data Clue { sum: Question, question_id: Text, answer: Text, leaning: Leaning }
+pub data Clue { sum: Sum, question_id: Text, answer: Text, leaning: Leaning }
 
-// How the right answer to each question leans. That takes every slip's working, so it's found once
-// for a question, and not for each reply.
-pub type RightAnswers { leanings: Map<Question, Leaning> }
-  claim every question, leaning in @leanings { is_leaning_if_right(leaning, question) }
+// How the right answer to each sum leans. That takes every slip's working, so it's found once
+// for a sum, and not for each reply.
+pub type RightAnswers { leanings: Map<Sum, Leaning> }
+  claim every sum, leaning in @leanings { is_leaning_if_right(leaning, sum) }
 
 pub fn RightAnswers.new(bank: Bank) -> RightAnswers {
-  var leanings = Map<Question, Leaning>()
+  var leanings = Map<Sum, Leaning>()
   for _, entry in bank.entries {
-    if entry.content is :workable(question) { leanings[question] = leaning_if_right(question) }
+    if entry.content is :workable(sum) { leanings[sum] = leaning_if_right(sum) }
   }
 
   RightAnswers { leanings }
 }
 
-// A slip that can't be made on the question is on neither side.
-fn leaning_if_right(question: Question) -> Leaning {
-  claim is_leaning_if_right(result, question)
+// A slip that can't be made on the sum is on neither side.
+fn leaning_if_right(sum: Sum) -> Leaning {
+  claim is_leaning_if_right(result, sum)
 
   Leaning {
-    backs: Slip.all.filter(slip => gets_right(slip, question) == true),
-    tells_against: Slip.all.filter(slip => gets_right(slip, question) == false),
+    backs: Slip.all.filter(slip => gets_right(slip, sum) == true),
+    tells_against: Slip.all.filter(slip => gets_right(slip, sum) == false),
   }
 }
 
-fn gets_right(slip: Slip, question: Question) -> Bool? {
-  claim (result == true) == is_worked(slip, question, true)
-  claim (result == false) == is_worked(slip, question, false)
+fn gets_right(slip: Slip, sum: Sum) -> Bool? {
+  claim (result == true) == is_worked(slip, sum, true)
+  claim (result == false) == is_worked(slip, sum, false)
 
-  question.is_answered_by((try carry_out(slip, question)).answer)
+  sum.is_answered_by((try carry_out(slip, sum)).answer)
 }
 
 pub fn leaning_of(found: Diagnosis, right_answers: RightAnswers) -> Leaning {
@@ -90,7 +89,7 @@ pub fn leaning_of(found: Diagnosis, right_answers: RightAnswers) -> Leaning {
   }
 
   if found.is_right {
-    return right_answers.leanings.get(found.question) else leaning_if_right(found.question)
+    return right_answers.leanings.get(found.sum) else leaning_if_right(found.sum)
   }
 
   Leaning { backs: found.slips, tells_against: Slip.all.filter(slip => not found.slips.has(slip)) }
@@ -104,9 +103,9 @@ pub fn Leaning.favours(self, first: Slip, second: Slip) -> Bool {
 fn count_favouring(clues: [Clue], first: Slip, second: Slip) -> Size {
   claim result == favouring(clues, first, second).size()
 
-  var sums = Set<Question>()
+  var sums = Set<Sum>()
   for done, clue in clues {
-    invariant every sum: Question { sums.has(sum) == has_clue(clues[..done], sum, first, second) }
+    invariant every sum: Sum { sums.has(sum) == has_clue(clues[..done], sum, first, second) }
 
     if clue.leaning.favours(first, second) { sums.add(clue.sum) }
   }
@@ -138,7 +137,7 @@ pub fn evidence_among(clues: [Clue], slips: [Slip]) -> List<Evidence> {
 }
 
 fn evidence(clues: [Clue], favoured: Slip, other: Slip) -> Evidence? {
-  var ids = Map<Question, Str>(), answers = Map<Text, Set<Text>>()
+  var ids = Map<Sum, Str>(), answers = Map<Text, Set<Text>>()
   for clue in clues {
     if clue.leaning.favours(favoured, other) {
       answers.get_or_insert(ids.get_or_insert(clue.sum, clue.question_id), Set()).add(clue.answer)
@@ -149,7 +148,7 @@ fn evidence(clues: [Clue], favoured: Slip, other: Slip) -> Evidence? {
 }
 
 // Two lists of the same sums, with no repeats, are as long as each other.
-pub proof fn same_size(these: [Question], those: [Question]) {
+pub proof fn same_size(these: [Sum], those: [Sum]) {
   require these.all_distinct(sum => sum), those.all_distinct(sum => sum)
   require (every sum in these { those.has(sum) }), every sum in those { these.has(sum) }
   claim these.size == those.size

@@ -1,7 +1,7 @@
 // Adding in columns, from the right.
 import /src/answer { Answer, Natural, is_worth }
-import /src/question { Numeral, is_answer_to }
 import /src/slip { Slip }
+import /src/sum { Numeral, is_answer_to }
 import /src/working { Step, Working, is_faultless, mistake, step }
 import ./columns { Layout, digit, from_column, worth }
 

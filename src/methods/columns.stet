@@ -1,7 +1,7 @@
 // Setting numbers out in columns, for the written methods.
 import /src/answer { Answer, Natural }
-import /src/question { Numeral, Operation, Places, line_up }
 import /src/slip { Slip }
+import /src/sum { Numeral, Operation, Places, line_up }
 import /src/working { Step, mistake, step }
 
 // Two numbers, one above the other, without their points. `step` says how they were lined up.

@@ -1,7 +1,7 @@
 // What's particular to decimals: dividing them, and treating the two sides of a point as two sums.
 import /src/answer { Answer, Natural, Positive, is_worth }
-import /src/question { Numeral, Operation, is_answer_to, line_up }
 import /src/slip { Slip }
+import /src/sum { Numeral, Operation, is_answer_to, line_up }
 import /src/working { Working, is_faultless, mistake, step }
 import ./columns { length }
 import ./fractions

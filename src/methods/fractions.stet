@@ -1,7 +1,7 @@
 // The four operations on fractions. Only the correct working goes on to simplify its answer.
 import /src/answer { Answer, Natural, Positive, Value, is_worth }
-import /src/question { Bottom, Fraction, Operation, is_answer_to, is_result }
 import /src/slip { Slip }
+import /src/sum { Bottom, Fraction, Operation, is_answer_to, is_result }
 import /src/working { Step, Working, is_faultless, mistake, step }
 
 pub fn correct(left: Fraction, operation: Operation, right: Fraction) -> Working {

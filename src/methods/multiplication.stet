@@ -1,7 +1,7 @@
 // Long multiplication. Decimals are multiplied as whole numbers, and the point is put in last.
 import /src/answer { Answer, Natural }
-import /src/question { Numeral, is_answer_to }
 import /src/slip { Slip }
+import /src/sum { Numeral, is_answer_to }
 import /src/working { Step, Working, is_faultless, mistake, step }
 import ./columns { digit, from_column, length }
 

@@ -4,8 +4,8 @@ import /src/answer { Answer }
 import /src/app { Facet }
 import /src/grouping { Heading }
 import /src/pupil { Pupil }
-import /src/question { Question }
 import /src/slip
+import /src/sum { Sum }
 
 pub const heading = Style { bold: true }
 pub const muted = Style { dim: true }
@@ -42,8 +42,8 @@ pub fn choice(facet: Facet, name: Text?) -> Text {
 }
 
 // What a slip gives for a question that could be asked next.
-pub fn prediction(answer: Answer, question: Question) -> Text {
-  if question.is_answered_by(answer) { "{answer.text} (right)" } else { answer.text }
+pub fn prediction(answer: Answer, sum: Sum) -> Text {
+  if sum.is_answered_by(answer) { "{answer.text} (right)" } else { answer.text }
 }
 
 pub fn pupil(who: Pupil) -> Text {

@@ -53,7 +53,7 @@ pub fn explain(marked: Marked, shown: Slip?) {
 }
 
 fn with_slip(diagnosis: Diagnosis, slip: Slip) {
-  working = carry_out(slip, diagnosis.question) else panic("a slip that fits has a working")
+  working = carry_out(slip, diagnosis.sum) else panic("a slip that fits has a working")
   steps.side_by_side(
     Side {
       title: slip.title,
@@ -92,7 +92,7 @@ fn without_slip(diagnosis: Diagnosis) {
 }
 
 fn correct_side(diagnosis: Diagnosis) -> Side {
-  working = correct_working(diagnosis.question)
+  working = correct_working(diagnosis.sum)
   Side { title: "Correct working", ending: working.answer.text, working, style: look.right }
 }
 

@@ -107,11 +107,11 @@ fn verdict(profile: Profile, slips: [Slip]) {
 }
 
 fn ask(entry: Entry, running: [Slip]) {
-  :workable(question) = entry.content else panic("a question to ask can be worked")
+  :workable(sum) = entry.content else panic("a question to ask can be worked")
   ui.text(look.one_line("Undecided. Ask {entry.id} ({entry.text})."), style: look.advice)
   for slip in running {
-    if answer_under(slip, question) is some(answer) {
-      ui.text("“{slip.title}” gives {look.prediction(answer, question)}.")
+    if answer_under(slip, sum) is some(answer) {
+      ui.text("“{slip.title}” gives {look.prediction(answer, sum)}.")
     } else {
       ui.text("“{slip.title}” can't be made on it.")
     }

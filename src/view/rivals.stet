@@ -1,9 +1,9 @@
 // The questions that would tell the slip that's shown from the others that fit.
 import extra/term_ui as ui
 import extra/tui { Run }
-import /src/question { Question }
 import /src/review { Rival }
 import /src/suggestion { Prediction, Suggestion }
+import /src/sum { Sum }
 import ./look
 import ./steps { Side }
 
@@ -15,8 +15,8 @@ pub fn summarize(rivals: [Rival]) {
       continue
     }
 
-    here = outcome(suggestion.first, suggestion.question)
-    there = outcome(suggestion.second, suggestion.question)
+    here = outcome(suggestion.first, suggestion.sum)
+    there = outcome(suggestion.second, suggestion.sum)
     ui.styled_text([
       ask(suggestion),
       Run { text: " This slip gives {here}, but “{rival.slip.title}” gives {there}." },
@@ -35,8 +35,8 @@ pub fn work_through(rivals: [Rival]) {
 
     ui.styled_text([ask(suggestion)])
     steps.side_by_side(
-      side(suggestion.first, suggestion.question),
-      side(suggestion.second, suggestion.question),
+      side(suggestion.first, suggestion.sum),
+      side(suggestion.second, suggestion.sum),
     )
   }
 }
@@ -53,15 +53,15 @@ fn ask(suggestion: Suggestion) -> Run {
   Run { text: look.one_line("Ask {entry.id} ({entry.text})."), style: look.advice }
 }
 
-fn side(prediction: Prediction, question: Question) -> Side {
+fn side(prediction: Prediction, sum: Sum) -> Side {
   Side {
     title: prediction.slip.title,
     working: prediction.working,
-    ending: outcome(prediction, question),
-    style: if question.is_answered_by(prediction.working.answer) { look.right } else { look.wrong },
+    ending: outcome(prediction, sum),
+    style: if sum.is_answered_by(prediction.working.answer) { look.right } else { look.wrong },
   }
 }
 
-fn outcome(prediction: Prediction, question: Question) -> Text {
-  look.prediction(prediction.working.answer, question)
+fn outcome(prediction: Prediction, sum: Sum) -> Text {
+  look.prediction(prediction.working.answer, sum)
 }

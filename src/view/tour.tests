@@ -5,9 +5,9 @@ import /src/app { App }
 import /src/fixtures { app_with }
 import /src/grouping { Heading }
 import /src/methods { carry_out, correct_working }
-import /src/question { Question }
 import /src/slip { Slip }
 import /src/slip_model
+import /src/sum { Sum }
 import /src/working { Working }
 import ./look
 import ./screens { choose, down, home, right, row_of, whole_screen }
@@ -34,8 +34,8 @@ type TourReplies = List<TourReply> where 1 <= it.size <= 8
 
 fn TourReply.message(self) -> Text { "{if @is_worded { "Ans." } else { "" }}{@sent.number}" }
 
-fn TourReply.question(self) -> Question {
-  Question.read(@asked.text) catch _ { panic("it's a sum") }
+fn TourReply.sum(self) -> Sum {
+  Sum.read(@asked.text) catch _ { panic("it's a sum") }
 }
 
 fn TourReply.is_right(self) -> Bool {
@@ -43,10 +43,10 @@ fn TourReply.is_right(self) -> Bool {
 }
 
 fn TourReply.slips(self) -> List<Slip> {
-  question = @question()
+  sum = @sum()
   Slip.all.filter(
     slip => not @is_right()
-      and slip_model.answer(slip, question.operation, question.operands) is some((top, bottom))
+      and slip_model.answer(slip, sum.operation, sum.operands) is some((top, bottom))
       and top == @sent.number * bottom
   )
 }
@@ -133,14 +133,14 @@ fn check_group(keys: Str, app: App, heading: Heading, members: [TourReply]) {
         expect screen.contains("slips fit: {slips.map(each => each.title).join(" · ")} ")
       }
 
-      expect screen.contains(side_by_side(slip, case[0].question(), sent))
+      expect screen.contains(side_by_side(slip, case[0].sum(), sent))
       expect screen.count("Ask ") + screen.count("No question in the bank") == slips.size - 1
     }
   }
 }
 
-fn side_by_side(slip: Slip, question: Question, sent: Int) -> Text {
-  (left, correct) = (carry_out(slip, question) else panic("it fits"), correct_working(question))
+fn side_by_side(slip: Slip, sum: Sum, sent: Int) -> Text {
+  (left, correct) = (carry_out(slip, sum) else panic("it fits"), correct_working(sum))
   var rows: List<Text> = ["│ {slip.title} │ Correct working │"]
   for at in 0..max(left.steps.size, correct.steps.size) {
     rows.push("│ {step_cell(left, at)}│ {step_cell(correct, at)}│")

@@ -1,5 +1,5 @@
 fn is_worth(text: Str, top: Int, bottom: Positive) -> Bool {
-  Question.read(text).right_value.equals(Value { top, bottom })
+  Sum.read(text).right_value.equals(Value { top, bottom })
 }
 
 test "each sign is read, however it's typed" {
@@ -16,35 +16,35 @@ test "decimals, fractions and thousands are read" {
 }
 
 test "it's the same sum however it's written, but not with other numbers, order or operation" {
-  sum = Question.read("1,250 × 2.5")
-  expect Question.read(each("1250x2.5", "1250  *  2.5 = ?", "01250 X 2.5")) == sum
-  expect Question.read(each("2.5 × 1250", "1250 + 2.5", "125 × 25", "1250 × 2.50")) != sum
-  expect Question.read("1/2 + 1/3") != Question.read("2/4 + 1/3")
+  sum = Sum.read("1,250 × 2.5")
+  expect Sum.read(each("1250x2.5", "1250  *  2.5 = ?", "01250 X 2.5")) == sum
+  expect Sum.read(each("2.5 × 1250", "1250 + 2.5", "125 × 25", "1250 × 2.50")) != sum
+  expect Sum.read("1/2 + 1/3") != Sum.read("2/4 + 1/3")
 }
 
 test "a question that can't be worked says why" {
   odd = each("", "47", "1/2", "1 + 2 + 3", "2 + 3 × 4", "-3 + 4", "1,5 + 2", "2 1/2 + 1", "1. + 2")
-  expect Question.read(odd) fails :not_a_sum
-  expect Question.read("Wanjiku has six mangoes") fails :not_a_sum
-  expect Question.read("0.5 + 1/2") fails :decimal_and_fraction
-  expect Question.read(each("4 ÷ 0", "1/0 + 1/2", "1/2 ÷ 0/3")) fails :divides_by_zero
-  expect Question.read(each("38 - 52", "1/3 - 1/2")) fails :below_zero
+  expect Sum.read(odd) fails :not_a_sum
+  expect Sum.read("Wanjiku has six mangoes") fails :not_a_sum
+  expect Sum.read("0.5 + 1/2") fails :decimal_and_fraction
+  expect Sum.read(each("4 ÷ 0", "1/0 + 1/2", "1/2 ÷ 0/3")) fails :divides_by_zero
+  expect Sum.read(each("38 - 52", "1/3 - 1/2")) fails :below_zero
 }
 
 test "nine columns are allowed, and no more" {
   expect is_worth("999999999 × 999999999", 999_999_998_000_000_001, 1)
   expect is_worth("9 + 0.00000001", 900_000_001, 100_000_000)
   long = each("1000000000 + 1", "10 + 0.00000001", "0.000000001 + 0", "99999999999999999999 + 1")
-  expect Question.read(long) fails :too_long
+  expect Sum.read(long) fails :too_long
 }
 
 test "only a division of whole numbers has a divisor" {
-  expect Question.read("17 ÷ 5").divisor() == 5
-  expect Question.read(each("17 × 5", "1.7 ÷ 5", "17 ÷ 1/5")).divisor() is none
+  expect Sum.read("17 ÷ 5").divisor() == 5
+  expect Sum.read(each("17 × 5", "1.7 ÷ 5", "17 ÷ 1/5")).divisor() is none
 }
 
 test "any text is read or refused" (text: Text) {
-  _ = Question.read(text) catch _ { return }
+  _ = Sum.read(text) catch _ { return }
 }
 
 // The tests below write a question out a digit at a time, and expect to get its numbers back.
@@ -74,7 +74,7 @@ fn Style.whole(self, number: Int) -> Text {
   if @has_commas { number.with_commas() } else { "{number}" }
 }
 
-fn Style.question(self, left: Str, sign: Sign, right: Str) -> Text {
+fn Style.sum(self, left: Str, sign: Sign, right: Str) -> Text {
   gap = if @has_spaces { " " } else { "" }
   gap + left + gap + sign.text + gap + right + @ending.text + gap
 }
@@ -91,13 +91,13 @@ fn check_reading(text: Str, sign: Sign, operands: Operands, left: (Int, Int), ri
   }
 
   if bottom == 0 {
-    expect Question.read(text) fails :divides_by_zero
+    expect Sum.read(text) fails :divides_by_zero
   } else if top < 0 {
-    expect Question.read(text) fails :below_zero
+    expect Sum.read(text) fails :below_zero
   } else {
-    question = Question.read(text)
-    expect question.operation == sign.operation and question.operands == operands
-    expect question.right_value.top * bottom == i128(top) * question.right_value.bottom
+    sum = Sum.read(text)
+    expect sum.operation == sign.operation and sum.operands == operands
+    expect sum.right_value.top * bottom == i128(top) * sum.right_value.bottom
   }
 }
 
@@ -121,10 +121,10 @@ fn Written.worth(self) -> (Int, Int) {
 fn Written.numeral(self) -> Numeral { Numeral { digits: @worth().0, places: @decimals.size } }
 
 fn check_numerals(left: Written, sign: Sign, right: Written, style: Style) {
-  text = style.question(left.text(style), sign, right.text(style))
+  text = style.sum(left.text(style), sign, right.text(style))
   columns = "{max(left.whole, right.whole)}".size + max(left.decimals.size, right.decimals.size)
   if columns > 9 {
-    expect Question.read(text) fails :too_long
+    expect Sum.read(text) fails :too_long
     return
   }
 
@@ -155,9 +155,9 @@ test "fractions are read as they were written" (left: Fraction, right: Fraction,
   )
   (left_whole, right_whole) = (Fraction { ..left, bottom: 1 }, Fraction { ..right, bottom: 1 })
   for sign in Sign.all {
-    check_fractions(style.question(first, sign, second), left, sign, right)
-    check_fractions(style.question(style.whole(left.top), sign, second), left_whole, sign, right)
-    check_fractions(style.question(first, sign, style.whole(right.top)), left, sign, right_whole)
+    check_fractions(style.sum(first, sign, second), left, sign, right)
+    check_fractions(style.sum(style.whole(left.top), sign, second), left_whole, sign, right)
+    check_fractions(style.sum(first, sign, style.whole(right.top)), left, sign, right_whole)
   }
 }
 
@@ -167,9 +167,7 @@ fn check_fractions(text: Str, left: Fraction, sign: Sign, right: Fraction) {
 }
 
 test "a full stop in a word problem isn't taken for a decimal point" {
-  expect Question.read(
-    each("Juma has 12 eggs. He sells 1/3 of the box.", "1/2 + 1/3.")
-  ) fails :not_a_sum
+  expect Sum.read(each("Juma has 12 eggs. He sells 1/3 of the box.", "1/2 + 1/3.")) fails :not_a_sum
 }
 
 table Word | text: Str {
@@ -191,5 +189,5 @@ test "a question with a word in it is refused for not being a sum, whatever else
   after: List<Word>,
 ) {
   words = before + [each(Word.box, Word.stop, Word.hyphen, Word.rate)] + after
-  expect Question.read(words.map(word => word.text).join(" ")) fails :not_a_sum
+  expect Sum.read(words.map(word => word.text).join(" ")) fails :not_a_sum
 }

@@ -1,4 +1,5 @@
-// A question from the bank: two numbers and a sign, such as 47 + 38, 1/2 + 1/3 or 0.3 × 0.2.
+// A sum is what a question asks for: two numbers and any of the four signs, as in 47 + 38,
+// 1/2 + 1/3 or 0.3 × 0.2.
 import unicode
 import ./answer { Answer, Positive, Value, is_same_value }
 
@@ -24,8 +25,8 @@ pub data Fraction { top: Digits, bottom: Bottom }
 
 pub type Operands = numerals(Numeral, Numeral) | fractions(Fraction, Fraction)
 
-// Two are equal if they're the same sum, however it was written and whatever its ids.
-pub type Question {
+// Two questions can have equal sums, however they were written and whatever their ids.
+pub type Sum {
   pub readonly operation: Operation,
   pub readonly operands: Operands,
   pub readonly right_value: Value,
@@ -67,9 +68,9 @@ pub spec fn is_answer_to(answer: Answer, operation: Operation, operands: Operand
 }
 
 // Whatever answers the sum has the value that replies are marked against.
-pub proof fn has_one_result(question: Question, value: Value) {
-  require is_result(value, question.operation, question.operands)
-  claim is_same_value(value, question.right_value)
+pub proof fn has_one_result(sum: Sum, value: Value) {
+  require is_result(value, sum.operation, sum.operands)
+  claim is_same_value(value, sum.right_value)
 }
 
 table scale(places: Places) -> Bottom {
@@ -110,7 +111,7 @@ pub fn line_up(left: Numeral, right: Numeral) -> (Int, Int, Places) {
   (left.digits * scale(places - left.places), right.digits * scale(places - right.places), places)
 }
 
-pub fn Question.new(operation: Operation, operands: Operands) -> Question {
+pub fn Sum.new(operation: Operation, operands: Operands) -> Sum {
   claim if succeeds {
     result.operation == operation and result.operands == operands
   }
@@ -131,15 +132,15 @@ pub fn Question.new(operation: Operation, operands: Operands) -> Question {
   }
 
   if right_value.top < 0 { fail Unworkable.below_zero }
-  Question { operation, operands, right_value }
+  Sum { operation, operands, right_value }
 }
 
-pub fn Question.is_answered_by(self, answer: Answer) -> Bool {
+pub fn Sum.is_answered_by(self, answer: Answer) -> Bool {
   answer.value is some(value) and value.equals(@right_value)
 }
 
 // The number that a remainder is counted against, if this is a division of whole numbers.
-pub fn Question.divisor(self) -> Positive? {
+pub fn Sum.divisor(self) -> Positive? {
   :numerals(left, right) = @operands else return none
   if @operation is :divide and left.places == 0 and right.places == 0 {
     return Positive.of(right.digits)
@@ -161,12 +162,12 @@ const signs: List<(Text, Operation)> = [
   (" / ", :divide),
 ]
 
-// Reads a question, which may end in "=" or "= ?".
-pub fn Question.read(text: Str) -> Question {
-  sum = unicode.trim(unicode.trim(text).trim_suffix("?")).trim_suffix("=").lower_ascii()
+// Reads a sum, which may end in "=" or "= ?".
+pub fn Sum.read(text: Str) -> Sum {
+  bare = unicode.trim(unicode.trim(text).trim_suffix("?")).trim_suffix("=").lower_ascii()
   for (sign, operation) in signs {
-    if sum.cut_text(sign) is (left, some(right)) {
-      return Question(operation, read_operands(unicode.trim(left), unicode.trim(right)))
+    if bare.cut_text(sign) is (left, some(right)) {
+      return Sum(operation, read_operands(unicode.trim(left), unicode.trim(right)))
     }
   }
 
