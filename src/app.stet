@@ -46,7 +46,7 @@ pub type App {
 
   // Whatever a reply's topic and class are, the tutor can choose them.
   claim every marked in @replies.value {
-    @topics.has(marked.topic) and @classes.has(marked.reply.class)
+    @topics.has(marked.topic) and @classes.has(marked.reply.sender.class)
   }
 
 // Each heading has one row, with just those of its replies that the filter allows, counted once.
@@ -96,7 +96,7 @@ spec fn lists_chosen_pupils(app: App) -> Bool {
 // any of them.
 pub proof fn leaves_just_the_last_try(app: App, at: Size) {
   require app.filter.last_tries, at < app.replies.size
-  require app.replies[at].reply.pupil.size > 0, app.replies[at].outcome is :diagnosed(_)
+  require app.replies[at].reply.sender.name.size > 0, app.replies[at].outcome is :diagnosed(_)
   require is_in_topic_and_class(app.filter, app.replies[at])
   claim any last in 0..app.replies.size {
     are_tries_at_one_question(app.replies[at], app.replies[last])
@@ -133,7 +133,7 @@ spec fn last_try(replies: [Marked], at: Int, end: Int) -> Int {
 pub proof fn leaves_out_only_tries(app: App, at: Size) {
   require at < app.replies.size, is_in_topic_and_class(app.filter, app.replies[at])
   require not app.filter.last_tries
-    or app.replies[at].reply.pupil.size == 0
+    or app.replies[at].reply.sender.name.size == 0
     or app.replies[at].outcome is not :diagnosed(_)
   claim is_wanted(app.filter, app.replies[at])
   claim any row in app.summaries.value { row.group.members.has(at) }
@@ -147,7 +147,7 @@ pub fn App.new(take bank: Bank, take replies: List<Marked>) -> App {
 
   App {
     topics: Frozen.of(distinct_names(replies.map(marked => marked.topic[..]))),
-    classes: Frozen.of(distinct_names(replies.map(marked => marked.reply.class[..]))),
+    classes: Frozen.of(distinct_names(replies.map(marked => marked.reply.sender.class[..]))),
     summaries: Frozen.of(summarize(replies, Filter {})),
     totals: add_up(replies, Filter {}),
     bank: Frozen.of(bank),
@@ -176,7 +176,7 @@ pub fn App.switch_list(edit self) {
 pub fn App.choices(self, facet: Facet) -> List<Text?> {
   claim result.has(none)
   claim every marked in @replies.value {
-    result.has(if facet is :topic { marked.topic } else { marked.reply.class })
+    result.has(if facet is :topic { marked.topic } else { marked.reply.sender.class })
   }
 
   var choices: List<Text?> = [none]

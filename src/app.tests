@@ -17,7 +17,8 @@ fn all_advice(rows: Str, last_tries: Bool) -> List<Text> {
 
   app.switch_list()
   roster = app.roster else panic("it was switched to")
-  advice + roster.follow_ups().map(each => "{each.pupil.name}/{each.pupil.class}: {each.to_ask}")
+  advice + roster.follow_ups()
+    .map(each => "{each.pupil.sender.name}/{each.pupil.sender.class}: {each.to_ask}")
 }
 
 test "messages with no answer change nothing that's suggested or asked" (
@@ -25,7 +26,7 @@ test "messages with no answer change nothing that's suggested or asked" (
   last_tries: Bool,
 ) {
   // Everyone sends one to every question, before their answers and after.
-  chatter = pupil_model.Sender.all.flat_map(
+  chatter = pupil_model.Texter.all.flat_map(
     sender => pupil_model.Asked.all.map(asked => pupil_model.Texted {
       sender,
       asked,

@@ -3,7 +3,7 @@ import unicode
 import ./app { App }
 import ./bank { Bank }
 import ./grouping { Filter, Heading, group }
-import ./marking { Marked, Reply }
+import ./marking { Marked, Reply, Sender }
 
 pub const questions = """
   id,topic,question
@@ -128,7 +128,7 @@ pub fn amina_asks_again() -> App {
 // The answer that a message is taken for, and every group that the reply is in.
 pub fn filed(asked: Str, message: Str) -> (Text, List<Heading>) {
   bank = Bank.read("id,topic,question\nQ1,,\"{asked}\"\n")
-  reply = Reply { pupil: "Amina", class: "4", question_id: "Q1", answer: message }
+  reply = Reply { sender: Sender { name: "Amina", class: "4" }, question_id: "Q1", answer: message }
   marked = marking.mark_all([reply], bank)
   (marked[0].answer_text(), group(marked, Filter {}).map(found => found.heading))
 }

@@ -27,7 +27,7 @@ spec fn is_separating(entry: Entry, slips: [Slip]) -> Bool {
 // slips that are in the running for their reply.
 pub spec fn is_worth_asking(at: BankPosition, bank: Bank, pupil: Pupil, marked: Marked) -> Bool {
   at < bank.entries.size
-    and pupil.name.size > 0
+    and pupil.sender.name.size > 0
     and bank.entries.value_at(at).content is :workable(sum)
     and not pupil.answered_sums.has(sum)
     and is_separating(bank.entries.value_at(at), running_of(pupil, marked.slips()))
@@ -81,7 +81,7 @@ pub fn Adviser.question_for(edit self, pupil: Pupil, marked: Marked) -> BankPosi
   }
 
   running = pupil.in_the_running(marked.slips())
-  if pupil.name.is_empty() or running.size < 2 { return none }
+  if pupil.sender.name.is_empty() or running.size < 2 { return none }
 
   if not @shortlists.has(running) { @shortlists[running] = shortlist(@bank.value, running) }
   choose(@shortlists[running], marked.topic, pupil.answered_sums)

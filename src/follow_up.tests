@@ -9,7 +9,7 @@ fn asked(questions: Str, rows: Str) -> List<Text?> {
   (sent, right_answers) = (sent_by_pupil(replies), RightAnswers(bank))
   var adviser = Adviser(Frozen.of(bank))
   replies.map(marked => {
-    pupil = Pupil(marked.pupil(), sent[marked.pupil()], replies, right_answers)
+    pupil = Pupil(marked.reply.sender, sent[marked.reply.sender], replies, right_answers)
     bank.entries.value_at(try adviser.question_for(pupil, marked)).id
   })
 }

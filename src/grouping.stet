@@ -1,6 +1,6 @@
 // Sorts the marked replies into groups, one for each slip and a few for the rest. A reply is known
 // by its position in the list of all of them.
-import ./marking { Marked, Outcome }
+import ./marking { Marked, Outcome, Sender }
 import ./slip { Slip }
 
 // none means every topic, or every class. `last_tries` leaves out the earlier ones.
@@ -19,7 +19,7 @@ pub spec fn is_wanted(filter: Filter, marked: Marked) -> Bool {
 
 pub spec fn is_in_topic_and_class(filter: Filter, marked: Marked) -> Bool {
   (filter.topic is none or filter.topic == marked.topic)
-    and (filter.class is none or filter.class == marked.reply.class)
+    and (filter.class is none or filter.class == marked.reply.sender.class)
 }
 
 pub spec fn is_under(heading: Heading, outcome: Outcome) -> Bool {
@@ -51,8 +51,7 @@ pub spec fn senders(replies: [Marked], among: [Size]) -> Int {
   is_known = any at in earlier {
     replies.get(at) is some(one)
       and replies.get(last) is some(other)
-      and one.reply.pupil == other.reply.pupil
-      and one.reply.class == other.reply.class
+      and one.reply.sender == other.reply.sender
   }
 
   senders(replies, earlier) + if is_known { 0 } else { 1 }
@@ -79,7 +78,7 @@ pub fn Filter.allows(self, marked: Marked) -> Bool {
 
   if @last_tries and marked.is_earlier_try { return false }
   if @topic is some(topic) and topic != marked.topic { return false }
-  if @class is some(class) and class != marked.reply.class { return false }
+  if @class is some(class) and class != marked.reply.sender.class { return false }
   true
 }
 
@@ -225,20 +224,20 @@ fn case_key(marked: Marked) -> (Str, Str, read Outcome) {
 pub fn count_pupils(replies: [Marked], among: [Size]) -> Size {
   claim result == senders(replies, among)
 
-  var pupils = Set<(Str, Str)>()
+  var seen = Set<read Sender>()
   for done, at in among {
     // The set has just the senders so far, so it grows only at a pupil's first reply.
-    invariant pupils.size == senders(replies, among[..done])
+    invariant seen.size == senders(replies, among[..done])
     invariant every each in among[..done] {
-      each < replies.size and pupils.has(replies[each].pupil())
+      each < replies.size and seen.has(replies[each].reply.sender)
     }
 
-    invariant every pupil in pupils {
-      any each in among[..done] { replies[each].pupil() == pupil }
+    invariant every sender in seen {
+      any each in among[..done] { replies[each].reply.sender == sender }
     }
 
-    pupils.add(replies[at].pupil())
+    seen.add(replies[at].reply.sender)
   }
 
-  pupils.size
+  seen.size
 }

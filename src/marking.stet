@@ -7,8 +7,11 @@ import ./slip { Slip }
 import ./sum { Sum, Unworkable }
 import ./texting { read_answer }
 
+// Who sent a reply. Two classes may each have an Amina, so a name alone doesn't say.
+pub data Sender { name: Text, class: Text }
+
 // `answer` is the text message.
-pub data Reply { pupil: Text, class: Text, question_id: Text, answer: Text }
+pub data Reply { sender: Sender, question_id: Text, answer: Text }
 
 pub type Outcome = diagnosed(Diagnosis) | unreadable | unworkable(Unworkable) | not_in_bank
 
@@ -19,9 +22,8 @@ pub data Marked { reply: Reply, topic: Text, outcome: Outcome, is_earlier_try: B
 pub spec fn are_tries_at_one_question(one: Marked, other: Marked) -> Bool {
   one.outcome is :diagnosed(_)
     and other.outcome is :diagnosed(_)
-    and one.reply.pupil.size > 0
-    and one.reply.pupil == other.reply.pupil
-    and one.reply.class == other.reply.class
+    and one.reply.sender.name.size > 0
+    and one.reply.sender == other.reply.sender
     and one.reply.question_id == other.reply.question_id
 }
 
@@ -43,11 +45,11 @@ pub spec fn has_one_topic_per_question(replies: [Marked]) -> Bool {
 }
 
 spec fn is_same_class(one: Reply, other: Reply) -> Bool {
-  spelling_key(one.class) == spelling_key(other.class)
+  spelling_key(one.sender.class) == spelling_key(other.sender.class)
 }
 
 spec fn is_same_pupil(one: Reply, other: Reply) -> Bool {
-  is_same_class(one, other) and spelling_key(one.pupil) == spelling_key(other.pupil)
+  is_same_class(one, other) and spelling_key(one.sender.name) == spelling_key(other.sender.name)
 }
 
 // `reply` is the one at `at`, with the class of the first reply from its class, and the name of the
@@ -56,14 +58,19 @@ spec fn is_first_spelling(reply: Reply, sent: [Reply], at: Int) -> Bool {
   sent.get(at) is some(own)
     and sent.find_where(each => is_same_class(each, own)) is some(first_of_class)
     and sent.find_where(each => is_same_pupil(each, own)) is some(first_of_pupil)
-    and reply
-      == Reply { ..own, pupil: sent[first_of_pupil].pupil, class: sent[first_of_class].class }
+    and reply == Reply {
+      ..own,
+      sender: Sender {
+        name: sent[first_of_pupil].sender.name,
+        class: sent[first_of_class].sender.class,
+      },
+    }
 }
 
 pub fn read_replies(text: Str) -> List<Reply> fails BadSheet {
   sheet.read_rows(text, ["pupil", "class", "question", "answer"]).map(row => {
-    [pupil, class, question_id, answer] = row else panic("a row has a cell for each name")
-    Reply { pupil, class, question_id, answer }
+    [name, class, question_id, answer] = row else panic("a row has a cell for each name")
+    Reply { sender: Sender { name, class }, question_id, answer }
   })
 }
 
@@ -79,19 +86,18 @@ pub fn mark_all(sent: [Reply], bank: Bank) -> List<Marked> {
 
   replies = as_first_spelled(sent)
   var all = replies.map(reply => mark(reply, bank))
-  var tried_later = Set<(Str, Str, Str)>()
+  var tried_later = Set<(read Sender, Str)>()
   for at, reply in reverse replies {
     invariant all.size == replies.size
     invariant every each, marked in all {
       marked == Marked { ..mark(replies[each], bank), is_earlier_try: marked.is_earlier_try }
     }
 
-    invariant every key: (Text, Text, Text) {
+    invariant every key: (Sender, Text) {
       tried_later.has(key) == any later in at..all.size {
         all[later].is_try()
-          and replies[later].class == key.0
-          and replies[later].pupil == key.1
-          and replies[later].question_id == key.2
+          and replies[later].sender == key.0
+          and replies[later].question_id == key.1
       }
     }
 
@@ -101,7 +107,7 @@ pub fn mark_all(sent: [Reply], bank: Bank) -> List<Marked> {
     }
 
     all[at].is_earlier_try =
-      all[at].is_try() and not tried_later.add((reply.class, reply.pupil, reply.question_id))
+      all[at].is_try() and not tried_later.add((reply.sender, reply.question_id))
   }
 
   all
@@ -113,13 +119,13 @@ fn as_first_spelled(sent: [Reply]) -> List<Reply> {
   claim result.size == sent.size
   claim every at, reply in result { is_first_spelling(reply, sent, at) }
 
-  classes = first_positions(sent.map(reply => spelling_key(reply.class)))
-  pupils =
-    first_positions(List.filled_by(sent.size, at => (classes[at], spelling_key(sent[at].pupil))))
+  classes = first_positions(sent.map(reply => spelling_key(reply.sender.class)))
+  pupils = first_positions(
+    List.filled_by(sent.size, at => (classes[at], spelling_key(sent[at].sender.name)))
+  )
   List.filled_by(sent.size, at => Reply {
     ..sent[at],
-    pupil: sent[pupils[at]].pupil,
-    class: sent[classes[at]].class,
+    sender: Sender { name: sent[pupils[at]].sender.name, class: sent[classes[at]].sender.class },
   })
 }
 
@@ -183,12 +189,11 @@ pub fn Marked.slips(self) -> [Slip] {
 }
 
 // A reply with a blank name may be from anyone, and one that wasn't marked puts nothing right.
-fn Marked.is_try(self) -> Bool { not @reply.pupil.is_empty() and @outcome is :diagnosed(_) }
+fn Marked.is_try(self) -> Bool {
+  not @reply.sender.name.is_empty() and @outcome is :diagnosed(_)
+}
 
 // The sum that this reply uses up, under all of its ids. A message with no answer uses up none.
 pub fn Marked.answered_sum(self) -> Sum? {
   if @outcome is :diagnosed(diagnosis) { diagnosis.sum } else { none }
 }
-
-// Two classes may each have an Amina.
-pub fn Marked.pupil(self) -> (Str, Str) { (@reply.class, @reply.pupil) }

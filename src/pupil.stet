@@ -1,5 +1,5 @@
 // A pupil, with all that they sent on any topic, and what it says about their slips.
-import ./marking { Marked }
+import ./marking { Marked, Sender }
 import ./slip { Slip }
 import ./sum { Sum }
 import ./weighing {
@@ -8,8 +8,7 @@ import ./weighing {
 }
 
 pub type Pupil {
-  pub readonly name: Text,
-  pub readonly class: Text,
+  pub readonly sender: Sender,
   // Where their replies are in the list of all of them.
   pub readonly sent: List<Size>,
   pub readonly answered_sums: Set<Sum>,
@@ -26,16 +25,11 @@ pub spec fn running_of(pupil: Pupil, slips: [Slip]) -> [Slip] {
   slips.filter(slip => is_behind_none(pupil.clues, slips, slip))
 }
 
-// A sender is a class and a name.
-pub spec fn is_from(sender: (Str, Str), marked: Marked) -> Bool {
-  marked.reply.class == sender.0 and marked.reply.pupil == sender.1
-}
-
 // These are the positions of all of the sender's replies, and of no others.
-pub spec fn is_sent_by(sender: (Str, Str), sent: [Size], replies: [Marked]) -> Bool {
-  (every at in sent { at < replies.size and is_from(sender, replies[at]) })
+pub spec fn is_sent_by(sender: Sender, sent: [Size], replies: [Marked]) -> Bool {
+  (every at in sent { at < replies.size and replies[at].reply.sender == sender })
     and every at, marked in replies {
-      if is_from(sender, marked) { sent.has(at) }
+      if marked.reply.sender == sender { sent.has(at) }
     }
 }
 
@@ -52,7 +46,7 @@ spec fn has_witness(replies: [Marked], among: [Size], sum: Sum, first: Slip, sec
 
 // The pupil has all that they sent among these replies, and nothing that anyone else did.
 pub spec fn is_up_to_date(pupil: Pupil, replies: [Marked]) -> Bool {
-  is_sent_by((pupil.class, pupil.name), pupil.sent, replies)
+  is_sent_by(pupil.sender, pupil.sent, replies)
     and (every at in pupil.sent {
       if replies[at].outcome is :diagnosed(found) { pupil.answered_sums.has(found.sum) }
     })
@@ -63,39 +57,37 @@ pub spec fn is_up_to_date(pupil: Pupil, replies: [Marked]) -> Bool {
     })
     and every sum: Sum, first: Slip, second: Slip {
       has_clue(pupil.clues, sum, first, second)
-        == (pupil.name.size > 0 and has_witness(replies, pupil.sent, sum, first, second))
+        == (pupil.sender.name.size > 0 and has_witness(replies, pupil.sent, sum, first, second))
     }
 }
 
-// Where each pupil's replies are, under their class and name.
-pub fn sent_by_pupil(replies: [Marked]) -> Map<(Str, Str), List<Size>> {
+// Where each pupil's replies are.
+pub fn sent_by_pupil(replies: [Marked]) -> Map<read Sender, List<Size>> {
   claim every sender, sent in result { is_sent_by(sender, sent, replies) }
-  claim every marked in replies { result.has(marked.pupil()) }
+  claim every marked in replies { result.has(marked.reply.sender) }
 
-  var sent = Map<(Str, Str), List<Size>>()
+  var sent = Map<read Sender, List<Size>>()
   for at, marked in replies {
     invariant every sender, theirs in sent { is_sent_by(sender, theirs, replies[..at]) }
-    invariant every earlier in replies[..at] { sent.has(earlier.pupil()) }
+    invariant every earlier in replies[..at] { sent.has(earlier.reply.sender) }
 
-    sent.get_or_insert(marked.pupil(), []).push(at)
+    sent.get_or_insert(marked.reply.sender, []).push(at)
   }
 
   sent
 }
 
 pub fn Pupil.new(
-  sender: (Str, Str),
+  sender: Sender,
   sent: [Size],
   replies: [Marked],
   right_answers: RightAnswers,
 ) -> Pupil {
   proved require is_sent_by(sender, sent, replies)
-  claim result.class == sender.0 and result.name == sender.1 and is_up_to_date(result, replies)
-
-  (class, name) = sender
+  claim result.sender == sender and is_up_to_date(result, replies)
 
   // Replies with a blank name may be from anyone, so they favour nothing.
-  clues = if name.is_empty() { List<Clue>() } else { clues_in(sent, replies, right_answers) }
+  clues = if sender.name.is_empty() { List<Clue>() } else { clues_in(sent, replies, right_answers) }
   var weighed = Map<List<Slip>, List<Slip>>()
   for at in sent {
     slips = replies[at].slips()
@@ -103,7 +95,7 @@ pub fn Pupil.new(
   }
 
   answered_sums = Set.of(sent.filter_map(at => replies[at].answered_sum()))
-  Pupil { name, class, sent, answered_sums, clues, weighed }
+  Pupil { sender, sent, answered_sums, clues, weighed }
 }
 
 // A repeated answer is one clue.
@@ -150,9 +142,9 @@ pub fn Pupil.is_undecided(self, slips: [Slip]) -> Bool {
 // Each answer that `one` gave to a sum, `other` gave too.
 pub spec fn is_echoed(one: Pupil, these: [Marked], other: Pupil, those: [Marked]) -> Bool {
   every marked in these {
-    if is_from((one.class, one.name), marked) and marked.outcome is :diagnosed(_) {
+    if marked.reply.sender == one.sender and marked.outcome is :diagnosed(_) {
       any each in those {
-        is_from((other.class, other.name), each) and each.outcome == marked.outcome
+        each.reply.sender == other.sender and each.outcome == marked.outcome
       }
     }
   }
@@ -169,7 +161,7 @@ pub proof fn only_their_replies_count(
   slips: [Slip],
 ) {
   require is_up_to_date(one, these), is_up_to_date(other, those)
-  require (one.name.size > 0) == (other.name.size > 0)
+  require (one.sender.name.size > 0) == (other.sender.name.size > 0)
   require is_echoed(one, these, other, those), is_echoed(other, those, one, these)
   claim running_of(one, slips) == running_of(other, slips)
 
@@ -209,8 +201,8 @@ proof fn witness_is_in_both(
   first: Slip,
   second: Slip,
 ) {
-  require is_sent_by((one.class, one.name), one.sent, these)
-  require is_sent_by((other.class, other.name), other.sent, those)
+  require is_sent_by(one.sender, one.sent, these)
+  require is_sent_by(other.sender, other.sent, those)
   require is_echoed(one, these, other, those)
   claim if has_witness(these, one.sent, sum, first, second) {
     has_witness(those, other.sent, sum, first, second)

@@ -11,7 +11,7 @@ fn running(rows: Str, questions: Str = rival_questions) -> List<List<Slip>> {
   (bank, replies) = fixtures.load(questions, rows)
   (sent, right_answers) = (sent_by_pupil(replies), RightAnswers(bank))
   replies.map(marked => {
-    pupil = Pupil(marked.pupil(), sent[marked.pupil()], replies, right_answers)
+    pupil = Pupil(marked.reply.sender, sent[marked.reply.sender], replies, right_answers)
     pupil.in_the_running(marked.slips())
   })
 }

@@ -32,7 +32,7 @@ table sum_of(asked: Asked) -> Asked {
 
 pub fn is_same_sum(one: Asked, other: Asked) -> Bool { sum_of(one) == sum_of(other) }
 
-pub table Sender | pupil: Str | class: Str {
+pub table Texter | pupil: Str | class: Str {
   amina_east     | "Amina"    | "4 East"
   amina_west     | "Amina"    | "4 West"
   nameless       | ""         | "4 East"
@@ -41,11 +41,11 @@ pub table Sender | pupil: Str | class: Str {
 // `pick` chooses among the answers that slips give.
 pub type Says = shared_slip(pick: u8) | any_slip(pick: u8) | right | unexplained | no_answer
 
-pub data Texted { sender: Sender, asked: Asked, says: Says }
+pub data Texted { sender: Texter, asked: Asked, says: Says }
 pub type Inbox = List<Texted> where 1 <= it.size <= 14
 
 // A reply, with the slips that fit it.
-pub data Sent { sender: Sender, asked: Asked, message: Text, is_right: Bool, slips: List<Slip> }
+pub data Sent { sender: Texter, asked: Asked, message: Text, is_right: Bool, slips: List<Slip> }
 
 pub fn question_rows() -> Text {
   Asked.all.map(asked => "{asked.name},{asked.topic},{asked.text}").join("\n")
@@ -103,7 +103,7 @@ pub fn favours(sent: Sent, first: Slip, second: Slip) -> Bool {
     and not gives_right(second, sent.asked)
 }
 
-pub fn favouring(all: [Sent], sender: Sender, first: Slip, second: Slip) -> Int {
+pub fn favouring(all: [Sent], sender: Texter, first: Slip, second: Slip) -> Int {
   Asked.all.count(
     asked => all.any(
       sent => sent.sender == sender and sum_of(sent.asked) == asked and favours(sent, first, second)
@@ -169,7 +169,7 @@ pub fn filter_for(sent: Sent, by_topic: Bool, by_class: Bool, last_tries: Bool) 
   }
 }
 
-pub fn chosen(all: [Sent], sender: Sender, filter: Filter) -> List<Sent> {
+pub fn chosen(all: [Sent], sender: Texter, filter: Filter) -> List<Sent> {
   var left = List<Sent>()
   for at, sent in all {
     if not (filter.last_tries and is_earlier_try(all, at)) { left.push(sent) }
@@ -183,10 +183,10 @@ pub fn chosen(all: [Sent], sender: Sender, filter: Filter) -> List<Sent> {
 }
 
 // A row of the list of pupils. The counts are Right, Wrong and Undecided.
-pub data Line { sender: Sender, counts: (Int, Int, Int), main_slips: List<Slip> }
+pub data Line { sender: Texter, counts: (Int, Int, Int), main_slips: List<Slip> }
 
 pub fn lines(all: [Sent], filter: Filter) -> List<Line> {
-  Sender.all
+  Texter.all
     .filter_map(sender => line(all, chosen(all, sender, filter)))
     .sorted_by(each => (-each.counts.1, each.sender.class, each.sender.pupil))
 }

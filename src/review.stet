@@ -2,7 +2,7 @@
 import ./answer { is_same }
 import ./bank { Bank }
 import ./grouping { Case, Group, Heading, is_one_case, is_under }
-import ./marking { Marked }
+import ./marking { Marked, Sender }
 import ./methods { carry_out }
 import ./pupil { Pupil, sent_by_pupil }
 import ./slip { Slip }
@@ -138,15 +138,15 @@ pub fn Review.list_senders(edit self) {
 fn likeliest_slips(case: Case, bank: Bank, replies: [Marked]) -> List<Slip?> {
   (sent, right_answers) = (sent_by_pupil(replies), RightAnswers(bank))
   slips = replies[case[0]].slips()
-  var likeliest = Map<(Str, Str), Slip?>()
+  var likeliest = Map<read Sender, Slip?>()
   for at in case {
-    sender = replies[at].pupil()
+    sender = replies[at].reply.sender
     if not likeliest.has(sender) {
       likeliest[sender] = Pupil(sender, sent[sender], replies, right_answers).likeliest(slips)
     }
   }
 
-  case.map(at => likeliest[replies[at].pupil()])
+  case.map(at => likeliest[replies[at].reply.sender])
 }
 
 fn Review.show(edit self, case: Size, shown: Slip?) {
@@ -172,10 +172,12 @@ fn find_rivals(case: Case, shown: Slip?, bank: Bank, replies: [Marked]) -> List<
 }
 
 fn audience_of(case: Case, replies: [Marked]) -> Audience {
-  pupils = Set.of(case.map(at => replies[at].pupil()))
+  senders = Set.of(case.map(at => replies[at].reply.sender))
   var answered_sums = Set<Sum>()
   for marked in replies {
-    if marked.answered_sum() is some(sum) and pupils.has(marked.pupil()) { answered_sums.add(sum) }
+    if marked.answered_sum() is some(sum) and senders.has(marked.reply.sender) {
+      answered_sums.add(sum)
+    }
   }
 
   Audience { topic: replies[case[0]].topic, answered_sums }

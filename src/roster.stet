@@ -5,7 +5,7 @@ import ./grouping { Filter, is_wanted }
 import ./marking { Marked }
 import ./names { ranks }
 import ./profile { Profile, shows_likeliest }
-import ./pupil { Pupil, is_from, is_up_to_date, sent_by_pupil }
+import ./pupil { Pupil, is_up_to_date, sent_by_pupil }
 import ./saving { Saved }
 import ./slip { Slip }
 import ./weighing { RightAnswers }
@@ -81,11 +81,9 @@ pub fn Roster.open_selected(edit self) {
 pub fn Roster.narrow(edit self, filter: Filter) {
   claim identical(@replies, old @replies) and is_list_of(@rows.value, @replies.value, filter)
 
-  before = @rows.get(@selected)?.pupil
+  before = @rows.get(@selected)?.pupil.sender
   @rows = Frozen.of(rows_for(@pupils.value, @replies.value, filter))
-  kept = @rows.find_where(
-    row => before is some(pupil) and row.pupil.name == pupil.name and row.pupil.class == pupil.class
-  )
+  kept = @rows.find_where(row => row.pupil.sender == before)
   @selected = kept else 0
   @saved = none
   if @profile is not none and kept is not none { @open_selected() } else { @profile = none }
@@ -105,8 +103,7 @@ pub fn Roster.follow_ups(self) -> List<FollowUp> {
   // A pupil is never asked a sum that they've tried, under any id.
   claim every each in result {
     every marked in @replies.value {
-      if is_from((each.pupil.class, each.pupil.name), marked)
-          and marked.outcome is :diagnosed(tried) {
+      if marked.reply.sender == each.pupil.sender and marked.outcome is :diagnosed(tried) {
         @bank.entries.value_at(each.to_ask).content != :workable(tried.sum)
       }
     }
@@ -128,9 +125,9 @@ fn all_pupils(bank: Bank, replies: [Marked]) -> List<Frozen<Pupil>> {
   right_answers = RightAnswers(bank)
   var pupils = sent_by_pupil(replies)
     .map((sender, sent) => Frozen.of(Pupil(sender, sent, replies, right_answers)))
-  classes = ranks(pupils.map(pupil => pupil.class[..]))
-  names = ranks(pupils.map(pupil => pupil.name[..]))
-  pupils.sort_by(pupil => (classes[pupil.class], names[pupil.name]))
+  classes = ranks(pupils.map(pupil => pupil.sender.class[..]))
+  names = ranks(pupils.map(pupil => pupil.sender.name[..]))
+  pupils.sort_by(pupil => (classes[pupil.sender.class], names[pupil.sender.name]))
   pupils
 }
 

@@ -1,5 +1,5 @@
 import ./fixtures { rival_questions, sent_by }
-import ./pupil_model { Inbox, Sender, is_same_sum, question_rows, receive, reply_rows }
+import ./pupil_model { Inbox, Texter, is_same_sum, question_rows, receive, reply_rows }
 
 fn roster_of(rows: Str, filter: Filter = Filter {}, questions: Str = rival_questions) -> Roster {
   (bank, replies) = fixtures.load(questions, rows)
@@ -7,7 +7,7 @@ fn roster_of(rows: Str, filter: Filter = Filter {}, questions: Str = rival_quest
 }
 
 fn listed(roster: Roster) -> List<Text> {
-  roster.rows.map(row => "{row.pupil.name}/{row.pupil.class}")
+  roster.rows.map(row => "{row.pupil.sender.name}/{row.pupil.sender.class}")
 }
 
 test "classes and names are sorted with their numbers in order, and in any case" {
@@ -54,8 +54,8 @@ test "the rows are those of the plain model" (
   all = receive(inbox)
   filter = pupil_model.filter_for(all[0], by_topic, by_class, last_tries)
   rows = roster_of(reply_rows(all), filter, question_rows()).rows.map(row => pupil_model.Line {
-    sender: Sender.all.first_where(
-      each => each.pupil == row.pupil.name and each.class == row.pupil.class
+    sender: Texter.all.first_where(
+      each => each.pupil == row.pupil.sender.name and each.class == row.pupil.sender.class
     ) else panic("only they sent replies"),
     counts: (row.right, row.wrong, row.undecided),
     main_slips: row.main_slips,
@@ -82,7 +82,8 @@ test "the questions to ask are those of the plain model" (
   })
 
   follow_ups = roster_of(reply_rows(all), filter, question_rows()).follow_ups()
-  expect follow_ups.map(each => "{each.pupil.name}/{each.pupil.class}/{each.to_ask}") == expected
+  expect follow_ups.map(each => "{each.pupil.sender.name}/{each.pupil.sender.class}/{each.to_ask}")
+    == expected
 }
 
 test "a pupil's questions are in the bank's order, and not their replies'" {

@@ -58,7 +58,7 @@ fn as_csv(follow_ups: [FollowUp], bank: Bank) -> Text {
   writer.write_row(["pupil", "class", "question", "text"])
   for each in follow_ups {
     entry = bank.entries.value_at(each.to_ask)
-    writer.write_row([each.pupil.name, each.pupil.class, entry.id, entry.text])
+    writer.write_row([each.pupil.sender.name, each.pupil.sender.class, entry.id, entry.text])
   }
 
   writer.take_text()

@@ -2,13 +2,13 @@
 import ./app { App }
 import ./bank { Bank }
 import ./fixtures { Gap }
-import ./marking { Reply, mark_all, read_replies }
+import ./marking { Reply, Sender, mark_all, read_replies }
 import ./view/screens { screen_after }
 
 test "the header decides the separator, whatever the messages hold" {
   text = "Answer;question;sent;CLASS;pupil\r\n;;1,250;\"\r\n1,250\";\"\r\n1,250\""
   expect read_replies(text)
-    == [Reply { pupil: "1,250", class: "1,250", question_id: "", answer: "" }]
+    == [Reply { sender: Sender { name: "1,250", class: "1,250" }, question_id: "", answer: "" }]
 }
 
 test "a broken row stops the loading, and is never passed over" {
@@ -29,8 +29,9 @@ test "a row that's sent twice counts twice" {
 test "any kind of space around a name is dropped" {
   space = each(" ", "\t", "\u{a0}", "\n")
   cells = ["Amina", "4 East", "A1", "75"].map(cell => "\"{space}{cell}{space}\"")
-  expect read_replies("pupil,class,question,answer\n{cells.join(",")}\n")
-    == [Reply { pupil: "Amina", class: "4 East", question_id: "A1", answer: "75" }]
+  expect read_replies("pupil,class,question,answer\n{cells.join(",")}\n") == [
+    Reply { sender: Sender { name: "Amina", class: "4 East" }, question_id: "A1", answer: "75" },
+  ]
 }
 
 test "a line of spaces or of a few commas is passed over like a cleared row" {
@@ -62,7 +63,7 @@ test "a header that names a column twice is refused, however it's spelled" {
 test "other columns are ignored, even if two have the same name" {
   text = "pupil,class,question,answer,Time,{each("Time", "time")}\nAmina,4,A1,75,9:00,9:05\n"
   expect read_replies(text)
-    == [Reply { pupil: "Amina", class: "4", question_id: "A1", answer: "75" }]
+    == [Reply { sender: Sender { name: "Amina", class: "4" }, question_id: "A1", answer: "75" }]
 }
 
 // The tests below write out generated rows, and read them back.
@@ -115,8 +116,7 @@ test "every row is loaded as it was written, apart from one that's been cleared"
     text.add(export.line(cells))
     if cells.all(cell => cell.is_blank()) { continue }
     expected.push(Reply {
-      pupil: cells[4].trim(),
-      class: cells[3].trim(),
+      sender: Sender { name: cells[4].trim(), class: cells[3].trim() },
       question_id: cells[1].trim(),
       answer: cells[0].trim(),
     })
@@ -180,5 +180,5 @@ test "whatever other columns there are, and wherever they are, the same reply is
   }
 
   expect read_replies(export.start + export.line(header) + export.line(row))
-    == [Reply { pupil: "Amina", class: "4", question_id: "A1", answer: "75" }]
+    == [Reply { sender: Sender { name: "Amina", class: "4" }, question_id: "A1", answer: "75" }]
 }

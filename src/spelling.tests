@@ -1,7 +1,7 @@
 import system { FakeDisk }
 import ./app { Summary }
 import ./fixtures { Spelling, app_with, revision_questions }
-import ./marking { Reply, mark_all }
+import ./marking { Reply, Sender, mark_all }
 import ./pupil_model
 import ./view/screens { down, saved_files, saved_header, screen_after }
 
@@ -87,8 +87,7 @@ test "however they're typed, each pupil and each class has just its first spelli
   senders: List<From>,
 ) {
   sent = senders.map(each => Reply {
-    pupil: each.pupil.text(),
-    class: each.class.text(),
+    sender: Sender { name: each.pupil.text(), class: each.class.text() },
     question_id: "A1",
     answer: "",
   })
@@ -96,7 +95,7 @@ test "however they're typed, each pupil and each class has just its first spelli
   for at, each in mark_all(sent, fixtures.small_bank()) {
     in_class = senders.filter(other => other.class.name == senders[at].class.name)
     theirs = in_class.filter(other => other.pupil.name == senders[at].pupil.name)
-    expect each.reply
-      == Reply { ..sent[at], pupil: theirs[0].pupil.text(), class: in_class[0].class.text() }
+    sender = Sender { name: theirs[0].pupil.text(), class: in_class[0].class.text() }
+    expect each.reply == Reply { ..sent[at], sender }
   }
 }

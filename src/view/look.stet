@@ -3,7 +3,7 @@ import extra/tui { Style }
 import /src/answer { Answer }
 import /src/app { Facet }
 import /src/grouping { Heading }
-import /src/pupil { Pupil }
+import /src/marking { Sender }
 import /src/slip
 import /src/sum { Sum }
 
@@ -46,7 +46,7 @@ pub fn prediction(answer: Answer, sum: Sum) -> Text {
   if sum.is_answered_by(answer) { "{answer.text} (right)" } else { answer.text }
 }
 
-pub fn pupil(who: Pupil) -> Text {
+pub fn sender(who: Sender) -> Text {
   "{name_or_none(who.name, "name")} · {name_or_none(who.class, "class")}"
 }
 

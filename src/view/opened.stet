@@ -68,7 +68,7 @@ fn senders(case: [Size], replies: [Marked], likeliest: Frozen<List<Slip?>>?, wid
   ui.scroll_list("senders", case.size, at => {
     reply = replies[case[at]].reply
     verdict: Str? = if likeliest is some(slips) { slips[at]?.title else "Undecided" } else { none }
-    sender_row(reply.pupil, reply.class, reply.answer, verdict, width, Style {})
+    sender_row(reply.sender.name, reply.sender.class, reply.answer, verdict, width, Style {})
   })
 }
 

@@ -55,7 +55,7 @@ fn reply_list(edit profile: Profile, width: Size, rows: Size) {
 
   count = profile.chosen.size
   height = marked_reply.list_height(count, rows)
-  ui.panel(look.pupil(profile.pupil.value), height: height, padding: (1, 0), () => {
+  ui.panel(look.sender(profile.pupil.sender), height: height, padding: (1, 0), () => {
     selected = ui.table_list("replies", columns, count, profile.selected, (row, column) => {
       marked = profile.reply(row)
       match column {
@@ -97,7 +97,7 @@ fn verdict(profile: Profile, slips: [Slip]) {
   words = match running {
     [likeliest] => "Likeliest: {likeliest.title}."
     [] => "Undecided, with no question to ask: each slip is behind another."
-    _ if profile.pupil.name.is_empty() =>
+    _ if profile.pupil.sender.name.is_empty() =>
       "Undecided, with no question to ask: the reply has no name."
     else => "Undecided, with no question to ask: no new one in the bank tells apart "
       + "{running.map(slip => "“{slip.title}”").join(" and ")}."
@@ -119,7 +119,7 @@ fn ask(entry: Entry, running: [Slip]) {
 }
 
 fn evidence(pairs: [Evidence], pupil: Pupil, bank: Bank) {
-  if pupil.name.is_empty() { return ui.text("Replies with no name favour nothing.") }
+  if pupil.sender.name.is_empty() { return ui.text("Replies with no name favour nothing.") }
   if pairs.is_empty() {
     return ui.text("No question favours one of these slips over another.")
   }

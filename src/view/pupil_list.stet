@@ -60,8 +60,8 @@ fn columns(width: Size) -> List<ui.TableColumn> {
 
 fn cell(row: Row, column: Size) {
   match column {
-    0 => ui.label(look.name_or_none(row.pupil.name, "name"))
-    1 => ui.label(look.name_or_none(row.pupil.class, "class"))
+    0 => ui.label(look.name_or_none(row.pupil.sender.name, "name"))
+    1 => ui.label(look.name_or_none(row.pupil.sender.class, "class"))
     2 => ui.label(row.right.with_commas(), align: :right)
     3 => ui.label(row.wrong.with_commas(), align: :right)
     4 => ui.label(
@@ -86,7 +86,7 @@ fn main_slip(tied: [Slip]) {
 }
 
 fn in_full(row: Row) {
-  ui.text(look.pupil(row.pupil.value), style: look.heading)
+  ui.text(look.sender(row.pupil.sender), style: look.heading)
   if not row.main_slips.is_empty() {
     ui.text("Main slip: {row.main_slips.map(slip => slip.title).join(" · ")}")
   }
