@@ -3,7 +3,8 @@ import unicode
 import ./app { App }
 import ./bank { Bank }
 import ./grouping { Filter, Heading, group }
-import ./marking { Marked, Reply, Sender }
+import ./marking { Marked }
+import ./reply { Reply, Sender, read_replies }
 
 pub const questions = """
   id,topic,question
@@ -35,7 +36,7 @@ pub fn small_bank() -> Bank {
 }
 
 pub fn marked_replies() -> List<Marked> {
-  marking.mark_all(marking.read_replies(replies) catch e { panic("{e.message}") }, small_bank())
+  marking.mark_all(read_replies(replies) catch e { panic("{e.message}") }, small_bank())
 }
 
 // Several slips often fit an answer to one of these.
@@ -96,7 +97,7 @@ pub const circle_replies = """
 // Loads the rows of the two files, which have no headers here.
 pub fn load(question_rows: Str, reply_rows: Str) -> (Bank, List<Marked>) {
   bank = Bank.read("id,topic,question\n{question_rows}")
-  sent = marking.read_replies("pupil,class,question,answer\n{reply_rows}")
+  sent = read_replies("pupil,class,question,answer\n{reply_rows}")
   (bank, marking.mark_all(sent, bank))
 }
 

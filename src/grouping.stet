@@ -1,6 +1,7 @@
 // Sorts the marked replies into groups, one for each slip and a few for the rest. A reply is known
 // by its position in the list of all of them.
-import ./marking { Marked, Outcome, Sender }
+import ./marking { Marked, Outcome }
+import ./reply { Sender }
 import ./slip { Slip }
 
 // none means every topic, or every class. `last_tries` leaves out the earlier ones.

@@ -10,6 +10,7 @@ import extra/term_ui as ui
 import ./app { App }
 import ./bank { Bank }
 import ./marking
+import ./reply { read_replies }
 import ./saving
 import ./sheet { BadSheet }
 import ./view
@@ -38,7 +39,7 @@ fn load<T: Owned>(path: Path, parse: fn(Str) -> T fails BadSheet) -> T {
 
 fn load_app(options: Options) -> App {
   bank = load(options.questions.path(), text => Bank.read(text))
-  replies = load(options.replies.path(), text => marking.read_replies(text))
+  replies = load(options.replies.path(), text => read_replies(text))
   App(bank, marking.mark_all(replies, bank))
 }
 

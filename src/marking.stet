@@ -1,17 +1,11 @@
 // The pupils' replies, each marked against its question.
 import ./bank { Bank, Entry }
 import ./diagnosis { Diagnosis, diagnose }
-import ./names { spelling_key }
-import ./sheet { BadSheet }
+import ./reply { Reply, Sender }
 import ./slip { Slip }
+import ./spelling { as_first_spelled, is_first_spelling }
 import ./sum { Sum, Unworkable }
 import ./texting { read_answer }
-
-// Who sent a reply. Two classes may each have an Amina, so a name alone doesn't say.
-pub data Sender { name: Text, class: Text }
-
-// `answer` is the text message.
-pub data Reply { sender: Sender, question_id: Text, answer: Text }
 
 pub type Outcome = diagnosed(Diagnosis) | unreadable | unworkable(Unworkable) | not_in_bank
 
@@ -42,36 +36,6 @@ pub spec fn has_one_topic_per_question(replies: [Marked]) -> Bool {
       if one.reply.question_id == other.reply.question_id { one.topic == other.topic }
     }
   }
-}
-
-spec fn is_same_class(one: Reply, other: Reply) -> Bool {
-  spelling_key(one.sender.class) == spelling_key(other.sender.class)
-}
-
-spec fn is_same_pupil(one: Reply, other: Reply) -> Bool {
-  is_same_class(one, other) and spelling_key(one.sender.name) == spelling_key(other.sender.name)
-}
-
-// `reply` is the one at `at`, with the class of the first reply from its class, and the name of the
-// first from its pupil.
-spec fn is_first_spelling(reply: Reply, sent: [Reply], at: Int) -> Bool {
-  sent.get(at) is some(own)
-    and sent.find_where(each => is_same_class(each, own)) is some(first_of_class)
-    and sent.find_where(each => is_same_pupil(each, own)) is some(first_of_pupil)
-    and reply == Reply {
-      ..own,
-      sender: Sender {
-        name: sent[first_of_pupil].sender.name,
-        class: sent[first_of_class].sender.class,
-      },
-    }
-}
-
-pub fn read_replies(text: Str) -> List<Reply> fails BadSheet {
-  sheet.read_rows(text, ["pupil", "class", "question", "answer"]).map(row => {
-    [name, class, question_id, answer] = row else panic("a row has a cell for each name")
-    Reply { sender: Sender { name, class }, question_id, answer }
-  })
 }
 
 pub fn mark_all(sent: [Reply], bank: Bank) -> List<Marked> {
@@ -111,39 +75,6 @@ pub fn mark_all(sent: [Reply], bank: Bank) -> List<Marked> {
   }
 
   all
-}
-
-// Gives each pupil and each class one spelling, so that the rest of the program can compare them as
-// plain text.
-fn as_first_spelled(sent: [Reply]) -> List<Reply> {
-  claim result.size == sent.size
-  claim every at, reply in result { is_first_spelling(reply, sent, at) }
-
-  classes = first_positions(sent.map(reply => spelling_key(reply.sender.class)))
-  pupils = first_positions(
-    List.filled_by(sent.size, at => (classes[at], spelling_key(sent[at].sender.name)))
-  )
-  List.filled_by(sent.size, at => Reply {
-    ..sent[at],
-    sender: Sender { name: sent[pupils[at]].sender.name, class: sent[classes[at]].sender.class },
-  })
-}
-
-// For each key, where the first one that's equal to it is.
-fn first_positions<K: Key + Copy>(keys: [K]) -> List<Size> {
-  claim result.size == keys.size
-  claim every at, first in result { keys.find(keys[at]) == first }
-
-  var seen = Map<K, Size>(), firsts = List<Size>()
-  for at, key in keys {
-    invariant firsts.size == at and every each, first in firsts { keys.find(keys[each]) == first }
-    invariant every earlier in keys[..at] { seen.has(earlier) }
-    invariant every known, first in seen { keys.find(known) == first }
-
-    firsts.push(seen.get_or_insert(key, at))
-  }
-
-  firsts
 }
 
 fn mark(reply: Reply, bank: Bank) -> Marked {

@@ -1,3 +1,5 @@
+import ./reply { read_replies }
+
 fn marked(row: Str) -> Marked {
   bank = Bank.read("id,topic,question\nA1,Addition,47 + 38\nW1,Stories,Two cows\n")
   mark_all(read_replies("pupil,class,question,answer\n{row}\n"), bank)[0]

@@ -1,9 +1,4 @@
-// When two spellings are one name, and the order of topics, classes and pupils' names.
-import unicode
-
-// Two pupils' names, or two classes, have the same key if they differ only in capitals, in the
-// spaces between words, or in how an accent is typed.
-pub fn spelling_key(name: Str) -> Text { unicode.name_key(unicode.words(name).join(" ")) }
+// The order of topics, classes and pupils' names.
 
 pub fn distinct_names(names: [Str]) -> List<Text> {
   claim every name in names { result.has(name) }

@@ -1,5 +1,6 @@
 // A pupil, with all that they sent on any topic, and what it says about their slips.
-import ./marking { Marked, Sender }
+import ./marking { Marked }
+import ./reply { Sender }
 import ./slip { Slip }
 import ./sum { Sum }
 import ./weighing {

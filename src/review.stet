@@ -2,9 +2,10 @@
 import ./answer { is_same }
 import ./bank { Bank }
 import ./grouping { Case, Group, Heading, is_one_case, is_under }
-import ./marking { Marked, Sender }
+import ./marking { Marked }
 import ./methods { carry_out }
 import ./pupil { Pupil, sent_by_pupil }
+import ./reply { Sender }
 import ./slip { Slip }
 import ./suggestion { Audience, Suggestion, suggest }
 import ./sum { Sum }

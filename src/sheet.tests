@@ -2,7 +2,8 @@
 import ./app { App }
 import ./bank { Bank }
 import ./fixtures { Gap }
-import ./marking { Reply, Sender, mark_all, read_replies }
+import ./marking { mark_all }
+import ./reply { Reply, Sender, read_replies }
 import ./view/screens { screen_after }
 
 test "the header decides the separator, whatever the messages hold" {

@@ -3,7 +3,8 @@ import extra/tui { Style }
 import /src/answer { Answer }
 import /src/app { Facet }
 import /src/grouping { Heading }
-import /src/marking { Sender }
+import /src/marking
+import /src/reply { Sender }
 import /src/slip
 import /src/sum { Sum }
 
