@@ -1,14 +1,11 @@
 // What the tutor is looking at. This module knows nothing about the screen.
 import ./bank { Bank }
-import ./grouping {
-  Filter, Group, Heading, count_pupils, is_in_topic_and_class, is_under, is_wanted, senders,
-}
-import ./marking {
-  Marked, are_tries_at_one_question, has_earlier_tries_noted, has_one_topic_per_question,
-}
+import ./grouping { Filter, Group, Heading, count_pupils, is_under, is_wanted, senders }
+import ./marking { Marked }
 import ./names { distinct_names }
 import ./review { Review, is_review_of }
 import ./roster { Roster, is_list_of }
+import ./tries { has_earlier_tries_noted, has_one_topic_per_question }
 
 // `shared` counts the replies that another slip fits too.
 pub data Summary { group: Group, pupils: Size, shared: Size }
@@ -23,7 +20,7 @@ pub data Picker { facet: Facet, selected: Size }
 // The state is copied at each key, so the large parts are frozen.
 pub type App {
   bank: Frozen<Bank>,
-  replies: Frozen<List<Marked>>,
+  pub readonly replies: Frozen<List<Marked>>,
   topics: Frozen<List<Text>>,
   classes: Frozen<List<Text>>,
   pub readonly filter: Filter = Filter {},
@@ -90,55 +87,6 @@ spec fn reviews_selected_row(app: App) -> Bool {
 spec fn lists_chosen_pupils(app: App) -> Bool {
   roster = app.roster else return true
   is_list_of(roster.rows.value, roster.replies.value, app.filter)
-}
-
-// With l on, just one of a named pupil's tries at a question is left, and it's their last. `at` is
-// any of them.
-pub proof fn leaves_just_the_last_try(app: App, at: Size) {
-  require app.filter.last_tries, at < app.replies.size
-  require app.replies[at].reply.sender.name.size > 0, app.replies[at].outcome is :diagnosed(_)
-  require is_in_topic_and_class(app.filter, app.replies[at])
-  claim any last in 0..app.replies.size {
-    are_tries_at_one_question(app.replies[at], app.replies[last])
-      and every other, marked in app.replies.value {
-        if are_tries_at_one_question(app.replies[at], marked) {
-          other <= last and is_wanted(app.filter, marked) == (other == last)
-        }
-      }
-  }
-
-  last = last_try(app.replies.value, at, app.replies.size)
-  prove every other, marked in app.replies.value {
-    if are_tries_at_one_question(app.replies[at], marked) {
-      other <= last and marked.is_earlier_try == (other != last)
-    }
-  }
-}
-
-// Where the last of the tries at this reply's question is, among those before `end`.
-spec fn last_try(replies: [Marked], at: Int, end: Int) -> Int {
-  require 0 <= at < end <= replies.size
-  claim at <= result < end
-  claim result == at or are_tries_at_one_question(replies[at], replies[result])
-  claim every later in result + 1..end {
-    not are_tries_at_one_question(replies[at], replies[later])
-  }
-
-  if end - 1 == at or are_tries_at_one_question(replies[at], replies[end - 1]) { return end - 1 }
-  last_try(replies, at, end - 1)
-}
-
-// A reply in the chosen topic and class is left out only while l is on, and only if it's a try. So
-// switching l off brings them all back.
-pub proof fn leaves_out_only_tries(app: App, at: Size) {
-  require at < app.replies.size, is_in_topic_and_class(app.filter, app.replies[at])
-  require not app.filter.last_tries
-    or app.replies[at].reply.sender.name.size == 0
-    or app.replies[at].outcome is not :diagnosed(_)
-  claim is_wanted(app.filter, app.replies[at])
-  claim any row in app.summaries.value { row.group.members.has(at) }
-
-  prove is_under(grouping.a_heading_for(app.replies[at].outcome), app.replies[at].outcome)
 }
 
 pub fn App.new(take bank: Bank, take replies: List<Marked>) -> App {

@@ -3,6 +3,7 @@ import unicode
 import ./app { App }
 import ./bank { Bank }
 import ./grouping { Filter, Heading, group }
+import ./intake { mark_all }
 import ./marking { Marked }
 import ./reply { Reply, Sender, read_replies }
 
@@ -36,7 +37,7 @@ pub fn small_bank() -> Bank {
 }
 
 pub fn marked_replies() -> List<Marked> {
-  marking.mark_all(read_replies(replies) catch e { panic("{e.message}") }, small_bank())
+  mark_all(read_replies(replies) catch e { panic("{e.message}") }, small_bank())
 }
 
 // Several slips often fit an answer to one of these.
@@ -98,7 +99,7 @@ pub const circle_replies = """
 pub fn load(question_rows: Str, reply_rows: Str) -> (Bank, List<Marked>) {
   bank = Bank.read("id,topic,question\n{question_rows}")
   sent = read_replies("pupil,class,question,answer\n{reply_rows}")
-  (bank, marking.mark_all(sent, bank))
+  (bank, mark_all(sent, bank))
 }
 
 pub fn app_with(question_rows: Str, reply_rows: Str) -> App {
@@ -130,7 +131,7 @@ pub fn amina_asks_again() -> App {
 pub fn filed(asked: Str, message: Str) -> (Text, List<Heading>) {
   bank = Bank.read("id,topic,question\nQ1,,\"{asked}\"\n")
   reply = Reply { sender: Sender { name: "Amina", class: "4" }, question_id: "Q1", answer: message }
-  marked = marking.mark_all([reply], bank)
+  marked = mark_all([reply], bank)
   (marked[0].answer_text(), group(marked, Filter {}).map(found => found.heading))
 }
 

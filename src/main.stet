@@ -9,6 +9,7 @@ import terminal
 import extra/term_ui as ui
 import ./app { App }
 import ./bank { Bank }
+import ./intake { mark_all }
 import ./marking
 import ./reply { read_replies }
 import ./saving
@@ -40,7 +41,7 @@ fn load<T: Owned>(path: Path, parse: fn(Str) -> T fails BadSheet) -> T {
 fn load_app(options: Options) -> App {
   bank = load(options.questions.path(), text => Bank.read(text))
   replies = load(options.replies.path(), text => read_replies(text))
-  App(bank, marking.mark_all(replies, bank))
+  App(bank, mark_all(replies, bank))
 }
 
 // Takes over the terminal, runs the view until it ends, and then puts the terminal back.

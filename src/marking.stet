@@ -1,83 +1,18 @@
-// The pupils' replies, each marked against its question.
+// Marks a reply against its question.
 import ./bank { Bank, Entry }
 import ./diagnosis { Diagnosis, diagnose }
-import ./reply { Reply, Sender }
+import ./reply { Reply }
 import ./slip { Slip }
-import ./spelling { as_first_spelled, is_first_spelling }
 import ./sum { Sum, Unworkable }
 import ./texting { read_answer }
 
 pub type Outcome = diagnosed(Diagnosis) | unreadable | unworkable(Unworkable) | not_in_bank
 
-// `topic` is empty if the question has none, or isn't in the bank.
+// `topic` is empty if the question has none, or isn't in the bank. `is_earlier_try` depends on the
+// other replies, so tries.stet sets it.
 pub data Marked { reply: Reply, topic: Text, outcome: Outcome, is_earlier_try: Bool = false }
 
-// Both are answers that one named pupil gave to one question.
-pub spec fn are_tries_at_one_question(one: Marked, other: Marked) -> Bool {
-  one.outcome is :diagnosed(_)
-    and other.outcome is :diagnosed(_)
-    and one.reply.sender.name.size > 0
-    and one.reply.sender == other.reply.sender
-    and one.reply.question_id == other.reply.question_id
-}
-
-// A reply is an earlier try just when another try at its question is further down the file.
-pub spec fn has_earlier_tries_noted(replies: [Marked]) -> Bool {
-  every at, marked in replies {
-    marked.is_earlier_try
-      == any later in at + 1..replies.size { are_tries_at_one_question(marked, replies[later]) }
-  }
-}
-
-// So narrowing to a topic never parts a pupil's tries at a question.
-pub spec fn has_one_topic_per_question(replies: [Marked]) -> Bool {
-  every one in replies {
-    every other in replies {
-      if one.reply.question_id == other.reply.question_id { one.topic == other.topic }
-    }
-  }
-}
-
-pub fn mark_all(sent: [Reply], bank: Bank) -> List<Marked> {
-  // No reply is lost or added, and none is changed except to respell its name and class.
-  claim result.size == sent.size
-  claim every at, marked in result {
-    is_first_spelling(marked.reply, sent, at)
-      and marked == Marked { ..mark(marked.reply, bank), is_earlier_try: marked.is_earlier_try }
-  }
-
-  claim has_earlier_tries_noted(result) and has_one_topic_per_question(result)
-
-  replies = as_first_spelled(sent)
-  var all = replies.map(reply => mark(reply, bank))
-  var tried_later = Set<(read Sender, Str)>()
-  for at, reply in reverse replies {
-    invariant all.size == replies.size
-    invariant every each, marked in all {
-      marked == Marked { ..mark(replies[each], bank), is_earlier_try: marked.is_earlier_try }
-    }
-
-    invariant every key: (Sender, Text) {
-      tried_later.has(key) == any later in at..all.size {
-        all[later].is_try()
-          and replies[later].sender == key.0
-          and replies[later].question_id == key.1
-      }
-    }
-
-    invariant every each in at..all.size {
-      all[each].is_earlier_try
-        == any later in each + 1..all.size { are_tries_at_one_question(all[each], all[later]) }
-    }
-
-    all[at].is_earlier_try =
-      all[at].is_try() and not tried_later.add((reply.sender, reply.question_id))
-  }
-
-  all
-}
-
-fn mark(reply: Reply, bank: Bank) -> Marked {
+pub fn mark(reply: Reply, bank: Bank) -> Marked {
   claim result.reply == reply
 
   // A diagnosis is of this pupil's own message, and of the sum that it answers.
@@ -117,11 +52,6 @@ pub fn Marked.slips(self) -> [Slip] {
   claim if @outcome is :diagnosed(found) { result == found.slips } else { result.is_empty() }
 
   if @outcome is :diagnosed(diagnosis) { diagnosis.slips } else { [] }
-}
-
-// A reply with a blank name may be from anyone, and one that wasn't marked puts nothing right.
-fn Marked.is_try(self) -> Bool {
-  not @reply.sender.name.is_empty() and @outcome is :diagnosed(_)
 }
 
 // The sum that this reply uses up, under all of its ids. A message with no answer uses up none.

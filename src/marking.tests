@@ -1,3 +1,4 @@
+import ./intake { mark_all }
 import ./reply { read_replies }
 
 fn marked(row: Str) -> Marked {

@@ -2,7 +2,7 @@
 import ./app { App }
 import ./bank { Bank }
 import ./fixtures { Gap }
-import ./marking { mark_all }
+import ./intake { mark_all }
 import ./reply { Reply, Sender, read_replies }
 import ./view/screens { screen_after }
 

@@ -1,7 +1,7 @@
 import system { FakeDisk }
 import ./app { Summary }
 import ./fixtures { Spelling, app_with, revision_questions }
-import ./marking { mark_all }
+import ./intake { mark_all }
 import ./pupil_model
 import ./view/screens { down, saved_files, saved_header, screen_after }
 

@@ -4,7 +4,7 @@ import ./app
 import ./fixtures {
   amina_puts_it_right, amina_sends, app_with, revision_questions, whole_number_questions,
 }
-import ./marking
+import ./intake { mark_all }
 import ./reply { read_replies }
 import ./view/screens { down, escape, left_key, render, screen_after, whole_screen }
 
@@ -60,7 +60,7 @@ test "whatever is pressed, on any screen, what's shown fits the case and the fil
   // Two more replies put a slip right, and spoil a right answer, so that l has some to leave out.
   rows = fixtures.replies + "\nAmina,4 East,S1,12\nChebet,4 East,A1,715"
   bank = fixtures.small_bank()
-  var app = App(bank, marking.mark_all(read_replies(rows), bank))
+  var app = App(bank, mark_all(read_replies(rows), bank))
   var session = ui.Session.new(size)
   _ = render(edit session, edit app)
   for choice in choices.first_items(60) {
