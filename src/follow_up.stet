@@ -2,7 +2,7 @@
 import ./answer { Answer, is_same }
 import ./bank { Bank, BankPosition, Entry }
 import ./marking { Marked }
-import ./methods { carry_out }
+import ./methods { answer_under, carry_out }
 import ./pupil { Pupil, running_of }
 import ./slip { Slip }
 import ./sum { Sum }
@@ -185,9 +185,6 @@ fn count_differing_pairs(answers: [Answer]) -> Size {
 
   pairs
 }
-
-// Returns none if the slip can't be made on this sum.
-pub fn answer_under(slip: Slip, sum: Sum) -> Answer? { carry_out(slip, sum)?.answer }
 
 // The topic counts for less than the number of pairs, and for more than the rest.
 fn choose(shortlist: Shortlist, topic: Str, answered_sums: Set<Sum>) -> BankPosition? {

@@ -1,4 +1,5 @@
 // Works a sum, correctly or with a slip, by the written method for its kind of numbers.
+import ./answer { Answer }
 import ./methods/addition
 import ./methods/decimals
 import ./methods/division
@@ -55,6 +56,9 @@ pub fn carry_out(slip: Slip, sum: Sum) -> Working? {
     }
   }
 }
+
+// Returns none if the slip can't be made on this sum.
+pub fn answer_under(slip: Slip, sum: Sum) -> Answer? { carry_out(slip, sum)?.answer }
 
 table misread_sign(slip: Slip, asked: Operation) -> Operation? {
   :adds_instead       | :subtract or :multiply => :add

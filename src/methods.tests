@@ -7,7 +7,7 @@ import ./step_sums
 import ./sum { Bottom, Digits, Fraction, Numeral, Operands }
 import ./texting
 
-fn answer_under(slip: Slip, asked: Str) -> Text? { carry_out(slip, Sum.read(asked))?.answer.text }
+fn written_under(slip: Slip, asked: Str) -> Text? { answer_under(slip, Sum.read(asked))?.text }
 
 // The steps, with a ! before each mistake.
 fn lines(working: Working) -> List<Text> {
@@ -19,29 +19,29 @@ fn steps_under(slip: Slip, asked: Str) -> List<Text> {
 }
 
 test "slips in addition" {
-  expect answer_under(:forgets_carry, "47 + 38") == "75"
-  expect answer_under(:forgets_carry, "75 + 48") == "113"
-  expect answer_under(:forgets_carry, "0.7 + 0.5") == "0.2"
-  expect answer_under(:writes_whole_total, "47 + 38") == "715"
-  expect answer_under(:writes_whole_total, "999999999 + 999999999") == "18".repeat(9)
-  expect answer_under(:carries_wrong_digit, "47 + 38") == "121"
-  expect answer_under(:lines_up_on_left, "345 + 27") == "615"
-  expect answer_under(:lines_up_on_left, "3.5 + 2.75") is none
+  expect written_under(:forgets_carry, "47 + 38") == "75"
+  expect written_under(:forgets_carry, "75 + 48") == "113"
+  expect written_under(:forgets_carry, "0.7 + 0.5") == "0.2"
+  expect written_under(:writes_whole_total, "47 + 38") == "715"
+  expect written_under(:writes_whole_total, "999999999 + 999999999") == "18".repeat(9)
+  expect written_under(:carries_wrong_digit, "47 + 38") == "121"
+  expect written_under(:lines_up_on_left, "345 + 27") == "615"
+  expect written_under(:lines_up_on_left, "3.5 + 2.75") is none
 }
 
 test "whole totals have the point between those of the ones and the tenths" {
-  expect answer_under(:writes_whole_total, "2.7 + 1.5") == "3.12"
-  expect answer_under(:writes_whole_total, "27.5 + 15.2") == "312.7"
-  expect answer_under(:writes_whole_total, "3.5 + 2.75") == "5.125"
-  expect answer_under(:writes_whole_total, "0.05 + 0.07") == "0.012"
-  expect answer_under(:writes_whole_total, "17 + 5.5") == "112.5"
-  expect answer_under(:writes_whole_total, "9.99999999 + 9.99999999") == "18." + "18".repeat(8)
+  expect written_under(:writes_whole_total, "2.7 + 1.5") == "3.12"
+  expect written_under(:writes_whole_total, "27.5 + 15.2") == "312.7"
+  expect written_under(:writes_whole_total, "3.5 + 2.75") == "5.125"
+  expect written_under(:writes_whole_total, "0.05 + 0.07") == "0.012"
+  expect written_under(:writes_whole_total, "17 + 5.5") == "112.5"
+  expect written_under(:writes_whole_total, "9.99999999 + 9.99999999") == "18." + "18".repeat(8)
   expect steps_under(:writes_whole_total, "2.7 + 1.5")
     == ["Line up the points: 2.7 + 1.5", "! Tenths: 7 + 5 = 12, write all of it", "Ones: 2 + 1 = 3"]
 }
 
 test "a slip that gets no chance changes nothing" {
-  expect answer_under(each(:forgets_carry, :lines_up_on_left), "41 + 38") == "79"
+  expect written_under(each(:forgets_carry, :lines_up_on_left), "41 + 38") == "79"
   for (slip, asked) in [
     (Slip.leaves_out_row_zeros, "47 × 6"),
     (Slip.multiplies_by_columns, "7 × 6"),
@@ -62,20 +62,20 @@ test "a forgotten carry is marked where it happens" {
 }
 
 test "slips in subtraction" {
-  expect answer_under(:smaller_from_larger, "52 - 38") == "26"
-  expect answer_under(:smaller_from_larger, "5 - 1.25") == "4.25"
-  expect answer_under(:zero_if_too_small, "52 - 38") == "20"
-  expect answer_under(:zero_minus_digit, "620 - 158") == "478"
-  expect answer_under(:zero_minus_digit, "52 - 38") == "14"
-  expect answer_under(:borrows_for_free, "503 - 127") == "486"
-  expect answer_under(:borrows_past_zero, "503 - 127") == "286"
-  expect answer_under(:borrows_from_zero, "503 - 127") == "476"
-  expect answer_under(:lines_up_on_left, "345 - 27") == "75"
+  expect written_under(:smaller_from_larger, "52 - 38") == "26"
+  expect written_under(:smaller_from_larger, "5 - 1.25") == "4.25"
+  expect written_under(:zero_if_too_small, "52 - 38") == "20"
+  expect written_under(:zero_minus_digit, "620 - 158") == "478"
+  expect written_under(:zero_minus_digit, "52 - 38") == "14"
+  expect written_under(:borrows_for_free, "503 - 127") == "486"
+  expect written_under(:borrows_past_zero, "503 - 127") == "286"
+  expect written_under(:borrows_from_zero, "503 - 127") == "476"
+  expect written_under(:lines_up_on_left, "345 - 27") == "75"
 }
 
 test "a slip that leaves the pupil stuck gives no answer" {
-  expect answer_under(:borrows_past_zero, "100 - 11") is none
-  expect answer_under(:lines_up_on_left, "345 - 87") is none
+  expect written_under(:borrows_past_zero, "100 - 11") is none
+  expect written_under(:lines_up_on_left, "345 - 87") is none
 }
 
 test "a borrow says which digits change" {
@@ -87,16 +87,16 @@ test "a borrow says which digits change" {
 }
 
 test "slips in multiplication" {
-  expect answer_under(:product_forgets_carry, each("47 × 6", "6 × 47")) == "242"
-  expect answer_under(:adds_carry_first, "47 × 6") == "482"
-  expect answer_under(:writes_whole_products, "47 × 6") == "2442"
-  expect answer_under(:leaves_out_row_zeros, "23 × 14") == "115"
-  expect answer_under(:leaves_out_row_zeros, "47 × 20") == "94"
-  expect answer_under(:multiplies_by_columns, "23 × 14") == "32"
-  expect answer_under(:multiplies_by_columns, "123 × 14") is none
-  expect answer_under(:keeps_decimal_places, "0.3 × 0.2") == "0.6"
-  expect answer_under(:keeps_decimal_places, "0.3 × 2") == "0.6"
-  expect answer_under(:keeps_decimal_places, "3 × 2") is none
+  expect written_under(:product_forgets_carry, each("47 × 6", "6 × 47")) == "242"
+  expect written_under(:adds_carry_first, "47 × 6") == "482"
+  expect written_under(:writes_whole_products, "47 × 6") == "2442"
+  expect written_under(:leaves_out_row_zeros, "23 × 14") == "115"
+  expect written_under(:leaves_out_row_zeros, "47 × 20") == "94"
+  expect written_under(:multiplies_by_columns, "23 × 14") == "32"
+  expect written_under(:multiplies_by_columns, "123 × 14") is none
+  expect written_under(:keeps_decimal_places, "0.3 × 0.2") == "0.6"
+  expect written_under(:keeps_decimal_places, "0.3 × 2") == "0.6"
+  expect written_under(:keeps_decimal_places, "3 × 2") is none
 }
 
 test "long multiplication shows each row" {
@@ -112,14 +112,14 @@ test "long multiplication shows each row" {
 }
 
 test "slips in division" {
-  expect answer_under(:skips_quotient_zero, "612 ÷ 3") == "24"
-  expect answer_under(:skips_quotient_zero, "841 ÷ 4") == "21 r 1"
-  expect answer_under(:skips_quotient_zero, "3 ÷ 4") == "0 r 3"
-  expect answer_under(:never_carries_remainder, "72 ÷ 3") == "20"
-  expect answer_under(:never_carries_remainder, "138 ÷ 4") == "32"
-  expect answer_under(:drops_remainder, "138 ÷ 4") == "34"
-  expect answer_under(:remainder_as_decimal, "17 ÷ 5") == "3.2"
-  expect answer_under(:remainder_as_decimal, "87 ÷ 25") == "3.12"
+  expect written_under(:skips_quotient_zero, "612 ÷ 3") == "24"
+  expect written_under(:skips_quotient_zero, "841 ÷ 4") == "21 r 1"
+  expect written_under(:skips_quotient_zero, "3 ÷ 4") == "0 r 3"
+  expect written_under(:never_carries_remainder, "72 ÷ 3") == "20"
+  expect written_under(:never_carries_remainder, "138 ÷ 4") == "32"
+  expect written_under(:drops_remainder, "138 ÷ 4") == "34"
+  expect written_under(:remainder_as_decimal, "17 ÷ 5") == "3.2"
+  expect written_under(:remainder_as_decimal, "87 ÷ 25") == "3.12"
 }
 
 test "a missed zero still passes its remainder on" {
@@ -128,51 +128,51 @@ test "a missed zero still passes its remainder on" {
 }
 
 test "slips in adding and subtracting fractions" {
-  expect answer_under(:adds_bottoms, "1/2 + 1/3") == "2/5"
-  expect answer_under(:adds_bottoms, "1/2 - 1/3") is none
-  expect answer_under(:subtracts_bottoms, "5/6 - 1/4") == "4/2"
-  expect answer_under(:subtracts_bottoms, "1/2 - 2/5") == "1/3"
-  expect answer_under(:subtracts_bottoms, "3/5 - 1/5") == "2/0"
-  expect answer_under(:keeps_old_tops, "1/4 + 1/6") == "2/12"
-  expect answer_under(:keeps_larger_bottom, "1/4 + 1/6") == "2/6"
-  expect answer_under(:multiplies_bottoms_only, "1/4 + 1/6") == "2/24"
+  expect written_under(:adds_bottoms, "1/2 + 1/3") == "2/5"
+  expect written_under(:adds_bottoms, "1/2 - 1/3") is none
+  expect written_under(:subtracts_bottoms, "5/6 - 1/4") == "4/2"
+  expect written_under(:subtracts_bottoms, "1/2 - 2/5") == "1/3"
+  expect written_under(:subtracts_bottoms, "3/5 - 1/5") == "2/0"
+  expect written_under(:keeps_old_tops, "1/4 + 1/6") == "2/12"
+  expect written_under(:keeps_larger_bottom, "1/4 + 1/6") == "2/6"
+  expect written_under(:multiplies_bottoms_only, "1/4 + 1/6") == "2/24"
   expect steps_under(:adds_bottoms, "1/2 + 1/3") == ["! Bottoms: 2 + 3 = 5", "Tops: 1 + 1 = 2"]
 }
 
 test "slips in multiplying and dividing fractions" {
-  expect answer_under(:keeps_shared_bottom, "2/5 × 3/5") == "6/5"
-  expect answer_under(:keeps_shared_bottom, "2/5 × 3/7") == "6/35"
-  expect answer_under(:cross_multiplies, "2/5 × 3/7") == "14/15"
-  expect answer_under(:scales_top_and_bottom, each("3 × 2/5", "2/5 × 3")) == "6/15"
-  expect answer_under(:forgets_to_flip, "2/5 ÷ 3/7") == "6/35"
-  expect answer_under(:flips_first, "2/5 ÷ 3/7") == "15/14"
-  expect answer_under(:flips_both, "2/5 ÷ 3/7") == "35/6"
-  expect answer_under(each(:flips_first, :flips_both), "0/5 ÷ 3/7") is none
+  expect written_under(:keeps_shared_bottom, "2/5 × 3/5") == "6/5"
+  expect written_under(:keeps_shared_bottom, "2/5 × 3/7") == "6/35"
+  expect written_under(:cross_multiplies, "2/5 × 3/7") == "14/15"
+  expect written_under(:scales_top_and_bottom, each("3 × 2/5", "2/5 × 3")) == "6/15"
+  expect written_under(:forgets_to_flip, "2/5 ÷ 3/7") == "6/35"
+  expect written_under(:flips_first, "2/5 ÷ 3/7") == "15/14"
+  expect written_under(:flips_both, "2/5 ÷ 3/7") == "35/6"
+  expect written_under(each(:flips_first, :flips_both), "0/5 ÷ 3/7") is none
 }
 
 test "slips with a decimal point" {
-  expect answer_under(:ignores_point, "2.5 + 1.25") == "1.50"
-  expect answer_under(:ignores_point, "4.75 - 2") == "4.73"
-  expect answer_under(:ignores_point, "4.5 ÷ 2") == "22.5"
-  expect answer_under(:ignores_point, each("25 + 125", "5 - 1.25")) is none
-  expect answer_under(:splits_at_point, "2.7 + 1.5") == "3.12"
-  expect answer_under(:splits_at_point, "2.5 + 1.25") == "3.30"
-  expect answer_under(:splits_at_point, "2.05 + 1.03") == "3.08"
-  expect answer_under(:splits_at_point, "4.75 - 1.5") == "3.70"
-  expect answer_under(:splits_at_point, "2.3 × 1.2") == "2.6"
-  expect answer_under(:splits_at_point, "4.2 - 1.5") is none
+  expect written_under(:ignores_point, "2.5 + 1.25") == "1.50"
+  expect written_under(:ignores_point, "4.75 - 2") == "4.73"
+  expect written_under(:ignores_point, "4.5 ÷ 2") == "22.5"
+  expect written_under(:ignores_point, each("25 + 125", "5 - 1.25")) is none
+  expect written_under(:splits_at_point, "2.7 + 1.5") == "3.12"
+  expect written_under(:splits_at_point, "2.5 + 1.25") == "3.30"
+  expect written_under(:splits_at_point, "2.05 + 1.03") == "3.08"
+  expect written_under(:splits_at_point, "4.75 - 1.5") == "3.70"
+  expect written_under(:splits_at_point, "2.3 × 1.2") == "2.6"
+  expect written_under(:splits_at_point, "4.2 - 1.5") is none
 }
 
 test "each side of the point is worked apart beside a whole number" {
-  expect answer_under(:splits_at_point, each("2.5 × 3", "3 × 2.5")) == "6.15"
-  expect answer_under(:splits_at_point, "4 × 1.25") == "4.100"
-  expect answer_under(:splits_at_point, "2.05 × 3") == "6.15"
-  expect answer_under(:splits_at_point, "3 × 2.01") == "6.03"
-  expect answer_under(:splits_at_point, each("2.5 + 3", "3 + 2.5")) == "5.5"
-  expect answer_under(:splits_at_point, "5.03 - 2") == "3.03"
-  expect answer_under(:splits_at_point, "5 - 2.00") == "3.00"
-  expect answer_under(:splits_at_point, each("5 - 2.3", "4.5 ÷ 2", "9 ÷ 1.5", "25 × 3")) is none
-  expect answer_under(:splits_at_point, "99999999.9 × 99999999") == "9999999800000001.899999991"
+  expect written_under(:splits_at_point, each("2.5 × 3", "3 × 2.5")) == "6.15"
+  expect written_under(:splits_at_point, "4 × 1.25") == "4.100"
+  expect written_under(:splits_at_point, "2.05 × 3") == "6.15"
+  expect written_under(:splits_at_point, "3 × 2.01") == "6.03"
+  expect written_under(:splits_at_point, each("2.5 + 3", "3 + 2.5")) == "5.5"
+  expect written_under(:splits_at_point, "5.03 - 2") == "3.03"
+  expect written_under(:splits_at_point, "5 - 2.00") == "3.00"
+  expect written_under(:splits_at_point, each("5 - 2.3", "4.5 ÷ 2", "9 ÷ 1.5", "25 × 3")) is none
+  expect written_under(:splits_at_point, "99999999.9 × 99999999") == "9999999800000001.899999991"
   expect steps_under(:splits_at_point, "2.5 × 3") == [
     "! Treat each side of the point as its own sum",
     "After the point: 5 × 3 = 15",
@@ -181,18 +181,18 @@ test "each side of the point is worked apart beside a whole number" {
 }
 
 test "an ignored point is never put back in a product" {
-  expect answer_under(:ignores_point, "0.3 × 0.2") == "6"
-  expect answer_under(:ignores_point, each("2.5 × 3", "3 × 2.5")) == "75"
-  expect answer_under(:ignores_point, "25 × 3") is none
+  expect written_under(:ignores_point, "0.3 × 0.2") == "6"
+  expect written_under(:ignores_point, each("2.5 × 3", "3 × 2.5")) == "75"
+  expect written_under(:ignores_point, "25 × 3") is none
   expect steps_under(:ignores_point, "0.3 × 0.2")
     == ["Leave out the points: 3 × 2", "3 × 2 = 6", "! Put no point back"]
 }
 
 test "slips with the sign" {
-  expect answer_under(:adds_instead, each("52 - 38", "52 × 38")) == "90"
-  expect answer_under(:subtracts_instead, each("12 + 4", "12 ÷ 4")) == "8"
-  expect answer_under(:subtracts_instead, "4 + 12") is none
-  expect answer_under(:multiplies_instead, "1/2 + 1/3") == "1/6"
+  expect written_under(:adds_instead, each("52 - 38", "52 × 38")) == "90"
+  expect written_under(:subtracts_instead, each("12 + 4", "12 ÷ 4")) == "8"
+  expect written_under(:subtracts_instead, "4 + 12") is none
+  expect written_under(:multiplies_instead, "1/2 + 1/3") == "1/6"
 }
 
 fn correct_steps(asked: Str) -> List<Text> { lines(correct_working(Sum.read(asked))) }

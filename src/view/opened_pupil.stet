@@ -2,8 +2,8 @@
 import extra/term_ui as ui
 import extra/tui { Style }
 import /src/bank { Bank, Entry }
-import /src/follow_up { answer_under }
 import /src/marking { Marked }
+import /src/methods { answer_under }
 import /src/profile { Profile }
 import /src/pupil { Pupil }
 import /src/slip { Slip }
