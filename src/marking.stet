@@ -12,6 +12,11 @@ pub type Outcome = diagnosed(Diagnosis) | unreadable | unworkable(Unworkable) | 
 // other replies, so tries.stet sets it.
 pub data Marked { reply: Reply, topic: Text, outcome: Outcome, is_earlier_try: Bool = false }
 
+// A screen may show the working of any slip that fits the reply, and shows none only if none does.
+pub spec fn can_show(shown: Slip?, marked: Marked) -> Bool {
+  if shown is some(slip) { marked.slips().has(slip) } else { marked.slips().size == 0 }
+}
+
 pub fn mark(reply: Reply, bank: Bank) -> Marked {
   claim result.reply == reply
 
@@ -52,6 +57,15 @@ pub fn Marked.slips(self) -> [Slip] {
   claim if @outcome is :diagnosed(found) { result == found.slips } else { result.is_empty() }
 
   if @outcome is :diagnosed(diagnosis) { diagnosis.slips } else { [] }
+}
+
+// Moves on or back from one of the slips that fit, and goes round at the ends.
+pub fn Marked.slip_after(self, shown: Slip, by: Int) -> Slip {
+  claim @slips().has(result)
+
+  slips = @slips()
+  at = slips.find(shown) else panic("the slip that's shown fits the reply")
+  slips[(at + by).floor_mod(slips.size)]
 }
 
 // The sum that this reply uses up, under all of its ids. A message with no answer uses up none.

@@ -1,7 +1,7 @@
 // A pupil whom the tutor has opened: their replies, the selected one and the slip that's shown.
 import ./bank { Bank, BankPosition }
 import ./follow_up { Adviser, is_worth_asking }
-import ./marking { Marked }
+import ./marking { Marked, can_show }
 import ./pupil { Pupil, running_of }
 import ./slip { Slip }
 import ./weighing { Evidence, evidence_among }
@@ -20,7 +20,7 @@ pub type Profile {
   pub readonly to_ask: BankPosition?,
 }
   claim @selected < @chosen.size and @chosen[@selected] < @replies.size
-  claim is_one_of(@shown, @replies[@chosen[@selected]].slips())
+  claim can_show(@shown, @replies[@chosen[@selected]])
   claim if @to_ask is some(at) {
     is_worth_asking(at, @bank.value, @pupil.value, @replies[@chosen[@selected]])
   }
@@ -32,10 +32,6 @@ pub type Profile {
       and identical(@replies, old @replies)
       and identical(@bank, old @bank)
   }
-
-spec fn is_one_of(shown: Slip?, slips: [Slip]) -> Bool {
-  if shown is some(slip) { slips.has(slip) } else { slips.size == 0 }
-}
 
 pub spec fn shows_likeliest(profile: Profile) -> Bool {
   slips = profile.replies[profile.chosen[profile.selected]].slips()
@@ -83,9 +79,6 @@ pub fn Profile.select(edit self, row: Size) {
   self = Profile(@bank, @replies, @pupil, @chosen, row)
 }
 
-// Moves on or back through the slips that fit, and goes round at the ends.
 pub fn Profile.show_other_slip(edit self, by: Int) {
-  slips = @reply(@selected).slips()
-  at = slips.find(@shown else return) else panic("the slip that's shown fits the reply")
-  @shown = slips[(at + by).floor_mod(slips.size)]
+  if @shown is some(slip) { @shown = @reply(@selected).slip_after(slip, by) }
 }

@@ -2,7 +2,7 @@
 import ./answer { is_same }
 import ./bank { Bank }
 import ./grouping { Case, Group, Heading, is_one_case, is_under }
-import ./marking { Marked }
+import ./marking { Marked, can_show }
 import ./methods { carry_out }
 import ./pupil { Pupil, sent_by_pupil }
 import ./reply { Sender }
@@ -119,11 +119,8 @@ pub fn Review.select(edit self, case: Size) {
   @show(case, @heading.as_slip())
 }
 
-// Moves on or back through the slips that fit, and goes round at the ends.
 pub fn Review.show_other_slip(edit self, by: Int) {
-  slips = @example(@selected).slips()
-  at = slips.find(@shown else return) else panic("the slip that's shown fits the case")
-  @show(@selected, slips[(at + by).floor_mod(slips.size)])
+  if @shown is some(slip) { @show(@selected, @example(@selected).slip_after(slip, by)) }
 }
 
 pub fn Review.list_senders(edit self) {
@@ -151,12 +148,7 @@ fn likeliest_slips(case: Case, bank: Bank, replies: [Marked]) -> List<Slip?> {
 }
 
 fn Review.show(edit self, case: Size, shown: Slip?) {
-  proved require case >= @cases.size
-    or if shown is some(slip) {
-      @replies[@cases[case][0]].slips().has(slip)
-    } else {
-      @replies[@cases[case][0]].slips().is_empty()
-    }
+  proved require case >= @cases.size or can_show(shown, @replies[@cases[case][0]])
 
   @rivals = find_rivals(@cases[case], shown, @bank.value, @replies.value)
   @selected = case

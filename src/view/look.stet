@@ -2,6 +2,7 @@
 import extra/tui { Style }
 import /src/answer { Answer }
 import /src/app { Facet }
+import /src/bank { Entry }
 import /src/grouping { Heading }
 import /src/marking
 import /src/reply { Sender }
@@ -41,6 +42,10 @@ pub fn choice(facet: Facet, name: Text?) -> Text {
     some(given) => name_or_none(given, facet.name)
   }
 }
+
+pub fn question(entry: Entry) -> Text { one_line("{entry.id} ({entry.text})") }
+
+pub fn ask(entry: Entry) -> Text { "Ask {question(entry)}." }
 
 // What a slip gives for a question that could be asked next.
 pub fn prediction(answer: Answer, sum: Sum) -> Text {

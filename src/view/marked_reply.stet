@@ -1,4 +1,5 @@
-// The panel that explains a reply, below the list that it was selected in.
+// What an opened slip and an opened pupil share: a list of replies, the panel below it that
+// explains the selected one, and their keys.
 import extra/term_ui as ui
 import extra/tui { Run, Style }
 import /src/answer { Answer }
@@ -16,6 +17,13 @@ pub fn list_height(items: Size, rows: Size) -> ui.Length {
   :fixed(min(items, max(rows / 3 - 3, 1)) + 3)
 }
 
+// The first two cells of a reply's row in the list.
+pub fn id_cell(marked: Marked) { ui.label(look.one_line(marked.reply.question_id)) }
+
+pub fn question_cell(marked: Marked, bank: Bank) {
+  ui.label(look.one_line(question_text(marked, bank)))
+}
+
 // `selected` is the reply's place in the list, so that each starts at the top.
 pub fn panel(marked: Marked, bank: Bank, selected: Size, children: fn()) {
   title = "{question_text(marked, bank)}, answered {marked.answer_text()}"
@@ -31,7 +39,13 @@ pub fn tab_between_panel_and(list: Str) {
   }
 }
 
-pub fn question_text(marked: Marked, bank: Bank) -> Str {
+// `show_other_slip` is told how far to move through the slips that fit.
+pub fn left_and_right(show_other_slip: fn(Int)) {
+  if ui.is_pressed(:right, help: "slip") { show_other_slip(1) }
+  if ui.is_pressed(:left) { show_other_slip(-1) }
+}
+
+fn question_text(marked: Marked, bank: Bank) -> Str {
   bank.entries.get(marked.reply.question_id)?.text else "Unknown question"
 }
 

@@ -5,7 +5,7 @@ import /src/marking { Marked }
 import /src/review { Popup, Review }
 import /src/slip { Slip }
 import ./look
-import ./marked_reply { question_text }
+import ./marked_reply
 import ./rivals
 
 const columns = [
@@ -33,8 +33,7 @@ pub fn show(edit review: Review, rows: Size) {
   })
 
   if not review.rivals.is_empty() {
-    if ui.is_pressed(:right, help: "slip") { review.show_other_slip(1) }
-    if ui.is_pressed(:left) { review.show_other_slip(-1) }
+    marked_reply.left_and_right(by => review.show_other_slip(by))
     if ui.is_pressed(:char('a'), help: "ask") { review.popup = :questions }
   }
 
@@ -92,8 +91,8 @@ fn case_list(edit review: Review, rows: Size) {
       example = review.example(row)
       fitting = example.slips().size
       match column {
-        0 => ui.label(look.one_line(example.reply.question_id))
-        1 => ui.label(look.one_line(question_text(example, review.bank.value)))
+        0 => marked_reply.id_cell(example)
+        1 => marked_reply.question_cell(example, review.bank.value)
         2 => ui.label(look.one_line(example.answer_text()))
         3 => ui.label(cases[row].size.with_commas(), align: :right)
         _ if fitting == 0 => ui.label("")

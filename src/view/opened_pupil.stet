@@ -9,7 +9,7 @@ import /src/pupil { Pupil }
 import /src/slip { Slip }
 import /src/weighing { Evidence }
 import ./look
-import ./marked_reply { question_text }
+import ./marked_reply
 
 // `rows` is the height that there is for both parts.
 pub fn show(edit profile: Profile, width: Size, rows: Size) {
@@ -38,8 +38,7 @@ pub fn show(edit profile: Profile, width: Size, rows: Size) {
   })
 
   if several_fit {
-    if ui.is_pressed(:right, help: "slip") { profile.show_other_slip(1) }
-    if ui.is_pressed(:left) { profile.show_other_slip(-1) }
+    marked_reply.left_and_right(by => profile.show_other_slip(by))
   }
 
   marked_reply.tab_between_panel_and("replies")
@@ -59,8 +58,8 @@ fn reply_list(edit profile: Profile, width: Size, rows: Size) {
     selected = ui.table_list("replies", columns, count, profile.selected, (row, column) => {
       marked = profile.reply(row)
       match column {
-        0 => ui.label(look.one_line(marked.reply.question_id))
-        1 => ui.label(look.one_line(question_text(marked, profile.bank.value)))
+        0 => marked_reply.id_cell(marked)
+        1 => marked_reply.question_cell(marked, profile.bank.value)
         2 => ui.label(look.one_line(marked.reply.answer))
         else => {
           (words, style) = result_of(marked, profile.pupil.value)
@@ -108,7 +107,7 @@ fn verdict(profile: Profile, slips: [Slip]) {
 
 fn ask(entry: Entry, running: [Slip]) {
   :workable(sum) = entry.content else panic("a question to ask can be worked")
-  ui.text(look.one_line("Undecided. Ask {entry.id} ({entry.text})."), style: look.advice)
+  ui.text("Undecided. {look.ask(entry)}", style: look.advice)
   for slip in running {
     if answer_under(slip, sum) is some(answer) {
       ui.text("“{slip.title}” gives {look.prediction(answer, sum)}.")
@@ -126,13 +125,9 @@ fn evidence(pairs: [Evidence], pupil: Pupil, bank: Bank) {
 
   for pair in pairs {
     questions = pair.answers.map(
-      (id, answers) => "{id} ({bank.entries[id].text}), answered {answers.keys().join(" and ")}"
+      (id, answers) => "{look.question(bank.entries[id])}, answered {answers.keys().join(" and ")}"
     )
     count = pair.answers.size.with_noun("question favours", "questions favour")
-    ui.text(
-      look.one_line(
-        "{count} “{pair.favoured.title}” over “{pair.other.title}”: {questions.join("; ")}."
-      )
-    )
+    ui.text("{count} “{pair.favoured.title}” over “{pair.other.title}”: {questions.join("; ")}.")
   }
 }

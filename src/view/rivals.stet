@@ -49,8 +49,7 @@ fn say_none_separates(rival: Rival) {
 }
 
 fn ask(suggestion: Suggestion) -> Run {
-  entry = suggestion.entry
-  Run { text: look.one_line("Ask {entry.id} ({entry.text})."), style: look.advice }
+  Run { text: look.ask(suggestion.entry), style: look.advice }
 }
 
 fn side(prediction: Prediction, sum: Sum) -> Side {
