@@ -1,15 +1,14 @@
 import ./fixtures { rival_questions, sent_by }
-import ./pupil { sent_by_pupil }
+import ./pupil { Register }
 import ./pupil_model { Inbox, question_rows, receive, reply_rows }
-import ./weighing { RightAnswers }
 
 // The id of the question to ask for each reply. One adviser serves them all.
 fn asked(questions: Str, rows: Str) -> List<Text?> {
   (bank, replies) = fixtures.load(questions, rows)
-  (sent, right_answers) = (sent_by_pupil(replies), RightAnswers(bank))
+  register = Register(bank, replies)
   var adviser = Adviser(Frozen.of(bank))
   replies.map(marked => {
-    pupil = Pupil(marked.reply.sender, sent[marked.reply.sender], replies, right_answers)
+    pupil = register.pupil(marked.reply.sender)
     bank.entries.value_at(try adviser.question_for(pupil, marked)).id
   })
 }

@@ -1,4 +1,5 @@
 // A pupil, with all that they sent on any topic, and what it says about their slips.
+import ./bank { Bank }
 import ./marking { Marked }
 import ./reply { Sender }
 import ./slip { Slip }
@@ -27,7 +28,7 @@ pub spec fn running_of(pupil: Pupil, slips: [Slip]) -> [Slip] {
 }
 
 // These are the positions of all of the sender's replies, and of no others.
-pub spec fn is_sent_by(sender: Sender, sent: [Size], replies: [Marked]) -> Bool {
+spec fn is_sent_by(sender: Sender, sent: [Size], replies: [Marked]) -> Bool {
   (every at in sent { at < replies.size and replies[at].reply.sender == sender })
     and every at, marked in replies {
       if marked.reply.sender == sender { sent.has(at) }
@@ -62,8 +63,51 @@ pub spec fn is_up_to_date(pupil: Pupil, replies: [Marked]) -> Bool {
     }
 }
 
-// Where each pupil's replies are.
-pub fn sent_by_pupil(replies: [Marked]) -> Map<read Sender, List<Size>> {
+pub spec fn is_everyone(pupils: [Frozen<Pupil>], replies: [Marked]) -> Bool {
+  (every pupil in pupils { is_up_to_date(pupil.value, replies) }) and every at in 0..replies.size {
+    any pupil in pupils { pupil.sent.has(at) }
+  }
+}
+
+// Knows where each sender's replies are, so that any of them can be weighed as a pupil.
+pub type Register {
+  pub readonly replies: [Marked],
+  sent: Map<read Sender, List<Size>>,
+  right_answers: RightAnswers,
+}
+  claim every sender, sent in @sent { is_sent_by(sender, sent, @replies) }
+  claim every marked in @replies { @sent.has(marked.reply.sender) }
+
+pub fn Register.new(bank: Bank, replies: [Marked]) -> Register {
+  claim identical(result.replies, replies)
+
+  Register { replies, sent: sent_by_pupil(replies), right_answers: RightAnswers(bank) }
+}
+
+pub fn Register.pupil(self, sender: Sender) -> Pupil {
+  claim result.sender == sender and is_up_to_date(result, @replies)
+
+  Pupil(sender, @sent[sender], @replies, @right_answers)
+}
+
+// In the order of their first replies.
+pub fn Register.everyone(self) -> List<Frozen<Pupil>> {
+  claim is_everyone(result, @replies)
+
+  @sent.map((sender, sent) => Frozen.of(Pupil(sender, sent, @replies, @right_answers)))
+}
+
+// For each of these replies, the slip that's likeliest for its sender. The same slips fit them all.
+pub fn Register.likeliest_slips(self, among: [Size]) -> List<Slip?> {
+  var likeliest = Map<read Sender, Slip?>()
+  among.map(at => {
+    marked = @replies[at]
+    sender = marked.reply.sender
+    likeliest.get_or_insert_by(sender, () => @pupil(sender).likeliest(marked.slips()))
+  })
+}
+
+fn sent_by_pupil(replies: [Marked]) -> Map<read Sender, List<Size>> {
   claim every sender, sent in result { is_sent_by(sender, sent, replies) }
   claim every marked in replies { result.has(marked.reply.sender) }
 
@@ -78,7 +122,7 @@ pub fn sent_by_pupil(replies: [Marked]) -> Map<read Sender, List<Size>> {
   sent
 }
 
-pub fn Pupil.new(
+fn Pupil.new(
   sender: Sender,
   sent: [Size],
   replies: [Marked],
@@ -95,8 +139,37 @@ pub fn Pupil.new(
     if slips.size > 1 and not weighed.has(slips) { weighed[slips] = behind_none(clues, slips) }
   }
 
-  answered_sums = Set.of(sent.filter_map(at => replies[at].answered_sum()))
-  Pupil { sender, sent, answered_sums, clues, weighed }
+  Pupil { sender, sent, answered_sums: sums_answered(sent, replies), clues, weighed }
+}
+
+// The sums that whoever sent these replies has answered, in these or in any others.
+pub fn sums_answered_by_senders(among: [Size], replies: [Marked]) -> Set<Sum> {
+  senders = Set.of(among.map(at => replies[at].reply.sender))
+  var theirs = List<Size>()
+  for at, marked in replies {
+    if senders.has(marked.reply.sender) { theirs.push(at) }
+  }
+
+  sums_answered(theirs, replies)
+}
+
+fn sums_answered(among: [Size], replies: [Marked]) -> Set<Sum> {
+  claim every at in among {
+    if at < replies.size and replies[at].outcome is :diagnosed(found) { result.has(found.sum) }
+  }
+
+  claim every sum in result {
+    any at in among {
+      at < replies.size and replies[at].outcome is :diagnosed(found) and found.sum == sum
+    }
+  }
+
+  var sums = Set<Sum>()
+  for at in among {
+    if replies[at].answered_sum() is some(sum) { sums.add(sum) }
+  }
+
+  sums
 }
 
 // A repeated answer is one clue.

@@ -9,11 +9,8 @@ const borrows = Slip.borrows_for_free
 // The slips in the running for each reply.
 fn running(rows: Str, questions: Str = rival_questions) -> List<List<Slip>> {
   (bank, replies) = fixtures.load(questions, rows)
-  (sent, right_answers) = (sent_by_pupil(replies), RightAnswers(bank))
-  replies.map(marked => {
-    pupil = Pupil(marked.reply.sender, sent[marked.reply.sender], replies, right_answers)
-    pupil.in_the_running(marked.slips())
-  })
+  register = Register(bank, replies)
+  replies.map(marked => register.pupil(marked.reply.sender).in_the_running(marked.slips()))
 }
 
 fn running_for_first(answers: Str) -> List<Slip> { running(sent_by("Amina", answers))[0] }
@@ -79,10 +76,7 @@ fn running_among(inbox: [Texted]) -> List<List<Slip>> {
 // What each pupil's answers say about every pair of slips.
 fn all_evidence(questions: Str, rows: Str) -> List<List<Evidence>> {
   (bank, replies) = fixtures.load(questions, rows)
-  right_answers = RightAnswers(bank)
-  sent_by_pupil(replies).map(
-    (sender, sent) => evidence_among(Pupil(sender, sent, replies, right_answers).clues, Slip.all)
-  )
+  Register(bank, replies).everyone().map(pupil => evidence_among(pupil.clues, Slip.all))
 }
 
 test "sending the same answers under new ids for their sums lists nothing more" (inbox: Inbox) {

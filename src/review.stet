@@ -4,12 +4,9 @@ import ./bank { Bank }
 import ./grouping { Case, Group, Heading, is_one_case, is_under }
 import ./marking { Marked, can_show }
 import ./methods { carry_out }
-import ./pupil { Pupil, sent_by_pupil }
-import ./reply { Sender }
+import ./pupil { Register, sums_answered_by_senders }
 import ./slip { Slip }
 import ./suggestion { Audience, Suggestion, suggest }
-import ./sum { Sum }
-import ./weighing { RightAnswers }
 
 // Another slip that fits the case, and a question that would tell it from the one that's shown.
 pub data Rival { slip: Slip, suggestion: Suggestion? }
@@ -128,23 +125,9 @@ pub fn Review.list_senders(edit self) {
     if @rivals.is_empty() {
       none
     } else {
-      Frozen.of(likeliest_slips(@cases[@selected], @bank.value, @replies.value))
+      Frozen.of(Register(@bank.value, @replies.value).likeliest_slips(@cases[@selected]))
     }
   )
-}
-
-fn likeliest_slips(case: Case, bank: Bank, replies: [Marked]) -> List<Slip?> {
-  (sent, right_answers) = (sent_by_pupil(replies), RightAnswers(bank))
-  slips = replies[case[0]].slips()
-  var likeliest = Map<read Sender, Slip?>()
-  for at in case {
-    sender = replies[at].reply.sender
-    if not likeliest.has(sender) {
-      likeliest[sender] = Pupil(sender, sent[sender], replies, right_answers).likeliest(slips)
-    }
-  }
-
-  case.map(at => likeliest[replies[at].reply.sender])
 }
 
 fn Review.show(edit self, case: Size, shown: Slip?) {
@@ -160,18 +143,10 @@ fn find_rivals(case: Case, shown: Slip?, bank: Bank, replies: [Marked]) -> List<
   others = replies[case[0]].slips().filter(slip => slip != first)
   if others.is_empty() { return [] }
 
-  audience = audience_of(case, replies)
-  others.map(slip => Rival { slip, suggestion: suggest(bank, first, slip, audience) })
-}
-
-fn audience_of(case: Case, replies: [Marked]) -> Audience {
-  senders = Set.of(case.map(at => replies[at].reply.sender))
-  var answered_sums = Set<Sum>()
-  for marked in replies {
-    if marked.answered_sum() is some(sum) and senders.has(marked.reply.sender) {
-      answered_sums.add(sum)
-    }
+  audience = Audience {
+    topic: replies[case[0]].topic,
+    answered_sums: sums_answered_by_senders(case, replies),
   }
 
-  Audience { topic: replies[case[0]].topic, answered_sums }
+  others.map(slip => Rival { slip, suggestion: suggest(bank, first, slip, audience) })
 }

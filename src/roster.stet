@@ -5,10 +5,9 @@ import ./grouping { Filter, is_wanted }
 import ./marking { Marked }
 import ./names { ranks }
 import ./profile { Profile, shows_likeliest }
-import ./pupil { Pupil, is_up_to_date, sent_by_pupil }
+import ./pupil { Pupil, Register, is_everyone, is_up_to_date }
 import ./saving { Saved }
 import ./slip { Slip }
-import ./weighing { RightAnswers }
 
 // `chosen` has the pupil's replies that the filter allows, and the rest is about just those.
 // `main_slips` is in alphabetical order, and has several if they tie.
@@ -34,12 +33,6 @@ pub type Roster {
 }
   claim is_everyone(@pupils.value, @replies.value)
   claim every row in @rows.value { is_up_to_date(row.pupil.value, @replies.value) }
-
-spec fn is_everyone(pupils: [Frozen<Pupil>], replies: [Marked]) -> Bool {
-  (every pupil in pupils { is_up_to_date(pupil.value, replies) }) and every at in 0..replies.size {
-    any pupil in pupils { pupil.sent.has(at) }
-  }
-}
 
 // A row has just its pupil's replies that the filter allows, and none of those is left out.
 pub spec fn is_list_of(rows: [Row], replies: [Marked], filter: Filter) -> Bool {
@@ -122,9 +115,7 @@ pub fn Roster.follow_ups(self) -> List<FollowUp> {
 fn all_pupils(bank: Bank, replies: [Marked]) -> List<Frozen<Pupil>> {
   claim is_everyone(result, replies)
 
-  right_answers = RightAnswers(bank)
-  var pupils = sent_by_pupil(replies)
-    .map((sender, sent) => Frozen.of(Pupil(sender, sent, replies, right_answers)))
+  var pupils = Register(bank, replies).everyone()
   classes = ranks(pupils.map(pupil => pupil.sender.class[..]))
   names = ranks(pupils.map(pupil => pupil.sender.name[..]))
   pupils.sort_by(pupil => (classes[pupil.sender.class], names[pupil.sender.name]))
