@@ -22,6 +22,9 @@ pub type Pupil {
     running == slips.filter(slip => is_behind_none(@clues, slips, slip))
   }
 
+// What a pupil's answers say about one of them that several slips fit.
+pub type Verdict = likeliest(Slip) | undecided
+
 // Those of the slips that the pupil's answers leave behind none of the others.
 pub spec fn running_of(pupil: Pupil, slips: [Slip]) -> [Slip] {
   slips.filter(slip => is_behind_none(pupil.clues, slips, slip))
@@ -97,13 +100,13 @@ pub fn Register.everyone(self) -> List<Frozen<Pupil>> {
   @sent.map((sender, sent) => Frozen.of(Pupil(sender, sent, @replies, @right_answers)))
 }
 
-// For each of these replies, the slip that's likeliest for its sender. The same slips fit them all.
-pub fn Register.likeliest_slips(self, among: [Size]) -> List<Slip?> {
-  var likeliest = Map<read Sender, Slip?>()
+// Weighs each of these replies for its own sender. The same slips have to fit them all.
+pub fn Register.verdicts(self, among: [Size]) -> List<Verdict> {
+  var known = Map<read Sender, Verdict>()
   among.map(at => {
     marked = @replies[at]
     sender = marked.reply.sender
-    likeliest.get_or_insert_by(sender, () => @pupil(sender).likeliest(marked.slips()))
+    known.get_or_insert_by(sender, () => @pupil(sender).verdict(marked.slips()))
   })
 }
 
@@ -207,6 +210,10 @@ pub fn Pupil.likeliest(self, slips: [Slip]) -> Slip? {
 
   [only] = @in_the_running(slips) else return none
   only
+}
+
+fn Pupil.verdict(self, slips: [Slip]) -> Verdict {
+  if @likeliest(slips) is some(slip) { :likeliest(slip) } else { :undecided }
 }
 
 pub fn Pupil.is_undecided(self, slips: [Slip]) -> Bool {

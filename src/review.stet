@@ -4,15 +4,18 @@ import ./bank { Bank }
 import ./grouping { Case, Group, Heading, is_one_case, is_under }
 import ./marking { Marked, can_show }
 import ./methods { carry_out }
-import ./pupil { Register, sums_answered_by_senders }
+import ./pupil { Register, Verdict, sums_answered_by_senders }
 import ./slip { Slip }
 import ./suggestion { Audience, Suggestion, suggest }
 
 // Another slip that fits the case, and a question that would tell it from the one that's shown.
 pub data Rival { slip: Slip, suggestion: Suggestion? }
 
-// If several slips fit the case, `pupils` has the likeliest for each of its replies.
-pub type Popup = questions | pupils(Frozen<List<Slip?>>?)
+pub type Popup =
+  | questions
+  | senders
+  // Several slips fit the case, so each of its replies has a verdict.
+  | weighed_senders(Frozen<List<Verdict>>)
 
 pub type Review {
   pub readonly bank: Frozen<Bank>,
@@ -121,13 +124,11 @@ pub fn Review.show_other_slip(edit self, by: Int) {
 }
 
 pub fn Review.list_senders(edit self) {
-  @popup = :pupils(
-    if @rivals.is_empty() {
-      none
-    } else {
-      Frozen.of(Register(@bank.value, @replies.value).likeliest_slips(@cases[@selected]))
-    }
-  )
+  @popup = if @rivals.is_empty() {
+    :senders
+  } else {
+    :weighed_senders(Frozen.of(Register(@bank.value, @replies.value).verdicts(@cases[@selected])))
+  }
 }
 
 fn Review.show(edit self, case: Size, shown: Slip?) {

@@ -1,9 +1,9 @@
 // An opened group: its cases above, and the selected one's working below.
 import extra/term_ui as ui
 import extra/tui { Style }
-import /src/marking { Marked }
+import /src/marking
+import /src/pupil { Verdict }
 import /src/review { Popup, Review }
-import /src/slip { Slip }
 import ./look
 import ./marked_reply
 import ./rivals
@@ -46,37 +46,47 @@ pub fn show(edit review: Review, rows: Size) {
 fn show_popup(edit review: Review, popup: Popup, rows: Size) {
   title = match popup {
     :questions => "What to ask next"
-    :pupils(_) => "Who sent this answer"
+    :senders | :weighed_senders(_) => "Who sent this answer"
   }
 
   ui.dialog("popup", title, width: :fill, height: :fixed(rows), () => {
     match popup {
       :questions => ui.scroll("questions", () => rivals.work_through(review.rivals))
-      :pupils(likeliest) => ui.with_size((width, _) => {
-        senders(review.cases[review.selected], review.replies.value, likeliest, width)
-      })
+      :senders => senders(review, verdicts: none)
+      :weighed_senders(verdicts) => senders(review, verdicts.value[..])
     }
 
     if ui.is_pressed(:escape, help: "close") { review.popup = none }
   })
 }
 
-fn senders(case: [Size], replies: [Marked], likeliest: Frozen<List<Slip?>>?, width: Size) {
-  verdict_title: Str? = if likeliest is none { none } else { "Likeliest slip" }
-  sender_row("Pupil", "Class", "Message", verdict_title, width, look.heading)
-  ui.scroll_list("senders", case.size, at => {
-    reply = replies[case[at]].reply
-    verdict: Str? = if likeliest is some(slips) { slips[at]?.title else "Undecided" } else { none }
-    sender_row(reply.sender.name, reply.sender.class, reply.answer, verdict, width, Style {})
+// Without verdicts, their column is left out.
+fn senders(review: Review, verdicts: [Verdict]?) {
+  case = review.cases[review.selected]
+  ui.with_size((width, _) => {
+    verdict_title: Str? = if verdicts is none { none } else { "Likeliest slip" }
+    sender_row("Pupil", "Class", "Message", verdict_title, width, look.heading)
+    ui.scroll_list("senders", case.size, at => {
+      reply = review.replies[case[at]].reply
+      verdict: Str? = if verdicts is some(all) { verdict_text(all[at]) } else { none }
+      sender_row(reply.sender.name, reply.sender.class, reply.answer, verdict, width, Style {})
+    })
   })
+}
+
+fn verdict_text(verdict: Verdict) -> Str {
+  match verdict {
+    :likeliest(slip) => slip.title
+    :undecided => "Undecided"
+  }
 }
 
 // Each cell wraps, and the message keeps its share of a narrow screen. A verdict takes half the
 // row.
-fn sender_row(pupil: Str, class: Str, message: Str, verdict: Str?, width: Size, style: Style) {
+fn sender_row(name: Str, class: Str, message: Str, verdict: Str?, width: Size, style: Style) {
   room = if verdict is none { width } else { width / 2 }
   ui.row(height: :fit, gap: 1, style: style, () => {
-    ui.text(look.one_line(pupil), width: :fixed(room / 3))
+    ui.text(look.one_line(name), width: :fixed(room / 3))
     ui.text(look.one_line(class), width: :fixed(room / 4))
     ui.text(look.paragraph(message), width: if verdict is none { :fill } else { :fixed(room / 3) })
     if verdict is some(words) { ui.text(words, width: :fill) }
