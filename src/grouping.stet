@@ -217,7 +217,9 @@ pub fn Group.cases(self, replies: [Marked]) -> List<Case> {
   cases
 }
 
-// The outcome follows from the other two. It's here so that a case never depends on that.
+// An opened slip shows one reply's working for its whole case, so `Group.cases` has to prove that
+// they all have the same outcome. One answer to one id is always marked alike, but nothing in a
+// Marked says so. With the outcome in the key, the proof doesn't need that.
 fn case_key(marked: Marked) -> (Str, Str, read Outcome) {
   (marked.reply.question_id, marked.answer_text(), marked.outcome)
 }

@@ -19,7 +19,8 @@ fn pick_columns(text: Str, names: [Str]) -> List<List<Text>> {
       fail csv.ParseError { line: reader.line, kind: :wrong_cell_count }
     }
 
-    // Trimming only ASCII would leave a no-break space, and so make two classes that look the same.
+    // Ids and topics are compared as they're spelled. Trimming only ASCII would leave a no-break
+    // space, and so part a reply from its question, or make two topics that look the same.
     rows.push(columns.map(column => Text(unicode.trim(reader.row[column]))))
   }
 
