@@ -3,7 +3,7 @@ import ./bank { Bank, Entry }
 import ./diagnosis { Diagnosis, diagnose }
 import ./reply { Reply }
 import ./slip { Slip }
-import ./sum { Sum, Unworkable }
+import ./sum { Unworkable }
 import ./texting { read_answer }
 
 pub type Outcome = diagnosed(Diagnosis) | unreadable | unworkable(Unworkable) | not_in_bank
@@ -66,9 +66,4 @@ pub fn Marked.slip_after(self, shown: Slip, by: Int) -> Slip {
   slips = @slips()
   at = slips.find(shown) else panic("the slip that's shown fits the reply")
   slips[(at + by).floor_mod(slips.size)]
-}
-
-// The sum that this reply uses up, under all of its ids. A message with no answer uses up none.
-pub fn Marked.answered_sum(self) -> Sum? {
-  if @outcome is :diagnosed(diagnosis) { diagnosis.sum } else { none }
 }

@@ -49,17 +49,22 @@ spec fn has_witness(replies: [Marked], among: [Size], sum: Sum, first: Slip, sec
   }
 }
 
+// The sums are those that these replies answer, and no others.
+spec fn has_just_their_sums(sums: Set<Sum>, among: [Size], replies: [Marked]) -> Bool {
+  (every at in among {
+    if replies.get(at)?.outcome is some(:diagnosed(found)) { sums.has(found.sum) }
+  })
+    and every sum in sums {
+      any at in among {
+        replies.get(at)?.outcome is some(:diagnosed(found)) and found.sum == sum
+      }
+    }
+}
+
 // The pupil has all that they sent among these replies, and nothing that anyone else did.
 pub spec fn is_up_to_date(pupil: Pupil, replies: [Marked]) -> Bool {
   is_sent_by(pupil.sender, pupil.sent, replies)
-    and (every at in pupil.sent {
-      if replies[at].outcome is :diagnosed(found) { pupil.answered_sums.has(found.sum) }
-    })
-    and (every sum in pupil.answered_sums {
-      any at in pupil.sent {
-        replies[at].outcome is :diagnosed(found) and found.sum == sum
-      }
-    })
+    and has_just_their_sums(pupil.answered_sums, pupil.sent, replies)
     and every sum: Sum, first: Slip, second: Slip {
       has_clue(pupil.clues, sum, first, second)
         == (pupil.sender.name.size > 0 and has_witness(replies, pupil.sent, sum, first, second))
@@ -136,43 +141,32 @@ fn Pupil.new(
 
   // Replies with a blank name may be from anyone, so they favour nothing.
   clues = if sender.name.is_empty() { List<Clue>() } else { clues_in(sent, replies, right_answers) }
-  var weighed = Map<List<Slip>, List<Slip>>()
-  for at in sent {
+  var answered_sums = Set<Sum>(), weighed = Map<List<Slip>, List<Slip>>()
+  for done, at in sent {
+    invariant has_just_their_sums(answered_sums, sent[..done], replies)
+
+    add_answered_sum(edit answered_sums, replies[at])
     slips = replies[at].slips()
     if slips.size > 1 and not weighed.has(slips) { weighed[slips] = behind_none(clues, slips) }
   }
 
-  Pupil { sender, sent, answered_sums: sums_answered(sent, replies), clues, weighed }
+  Pupil { sender, sent, answered_sums, clues, weighed }
 }
 
 // The sums that whoever sent these replies has answered, in these or in any others.
 pub fn sums_answered_by_senders(among: [Size], replies: [Marked]) -> Set<Sum> {
-  senders = Set.of(among.map(at => replies[at].reply.sender))
-  var theirs = List<Size>()
-  for at, marked in replies {
-    if senders.has(marked.reply.sender) { theirs.push(at) }
+  var senders = Set<read Sender>(), answered_sums = Set<Sum>()
+  for at in among { senders.add(replies[at].reply.sender) }
+  for marked in replies {
+    if senders.has(marked.reply.sender) { add_answered_sum(edit answered_sums, marked) }
   }
 
-  sums_answered(theirs, replies)
+  answered_sums
 }
 
-fn sums_answered(among: [Size], replies: [Marked]) -> Set<Sum> {
-  claim every at in among {
-    if at < replies.size and replies[at].outcome is :diagnosed(found) { result.has(found.sum) }
-  }
-
-  claim every sum in result {
-    any at in among {
-      at < replies.size and replies[at].outcome is :diagnosed(found) and found.sum == sum
-    }
-  }
-
-  var sums = Set<Sum>()
-  for at in among {
-    if replies[at].answered_sum() is some(sum) { sums.add(sum) }
-  }
-
-  sums
+// An answer uses up its sum, under all of its ids. A message with no answer uses up none.
+fn add_answered_sum(edit answered_sums: Set<Sum>, marked: Marked) {
+  if marked.outcome is :diagnosed(found) { answered_sums.add(found.sum) }
 }
 
 // A repeated answer is one clue.
