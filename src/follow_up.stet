@@ -145,6 +145,7 @@ fn first_of_each<T: Copy + Equal, K: Key + Copy>(items: [T], key: fn(T) -> K) ->
 
   var seen = Set<K>(), firsts = List<T>()
   for item in items {
+    invariant firsts.all_distinct(key) and every kept in firsts { seen.has(key(kept)) }
     invariant every known in seen {
       any kept in firsts { key(kept) == known }
     }
