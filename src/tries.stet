@@ -52,7 +52,6 @@ fn find_earlier_tries(replies: [Marked]) -> List<Bool> {
 
   var is_earlier = List.filled(replies.size, false), tried_later = Set<(read Sender, Str)>()
   for at, marked in reverse replies {
-    invariant is_earlier.size == replies.size
     invariant every key: (Sender, Text) {
       tried_later.has(key) == any later in at..replies.size {
         is_try(replies[later])
