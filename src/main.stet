@@ -10,7 +10,6 @@ import extra/term_ui as ui
 import ./app { App }
 import ./bank { Bank }
 import ./intake { mark_all }
-import ./marking
 import ./reply { read_replies }
 import ./saving
 import ./sheet { BadSheet }

@@ -1,6 +1,5 @@
 import system { FakeDisk }
 import extra/tui
-import ./app
 import ./fixtures {
   amina_puts_it_right, amina_sends, app_with, revision_questions, whole_number_questions,
 }

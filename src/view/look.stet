@@ -4,7 +4,6 @@ import /src/answer { Answer }
 import /src/app { Facet }
 import /src/bank { Entry }
 import /src/grouping { Heading }
-import /src/marking
 import /src/reply { Sender }
 import /src/slip
 import /src/sum { Sum }

@@ -1,7 +1,6 @@
 // An opened group: its cases above, and the selected one's working below.
 import extra/term_ui as ui
 import extra/tui { Style }
-import /src/marking
 import /src/pupil { Verdict }
 import /src/review { Popup, Review }
 import ./look
